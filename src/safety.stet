@@ -1,12 +1,17 @@
-// Searches breadth first for a deadlock, so the path to one is as short as can be.
+// Searches breadth first for a bad state, so the path to one is as short as can be.
 import ./model { Model }
+import ./property { Safety }
 import ./store { Budget, Store }
 import ./verdict { Counterexample, Report, Step }
 
 // How a state was first reached. An initial state has none.
 data Arrival { from: u32, transition: u32 }
 
-pub fn search<State: Key + Copy + Owned>(model: Model<State>, budget: Budget) -> Report<State> {
+pub fn search<State: Key + Copy + Owned>(
+  model: Model<State>,
+  safety: Safety,
+  budget: Budget,
+) -> Report<State> {
   var seen = Store<State, Arrival?>.new(budget), is_complete = true
   for state in model.initial {
     if seen.add(state, none) is none { is_complete = false }
@@ -17,7 +22,8 @@ pub fn search<State: Key + Copy + Owned>(model: Model<State>, budget: Budget) ->
   var id = 0
   while id < seen.size() {
     outcomes = model.transitions.map(transition => transition.next(seen.state(id)))
-    if outcomes.all(states => states.is_empty()) {
+    is_stuck = outcomes.all(states => states.is_empty())
+    if safety.is_broken(model, seen.state(id), is_stuck) {
       return Report { verdict: :violated(path_to(model, seen, id)), states: seen.size() }
     }
 

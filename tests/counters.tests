@@ -1,23 +1,31 @@
-// Models whose state is one number.
-import interleave { Model, Transition }
+// Models whose state is one number. Each has the propositions at0 to at9.
+import interleave { Condition, Model, Transition }
 
 fn jump(at: Int, from: Int, to: Int) -> List<Int> {
   if at == from { [to] } else { [] }
 }
 
-// Starts at 0, and has a transition for each (machine, from, to).
-pub fn jumps(edges: [(Str, Int, Int)]) -> Model<Int> {
-  Model {
-    initial: [0],
-    transitions: edges.map(((machine, from, to)) => {
-      Transition { machine, name: "{from} to {to}", next: jump(_, from, to) }
-    }),
+fn count_up(at: Int) -> List<Int> { [at + 1] }
+
+fn is_at(at: Int, wanted: Int) -> Bool { at == wanted }
+
+fn counter(take transitions: List<Transition<Int>>) -> Model<Int> {
+  var model = Model { initial: [0], transitions }
+  for number in 0..10 {
+    model.propositions["at{number}"] = Condition { holds: is_at(_, number) }
   }
+
+  model
 }
 
-fn count_up(at: Int) -> List<Int> { [at + 1] }
+// Starts at 0, and has a transition for each (machine, from, to).
+pub fn jumps(edges: [(Str, Int, Int)]) -> Model<Int> {
+  counter(edges.map(((machine, from, to)) => {
+    Transition { machine, name: "{from} to {to}", next: jump(_, from, to) }
+  }))
+}
 
 // Counts up from 0 forever.
 pub fn endless() -> Model<Int> {
-  Model { initial: [0], transitions: [Transition { machine: "a", name: "count", next: count_up }] }
+  counter([Transition { machine: "a", name: "count", next: count_up }])
 }

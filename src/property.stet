@@ -1,0 +1,33 @@
+// The questions that a user can ask of a model.
+import ./formula { Formula, Subject }
+import ./model as models { Model, ModelError }
+
+// Each text is a formula over the model's propositions.
+// - `no_deadlock`: in every reachable state, some machine can move.
+// - `stops_only_when`: the same, but the system may stop in a state where the formula is true.
+// - `invariant`: the formula is true in every reachable state.
+pub type Property = no_deadlock | stops_only_when(Text) | invariant(Text)
+
+// A property that one bad state breaks.
+pub type Safety = in_every_state(Formula) | in_stuck_states(Formula)
+
+pub fn Safety.is_broken<State>(self, model: Model<State>, state: State, is_stuck: Bool) -> Bool {
+  match self {
+    :in_every_state(required) => not models.is_true_in(model, state, required)
+    :in_stuck_states(required) => is_stuck and not models.is_true_in(model, state, required)
+  }
+}
+
+// Validates the model, and looks up the names that the property uses.
+pub fn resolve<State>(model: Model<State>, property: Property) -> Safety fails ModelError {
+  models.validate(model)
+  match property {
+    :no_deadlock => :in_stuck_states(parse(model, "false", :state))
+    :stops_only_when(text) => :in_stuck_states(parse(model, text, :state))
+    :invariant(text) => :in_every_state(parse(model, text, :state))
+  }
+}
+
+fn parse<State>(model: Model<State>, text: Str, subject: Subject) -> Formula fails ModelError {
+  formula.parse(text, model.propositions.keys(), subject) catch e { fail :bad_formula(e) }
+}
