@@ -5,6 +5,7 @@ pub module
 
 import ./src/model as models
 import ./src/property as properties
+import ./src/replay as replays
 import ./src/safety
 import ./src/store
 import ./src/verdict
@@ -19,6 +20,7 @@ pub type Report<State> = verdict.Report<State>
 pub type Verdict<State> = verdict.Verdict<State>
 pub type Counterexample<State> = verdict.Counterexample<State>
 pub type Step<State> = verdict.Step<State>
+pub type Flaw = replays.Flaw
 
 // Searches the model for a run that breaks the property, storing at most `budget` states.
 pub fn check<State: Key + Copy + Owned>(
@@ -26,5 +28,22 @@ pub fn check<State: Key + Copy + Owned>(
   property: Property,
   budget: Budget,
 ) -> Report<State> fails ModelError {
-  safety.search(model, properties.resolve(model, property), budget)
+  goal = properties.resolve(model, property)
+  report = safety.search(model, goal, budget)
+  if report.verdict is :violated(run) and replays.find_flaw(model, goal, run) is some(flaw) {
+    panic("the search found a false counterexample: {flaw}")
+  }
+
+  report
+}
+
+// Runs a counterexample through the model's functions, and fails unless it breaks the property.
+// `check` has already done this for the ones that it returns.
+pub fn replay<State: Key + Copy + Owned>(
+  model: Model<State>,
+  property: Property,
+  run: Counterexample<State>,
+) fails ModelError | Flaw {
+  goal = properties.resolve(model, property)
+  if replays.find_flaw(model, goal, run) is some(flaw) { fail flaw }
 }

@@ -1,0 +1,39 @@
+import interleave { Counterexample, Model, Step, check, replay }
+import ./counters { jumps }
+
+fn step(machine: Str, from: Int, to: Int) -> Step<Int> {
+  Step { machine, transition: "{from} to {to}", state: to }
+}
+
+fn line() -> Model<Int> { jumps([("a", 0, 1), ("b", 1, 2)]) }
+
+test "a counterexample replays, until the model is mended" {
+  :violated(run) = check(line(), :no_deadlock, 100).verdict else panic("state 2 is stuck")
+  expect replay(line(), :no_deadlock, run) succeeds
+  mended = jumps([("c", 2, 0), ("a", 0, 1), ("b", 1, 2)])
+  expect replay(mended, :no_deadlock, run) fails :property_not_broken
+}
+
+test "a run has to begin in an initial state" {
+  run = Counterexample { start: 1, path: [step("b", 1, 2)] }
+  expect replay(line(), :no_deadlock, run) fails :not_initial
+}
+
+test "a step has to name the right machine, transition and outcome" {
+  right = step("b", 1, 2)
+  wrong = each(
+    Step { ..right, machine: "a" },
+    Step { ..right, transition: "other" },
+    Step { ..right, state: 5 },
+    step("a", 0, 1),
+  )
+  run = Counterexample { start: 0, path: [step("a", 0, 1), wrong] }
+  expect replay(line(), :invariant("false"), run) fails :impossible_step(1)
+}
+
+test "a path has to end in a bad state" {
+  run = Counterexample { start: 0, path: [step("a", 0, 1), step("b", 1, 2)] }
+  expect replay(line(), :invariant("not at2"), run) succeeds
+  expect replay(line(), :invariant("not at1"), run) fails :property_not_broken
+  expect replay(line(), :stops_only_when("at2"), run) fails :property_not_broken
+}
