@@ -3,6 +3,8 @@
 // How many states a search may store. States are numbered in 32 bits to save memory.
 pub type Budget = Int where 0 <= it <= 0xffff_ffff
 
+pub data OutOfBudget {}
+
 // Whole states are kept, and not just their hashes, so that two are never mistaken for each other.
 // Each has a note, which is the search's to use.
 pub type Store<State: Key + Copy + Owned, Note: Owned> { budget: Budget, notes: Map<State, Note> }
