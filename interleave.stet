@@ -3,6 +3,7 @@
 
 pub module
 
+import ./src/liveness
 import ./src/model as models
 import ./src/property as properties
 import ./src/replay as replays
@@ -19,6 +20,7 @@ pub type Budget = store.Budget
 pub type Report<State> = verdict.Report<State>
 pub type Verdict<State> = verdict.Verdict<State>
 pub type Counterexample<State> = verdict.Counterexample<State>
+pub type Ending<State> = verdict.Ending<State>
 pub type Step<State> = verdict.Step<State>
 pub type Flaw = replays.Flaw
 
@@ -29,7 +31,11 @@ pub fn check<State: Key + Copy + Owned>(
   budget: Budget,
 ) -> Report<State> fails ModelError {
   goal = properties.resolve(model, property)
-  report = safety.search(model, goal, budget)
+  report = match goal {
+    :safety(required) => safety.search(model, required, budget)
+    :temporal(required) => liveness.search(model, required, budget)
+  }
+
   if report.verdict is :violated(run) and replays.find_flaw(model, goal, run) is some(flaw) {
     panic("the search found a false counterexample: {flaw}")
   }

@@ -6,7 +6,11 @@ import ./model as models { Model, ModelError }
 // - `no_deadlock`: in every reachable state, some machine can move.
 // - `stops_only_when`: the same, but the system may stop in a state where the formula is true.
 // - `invariant`: the formula is true in every reachable state.
-pub type Property = no_deadlock | stops_only_when(Text) | invariant(Text)
+// - `temporal`: the formula is true of every run. Only this one may have temporal operators.
+pub type Property = no_deadlock | stops_only_when(Text) | invariant(Text) | temporal(Text)
+
+// A property whose names have been looked up in a model.
+pub type Goal = safety(Safety) | temporal(Formula)
 
 // A property that one bad state breaks.
 pub type Safety = in_every_state(Formula) | in_stuck_states(Formula)
@@ -19,12 +23,13 @@ pub fn Safety.is_broken<State>(self, model: Model<State>, state: State, is_stuck
 }
 
 // Validates the model, and looks up the names that the property uses.
-pub fn resolve<State>(model: Model<State>, property: Property) -> Safety fails ModelError {
+pub fn resolve<State>(model: Model<State>, property: Property) -> Goal fails ModelError {
   models.validate(model)
   match property {
-    :no_deadlock => :in_stuck_states(parse(model, "false", :state))
-    :stops_only_when(text) => :in_stuck_states(parse(model, text, :state))
-    :invariant(text) => :in_every_state(parse(model, text, :state))
+    :no_deadlock => :safety(:in_stuck_states(parse(model, "false", :state)))
+    :stops_only_when(text) => :safety(:in_stuck_states(parse(model, text, :state)))
+    :invariant(text) => :safety(:in_every_state(parse(model, text, :state)))
+    :temporal(text) => :temporal(parse(model, text, :run))
   }
 }
 

@@ -1,17 +1,20 @@
 // Confirms a counterexample by running it through the user's functions. It uses nothing that a
 // search worked out, so that a bug there can't lead to a false alarm.
+import ./formula { Formula }
+import ./lasso as lassos { Lasso }
 import ./model { Model }
-import ./property { Safety }
+import ./property { Goal }
 import ./verdict { Counterexample, Step }
 
-// Why a run isn't a counterexample. Steps are counted from 0.
-pub type Flaw = not_initial | impossible_step(Size) | property_not_broken
+// Why a run isn't a counterexample. Steps are counted from 0, along the path and then the loop.
+pub type Flaw = not_initial | impossible_step(Size) | wrong_ending | property_not_broken
 
 Flaw is Shown {
   fn text(self) -> Text {
     match self {
       :not_initial => "the run doesn't start in an initial state"
       :impossible_step(index) => "the model can't take the step at index {index}"
+      :wrong_ending => "the run doesn't end as it says, or as this kind of property needs"
       :property_not_broken => "the run doesn't break the property"
     }
   }
@@ -19,15 +22,42 @@ Flaw is Shown {
 
 pub fn find_flaw<State: Key + Copy + Owned>(
   model: Model<State>,
-  safety: Safety,
+  goal: Goal,
   run: Counterexample<State>,
 ) -> Flaw? {
   if not model.initial.has(run.start) { return :not_initial }
-  if first_impossible(model, run.start, run.path) is some(index) { return :impossible_step(index) }
 
-  end = state_after(run.start, run.path, run.path.size)
-  if not safety.is_broken(model, end, is_stuck(model, end)) { return :property_not_broken }
-  none
+  steps = if run.ending is :repeats(cycle) { run.path + cycle } else { copy run.path }
+  if first_impossible(model, run.start, steps) is some(index) { return :impossible_step(index) }
+
+  end = state_after(run.start, steps, run.path.size)
+  is_broken = match (goal, run.ending) {
+    (:safety(safety), :bad_state) => safety.is_broken(model, end, is_stuck(model, end))
+    (:temporal(required), :stuck) if is_stuck(model, end) => {
+      lasso = Lasso { size: steps.size + 1, loop_start: run.path.size }
+      not is_true_of(model, run.start, steps, lasso, required)
+    }
+    (:temporal(required), :repeats(cycle)) if cycle.last() is some(last) and last.state == end => {
+      lasso = Lasso { size: steps.size, loop_start: run.path.size }
+      not is_true_of(model, run.start, steps, lasso, required)
+    }
+    else => return :wrong_ending
+  }
+
+  if is_broken { none } else { :property_not_broken }
+}
+
+fn is_true_of<State>(
+  model: Model<State>,
+  start: State,
+  steps: [Step<State>],
+  lasso: Lasso,
+  formula: Formula,
+) -> Bool {
+  lasso.truths(
+    formula,
+    (at, index) => model.propositions.value_at(index).holds(state_after(start, steps, at)),
+  )[0]
 }
 
 fn first_impossible<State: Key + Copy + Owned>(

@@ -3,8 +3,18 @@
 // A machine took a transition, which led to `state`.
 pub data Step<State> { machine: Text, transition: Text, state: State }
 
+// What follows a counterexample's path.
+// - `bad_state`: nothing more is needed, as its last state is a deadlock or breaks an invariant.
+// - `stuck`: no machine can move, so the system stays in that state forever.
+// - `repeats`: these steps lead back to that state, and are taken again and again.
+pub type Ending<State> = bad_state | stuck | repeats(List<Step<State>>)
+
 // A run that breaks a property.
-pub data Counterexample<State> { start: State, path: List<Step<State>> }
+pub data Counterexample<State> {
+  start: State,
+  path: List<Step<State>>,
+  ending: Ending<State> = :bad_state,
+}
 
 // `holds` is only given after a complete search. `out_of_budget` says nothing about the property.
 pub type Verdict<State> = holds | violated(Counterexample<State>) | out_of_budget

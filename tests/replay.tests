@@ -1,4 +1,4 @@
-import interleave { Counterexample, Model, Step, check, replay }
+import interleave { Counterexample, Ending, Model, Step, check, replay }
 import ./counters { jumps }
 
 fn step(machine: Str, from: Int, to: Int) -> Step<Int> {
@@ -36,4 +36,27 @@ test "a path has to end in a bad state" {
   expect replay(line(), :invariant("not at2"), run) succeeds
   expect replay(line(), :invariant("not at1"), run) fails :property_not_broken
   expect replay(line(), :stops_only_when("at2"), run) fails :property_not_broken
+}
+
+fn seesaw() -> Model<Int> { jumps([("a", 0, 1), ("a", 1, 2), ("a", 2, 1), ("b", 2, 3)]) }
+
+fn after_one_step(take ending: Ending<Int>) -> Counterexample<Int> {
+  Counterexample { start: 0, path: [step("a", 0, 1)], ending }
+}
+
+test "a loop has to break the formula" {
+  run = after_one_step(:repeats([step("a", 1, 2), step("a", 2, 1)]))
+  expect replay(seesaw(), :temporal("always eventually at0"), run) succeeds
+  expect replay(seesaw(), :temporal("always eventually at2"), run) fails :property_not_broken
+  expect replay(seesaw(), :invariant("false"), run) fails :wrong_ending
+}
+
+test "a loop's steps are replayed too" {
+  run = after_one_step(:repeats([step("a", 1, 2), step("b", 2, 1)]))
+  expect replay(seesaw(), :temporal("false"), run) fails :impossible_step(2)
+}
+
+test "a run for a temporal property has to close its loop, or really be stuck" {
+  ending = each(Ending<Int>.bad_state, :stuck, :repeats([]), :repeats([step("a", 1, 2)]))
+  expect replay(seesaw(), :temporal("false"), after_one_step(ending)) fails :wrong_ending
 }

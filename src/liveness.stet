@@ -1,0 +1,88 @@
+// Checks a temporal formula, by searching for a run that its negation's automaton accepts.
+import ./formula { Formula }
+import ./model { Model }
+import ./nested_search { Vertex }
+import ./product { Arc, Product }
+import ./store { Budget, OutOfBudget }
+import ./verdict { Counterexample, Report, Step, Verdict }
+
+pub fn search<State: Key + Copy + Owned>(
+  model: Model<State>,
+  required: Formula,
+  budget: Budget,
+) -> Report<State> {
+  var runs = Product.new(model, :negation(required), budget)
+  outcome = decide(model, edit runs) catch OutOfBudget(_) { :out_of_budget }
+  Report { verdict: outcome, states: runs.state_count() }
+}
+
+fn decide<State: Key + Copy + Owned>(
+  model: Model<State>,
+  edit runs: Product<State>,
+) -> Verdict<State> fails OutOfBudget {
+  roots = runs.roots()
+  seed = nested_search.find_accepting_cycle(roots, from => runs.arcs(from).map(arc => arc.target))
+    else return :holds
+
+  // The search's own path wanders, so shorter ones are found among the nodes that it explored.
+  (root, path) = shortest_path(edit runs, roots, seed)
+  (_, cycle) = shortest_path(edit runs, [seed], seed)
+  loop_steps = steps_of(model, runs, cycle)
+  :violated(Counterexample {
+    start: runs.state_at(root),
+    path: steps_of(model, runs, path),
+    ending: if loop_steps.is_empty() { :stuck } else { :repeats(loop_steps) },
+  })
+}
+
+// Returns the start that it chose, and the one or more arcs that lead from there to the goal.
+fn shortest_path<State: Key + Copy + Owned>(
+  edit runs: Product<State>,
+  starts: [Vertex],
+  goal: Vertex,
+) -> (Vertex, List<Arc>) fails OutOfBudget {
+  // This is also the queue. Each value is the position of the vertex before, and the arc from it.
+  var reached = Map<Vertex, (Size, Arc)?>()
+  for start in starts { reached[start] = none }
+
+  var position: Size = 0
+  while position < reached.size {
+    from = copy reached.key_at(position)
+    arcs: List<Arc> = if runs.is_explored(from) { runs.arcs(from) } else { [] }
+    for arc in arcs {
+      if arc.target == goal { return path_back(reached, position, arc) }
+      _ = reached.position_or_insert(arc.target, (position, arc))
+    }
+
+    position += 1
+  }
+
+  panic("the nested search went from a root to the seed, and from there back to it")
+}
+
+fn path_back(reached: Map<Vertex, (Size, Arc)?>, end: Size, last: Arc) -> (Vertex, List<Arc>) {
+  var arcs: List<Arc> = [last], position = end
+  while reached.value_at(position) is some((before, arc)) {
+    arcs.push(arc)
+    position = before
+  }
+
+  arcs.reverse()
+  (reached.key_at(position), arcs)
+}
+
+// Leaves out the arcs on which a stuck model stays where it is.
+fn steps_of<State: Key + Copy + Owned>(
+  model: Model<State>,
+  runs: Product<State>,
+  arcs: [Arc],
+) -> List<Step<State>> {
+  arcs.filter_map(arc => {
+    transition = model.transitions[try arc.transition]
+    Step {
+      machine: transition.machine,
+      transition: transition.name,
+      state: runs.state_at(arc.target),
+    }
+  })
+}

@@ -1,0 +1,92 @@
+// The model running in step with an automaton. An accepting cycle in this graph is a run of the
+// model that the automaton accepts.
+import ./automaton as automata { Automaton, Edge }
+import ./formula { Formula }
+import ./model { Model }
+import ./nested_search { Vertex }
+import ./state_graph { StateGraph }
+import ./store { Budget, OutOfBudget, Store }
+
+// A run has to meet several goals again and again, so they're waited for in turn. `goals_met`
+// counts those of the current round, and a node that completes a round is accepting.
+data Node { state: u32, automaton_state: u32, goals_met: u32 }
+
+// There's no transition if the model is stuck, and so stays where it is.
+pub data Arc { transition: u32?, target: Vertex }
+
+pub type Product<State: Key + Copy + Owned> {
+  model: read Model<State>,
+  graph: StateGraph<State>,
+  automaton: Automaton,
+  // The note says whether the node's arcs have been asked for.
+  nodes: Store<Node, Bool>,
+}
+
+pub fn Product.new(model: Model<State>, accepted: Formula, budget: Budget) -> Product<State> {
+  Product {
+    model,
+    graph: StateGraph.new(model, budget),
+    automaton: Automaton.new(accepted, budget),
+    nodes: Store.new(budget),
+  }
+}
+
+pub fn Product.state_count(self) -> Size { @graph.size() }
+
+pub fn Product.state_at(self, vertex: Vertex) -> read State {
+  @graph.state(@nodes.state(vertex.id).state)
+}
+
+// If it is, asking for its arcs again takes nothing from the budget.
+pub fn Product.is_explored(self, vertex: Vertex) -> Bool { @nodes.note(vertex.id) }
+
+pub fn Product.roots(edit self) -> List<Vertex> fails OutOfBudget {
+  var roots = List<Vertex>()
+  for index in 0..@model.initial.size {
+    state = @graph.add(@model.initial[index])
+    roots.push(@add(Node { state, automaton_state: automata.initial_state, goals_met: 0 }))
+  }
+
+  roots
+}
+
+// The automaton reads the state that an arc leaves.
+pub fn Product.arcs(edit self, from: Vertex) -> List<Arc> fails OutOfBudget {
+  node = copy @nodes.state(from.id)
+  @nodes.note(from.id) = true
+  letter =
+    @automaton.letter(index => @model.propositions.value_at(index).holds(@graph.state(node.state)))
+  row = @automaton.expand(node.automaton_state, letter)
+  if @automaton.edges_in(row).is_empty() { return [] }
+
+  @graph.expand(node.state)
+  var targets = List<(u32?, Node)>()
+  moves = @graph.moves_from(node.state)
+  for edge in @automaton.edges_in(row) {
+    if moves.is_empty() { targets.push((none, @follow(node, edge, node.state))) }
+    for move in moves {
+      targets.push((move.transition, @follow(node, edge, move.target)))
+    }
+  }
+
+  targets.map(((transition, target)) => Arc { transition, target: @add(target) })
+}
+
+fn Product.follow(self, from: Node, edge: Edge, state: u32) -> Node {
+  goals_met = advance(from.goals_met, @goal_count(), goal => @automaton.meets(edge, goal))
+  Node { state, automaton_state: edge.target, goals_met: u32(goals_met) }
+}
+
+fn Product.goal_count(self) -> Size { @automaton.goal_count() }
+
+// Counts off the next goals that one arc meets. A new round starts if the last was complete.
+fn advance(goals_met: Size, goal_count: Size, meets: fn(Size) -> Bool) -> Size {
+  var goal: Size = if goals_met < goal_count { goals_met } else { 0 }
+  while goal < goal_count and meets(goal) { goal += 1 }
+  goal
+}
+
+fn Product.add(edit self, node: Node) -> Vertex fails OutOfBudget {
+  id = @nodes.add(node, false) else fail OutOfBudget {}
+  Vertex { id: u32(id), is_accepting: node.goals_met == @goal_count() }
+}
