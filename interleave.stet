@@ -15,6 +15,7 @@ pub type Model<State> = models.Model<State>
 pub type Transition<State> = models.Transition<State>
 pub type Condition<State> = models.Condition<State>
 pub type Property = properties.Property
+pub type Fairness = properties.Fairness
 pub type ModelError = models.ModelError
 pub type Budget = store.Budget
 pub type Report<State> = verdict.Report<State>
@@ -33,7 +34,7 @@ pub fn check<State: Key + Copy + Owned>(
   goal = properties.resolve(model, property)
   report = match goal {
     :safety(required) => safety.search(model, required, budget)
-    :temporal(required) => liveness.search(model, required, budget)
+    :temporal(required, fair_to) => liveness.search(model, required, fair_to, budget)
   }
 
   if report.verdict is :violated(run) and replays.find_flaw(model, goal, run) is some(flaw) {

@@ -1,4 +1,4 @@
-// Checks a temporal formula, by searching for a run that its negation's automaton accepts.
+// Checks a temporal formula, by searching for a fair run that its negation's automaton accepts.
 import ./formula { Formula }
 import ./model { Model }
 import ./nested_search { Vertex }
@@ -9,9 +9,10 @@ import ./verdict { Counterexample, Report, Step, Verdict }
 pub fn search<State: Key + Copy + Owned>(
   model: Model<State>,
   required: Formula,
+  fair_to: [Text],
   budget: Budget,
 ) -> Report<State> {
-  var runs = Product.new(model, :negation(required), budget)
+  var runs = Product.new(model, :negation(required), fair_to, budget)
   outcome = decide(model, edit runs) catch OutOfBudget(_) { :out_of_budget }
   Report { verdict: outcome, states: runs.state_count() }
 }

@@ -21,6 +21,7 @@ pub type ModelError =
   | duplicate_transition(Text, Text)
   | bad_proposition_name(Text)
   | bad_formula(scan.ParseError)
+  | unknown_machine(Text)
 
 ModelError is Shown {
   fn text(self) -> Text {
@@ -29,6 +30,7 @@ ModelError is Shown {
       :duplicate_transition(machine, name) => "{machine} has two transitions named {name}"
       :bad_proposition_name(name) => "a formula couldn't refer to the proposition \"{name}\""
       :bad_formula(error) => "{error.line}:{error.column} of the formula: {error.message}"
+      :unknown_machine(name) => "the model has no machine named {name}"
     }
   }
 }

@@ -1,14 +1,16 @@
-// The model running in step with an automaton. An accepting cycle in this graph is a run of the
-// model that the automaton accepts.
+// The model running in step with an automaton. An accepting cycle in this graph is a fair run of
+// the model that the automaton accepts.
+import bitset { BitSet }
 import ./automaton as automata { Automaton, Edge }
 import ./formula { Formula }
 import ./model { Model }
 import ./nested_search { Vertex }
-import ./state_graph { StateGraph }
+import ./state_graph { Move, StateGraph }
 import ./store { Budget, OutOfBudget, Store }
 
-// A run has to meet several goals again and again, so they're waited for in turn. `goals_met`
-// counts those of the current round, and a node that completes a round is accepting.
+// A run has to meet several goals again and again: first the automaton's, and then one for each
+// machine that it has to be fair to. They're waited for in turn. `goals_met` counts those of the
+// current round, and a node that completes a round is accepting.
 data Node { state: u32, automaton_state: u32, goals_met: u32 }
 
 // There's no transition if the model is stuck, and so stays where it is.
@@ -18,17 +20,34 @@ pub type Product<State: Key + Copy + Owned> {
   model: read Model<State>,
   graph: StateGraph<State>,
   automaton: Automaton,
+  // For each machine that runs have to be fair to, which transitions are its own.
+  fair_to: List<BitSet>,
   // The note says whether the node's arcs have been asked for.
   nodes: Store<Node, Bool>,
 }
 
-pub fn Product.new(model: Model<State>, accepted: Formula, budget: Budget) -> Product<State> {
+pub fn Product.new(
+  model: Model<State>,
+  accepted: Formula,
+  fair_to: [Text],
+  budget: Budget,
+) -> Product<State> {
   Product {
     model,
     graph: StateGraph.new(model, budget),
     automaton: Automaton.new(accepted, budget),
+    fair_to: fair_to.map(machine => transitions_of(model, machine)),
     nodes: Store.new(budget),
   }
+}
+
+fn transitions_of<State>(model: Model<State>, machine: Str) -> BitSet {
+  var owned = BitSet.new()
+  for index, transition in model.transitions {
+    if transition.machine == machine { owned.add(index) }
+  }
+
+  owned
 }
 
 pub fn Product.state_count(self) -> Size { @graph.size() }
@@ -63,21 +82,34 @@ pub fn Product.arcs(edit self, from: Vertex) -> List<Arc> fails OutOfBudget {
   var targets = List<(u32?, Node)>()
   moves = @graph.moves_from(node.state)
   for edge in @automaton.edges_in(row) {
-    if moves.is_empty() { targets.push((none, @follow(node, edge, node.state))) }
-    for move in moves {
-      targets.push((move.transition, @follow(node, edge, move.target)))
-    }
+    if moves.is_empty() { targets.push((none, @follow(node, edge, none))) }
+    for move in moves { targets.push((move.transition, @follow(node, edge, move))) }
   }
 
   targets.map(((transition, target)) => Arc { transition, target: @add(target) })
 }
 
-fn Product.follow(self, from: Node, edge: Edge, state: u32) -> Node {
-  goals_met = advance(from.goals_met, @goal_count(), goal => @automaton.meets(edge, goal))
-  Node { state, automaton_state: edge.target, goals_met: u32(goals_met) }
+fn Product.follow(self, from: Node, edge: Edge, move: Move?) -> Node {
+  first_machine = @automaton.goal_count()
+  goals_met = advance(from.goals_met, @goal_count(), goal => {
+    if goal < first_machine { return @automaton.meets(edge, goal) }
+    @is_fair_to(@fair_to[goal - first_machine], from.state, move)
+  })
+
+  Node {
+    state: move?.target else from.state,
+    automaton_state: edge.target,
+    goals_met: u32(goals_met),
+  }
 }
 
-fn Product.goal_count(self) -> Size { @automaton.goal_count() }
+// A machine has had its turn if it makes the move, or if it has none to make.
+fn Product.is_fair_to(self, machine: BitSet, state: u32, taken: Move?) -> Bool {
+  (taken is some(move) and machine.has(move.transition))
+    or not @graph.moves_from(state).any(offered => machine.has(offered.transition))
+}
+
+fn Product.goal_count(self) -> Size { @automaton.goal_count() + @fair_to.size }
 
 // Counts off the next goals that one arc meets. A new round starts if the last was complete.
 fn advance(goals_met: Size, goal_count: Size, meets: fn(Size) -> Bool) -> Size {

@@ -6,11 +6,16 @@ import ./model as models { Model, ModelError }
 // - `no_deadlock`: in every reachable state, some machine can move.
 // - `stops_only_when`: the same, but the system may stop in a state where the formula is true.
 // - `invariant`: the formula is true in every reachable state.
-// - `temporal`: the formula is true of every run. Only this one may have temporal operators.
-pub type Property = no_deadlock | stops_only_when(Text) | invariant(Text) | temporal(Text)
+// - `temporal`: the formula is true of every fair run. Only this one may have temporal operators.
+pub type Property = no_deadlock | stops_only_when(Text) | invariant(Text) | temporal(Text, Fairness)
 
-// A property whose names have been looked up in a model.
-pub type Goal = safety(Safety) | temporal(Formula)
+// A run is weakly fair to a machine unless, from some point on, the machine can always move and
+// never does. `weak` asks that for every machine, and `weak_for` for just those that it names.
+pub type Fairness = unfair | weak | weak_for(List<Text>)
+
+// A property whose names have been looked up in a model. The list has the machines that runs have
+// to be fair to.
+pub type Goal = safety(Safety) | temporal(Formula, List<Text>)
 
 // A property that one bad state breaks.
 pub type Safety = in_every_state(Formula) | in_stuck_states(Formula)
@@ -29,10 +34,25 @@ pub fn resolve<State>(model: Model<State>, property: Property) -> Goal fails Mod
     :no_deadlock => :safety(:in_stuck_states(parse(model, "false", :state)))
     :stops_only_when(text) => :safety(:in_stuck_states(parse(model, text, :state)))
     :invariant(text) => :safety(:in_every_state(parse(model, text, :state)))
-    :temporal(text) => :temporal(parse(model, text, :run))
+    :temporal(text, fairness) => :temporal(parse(model, text, :run), fair_machines(model, fairness))
   }
 }
 
 fn parse<State>(model: Model<State>, text: Str, subject: Subject) -> Formula fails ModelError {
   formula.parse(text, model.propositions.keys(), subject) catch e { fail :bad_formula(e) }
+}
+
+fn fair_machines<State>(model: Model<State>, fairness: Fairness) -> List<Text> fails ModelError {
+  machines = Set.of(model.transitions.map(transition => transition.machine))
+  match fairness {
+    :unfair => []
+    :weak => machines.keys()
+    :weak_for(names) => {
+      if names.first_where(name => not machines.has(name)) is some(name) {
+        fail :unknown_machine(name)
+      }
+
+      copy names
+    }
+  }
 }

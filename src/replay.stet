@@ -7,7 +7,12 @@ import ./property { Goal }
 import ./verdict { Counterexample, Step }
 
 // Why a run isn't a counterexample. Steps are counted from 0, along the path and then the loop.
-pub type Flaw = not_initial | impossible_step(Size) | wrong_ending | property_not_broken
+pub type Flaw =
+  | not_initial
+  | impossible_step(Size)
+  | wrong_ending
+  | unfair_to(Text)
+  | property_not_broken
 
 Flaw is Shown {
   fn text(self) -> Text {
@@ -15,6 +20,7 @@ Flaw is Shown {
       :not_initial => "the run doesn't start in an initial state"
       :impossible_step(index) => "the model can't take the step at index {index}"
       :wrong_ending => "the run doesn't end as it says, or as this kind of property needs"
+      :unfair_to(machine) => "{machine} can move all through the loop, and never does"
       :property_not_broken => "the run doesn't break the property"
     }
   }
@@ -33,11 +39,16 @@ pub fn find_flaw<State: Key + Copy + Owned>(
   end = state_after(run.start, steps, run.path.size)
   is_broken = match (goal, run.ending) {
     (:safety(safety), :bad_state) => safety.is_broken(model, end, is_stuck(model, end))
-    (:temporal(required), :stuck) if is_stuck(model, end) => {
+    (:temporal(required, _), :stuck) if is_stuck(model, end) => {
       lasso = Lasso { size: steps.size + 1, loop_start: run.path.size }
       not is_true_of(model, run.start, steps, lasso, required)
     }
-    (:temporal(required), :repeats(cycle)) if cycle.last() is some(last) and last.state == end => {
+    (:temporal(required, fair_to), :repeats(cycle))
+        if cycle.last() is some(last) and last.state == end => {
+      if fair_to.first_where(machine => is_starved(model, machine, cycle)) is some(machine) {
+        return :unfair_to(machine)
+      }
+
       lasso = Lasso { size: steps.size, loop_start: run.path.size }
       not is_true_of(model, run.start, steps, lasso, required)
     }
@@ -87,4 +98,14 @@ fn can_take<State: Key>(model: Model<State>, from: State, step: Step<State>) -> 
 
 fn is_stuck<State>(model: Model<State>, state: State) -> Bool {
   model.transitions.all(transition => transition.next(state).is_empty())
+}
+
+fn is_starved<State>(model: Model<State>, machine: Str, cycle: [Step<State>]) -> Bool {
+  cycle.all(step => step.machine != machine and can_move(model, machine, step.state))
+}
+
+fn can_move<State>(model: Model<State>, machine: Str, state: State) -> Bool {
+  model.transitions.any(
+    transition => transition.machine == machine and not transition.next(state).is_empty()
+  )
 }

@@ -2,7 +2,7 @@ import interleave { Model, Verdict, check }
 import ./counters { endless, jumps }
 
 fn verdict_of(model: Model<Int>, text: Str) -> Verdict<Int> {
-  check(model, :temporal(text), 1000).verdict
+  check(model, :temporal(text, :unfair), 1000).verdict
 }
 
 // From 0 to 1, and then round 1, 2, 3 forever.
@@ -44,12 +44,12 @@ test "a formula has to hold from every initial state" {
 }
 
 test "an endless system runs out of budget, unless the formula is settled first" {
-  report = check(endless(), :temporal("always eventually at1"), 1000)
+  report = check(endless(), :temporal("always eventually at1", :unfair), 1000)
   expect report.verdict is :out_of_budget and report.states <= 1000
   expect verdict_of(endless(), "eventually at9") is :holds
 }
 
 test "no budget is so small that a violation passes for a success" {
-  verdict = check(ring(), :temporal("eventually always at1"), each(0..20)).verdict
+  verdict = check(ring(), :temporal("eventually always at1", :unfair), each(0..20)).verdict
   expect verdict is :out_of_budget | :violated(_)
 }

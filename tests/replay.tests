@@ -46,17 +46,31 @@ fn after_one_step(take ending: Ending<Int>) -> Counterexample<Int> {
 
 test "a loop has to break the formula" {
   run = after_one_step(:repeats([step("a", 1, 2), step("a", 2, 1)]))
-  expect replay(seesaw(), :temporal("always eventually at0"), run) succeeds
-  expect replay(seesaw(), :temporal("always eventually at2"), run) fails :property_not_broken
+  expect replay(seesaw(), :temporal("always eventually at0", :unfair), run) succeeds
+  expect replay(
+    seesaw(),
+    :temporal("always eventually at2", :unfair),
+    run,
+  ) fails :property_not_broken
   expect replay(seesaw(), :invariant("false"), run) fails :wrong_ending
 }
 
 test "a loop's steps are replayed too" {
   run = after_one_step(:repeats([step("a", 1, 2), step("b", 2, 1)]))
-  expect replay(seesaw(), :temporal("false"), run) fails :impossible_step(2)
+  expect replay(seesaw(), :temporal("false", :unfair), run) fails :impossible_step(2)
 }
 
 test "a run for a temporal property has to close its loop, or really be stuck" {
   ending = each(Ending<Int>.bad_state, :stuck, :repeats([]), :repeats([step("a", 1, 2)]))
-  expect replay(seesaw(), :temporal("false"), after_one_step(ending)) fails :wrong_ending
+  expect replay(seesaw(), :temporal("false", :unfair), after_one_step(ending)) fails :wrong_ending
+}
+
+test "a loop has to be fair if that's asked" {
+  model = jumps([("a", 0, 1), ("a", 1, 2), ("a", 2, 1), ("b", 1, 3), ("b", 2, 3)])
+  run = after_one_step(:repeats([step("a", 1, 2), step("a", 2, 1)]))
+  expect replay(model, :temporal("eventually at3", :weak), run) fails :unfair_to("b")
+  expect replay(model, :temporal("eventually at3", :weak_for(["a"])), run) succeeds
+
+  // Here b can only move half of the time.
+  expect replay(seesaw(), :temporal("eventually at3", :weak), run) succeeds
 }
