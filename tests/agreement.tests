@@ -1,0 +1,76 @@
+// Compares the package with the reference checker, on random systems.
+import interleave { Fairness, Model, Property, check }
+import random
+import ./reference
+import ./worlds { World }
+
+// What a batch of comparisons covered.
+data Tally { held: Int = 0, violated: Int = 0, needed_fairness: Int = 0 }
+
+fn Tally.compare(edit self, model: Model<World>, property: Property, should_hold: Bool) {
+  report = check(model, property, 1_000_000)
+  expect if should_hold { report.verdict is :holds } else { report.verdict is :violated(_) }
+  if should_hold { @held += 1 } else { @violated += 1 }
+
+  // A tight budget may leave the question open, but can't change the answer.
+  budget = report.states / 2
+  tight = check(model, property, budget)
+  expect tight.states <= budget
+  expect tight.verdict is :out_of_budget or (tight.verdict is :violated(_) and not should_hold)
+}
+
+fn Tally.compare_safety(edit self, seed: Int) {
+  var rng = random.new(seed)
+  model = worlds.random_model(edit rng)
+  space = reference.explore(model)
+  p = space.states.map(world => model.propositions["p"].holds(world))
+  q = space.states.map(world => model.propositions["q"].holds(world))
+  ids = List.filled_by(space.states.size, id => id)
+  stuck = ids.filter(id => space.moves[id].is_empty())
+
+  @compare(model, :no_deadlock, stuck.is_empty())
+  @compare(model, :stops_only_when("p"), stuck.all(id => p[id]))
+  @compare(model, :invariant("not p"), ids.all(id => not p[id]))
+  @compare(model, :invariant("p implies q"), ids.all(id => not p[id] or q[id]))
+}
+
+fn Tally.compare_temporal(edit self, seed: Int) {
+  var rng = random.new(seed)
+  model = worlds.random_model(edit rng)
+  space = reference.explore(model)
+  formula = worlds.random_formula(edit rng, 1 + rng.below(4))
+  one = "m{rng.below(3)}"
+  levels: List<(Fairness, List<Text>)> = [
+    (:unfair, []),
+    (:weak_for([one]), [one]),
+    (:weak, ["m0", "m1", "m2"]),
+  ]
+
+  answers = levels.map(((fairness, machines)) => {
+    should_hold = reference.is_true_of_runs(model, space, formula, machines)
+    @compare(model, :temporal(formula.written(), fairness), should_hold)
+    should_hold
+  })
+
+  if answers[0] != answers[2] { @needed_fairness += 1 }
+}
+
+test "safety verdicts agree with the reference" {
+  set_time_limit(120s)
+  var tally = Tally {}
+  for seed in 0..500 { tally.compare_safety(seed) }
+  expect tally.held > 200 and tally.violated > 200
+}
+
+test "temporal verdicts agree with the reference" {
+  set_time_limit(120s)
+  var tally = Tally {}
+  for seed in 0..1000 { tally.compare_temporal(seed) }
+  expect tally.held > 200 and tally.violated > 200 and tally.needed_fairness > 20
+}
+
+test "they agree from any seed" (seed: Int) {
+  var tally = Tally {}
+  tally.compare_safety(seed)
+  tally.compare_temporal(seed)
+}

@@ -1,0 +1,139 @@
+// A slow checker to compare with. It calls nothing of the package's, and goes about it another way:
+// it lists every state, guesses every future, and looks for a fair strongly connected component.
+import graph { Graph }
+import interleave { Model }
+
+pub type Ltl =
+  | name(Text)
+  | negated(Ltl)
+  | both(Ltl, Ltl)
+  | either(Ltl, Ltl)
+  | implies(Ltl, Ltl)
+  | next(Ltl)
+  | always(Ltl)
+  | eventually(Ltl)
+  | until(Ltl, Ltl)
+  | release(Ltl, Ltl)
+
+pub fn Ltl.written(self) -> Text {
+  match self {
+    :name(name) => name
+    :negated(a) => "(not {a.written()})"
+    :both(a, b) => "({a.written()} and {b.written()})"
+    :either(a, b) => "({a.written()} or {b.written()})"
+    :implies(a, b) => "({a.written()} implies {b.written()})"
+    :next(a) => "(next {a.written()})"
+    :always(a) => "(always {a.written()})"
+    :eventually(a) => "(eventually {a.written()})"
+    :until(a, b) => "({a.written()} until {b.written()})"
+    :release(a, b) => "({a.written()} release {b.written()})"
+  }
+}
+
+// Every reachable state, with the initial ones first, and each one's moves as (machine, target).
+pub data Space<State: Key> {
+  states: Set<State>,
+  initial_count: Int,
+  moves: List<List<(Text, Int)>>,
+}
+
+pub fn explore<State: Key + Copy + Owned>(model: Model<State>) -> Space<State> {
+  var states = Set.of(model.initial), moves = List<List<(Text, Int)>>()
+  initial_count = states.size
+  while moves.size < states.size {
+    var row = List<(Text, Int)>()
+    for transition in model.transitions {
+      outcomes = transition.next(states.key_at(moves.size))
+      for state in outcomes {
+        states.add(state)
+        row.push((transition.machine, states.position(state) else panic("it was just added")))
+      }
+    }
+
+    moves.push(row)
+  }
+
+  Space { states, initial_count, moves }
+}
+
+// A formula read in one state. `guess` has a bit for each temporal operator, which stands for what
+// it depends on in the next state. `facts` has the same bits as this state settles them, and
+// `waiting` marks the operators whose value rests on something that hasn't happened yet.
+data Reading { guess: Int, operators: Int = 0, facts: Int = 0, waiting: Int = 0 }
+
+fn Reading.value(edit self, formula: Ltl, holds: fn(Str) -> Bool) -> Bool {
+  (a, b) = match formula {
+    :name(name) => return holds(name)
+    :negated(x) | :next(x) | :always(x) | :eventually(x) => (false, @value(x, holds))
+    :both(x, y) | :either(x, y) | :implies(x, y) | :until(x, y) | :release(x, y) =>
+      (@value(x, holds), @value(y, holds))
+  }
+
+  later = (@guess >> @operators) & 1 == 1
+  value = match formula {
+    :name(_) | :negated(_) => return not b
+    :both(_, _) => return a and b
+    :either(_, _) => return a or b
+    :implies(_, _) => return not a or b
+    :next(_) => later
+    :always(_) => b and later
+    :eventually(_) => b or later
+    :until(_, _) => b or (a and later)
+    :release(_, _) => b and (a or later)
+  }
+
+  is_next = formula is :next(_)
+  @facts |= Int(if is_next { b } else { value }) << @operators
+  @waiting |= Int(not is_next and value != b) << @operators
+  @operators += 1
+  value
+}
+
+// Whether the formula is true of every run that's weakly fair to these machines.
+pub fn is_true_of_runs<State: Key + Copy + Owned>(
+  model: Model<State>,
+  space: Space<State>,
+  formula: Ltl,
+  fair_to: [Text],
+) -> Bool {
+  var counted = Reading { guess: 0 }
+  _ = counted.value(formula, _ => false)
+  guesses = 1 << counted.operators
+
+  // A node is a state and a guess.
+  var readings = List<Reading>(), refuting = List<Int>()
+  for id in 0..space.states.size {
+    for guess in 0..guesses {
+      var reading = Reading { guess }
+      value =
+        reading.value(formula, name => model.propositions[name].holds(space.states.key_at(id)))
+      if id < space.initial_count and not value { refuting.push(readings.size) }
+      readings.push(reading)
+    }
+  }
+
+  var arcs = List.filled(readings.size, List<(Text, Int)>())
+  for id, moves in space.moves {
+    for (machine, target) in if moves.is_empty() { [("", id)] } else { copy moves } {
+      for node in target * guesses..(target + 1) * guesses {
+        arcs[id * guesses + readings[node].facts].push((machine, node))
+      }
+    }
+  }
+
+  whole = Graph.of_lists(arcs.map(row => row.map(arc => arc.1)))
+  is_reached = whole.reached(refuting)
+  not whole.strongly_connected_components().to_lists().any(nodes => {
+    if not is_reached[nodes[0]] { return false }
+    members = Set.of(nodes)
+    movers = nodes.flat_map(node => arcs[node].filter(arc => members.has(arc.1)).map(arc => arc.0))
+    not movers.is_empty()
+      and List
+        .filled_by(counted.operators, bit => 1 << bit)
+        .all(bit => nodes.any(node => readings[node].waiting & bit == 0))
+      and fair_to.all(
+        machine => movers.has(machine)
+          or nodes.any(node => space.moves[node / guesses].all(move => move.0 != machine))
+      )
+  })
+}
