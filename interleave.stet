@@ -3,6 +3,7 @@
 
 pub module
 
+import ./src/channel
 import ./src/liveness
 import ./src/model as models
 import ./src/property as properties
@@ -14,6 +15,7 @@ import ./src/verdict
 pub type Model<State> = models.Model<State>
 pub type Transition<State> = models.Transition<State>
 pub type Condition<State> = models.Condition<State>
+pub type Channel<Message: Owned> = channel.Channel<Message>
 pub type Property = properties.Property
 pub type Fairness = properties.Fairness
 pub type ModelError = models.ModelError
