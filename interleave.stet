@@ -14,6 +14,7 @@ import ./src/verdict
 
 pub type Model<State> = models.Model<State>
 pub type Transition<State> = models.Transition<State>
+pub type Footprint = models.Footprint
 pub type Condition<State> = models.Condition<State>
 pub type Channel<Message: Owned> = channel.Channel<Message>
 pub type Property = properties.Property

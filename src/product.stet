@@ -41,7 +41,7 @@ pub fn Product.new(
   }
 }
 
-fn transitions_of<State>(model: Model<State>, machine: Str) -> BitSet {
+fn transitions_of<State: Owned>(model: Model<State>, machine: Str) -> BitSet {
   var owned = BitSet.new()
   for index, transition in model.transitions {
     if transition.machine == machine { owned.add(index) }

@@ -20,7 +20,12 @@ pub type Goal = safety(Safety) | temporal(Formula, List<Text>)
 // A property that one bad state breaks.
 pub type Safety = in_every_state(Formula) | in_stuck_states(Formula)
 
-pub fn Safety.is_broken<State>(self, model: Model<State>, state: State, is_stuck: Bool) -> Bool {
+pub fn Safety.is_broken<State: Owned>(
+  self,
+  model: Model<State>,
+  state: State,
+  is_stuck: Bool,
+) -> Bool {
   match self {
     :in_every_state(required) => not models.is_true_in(model, state, required)
     :in_stuck_states(required) => is_stuck and not models.is_true_in(model, state, required)
@@ -28,7 +33,7 @@ pub fn Safety.is_broken<State>(self, model: Model<State>, state: State, is_stuck
 }
 
 // Validates the model, and looks up the names that the property uses.
-pub fn resolve<State>(model: Model<State>, property: Property) -> Goal fails ModelError {
+pub fn resolve<State: Owned>(model: Model<State>, property: Property) -> Goal fails ModelError {
   models.validate(model)
   match property {
     :no_deadlock => :safety(:in_stuck_states(parse(model, "false", :state)))
@@ -38,11 +43,13 @@ pub fn resolve<State>(model: Model<State>, property: Property) -> Goal fails Mod
   }
 }
 
-fn parse<State>(model: Model<State>, text: Str, subject: Subject) -> Formula fails ModelError {
+fn parse<State: Owned>(model: Model<State>, text: Str, subject: Subject) -> Formula
+    fails ModelError {
   formula.parse(text, model.propositions.keys(), subject) catch e { fail :bad_formula(e) }
 }
 
-fn fair_machines<State>(model: Model<State>, fairness: Fairness) -> List<Text> fails ModelError {
+fn fair_machines<State: Owned>(model: Model<State>, fairness: Fairness) -> List<Text>
+    fails ModelError {
   machines = Set.of(model.transitions.map(transition => transition.machine))
   match fairness {
     :unfair => []

@@ -58,7 +58,7 @@ pub fn find_flaw<State: Key + Copy + Owned>(
   if is_broken { none } else { :property_not_broken }
 }
 
-fn is_true_of<State>(
+fn is_true_of<State: Owned>(
   model: Model<State>,
   start: State,
   steps: [Step<State>],
@@ -88,24 +88,24 @@ fn state_after<State>(start: State, steps: [Step<State>], count: Size) -> read S
   if count == 0 { start } else { steps[count - 1].state }
 }
 
-fn can_take<State: Key>(model: Model<State>, from: State, step: Step<State>) -> Bool {
+fn can_take<State: Key + Owned>(model: Model<State>, from: State, step: Step<State>) -> Bool {
   model.transitions.any(transition => {
     transition.machine == step.machine
       and transition.name == step.transition
-      and transition.next(from).has(step.state)
+      and transition.outcomes(from).has(step.state)
   })
 }
 
-fn is_stuck<State>(model: Model<State>, state: State) -> Bool {
-  model.transitions.all(transition => transition.next(state).is_empty())
+fn is_stuck<State: Owned>(model: Model<State>, state: State) -> Bool {
+  model.transitions.all(transition => transition.outcomes(state).is_empty())
 }
 
-fn is_starved<State>(model: Model<State>, machine: Str, cycle: [Step<State>]) -> Bool {
+fn is_starved<State: Owned>(model: Model<State>, machine: Str, cycle: [Step<State>]) -> Bool {
   cycle.all(step => step.machine != machine and can_move(model, machine, step.state))
 }
 
-fn can_move<State>(model: Model<State>, machine: Str, state: State) -> Bool {
+fn can_move<State: Owned>(model: Model<State>, machine: Str, state: State) -> Bool {
   model.transitions.any(
-    transition => transition.machine == machine and not transition.next(state).is_empty()
+    transition => transition.machine == machine and not transition.outcomes(state).is_empty()
   )
 }

@@ -21,7 +21,7 @@ pub fn search<State: Key + Copy + Owned>(
   // that it has are still examined.
   var id = 0
   while id < seen.size() {
-    outcomes = model.transitions.map(transition => transition.next(seen.state(id)))
+    outcomes = model.transitions.map(transition => transition.outcomes(seen.state(id)))
     is_stuck = outcomes.all(states => states.is_empty())
     if safety.is_broken(model, seen.state(id), is_stuck) {
       return Report { verdict: :violated(path_to(model, seen, id)), states: seen.size() }

@@ -30,7 +30,7 @@ pub fn StateGraph.add(edit self, state: State) -> u32 fails OutOfBudget {
 pub fn StateGraph.expand(edit self, id: u32) fails OutOfBudget {
   if @states.note(id) is not none { return }
 
-  outcomes = @model.transitions.map(transition => transition.next(@state(id)))
+  outcomes = @model.transitions.map(transition => transition.outcomes(@state(id)))
   start = @moves.size
   for transition, states in outcomes {
     for state in states {

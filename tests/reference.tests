@@ -43,8 +43,9 @@ pub fn explore<State: Key + Copy + Owned>(model: Model<State>) -> Space<State> {
   while moves.size < states.size {
     var row = List<(Text, Int)>()
     for transition in model.transitions {
-      outcomes = transition.next(states.key_at(moves.size))
-      for state in outcomes {
+      from = copy states.key_at(moves.size)
+      if transition.guards.any(guard => not guard.holds(from)) { continue }
+      for state in transition.next(from) {
         states.add(state)
         row.push((transition.machine, states.position(state) else panic("it was just added")))
       }

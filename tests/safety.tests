@@ -1,4 +1,4 @@
-import interleave { Counterexample, Model, Property, Step, check }
+import interleave { Condition, Counterexample, Footprint, Model, Property, Step, check }
 import ./counters { endless, jumps }
 
 test "a system that can always move has no deadlock" {
@@ -70,4 +70,27 @@ test "a proposition's name has to be a word that isn't an operator" {
   var model = jumps([])
   model.propositions[name] = model.propositions["at0"]
   expect check(model, :no_deadlock, 100) fails :bad_proposition_name(_)
+}
+
+test "a transition waits for all of its guards" {
+  var model = endless()
+  model.transitions[0].guards = [model.propositions["at0"]]
+  expect check(model, :stops_only_when("at1"), 100).verdict is :holds
+  model.transitions[0].guards.push(model.propositions["at1"])
+  expect check(model, :stops_only_when("at0"), 100).verdict is :holds
+}
+
+test "a declaration can only name the model's variables" {
+  var model = Model { ..endless(), variables: ["count"] }
+  typo: List<Text> = ["count", "cuont"]
+  match each(0..6) {
+    0 => model.transitions[0].touches = Footprint { reads: typo }
+    1 => model.transitions[0].touches = Footprint { writes: typo }
+    2 => model.transitions[0].touches = Footprint { sends: typo }
+    3 => model.transitions[0].touches = Footprint { receives: typo }
+    4 => model.transitions[0].guards.push(Condition { ..model.propositions["at0"], reads: typo })
+    else => model.propositions["at0"].reads = typo
+  }
+
+  expect check(model, :no_deadlock, 100) fails :unknown_variable("cuont")
 }
