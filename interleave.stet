@@ -7,6 +7,7 @@ import ./src/channel
 import ./src/liveness
 import ./src/model as models
 import ./src/property as properties
+import ./src/reduction { Reducer }
 import ./src/replay as replays
 import ./src/safety
 import ./src/store
@@ -29,14 +30,19 @@ pub type Step<State> = verdict.Step<State>
 pub type Flaw = replays.Flaw
 
 // Searches the model for a run that breaks the property, storing at most `budget` states.
+// With `reduce`, it trusts the model's declarations and skips orders that can't matter.
 pub fn check<State: Key + Copy + Owned>(
   model: Model<State>,
   property: Property,
   budget: Budget,
+  reduce: Bool = true,
 ) -> Report<State> fails ModelError {
   goal = properties.resolve(model, property)
   report = match goal {
-    :safety(required) => safety.search(model, required, budget)
+    :safety(required) => {
+      reducer = if reduce { some(Reducer.new(model, required.observed())) } else { none }
+      safety.search(model, required, reducer, budget)
+    }
     :temporal(required, fair_to) => liveness.search(model, required, fair_to, budget)
   }
 

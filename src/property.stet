@@ -32,6 +32,15 @@ pub fn Safety.is_broken<State: Owned>(
   }
 }
 
+// The propositions whose changes the reduction has to keep in order. A stuck state is reached in
+// every order or in none, so what's asked of it doesn't count.
+pub fn Safety.observed(self) -> List<Size> {
+  match self {
+    :in_every_state(required) => required.propositions()
+    :in_stuck_states(_) => []
+  }
+}
+
 // Validates the model, and looks up the names that the property uses.
 pub fn resolve<State: Owned>(model: Model<State>, property: Property) -> Goal fails ModelError {
   models.validate(model)

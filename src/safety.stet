@@ -1,6 +1,8 @@
-// Searches breadth first for a bad state, so the path to one is as short as can be.
+// Searches breadth first for a bad state, so without reduction the path to one is as short as can
+// be.
 import ./model { Model }
 import ./property { Safety }
+import ./reduction { Reducer }
 import ./store { Budget, Store }
 import ./verdict { Counterexample, Report, Step }
 
@@ -10,6 +12,7 @@ data Arrival { from: u32, transition: u32 }
 pub fn search<State: Key + Copy + Owned>(
   model: Model<State>,
   safety: Safety,
+  reducer: Reducer?,
   budget: Budget,
 ) -> Report<State> {
   var seen = Store<State, Arrival?>.new(budget), is_complete = true
@@ -27,7 +30,16 @@ pub fn search<State: Key + Copy + Owned>(
       return Report { verdict: :violated(path_to(model, seen, id)), states: seen.size() }
     }
 
+    // Stuck states are all found whatever is put off. For an invariant, some successor has to be
+    // still in the queue, so that following those ends in a state that puts nothing off.
+    chosen = reducer?.choose(model, seen.state(id), outcomes, transitions => {
+      safety is :in_stuck_states(_) or transitions.any(transition => {
+        outcomes[transition].any(state => not (seen.find(state) is some(found) and found <= id))
+      })
+    })
+
     for transition, states in outcomes {
+      if chosen is some(transitions) and not transitions.has(transition) { continue }
       arrival = Arrival { from: u32(id), transition: u32(transition) }
       for state in states {
         if seen.add(state, arrival) is none { is_complete = false }

@@ -18,6 +18,8 @@ pub fn Store.state(self, id: Int) -> read State { @notes.key_at(id) }
 
 pub fn Store.note(self, id: Int) -> edit Note { @notes.value_at(id) }
 
+pub fn Store.find(self, state: State) -> Int? { @notes.position(state) }
+
 // Returns a state's number, which counts up from 0. If the state is new, it's stored with the note,
 // or the result is none if the budget has no room for it.
 pub fn Store.add(edit self, state: State, take note: Note) -> Int? {

@@ -1,22 +1,27 @@
-// Compares the package with the reference checker, on random systems.
+// Compares the package with the reference checker, on random systems, with reduction on and off.
 import interleave { Fairness, Model, Property, check }
 import random
 import ./reference
 import ./worlds { World }
 
 // What a batch of comparisons covered.
-data Tally { held: Int = 0, violated: Int = 0, needed_fairness: Int = 0 }
+data Tally { held: Int = 0, violated: Int = 0, needed_fairness: Int = 0, reduced: Int = 0 }
 
 fn Tally.compare(edit self, model: Model<World>, property: Property, should_hold: Bool) {
-  report = check(model, property, 1_000_000)
-  expect if should_hold { report.verdict is :holds } else { report.verdict is :violated(_) }
-  if should_hold { @held += 1 } else { @violated += 1 }
+  sizes = [false, true].map(reduce => {
+    report = check(model, property, 1_000_000, reduce)
+    expect if should_hold { report.verdict is :holds } else { report.verdict is :violated(_) }
 
-  // A tight budget may leave the question open, but can't change the answer.
-  budget = report.states / 2
-  tight = check(model, property, budget)
-  expect tight.states <= budget
-  expect tight.verdict is :out_of_budget or (tight.verdict is :violated(_) and not should_hold)
+    // A tight budget may leave the question open, but can't change the answer.
+    budget = report.states / 2
+    tight = check(model, property, budget, reduce)
+    expect tight.states <= budget
+    expect tight.verdict is :out_of_budget or (tight.verdict is :violated(_) and not should_hold)
+    report.states
+  })
+
+  if should_hold { @held += 1 } else { @violated += 1 }
+  if should_hold and sizes[1] < sizes[0] { @reduced += 1 }
 }
 
 fn Tally.compare_safety(edit self, seed: Int) {
@@ -58,8 +63,8 @@ fn Tally.compare_temporal(edit self, seed: Int) {
 test "safety verdicts agree with the reference" {
   set_time_limit(120s)
   var tally = Tally {}
-  for seed in 0..500 { tally.compare_safety(seed) }
-  expect tally.held > 200 and tally.violated > 200
+  for seed in 0..3000 { tally.compare_safety(seed) }
+  expect tally.held > 2000 and tally.violated > 2000 and tally.reduced > 2000
 }
 
 test "temporal verdicts agree with the reference" {
