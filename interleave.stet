@@ -7,7 +7,7 @@ import ./src/channel
 import ./src/liveness
 import ./src/model as models
 import ./src/property as properties
-import ./src/reduction { Reducer }
+import ./src/reduction as reductions { Reducer }
 import ./src/replay as replays
 import ./src/safety
 import ./src/store
@@ -24,13 +24,15 @@ pub type ModelError = models.ModelError
 pub type Budget = store.Budget
 pub type Report<State> = verdict.Report<State>
 pub type Verdict<State> = verdict.Verdict<State>
+pub type Reduction = verdict.Reduction
 pub type Counterexample<State> = verdict.Counterexample<State>
 pub type Ending<State> = verdict.Ending<State>
 pub type Step<State> = verdict.Step<State>
 pub type Flaw = replays.Flaw
 
 // Searches the model for a run that breaks the property, storing at most `budget` states.
-// With `reduce`, it trusts the model's declarations and skips orders that can't matter.
+// With `reduce`, it trusts the model's declarations and skips orders that can't matter,
+// unless that would be unsound for this property.
 pub fn check<State: Key + Copy + Owned>(
   model: Model<State>,
   property: Property,
@@ -38,19 +40,18 @@ pub fn check<State: Key + Copy + Owned>(
   reduce: Bool = true,
 ) -> Report<State> fails ModelError {
   goal = properties.resolve(model, property)
-  report = match goal {
-    :safety(required) => {
-      reducer = if reduce { some(Reducer.new(model, required.observed())) } else { none }
-      safety.search(model, required, reducer, budget)
-    }
-    :temporal(required, fair_to) => liveness.search(model, required, fair_to, budget)
+  reduction = goal.reduction(reduce)
+  reducer = if reduction is :on { some(Reducer.new(model, goal.observed())) } else { none }
+  found = match goal {
+    :safety(required) => safety.search(model, required, reducer, budget)
+    :temporal(required, fair_to) => liveness.search(model, required, fair_to, reducer, budget)
   }
 
-  if report.verdict is :violated(run) and replays.find_flaw(model, goal, run) is some(flaw) {
+  if found.verdict is :violated(run) and replays.find_flaw(model, goal, run) is some(flaw) {
     panic("the search found a false counterexample: {flaw}")
   }
 
-  report
+  Report { verdict: found.verdict, states: found.states, reduction }
 }
 
 // Runs a counterexample through the model's functions, and fails unless it breaks the property.

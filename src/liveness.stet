@@ -3,18 +3,20 @@ import ./formula { Formula }
 import ./model { Model }
 import ./nested_search { Vertex }
 import ./product { Arc, Product }
+import ./reduction { Reducer }
 import ./store { Budget, OutOfBudget }
-import ./verdict { Counterexample, Report, Step, Verdict }
+import ./verdict { Counterexample, Finding, Step, Verdict }
 
 pub fn search<State: Key + Copy + Owned>(
   model: Model<State>,
   required: Formula,
   fair_to: [Text],
+  take reducer: Reducer?,
   budget: Budget,
-) -> Report<State> {
-  var runs = Product.new(model, :negation(required), fair_to, budget)
+) -> Finding<State> {
+  var runs = Product.new(model, :negation(required), fair_to, reducer, budget)
   outcome = decide(model, edit runs) catch OutOfBudget(_) { :out_of_budget }
-  Report { verdict: outcome, states: runs.state_count() }
+  Finding { verdict: outcome, states: runs.state_count() }
 }
 
 fn decide<State: Key + Copy + Owned>(

@@ -5,6 +5,7 @@ import ./automaton as automata { Automaton, Edge }
 import ./formula { Formula }
 import ./model { Model }
 import ./nested_search { Vertex }
+import ./reduction { Reducer }
 import ./state_graph { Move, StateGraph }
 import ./store { Budget, OutOfBudget, Store }
 
@@ -30,11 +31,12 @@ pub fn Product.new(
   model: Model<State>,
   accepted: Formula,
   fair_to: [Text],
+  take reducer: Reducer?,
   budget: Budget,
 ) -> Product<State> {
   Product {
     model,
-    graph: StateGraph.new(model, budget),
+    graph: StateGraph.new(model, reducer, budget),
     automaton: Automaton.new(accepted, budget),
     fair_to: fair_to.map(machine => transitions_of(model, machine)),
     nodes: Store.new(budget),

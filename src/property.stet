@@ -1,6 +1,7 @@
 // The questions that a user can ask of a model.
 import ./formula { Formula, Subject }
 import ./model as models { Model, ModelError }
+import ./verdict { Reduction }
 
 // Each text is a formula over the model's propositions.
 // - `no_deadlock`: in every reachable state, some machine can move.
@@ -34,10 +35,22 @@ pub fn Safety.is_broken<State: Owned>(
 
 // The propositions whose changes the reduction has to keep in order. A stuck state is reached in
 // every order or in none, so what's asked of it doesn't count.
-pub fn Safety.observed(self) -> List<Size> {
+pub fn Goal.observed(self) -> List<Size> {
   match self {
-    :in_every_state(required) => required.propositions()
-    :in_stuck_states(_) => []
+    :safety(:in_every_state(required)) | :temporal(required, _) => required.propositions()
+    :safety(:in_stuck_states(_)) => []
+  }
+}
+
+// Reduction keeps the order in which propositions change, but not the number of steps between the
+// changes, which `next` can see. Nor does it keep which machines are enabled along the way, so the
+// run that it keeps in place of a fair one may be unfair.
+pub fn Goal.reduction(self, is_requested: Bool) -> Reduction {
+  match self {
+    _ if not is_requested => :off_by_request
+    :temporal(_, fair_to) if not fair_to.is_empty() => :off_for_fairness
+    :temporal(required, _) if required.uses_next() => :off_for_next
+    :temporal(_, _) | :safety(_) => :on
   }
 }
 

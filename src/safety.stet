@@ -4,7 +4,7 @@ import ./model { Model }
 import ./property { Safety }
 import ./reduction { Reducer }
 import ./store { Budget, Store }
-import ./verdict { Counterexample, Report, Step }
+import ./verdict { Counterexample, Finding, Step }
 
 // How a state was first reached. An initial state has none.
 data Arrival { from: u32, transition: u32 }
@@ -14,7 +14,7 @@ pub fn search<State: Key + Copy + Owned>(
   safety: Safety,
   reducer: Reducer?,
   budget: Budget,
-) -> Report<State> {
+) -> Finding<State> {
   var seen = Store<State, Arrival?>.new(budget), is_complete = true
   for state in model.initial {
     if seen.add(state, none) is none { is_complete = false }
@@ -27,7 +27,7 @@ pub fn search<State: Key + Copy + Owned>(
     outcomes = model.transitions.map(transition => transition.outcomes(seen.state(id)))
     is_stuck = outcomes.all(states => states.is_empty())
     if safety.is_broken(model, seen.state(id), is_stuck) {
-      return Report { verdict: :violated(path_to(model, seen, id)), states: seen.size() }
+      return Finding { verdict: :violated(path_to(model, seen, id)), states: seen.size() }
     }
 
     // Stuck states are all found whatever is put off. For an invariant, some successor has to be
@@ -49,7 +49,7 @@ pub fn search<State: Key + Copy + Owned>(
     id += 1
   }
 
-  Report { verdict: if is_complete { :holds } else { :out_of_budget }, states: seen.size() }
+  Finding { verdict: if is_complete { :holds } else { :out_of_budget }, states: seen.size() }
 }
 
 fn path_to<State: Key + Copy + Owned>(

@@ -19,5 +19,11 @@ pub data Counterexample<State> {
 // `holds` is only given after a complete search. `out_of_budget` says nothing about the property.
 pub type Verdict<State> = holds | violated(Counterexample<State>) | out_of_budget
 
+// What a search found, and how many of the model's states it stored.
+pub data Finding<State> { verdict: Verdict<State>, states: Size }
+
+// Whether a search used partial-order reduction, or else why not.
+pub type Reduction = on | off_by_request | off_for_next | off_for_fairness
+
 // `states` is how many of the model's states were stored.
-pub data Report<State> { verdict: Verdict<State>, states: Size }
+pub data Report<State> { verdict: Verdict<State>, states: Size, reduction: Reduction }

@@ -70,8 +70,39 @@ test "safety verdicts agree with the reference" {
 test "temporal verdicts agree with the reference" {
   set_time_limit(120s)
   var tally = Tally {}
-  for seed in 0..1000 { tally.compare_temporal(seed) }
-  expect tally.held > 200 and tally.violated > 200 and tally.needed_fairness > 20
+  for seed in 0..4000 { tally.compare_temporal(seed) }
+  expect tally.held > 2000 and tally.violated > 2000
+  expect tally.needed_fairness > 100 and tally.reduced > 200
+}
+
+// Many random formulas are settled by the first state. These need the whole graph.
+test "common temporal properties keep their verdicts under reduction" {
+  set_time_limit(120s)
+  texts = [
+    "always not p",
+    "eventually p",
+    "always eventually p",
+    "eventually always p",
+    "always (p implies eventually q)",
+    "always (p implies p until q)",
+    "always eventually p implies always eventually q",
+  ]
+
+  var tally = Tally {}
+  for seed in 0..1500 {
+    var rng = random.new(seed)
+    model = worlds.random_model(edit rng)
+    for text in texts {
+      property = Property.temporal(text, :unfair)
+      tally.compare(
+        model,
+        property,
+        check(model, property, 1_000_000, reduce: false).verdict is :holds,
+      )
+    }
+  }
+
+  expect tally.reduced > 500 and tally.violated > 2000
 }
 
 test "they agree from any seed" (seed: Int) {

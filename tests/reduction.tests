@@ -1,4 +1,4 @@
-import interleave { Condition, Footprint, Model, Transition, check }
+import interleave { Condition, Fairness, Footprint, Model, Property, Transition, check }
 
 // Each machine has a counter of its own.
 type Counters = List<Int>
@@ -61,4 +61,27 @@ test "the steps that an invariant can see are run in every order" {
 test "a machine that spins out of sight doesn't hide another's steps" {
   model = independent([spin(_, 0, each(1..=3)), count_to(_, 1, 3)])
   expect check(model, :invariant("not done1"), 10_000).verdict is :violated(_)
+  expect check(model, :temporal("always not done1", :unfair), 10_000).verdict is :violated(_)
+  expect check(model, :temporal("eventually done1", :unfair), 10_000).verdict is :violated(_)
+}
+
+test "a temporal search is reduced too" {
+  property = Property.temporal("eventually always done0", :unfair)
+  full = check(climbers(5), property, 10_000, reduce: false)
+  expect full.verdict is :holds and full.states == 1024 and full.reduction is :off_by_request
+  reduced = check(climbers(5), property, 10_000)
+  expect reduced.verdict is :holds and reduced.states == 16 and reduced.reduction is :on
+}
+
+// A reduced search would take machine 0's three steps first.
+test "reduction is off for a formula that counts steps" {
+  report = check(climbers(2), :temporal("next next next not done1", :unfair), 10_000)
+  expect report.verdict is :violated(_) and report.reduction is :off_for_next
+}
+
+test "reduction is off under fairness" {
+  model = independent([spin(_, 0, 2), count_to(_, 1, 3)])
+  report =
+    check(model, :temporal("eventually done1", each(Fairness.weak, :weak_for(["m1"]))), 10_000)
+  expect report.verdict is :holds and report.reduction is :off_for_fairness
 }
