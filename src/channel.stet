@@ -34,3 +34,7 @@ pub fn Channel.receive(edit self) -> Message? {
 
   if @messages.is_empty() { none } else { @messages.remove(0) }
 }
+
+Channel<Message: Owned + Shown> is Shown {
+  fn text(self) -> Text { "{@messages}" }
+}

@@ -23,7 +23,39 @@ pub type Verdict<State> = holds | violated(Counterexample<State>) | out_of_budge
 pub data Finding<State> { verdict: Verdict<State>, states: Size }
 
 // Whether a search used partial-order reduction, or else why not.
-pub type Reduction = on | off_by_request | off_for_next | off_for_fairness
+pub table Reduction | description: Str {
+  on                | "with reduction"
+  off_by_request    | "without reduction"
+  off_for_next      | "without reduction, because the formula uses next"
+  off_for_fairness  | "without reduction, because of fairness"
+}
 
 // `states` is how many of the model's states were stored.
 pub data Report<State> { verdict: Verdict<State>, states: Size, reduction: Reduction }
+
+Report<State: Shown> is Shown {
+  fn text(self) -> Text {
+    extent = "{@states.with_noun("state", "states")}, {@reduction.description}"
+    match @verdict {
+      :holds => "holds ({extent})"
+      :violated(run) => "violated ({extent})\n{run}"
+      :out_of_budget => "unknown, as the budget ran out ({extent})"
+    }
+  }
+}
+
+Counterexample<State: Shown> is Shown {
+  fn text(self) -> Text {
+    ending = match @ending {
+      :bad_state => ""
+      :stuck => "\n  and then no machine can move"
+      :repeats(cycle) => "\n  and then again and again:{lines(cycle)}"
+    }
+
+    "  start: {@start}{lines(@path)}{ending}"
+  }
+}
+
+fn lines<State: Shown>(steps: [Step<State>]) -> Text {
+  steps.map(step => "\n  {step.machine} {step.transition}: {step.state}").join("")
+}
