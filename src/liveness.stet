@@ -30,12 +30,29 @@ fn decide<State: Key + Copy + Owned>(
   // The search's own path wanders, so shorter ones are found among the nodes that it explored.
   (root, path) = shortest_path(edit runs, roots, seed)
   (_, cycle) = shortest_path(edit runs, [seed], seed)
-  loop_steps = steps_of(model, runs, cycle)
-  :violated(Counterexample {
-    start: runs.state_at(root),
-    path: steps_of(model, runs, path),
-    ending: if loop_steps.is_empty() { :stuck } else { :repeats(loop_steps) },
-  })
+  :violated(run_of(runs.state_at(root), steps_of(model, runs, path), steps_of(model, runs, cycle)))
+}
+
+// The automaton may need a lap or two of the model's loop before it repeats too. So for as long as
+// the path's last step is also the loop's, the loop is made to begin a step sooner.
+fn run_of<State: Key + Copy + Owned>(
+  start: State,
+  take path: List<Step<State>>,
+  take cycle: List<Step<State>>,
+) -> Counterexample<State> {
+  if cycle.is_empty() { return Counterexample { start, path, ending: :stuck } }
+
+  // The loop begins at this index of `cycle`.
+  var entry = 0
+  while path.last() is some(step) {
+    last = (entry - 1).floor_mod(cycle.size)
+    source = if path.size > 1 { path[path.size - 2].state } else { start }
+    if step != cycle[last] or source != cycle[(last - 1).floor_mod(cycle.size)].state { break }
+    _ = path.pop()
+    entry = last
+  }
+
+  Counterexample { start, path, ending: :repeats(cycle[entry..] + cycle[..entry]) }
 }
 
 // Returns the start that it chose, and the one or more arcs that lead from there to the goal.

@@ -53,3 +53,11 @@ test "no budget is so small that a violation passes for a success" {
   verdict = check(ring(), :temporal("eventually always at1", :unfair), each(0..20)).verdict
   expect verdict is :out_of_budget | :violated(_)
 }
+
+test "a counterexample's path stops where its loop begins" {
+  expect verdict_of(ring(), each("always not at3", "next next next next next at0"))
+      is :violated(run)
+    and run.path.map(step => step.state) == [1]
+    and run.ending is :repeats(steps)
+    and steps.map(step => step.state) == [2, 3, 1]
+}

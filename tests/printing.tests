@@ -20,10 +20,9 @@ test "a counterexample has a line for each step, and says how it ends" {
   expect printed(jumps([("a", 0, 1), ("b", 1, 0)]), :temporal("eventually at2", :unfair)) == """
     violated (2 states, with reduction)
       start: 0
-      a 0 to 1: 1
       and then again and again:
-      b 1 to 0: 0
       a 0 to 1: 1
+      b 1 to 0: 0
     """
 }
 
