@@ -118,6 +118,7 @@ fn Automaton.without_implied(self, owed: [Size]) -> List<Size> {
   )
 }
 
+// allow(may-not-terminate): A term's parts come before it, and the parser limits their depth.
 fn Automaton.choices(self, id: Size, letter: [Size]) -> List<Choice> fails OutOfBudget {
   match @terms.key_at(id) {
     :literal(index, wanted) => if letter.has(index) == wanted { [Choice {}] } else { [] }

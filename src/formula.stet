@@ -62,7 +62,7 @@ pub fn parse(text: Str, names: [Text], subject: Subject) -> Formula fails scan.P
 type Parser { input: scan.Scanner, names: [Text], subject: Subject }
 
 fn Parser.implication(edit self) -> Formula {
-  max_depth 1000
+  max_depth 500
 
   premise = @disjunction()
   if @eat("implies") { :any([:negation(premise), @implication()]) } else { premise }
@@ -81,7 +81,7 @@ fn Parser.conjunction(edit self) -> Formula {
 }
 
 fn Parser.until_or_release(edit self) -> Formula {
-  max_depth 1000
+  max_depth 500
 
   left = @prefixed()
   if @eat_temporal("until") { return :until(left, @until_or_release()) }
@@ -93,7 +93,7 @@ fn Parser.until_or_release(edit self) -> Formula {
 }
 
 fn Parser.prefixed(edit self) -> Formula {
-  max_depth 1000
+  max_depth 500
 
   if @eat("not") { return :negation(@prefixed()) }
   if @eat_temporal("next") { return :next(@prefixed()) }

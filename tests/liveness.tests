@@ -61,3 +61,8 @@ test "a counterexample's path stops where its loop begins" {
     and run.ending is :repeats(steps)
     and steps.map(step => step.state) == [2, 3, 1]
 }
+
+test "a formula that's nearly as deep as the parser allows can be checked" {
+  text = each("always ", "eventually ", "next ", "at1 until ", "at1 release ").repeat(450) + "at5"
+  expect check(ring(), :temporal(text, :weak), 100_000).verdict is :violated(_)
+}
