@@ -39,6 +39,10 @@ pub fn check<State: Key + Copy + Owned>(
   budget: Budget,
   reduce: Bool = true,
 ) -> Report<State> fails ModelError {
+  claim if succeeds and result.verdict is :violated(run) {
+    replays.find_flaw(model, properties.resolve(model, property), run) is none
+  }
+
   goal = properties.resolve(model, property)
   reduction = goal.reduction(reduce)
   reducer = if reduction is :on { some(Reducer.new(model, goal.observed())) } else { none }

@@ -31,6 +31,22 @@ pub fn find_flaw<State: Key + Copy + Owned>(
   goal: Goal,
   run: Counterexample<State>,
 ) -> Flaw? {
+  spec all_steps = if run.ending is :repeats(cycle) { run.path + cycle } else { run.path }
+
+  claim if result is none {
+    model.initial.has(run.start) and is_walk(model, run.start, all_steps)
+  }
+
+  claim if result is none and run.ending is :repeats(cycle) {
+    cycle.size > 0
+      and state_after(run.start, all_steps, all_steps.size)
+        == state_after(run.start, all_steps, run.path.size)
+  }
+
+  claim if result is none and run.ending is :repeats(cycle) and goal is :temporal(_, fair_to) {
+    every machine in fair_to { has_its_turn(model, machine, cycle) }
+  }
+
   if not model.initial.has(run.start) { return :not_initial }
 
   steps = if run.ending is :repeats(cycle) { run.path + cycle } else { copy run.path }
@@ -76,6 +92,8 @@ fn first_impossible<State: Key + Copy + Owned>(
   start: State,
   steps: [Step<State>],
 ) -> Size? {
+  claim (result is none) == is_walk(model, start, steps)
+
   for index, step in steps {
     if not can_take(model, state_after(start, steps, index), step) { return index }
   }
@@ -108,4 +126,35 @@ fn can_move<State: Owned>(model: Model<State>, machine: Str, state: State) -> Bo
   model.transitions.any(
     transition => transition.machine == machine and not transition.outcomes(state).is_empty()
   )
+}
+
+// The claims above are written in terms of these definitions.
+
+// Each step is an outcome that the transition it names has in the state before.
+spec fn is_walk<State: Key + Owned>(
+  model: Model<State>,
+  start: State,
+  steps: [Step<State>],
+) -> Bool {
+  every index, step in steps {
+    any transition in model.transitions {
+      transition.machine == step.machine
+        and transition.name == step.transition
+        and transition.outcomes(if index == 0 { start } else { steps[index - 1].state })
+          .has(step.state)
+    }
+  }
+}
+
+// Somewhere in the loop, the machine moves or has no move to make.
+spec fn has_its_turn<State: Owned>(
+  model: Model<State>,
+  machine: Str,
+  cycle: [Step<State>],
+) -> Bool {
+  any step in cycle {
+    step.machine == machine or every transition in model.transitions {
+      transition.machine != machine or transition.outcomes(step.state).is_empty()
+    }
+  }
 }
