@@ -39,6 +39,12 @@ pub fn check<State: Key + Copy + Owned>(
   budget: Budget,
   reduce: Bool = true,
 ) -> Report<State> fails ModelError {
+  // Without reduction, a success means that no run reaches a bad state.
+  claim if succeeds and result.verdict is :holds and not reduce {
+    if properties.resolve(model, property) is :safety(required) { safety.is_safe(model, required) }
+  }
+
+  // This one is true because it's checked below, on every call.
   claim if succeeds and result.verdict is :violated(run) {
     replays.find_flaw(model, properties.resolve(model, property), run) is none
   }

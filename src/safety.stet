@@ -3,7 +3,7 @@
 import ./model { Model }
 import ./property { Safety }
 import ./reduction { Reducer }
-import ./store { Budget, Store }
+import ./store { Budget, Store, begins_with, has_all }
 import ./verdict { Counterexample, Finding, Step }
 
 // How a state was first reached. An initial state has none.
@@ -15,20 +15,30 @@ pub fn search<State: Key + Copy + Owned>(
   reducer: Reducer?,
   budget: Budget,
 ) -> Finding<State> {
-  var seen = Store<State, Arrival?>.new(budget), is_complete = true
-  for state in model.initial {
-    if seen.add(state, none) is none { is_complete = false }
-  }
+  claim result.states <= budget
+  claim if result.verdict is :holds and reducer is none { is_safe(model, safety) }
+
+  var seen = Store<State, Arrival?>.new(budget)
+  var is_complete = seen.add_all(model.initial, none)
 
   // States are numbered as they're met, so the store is also the queue. When it's full, the states
   // that it has are still examined.
   var id = 0
   while id < seen.size() {
+    invariant 0 <= id <= seen.size() and seen.budget == budget
+    invariant if is_complete and reducer is none {
+      has_all(seen.states(), model.initial)
+        and every at in 0..id { is_covered(model, safety, seen.states()[at], seen.states()) }
+    }
+
     outcomes = model.transitions.map(transition => transition.outcomes(seen.state(id)))
     is_stuck = outcomes.all(states => states.is_empty())
     if safety.is_broken(model, seen.state(id), is_stuck) {
       return Finding { verdict: :violated(path_to(model, seen, id)), states: seen.size() }
     }
+
+    prove is_stuck
+      == every transition in model.transitions { transition.outcomes(seen.states()[id]).is_empty() }
 
     // Stuck states are all found whatever is put off. For an invariant, some successor has to be
     // still in the queue, so that following those ends in a state that puts nothing off.
@@ -38,18 +48,40 @@ pub fn search<State: Key + Copy + Owned>(
       })
     })
 
-    for transition, states in outcomes {
-      if chosen is some(transitions) and not transitions.has(transition) { continue }
-      arrival = Arrival { from: u32(id), transition: u32(transition) }
-      for state in states {
-        if seen.add(state, arrival) is none { is_complete = false }
-      }
-    }
-
+    if not add_successors(edit seen, id, outcomes, chosen) { is_complete = false }
     id += 1
   }
 
+  proof if is_complete and reducer is none { exhaustion_is_proof(model, safety, seen.states()) }
   Finding { verdict: if is_complete { :holds } else { :out_of_budget }, states: seen.size() }
+}
+
+// Stores the outcomes of the chosen transitions, or of them all. Returns whether they all fit.
+fn add_successors<State: Key + Copy + Owned>(
+  edit seen: Store<State, Arrival?>,
+  from: Int,
+  outcomes: [List<State>],
+  chosen: List<Size>?,
+) -> Bool {
+  claim if result and chosen is none {
+    every states in outcomes { has_all(seen.states(), states) }
+  }
+
+  claim begins_with(seen.states(), (old seen).states()) and seen.budget == old seen.budget
+
+  var is_complete = true
+  for transition, states in outcomes {
+    invariant begins_with(seen.states(), (old seen).states()) and seen.budget == old seen.budget
+    invariant if is_complete and chosen is none {
+      every at in 0..transition { has_all(seen.states(), outcomes[at]) }
+    }
+
+    if chosen is some(transitions) and not transitions.has(transition) { continue }
+    arrival = Arrival { from: u32(from), transition: u32(transition) }
+    if not seen.add_all(states, arrival) { is_complete = false }
+  }
+
+  is_complete
 }
 
 fn path_to<State: Key + Copy + Owned>(
@@ -71,4 +103,66 @@ fn path_to<State: Key + Copy + Owned>(
 
   path.reverse()
   Counterexample { start: seen.state(id), path }
+}
+
+// The claims above are written in terms of these definitions.
+
+// No run of the model, however long, reaches a bad state.
+pub spec fn is_safe<State: Key + Owned>(model: Model<State>, safety: Safety) -> Bool {
+  every run: [State] {
+    if is_run(model, run) {
+      every state in run { not is_bad(model, safety, state) }
+    }
+  }
+}
+
+spec fn is_run<State: Key + Owned>(model: Model<State>, run: [State]) -> Bool {
+  (run.size == 0 or model.initial.has(run[0])) and every at in 1..run.size {
+    any transition in model.transitions { transition.outcomes(run[at - 1]).has(run[at]) }
+  }
+}
+
+spec fn is_bad<State: Owned>(model: Model<State>, safety: Safety, state: State) -> Bool {
+  is_stuck = every transition in model.transitions { transition.outcomes(state).is_empty() }
+  safety.is_broken(model, state, is_stuck)
+}
+
+// The state is good, and all of its successors are among `states`.
+spec fn is_covered<State: Key + Owned>(
+  model: Model<State>,
+  safety: Safety,
+  state: State,
+  states: [State],
+) -> Bool {
+  not is_bad(model, safety, state)
+    and every transition in model.transitions { has_all(states, transition.outcomes(state)) }
+}
+
+proof fn exhaustion_is_proof<State: Key + Owned>(
+  model: Model<State>,
+  safety: Safety,
+  states: [State],
+) {
+  require has_all(states, model.initial),
+    every state in states { is_covered(model, safety, state, states) }
+  claim is_safe(model, safety)
+
+  prove every run: [State] {
+    if is_run(model, run) { has_all(states, run) }
+  } by {
+    stays_inside(model, safety, states, run)
+  }
+}
+
+proof fn stays_inside<State: Key + Owned>(
+  model: Model<State>,
+  safety: Safety,
+  states: [State],
+  run: [State],
+) {
+  require has_all(states, model.initial),
+    every state in states { is_covered(model, safety, state, states) }
+  claim if is_run(model, run) { has_all(states, run) }
+
+  if run.size > 1 { stays_inside(model, safety, states, run[..run.size - 1]) }
 }
