@@ -39,6 +39,8 @@ pub fn check<State: Key + Copy + Owned>(
   budget: Budget,
   reduce: Bool = true,
 ) -> Report<State> fails ModelError {
+  claim if succeeds { result.states <= budget }
+
   // Without reduction, a success means that no run reaches a bad state.
   claim if succeeds and result.verdict is :holds and not reduce {
     if properties.resolve(model, property) is :safety(required) { safety.is_safe(model, required) }

@@ -115,6 +115,12 @@ fn Product.goal_count(self) -> Size { @automaton.goal_count() + @fair_to.size }
 
 // Counts off the next goals that one arc meets. A new round starts if the last was complete.
 fn advance(goals_met: Size, goal_count: Size, meets: fn(Size) -> Bool) -> Size {
+  spec first = if goals_met < goal_count { goals_met } else { 0 }
+
+  // No goal is skipped, and none that's met is left waiting.
+  claim first <= result <= goal_count and every goal in first..result { meets(goal) }
+  claim result == goal_count or not meets(result)
+
   var goal: Size = if goals_met < goal_count { goals_met } else { 0 }
   while goal < goal_count and meets(goal) { goal += 1 }
   goal

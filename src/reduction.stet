@@ -60,23 +60,44 @@ fn Reducer.close(
   shunned: BitSet,
   false_guard: fn(Size) -> Int?,
 ) -> BitSet? {
+  claim if result is some(set) { set.has(seed) and not set.has_any(shunned) }
+  claim if result is some(set) {
+    every index: Size {
+      if set.has(index) { set.has_all(@needs(index, enabled, false_guard)) }
+    }
+  }
+
   var members = BitSet.new(), pending = BitSet.new()
   pending.add(seed)
   while pending.first_from(0) is some(index) {
-    if pending.has_any(shunned) { return none }
-
-    relations = @dependence.relations[index]
-    if enabled.has(index) {
-      pending.add_all(relations.conflicts)
-    } else if false_guard(index) is some(guard) {
-      pending.add_all(relations.guard_enablers[guard])
-    } else {
-      pending.add_all(relations.enablers)
+    invariant members.has(seed) or pending.has(seed)
+    invariant every member: Size {
+      if members.has(member) {
+        not shunned.has(member) and every other: Size {
+          if @needs(member, enabled, false_guard).has(other) {
+            members.has(other) or pending.has(other)
+          }
+        }
+      }
     }
 
+    if pending.has_any(shunned) { return none }
+
+    pending.add_all(@needs(index, enabled, false_guard))
     members.add(index)
     pending.remove_all(members)
   }
 
   members
+}
+
+// What a stubborn set has to have if it has this transition.
+fn Reducer.needs(self, index: Size, enabled: BitSet, false_guard: fn(Size) -> Int?) -> read BitSet {
+  relations = @dependence.relations[index]
+  if enabled.has(index) { return relations.conflicts }
+  if false_guard(index) is some(guard) {
+    relations.guard_enablers[guard]
+  } else {
+    relations.enablers
+  }
 }
