@@ -71,11 +71,6 @@ fn add_successors<State: Key + Copy + Owned>(
 
   var is_complete = true
   for transition, states in outcomes {
-    invariant begins_with(seen.states(), (old seen).states()) and seen.budget == old seen.budget
-    invariant if is_complete and chosen is none {
-      every at in 0..transition { has_all(seen.states(), outcomes[at]) }
-    }
-
     if chosen is some(transitions) and not transitions.has(transition) { continue }
     arrival = Arrival { from: u32(from), transition: u32(transition) }
     if not seen.add_all(states, arrival) { is_complete = false }

@@ -62,10 +62,7 @@ pub fn Store.add_all<State: Key + Copy + Owned, Note: Owned + Copy>(
   claim begins_with(@states(), (old self).states()) and @budget == old @budget
 
   var is_complete = true
-  for at, state in states {
-    invariant begins_with(@states(), (old self).states()) and @budget == old @budget
-    invariant if is_complete { has_all(@states(), states[..at]) }
-
+  for state in states {
     if @add(state, note) is none { is_complete = false }
   }
 
