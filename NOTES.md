@@ -12,3 +12,13 @@
 4. If I ask for weak fairness, no counterexample's loop ignores a machine that could move all along.
 5. If my declarations are honest, completed searches give the same verdict with reduction on or off.
 6. A mistake in my question, such as a misspelled proposition or a model with no initial state, is refused and never passes for a success.
+
+## Other rules that a user would notice
+- Without reduction, a safety counterexample is as short as can be. A temporal one is shortened, but may not be the shortest.
+- When a safety search's store is full, it still examines the states that it has, and may find a violation. A temporal search stops at once.
+- A temporal search doesn't go past a point where the formula is settled, so it can succeed on a model with endless states.
+- Reduction can change which counterexample is found, and which searches finish within a budget.
+- A proposition's name has only ASCII letters, digits, `_` and `.`, and isn't one of the formulas' keywords.
+- No two transitions of one machine may have the same name.
+- A formula may be nested about 500 levels deep, and a deeper one is refused. A chain of `and` or `or` may be any length.
+- A channel of capacity 0 is always full, and isn't a rendezvous.
