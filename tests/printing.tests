@@ -1,4 +1,4 @@
-import interleave { Channel, Model, Property, check }
+import interleave { Channel, Counterexample, Model, Property, check, replay }
 import ./counters { endless, jumps }
 
 fn printed(model: Model<Int>, property: Property) -> Text { "{check(model, property, 1000)}" }
@@ -30,4 +30,16 @@ test "a channel prints as its messages" {
   var channel = Channel<Int>.new(3)
   expect channel.send(1) and channel.send(2)
   expect "{channel}" == "[1, 2]"
+}
+
+fn refusal(property: Property) -> Text {
+  replay(endless(), property, Counterexample { start: 0, path: [] }) catch e { return "{e}" }
+  "accepted"
+}
+
+test refusal {
+  :invariant("at1")                  => "accepted"
+  :invariant("at0")                  => "the run doesn't break the property"
+  :invariant("at0 or at10")          => "1:8 of the formula: the model has no proposition named at10"
+  :temporal("at0", :weak_for(["b"])) => "the model has no machine named b"
 }
