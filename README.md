@@ -97,7 +97,7 @@ The proofs are checked for the state types and functions of the demo, and cover 
 **Proved**
 - With `reduce: false`, if one of the first three properties `holds`, then no run of any length reaches a state that breaks it. Parsing the formula and evaluating it in a state are only tested.
 - The number of states that a report gives is within the budget, and no store of states or pairs outgrows the budget that it was given.
-- A run that passes replay starts in an initial state, and takes only steps that your functions list. Its loop closes, and each machine that it has to be fair to moves or is disabled somewhere in that loop. That it breaks the formula is only tested.
+- A run that passes replay starts in an initial state, and takes only steps that your functions list. Its loop closes, and each machine that it has to be fair to moves or is disabled somewhere in that loop. That it breaks the formula, and that a `:stuck` run is stuck, are only tested.
 - A channel keeps its messages in order and within its capacity, and a send and a receive that can both go give the same result in either order.
 - Two steps inside the searches: a stubborn set has all that its members are recorded as needing, and counting off an automaton's and fairness's goals skips none.
 
@@ -105,4 +105,5 @@ The proofs are checked for the state types and functions of the demo, and cover 
 
 **Only tested**
 - That a temporal `holds` is right, with or without fairness, and that reduction keeps every verdict. Thousands of random systems are compared with a separate, slow checker (tests/reference.tests), with reduction on and off, and with budgets that are too small.
+- That a search gives a verdict whenever its budget is enough, and that replay accepts every true counterexample.
 - That a mistaken model or formula is refused.
