@@ -58,3 +58,10 @@ test "the budget counts each edge once" {
   [second] = automaton.edges_on(first.target, []) else panic("next has one edge")
   expect automaton.edges_on(second.target, [0]) fails OutOfBudget {}
 }
+
+// This state's one edge isn't made by pairing choices, which has its own test of the budget.
+test "the edge of a state that owes nothing is counted too" {
+  var automaton = automaton_of("p0", budget: 1)
+  [first] = automaton.edges_on(initial_state, [0]) else panic("p0 has one edge")
+  expect automaton.edges_on(first.target, [0]) fails OutOfBudget {}
+}

@@ -1,4 +1,4 @@
-import interleave { Fairness, Model, Verdict, check }
+import interleave { Counterexample, Fairness, Model, Step, Verdict, check, replay }
 import ./counters { jumps }
 
 fn reaches_3(model: Model<Int>, take fairness: Fairness) -> Verdict<Int> {
@@ -37,5 +37,44 @@ test "being stuck is fair" {
 }
 
 test "fairness to a machine that doesn't exist is refused" {
-  expect reaches_3(jumps([("a", 0, 3)]), :weak_for(["A"])) fails :unknown_machine("A")
+  fairness = each(Fairness.weak_for(["A"]), :weak_for(["a", "A"]))
+  expect reaches_3(jumps([("a", 0, 3)]), fairness) fails :unknown_machine("A")
+}
+
+// Machine a can idle forever, and the others each have one step to take. State 7 is after them all.
+fn three_errands() -> Model<Int> {
+  var edges: List<(Str, Int, Int)> = []
+  for done in 0..8 {
+    edges.push(("a", done, done))
+    for bit, machine in ["b", "c", "d"] {
+      if (done >> bit) & 1 == 0 { edges.push((machine, done, done | (1 << bit))) }
+    }
+  }
+
+  jumps(edges)
+}
+
+test "fairness is to every machine that's named, and to no other" {
+  names: List<Text> = [each("a", "b", "c", "d"), each("b", "c", "d"), each("a", "b", "c", "d")]
+  verdict = check(three_errands(), :temporal("eventually at7", :weak_for(names)), 1000).verdict
+  expect if ["b", "c", "d"].all(name => names.has(name)) {
+    verdict is :holds
+  } else {
+    verdict is :violated(_)
+  }
+}
+
+test "replay refuses a loop that starves any machine that's named" {
+  model = jumps([("a", 0, 0), ("b", 0, 3)])
+  idling = Step { machine: "a", transition: "0 to 0", state: 0 }
+  run = Counterexample { start: 0, path: [], ending: :repeats([idling]) }
+  fairness = each(Fairness.weak_for(["a", "b"]), :weak_for(["b", "a"]), :weak_for(["a", "a", "b"]))
+  expect replay(model, :temporal("eventually at3", fairness), run) fails :unfair_to("b")
+}
+
+test "fairness reaches the last of 300 machines" {
+  names = List.filled_by(299, index => "idler{index}")
+  model = jumps(names.map(name => (name[..], 0, 0)) + [("worker", 0, 3)])
+  expect reaches_3(model, each(Fairness.weak, :weak_for(names + ["worker"]))) is :holds
+  expect reaches_3(model, :weak_for(names)) is :violated(_)
 }
