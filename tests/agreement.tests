@@ -1,8 +1,8 @@
 // Compares the package with the reference checker, on random systems, with reduction on and off.
 import interleave { Fairness, Model, Property, check }
-import random
+import random { Rng }
 import ./reference
-import ./worlds { World }
+import ./worlds { Style, World }
 
 // What a batch of comparisons covered.
 data Tally { held: Int = 0, violated: Int = 0, needed_fairness: Int = 0, reduced: Int = 0 }
@@ -24,9 +24,7 @@ fn Tally.compare(edit self, model: Model<World>, property: Property, should_hold
   if should_hold and sizes[1] < sizes[0] { @reduced += 1 }
 }
 
-fn Tally.compare_safety(edit self, seed: Int) {
-  var rng = random.new(seed)
-  model = worlds.random_model(edit rng)
+fn Tally.compare_safety(edit self, model: Model<World>) {
   space = reference.explore(model)
   p = space.states.map(world => model.propositions["p"].holds(world))
   q = space.states.map(world => model.propositions["q"].holds(world))
@@ -39,40 +37,62 @@ fn Tally.compare_safety(edit self, seed: Int) {
   @compare(model, :invariant("p implies q"), ids.all(id => not p[id] or q[id]))
 }
 
-fn Tally.compare_temporal(edit self, seed: Int) {
-  var rng = random.new(seed)
-  model = worlds.random_model(edit rng)
+fn Tally.compare_temporal(edit self, model: Model<World>, edit rng: Rng) {
   space = reference.explore(model)
   formula = worlds.random_formula(edit rng, 1 + rng.below(4))
   one = "m{rng.below(3)}"
+  two = ["m0", "m1", "m2"].filter(machine => machine != one).map(machine => "{machine}")
   levels: List<(Fairness, List<Text>)> = [
     (:unfair, []),
     (:weak_for([one]), [one]),
+    (:weak_for(two), two),
     (:weak, ["m0", "m1", "m2"]),
   ]
 
   answers = levels.map(((fairness, machines)) => {
     should_hold = reference.is_true_of_runs(model, space, formula, machines)
-    @compare(model, :temporal(formula.written(), fairness), should_hold)
+    property = Property.temporal(formula.written(), fairness)
+    @compare(model, property, should_hold)
+
+    // Replay shares the parser and the list of machines with the search, and the reference doesn't.
+    if check(model, property, 1_000_000).verdict is :violated(run) {
+      expect not reference.is_true_of_runs(model, reference.space_of(run), formula, [])
+      expect not machines.any(machine => reference.starves(space, run, machine))
+    }
+
     should_hold
   })
 
-  if answers[0] != answers[2] { @needed_fairness += 1 }
+  if answers[0] != answers[3] { @needed_fairness += 1 }
 }
 
+// Relaying systems are reduced less often, so it takes more of them to cover as much.
 test "safety verdicts agree with the reference" {
   set_time_limit(120s)
   var tally = Tally {}
-  for seed in 0..3000 { tally.compare_safety(seed) }
+  (style, count) = each((Style.simple, 3000), (Style.relaying, 6000))
+  for seed in 0..count {
+    var rng = random.new(seed)
+    tally.compare_safety(worlds.random_model(edit rng, style))
+  }
+
   expect tally.held > 2000 and tally.violated > 2000 and tally.reduced > 2000
 }
 
 test "temporal verdicts agree with the reference" {
   set_time_limit(120s)
   var tally = Tally {}
-  for seed in 0..4000 { tally.compare_temporal(seed) }
+  style = each(Style.all)
+  for seed in 0..4000 {
+    var rng = random.new(seed)
+    tally.compare_temporal(worlds.random_model(edit rng, style), edit rng)
+  }
+
   expect tally.held > 2000 and tally.violated > 2000
-  expect tally.needed_fairness > 100 and tally.reduced > 200
+
+  // Relaying systems soon wait on a full or an empty channel, so fewer of them loop at all.
+  (least_needing_fairness, least_reduced) = if style is :simple { (100, 200) } else { (40, 100) }
+  expect tally.needed_fairness > least_needing_fairness and tally.reduced > least_reduced
 }
 
 // Many random formulas are settled by the first state. These need the whole graph.
@@ -89,9 +109,10 @@ test "common temporal properties keep their verdicts under reduction" {
   ]
 
   var tally = Tally {}
+  style = each(Style.all)
   for seed in 0..1500 {
     var rng = random.new(seed)
-    model = worlds.random_model(edit rng)
+    model = worlds.random_model(edit rng, style)
     for text in texts {
       property = Property.temporal(text, :unfair)
       tally.compare(
@@ -105,8 +126,24 @@ test "common temporal properties keep their verdicts under reduction" {
   expect tally.reduced > 500 and tally.violated > 2000
 }
 
-test "they agree from any seed" (seed: Int) {
+test "they agree on systems with over a hundred transitions, variables and propositions" {
+  set_time_limit(120s)
   var tally = Tally {}
-  tally.compare_safety(seed)
-  tally.compare_temporal(seed)
+  (style, count) = each((Style.simple, 60), (Style.relaying, 100))
+  for seed in 0..count {
+    var rng = random.new(seed)
+    var model = worlds.random_model(edit rng, style)
+    worlds.crowd(edit rng, edit model)
+    tally.compare_safety(model)
+    tally.compare_temporal(model, edit rng)
+  }
+
+  expect tally.held > 100 and tally.violated > 100 and tally.reduced > 25
+}
+
+test "they agree from any seed" (seed: Int, style: Style) {
+  var tally = Tally {}, rng = random.new(seed)
+  model = worlds.random_model(edit rng, style)
+  tally.compare_safety(model)
+  tally.compare_temporal(model, edit rng)
 }

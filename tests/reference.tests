@@ -1,7 +1,7 @@
 // A slow checker to compare with. It calls nothing of the package's, and goes about it another way:
 // it lists every state, guesses every future, and looks for a fair strongly connected component.
 import graph { Graph }
-import interleave { Model }
+import interleave { Counterexample, Model }
 
 pub type Ltl =
   | name(Text)
@@ -31,11 +31,7 @@ pub fn Ltl.written(self) -> Text {
 }
 
 // Every reachable state, with the initial ones first, and each one's moves as (machine, target).
-pub data Space<State: Key> {
-  states: Set<State>,
-  initial_count: Int,
-  moves: List<List<(Text, Int)>>,
-}
+pub data Space<State> { states: List<State>, initial_count: Int, moves: List<List<(Text, Int)>> }
 
 pub fn explore<State: Key + Copy + Owned>(model: Model<State>) -> Space<State> {
   var states = Set.of(model.initial), moves = List<List<(Text, Int)>>()
@@ -54,7 +50,35 @@ pub fn explore<State: Key + Copy + Owned>(model: Model<State>) -> Space<State> {
     moves.push(row)
   }
 
-  Space { states, initial_count, moves }
+  Space { states: states.into_list(), initial_count, moves }
+}
+
+// The space whose only run is this one, with a state for each of its positions.
+pub fn space_of<State: Key + Copy + Owned>(run: Counterexample<State>) -> Space<State> {
+  steps = if run.ending is :repeats(cycle) { run.path + cycle } else { copy run.path }
+  var states = [run.start].list() + steps.map(step => step.state)
+  var moves = List.filled_by(steps.size, at => [(copy steps[at].machine, at + 1)].list())
+  if run.ending is :repeats(_) {
+    _ = states.pop()
+    moves[steps.size - 1][0].1 = run.path.size
+  } else {
+    moves.push([])
+  }
+
+  Space { states, initial_count: 1, moves }
+}
+
+// Whether a machine could move in each state of the run's loop, and never does.
+pub fn starves<State: Key + Copy + Owned>(
+  space: Space<State>,
+  run: Counterexample<State>,
+  machine: Str,
+) -> Bool {
+  :repeats(cycle) = run.ending else return false
+  cycle.all(step => {
+    id = space.states.find(step.state) else panic("a counterexample's states are reachable")
+    step.machine != machine and space.moves[id].any(move => move.0 == machine)
+  })
 }
 
 // A formula read in one state. `guess` has a bit for each temporal operator, which stands for what
@@ -106,8 +130,7 @@ pub fn is_true_of_runs<State: Key + Copy + Owned>(
   for id in 0..space.states.size {
     for guess in 0..guesses {
       var reading = Reading { guess }
-      value =
-        reading.value(formula, name => model.propositions[name].holds(space.states.key_at(id)))
+      value = reading.value(formula, name => model.propositions[name].holds(space.states[id]))
       if id < space.initial_count and not value { refuting.push(readings.size) }
       readings.push(reading)
     }

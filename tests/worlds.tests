@@ -3,22 +3,29 @@ import interleave { Channel, Condition, Footprint, Model, Transition }
 import random { Rng }
 import ./reference { Ltl }
 
-// Each machine is at one of three places. The flags and the channel are shared.
+// Each machine is at one of three places. The flags and the channels are shared.
 pub data World {
   places: [Int; 3] = [0; 3],
   flags: [Bool; 2] = [false; 2],
-  mail: Channel<Bool> = Channel.new(2),
+  mail: [Channel<Bool>; 2] = [Channel.new(2), Channel.new(1)],
 }
 
+// A `simple` system has one channel in use, and one action to a transition. A `relaying` one uses
+// both, and a transition may take two actions at once.
+pub type Style = simple | relaying
+
+// Each number is a flag's or a channel's. An action that has both gives the channel first.
 type Action =
   | idle
   | wait_for(Int, Bool)
   | set(Int, Bool)
   | flip(Int)
   | mirror(Int)
-  | send(Bool)
-  | receive_into(Int)
-  | receive_only(Bool)
+  | send(Int, Bool)
+  | receive_into(Int, Int)
+  | receive_only(Int, Bool)
+  | forward(Int, Int)
+  | send_or_drop(Int, Bool)
 
 fn Action.footprint(self) -> Footprint {
   match self {
@@ -26,28 +33,54 @@ fn Action.footprint(self) -> Footprint {
     :wait_for(flag, _) => Footprint { reads: ["flag{flag}"] }
     :set(flag, _) | :flip(flag) => Footprint { writes: ["flag{flag}"] }
     :mirror(flag) => Footprint { reads: ["flag{1 - flag}"], writes: ["flag{flag}"] }
-    :send(_) => Footprint { sends: ["mail"] }
-    :receive_into(flag) => Footprint { receives: ["mail"], writes: ["flag{flag}"] }
-    :receive_only(_) => Footprint { receives: ["mail"] }
+    :send(to, _) => Footprint { sends: ["mail{to}"] }
+    :receive_into(from, flag) => Footprint { receives: ["mail{from}"], writes: ["flag{flag}"] }
+    :receive_only(from, _) => Footprint { receives: ["mail{from}"] }
+    :forward(from, to) => Footprint { receives: ["mail{from}"], sends: ["mail{to}"] }
+    :send_or_drop(to, _) => Footprint { writes: ["mail{to}"] }
   }
 }
 
+// Returns false if the action has to wait.
+fn World.act(edit self, action: Action) -> Bool {
+  match action {
+    :idle => {}
+    :wait_for(flag, value) => return @flags[flag] == value
+    :set(flag, value) => @flags[flag] = value
+    :flip(flag) => @flags[flag] = not @flags[flag]
+    :mirror(flag) => @flags[flag] = @flags[1 - flag]
+    :send(to, message) => return @mail[to].send(message)
+    :receive_into(from, flag) => @flags[flag] = @mail[from].receive() else return false
+    :receive_only(from, message) => return @mail[from].receive() == message
+    :forward(from, to) => {
+      message = @mail[from].receive() else return false
+      return @mail[to].send(message)
+    }
+    :send_or_drop(to, message) => _ = @mail[to].send(message)
+  }
+
+  true
+}
+
 // A transition goes from one place to either of two, which are often the same.
-data Rule { machine: Int, from: Int, to: [Int; 2], action: Action }
+data Rule { machine: Int, from: Int, to: [Int; 2], actions: [Action; 2] }
+
+fn Rule.footprint(self) -> Footprint {
+  (first, second) = (@actions[0].footprint(), @actions[1].footprint())
+  Footprint {
+    reads: first.reads + second.reads,
+    writes: first.writes + second.writes + ["place{@machine}"],
+    sends: first.sends + second.sends,
+    receives: first.receives + second.receives,
+  }
+}
 
 fn follow(world: World, rule: Rule) -> List<World> {
   if world.places[rule.machine] != rule.from { return [] }
 
   var after = copy world
-  match rule.action {
-    :idle => {}
-    :wait_for(flag, value) => if world.flags[flag] != value { return [] }
-    :set(flag, value) => after.flags[flag] = value
-    :flip(flag) => after.flags[flag] = not world.flags[flag]
-    :mirror(flag) => after.flags[flag] = world.flags[1 - flag]
-    :send(message) => if not after.mail.send(message) { return [] }
-    :receive_into(flag) => after.flags[flag] = after.mail.receive() else return []
-    :receive_only(message) => if after.mail.receive() != message { return [] }
+  for action in rule.actions {
+    if not after.act(action) { return [] }
   }
 
   rule.to.map(place => {
@@ -60,7 +93,9 @@ fn is_at(world: World, machine: Int, place: Int) -> Bool { world.places[machine]
 
 fn is_set(world: World, flag: Int) -> Bool { world.flags[flag] }
 
-fn has_mail(world: World) -> Bool { not world.mail.messages.is_empty() }
+fn has_mail(world: World, channel: Int) -> Bool { not world.mail[channel].messages.is_empty() }
+
+fn is_next(world: World, channel: Int) -> Bool { world.mail[channel].messages.first() == true }
 
 fn at_place(machine: Int, place: Int) -> Condition<World> {
   Condition { holds: is_at(_, machine, place), reads: ["place{machine}"] }
@@ -73,58 +108,107 @@ fn random_action(edit rng: Rng) -> Action {
     1 => :set(flag, rng.chance(0.5))
     2 => :flip(flag)
     3 => :mirror(flag)
-    4 | 5 => :send(rng.chance(0.5))
-    6 => :receive_into(flag)
-    7 => :receive_only(rng.chance(0.5))
+    4 | 5 => :send(0, rng.chance(0.5))
+    6 => :receive_into(0, flag)
+    7 => :receive_only(0, rng.chance(0.5))
     else => :idle
   }
 }
 
-fn random_transition(edit rng: Rng, machine: Int, number: Int) -> Transition<World> {
+fn random_mail_action(edit rng: Rng) -> Action {
+  channel = rng.below(2)
+  match rng.below(12) {
+    0..=2 => :send(channel, rng.chance(0.5))
+    3 => :receive_into(channel, rng.below(2))
+    4 => :receive_only(channel, rng.chance(0.5))
+    5..=7 => :forward(channel, 1 - channel)
+    8 => :forward(channel, channel)
+    9 => :send_or_drop(channel, rng.chance(0.5))
+    else => :idle
+  }
+}
+
+fn random_actions(edit rng: Rng, style: Style) -> [Action; 2] {
+  if style is :simple { return [random_action(edit rng), :idle] }
+  first = random_mail_action(edit rng)
+  [first, if rng.chance(0.3) { random_action(edit rng) } else { :idle }]
+}
+
+fn random_transition(edit rng: Rng, style: Style, machine: Int, number: Int) -> Transition<World> {
   from = number % 3
   to = if rng.chance(0.7) { (from + 1) % 3 } else { rng.below(3) }
   other = if rng.chance(0.2) { rng.below(3) } else { to }
-  rule = Rule { machine, from, to: [to, other], action: random_action(edit rng) }
-  var touches = rule.action.footprint(), guards = List<Condition<World>>()
-  touches.writes.push("place{machine}")
+  rule = Rule { machine, from, to: [to, other], actions: random_actions(edit rng, style) }
+  var guards = List<Condition<World>>()
   if rng.chance(0.9) { guards.push(at_place(machine, from)) }
-  if rng.chance(0.1) { guards.push(random_condition(edit rng)) }
+  if rng.chance(0.1) { guards.push(random_condition(edit rng, style)) }
   Transition {
     machine: "m{machine}",
     name: "t{number}",
     next: follow(_, rule),
-    touches: if rng.chance(0.02) { none } else { touches },
+    touches: if rng.chance(0.02) { none } else { rule.footprint() },
     guards,
   }
 }
 
-fn random_condition(edit rng: Rng) -> Condition<World> {
+fn random_condition(edit rng: Rng, style: Style) -> Condition<World> {
+  if style is :relaying and rng.chance(0.4) {
+    channel = rng.below(2)
+    return Condition { holds: is_next(_, channel), reads: ["mail{channel}"] }
+  }
+
   flag = rng.below(2)
   match rng.below(20) {
     0 => Condition { holds: is_set(_, flag) }
     1..=6 => Condition { holds: is_set(_, flag), reads: ["flag{flag}"] }
-    7..=9 => Condition { holds: has_mail, reads: ["mail"] }
+    7..=9 => Condition { holds: has_mail(_, 0), reads: ["mail0"] }
     else => at_place(rng.below(3), rng.below(3))
   }
 }
 
 // Its machines are m0 to m2, and its propositions are p and q.
-pub fn random_model(edit rng: Rng) -> Model<World> {
+pub fn random_model(edit rng: Rng, style: Style) -> Model<World> {
   var model = Model<World> {
     initial: [World {}],
-    variables: ["place0", "place1", "place2", "flag0", "flag1", "mail"],
+    variables: ["place0", "place1", "place2", "flag0", "flag1", "mail0", "mail1"],
   }
 
   if rng.chance(0.2) { model.initial.push(World { flags: [true, false] }) }
+  if style is :relaying {
+    for edit world in model.initial { _ = world.mail[rng.below(2)].send(rng.chance(0.5)) }
+  }
+
   for machine in 0..3 {
     for number in 0..1 + rng.below(4) {
-      model.transitions.push(random_transition(edit rng, machine, number))
+      model.transitions.push(random_transition(edit rng, style, machine, number))
     }
   }
 
   rng.shuffle(edit model.transitions)
-  for name in ["p", "q"] { model.propositions[name] = random_condition(edit rng) }
+  for name in ["p", "q"] { model.propositions[name] = random_condition(edit rng, style) }
   model
+}
+
+fn never_moves(_world: World) -> List<World> { [] }
+
+// Mixes in transitions that never move, and variables and propositions that nothing else uses. The
+// system has the same runs, but its real parts are spread over several words of a bit set.
+pub fn crowd(edit rng: Rng, edit model: Model<World>) {
+  var propositions = Map<Text, Condition<World>>()
+  for index in 0..140 {
+    name = "unused{index}"
+    model.variables.insert(rng.below(model.variables.size), name)
+    propositions[name] = at_place(0, 0)
+    model.transitions.insert(rng.below(model.transitions.size), Transition {
+      machine: "m{rng.below(3)}",
+      name,
+      next: never_moves,
+      touches: Footprint { writes: [name] },
+    })
+  }
+
+  for name, condition in model.propositions { propositions[name] = condition }
+  model.propositions = propositions
 }
 
 // `size` is how many operators it has, not counting a `not` on a proposition.
