@@ -12,6 +12,8 @@ pub type Formula =
 
 // Whether the formula counts steps, so that repeating a state can change its truth.
 pub fn Formula.uses_next(self) -> Bool {
+  claim result == not @is_free_of_next()
+
   match self {
     :proposition(_) => false
     :negation(inner) => inner.uses_next()
@@ -23,11 +25,32 @@ pub fn Formula.uses_next(self) -> Bool {
 
 // Lists the propositions that the formula mentions, perhaps more than once.
 pub fn Formula.propositions(self) -> List<Size> {
+  claim every index: Size { result.has(index) == @mentions(index) }
+
   match self {
     :proposition(index) => [index]
     :negation(inner) | :next(inner) => inner.propositions()
     :all(parts) | :any(parts) => parts.flat_map(part => part.propositions())
     :until(left, right) => left.propositions() + right.propositions()
+  }
+}
+
+pub spec fn Formula.is_free_of_next(self) -> Bool {
+  match self {
+    :proposition(_) => true
+    :negation(inner) => inner.is_free_of_next()
+    :all(parts) | :any(parts) => every part in parts { part.is_free_of_next() }
+    :next(_) => false
+    :until(left, right) => left.is_free_of_next() and right.is_free_of_next()
+  }
+}
+
+pub spec fn Formula.mentions(self, index: Int) -> Bool {
+  match self {
+    :proposition(own) => own == index
+    :negation(inner) | :next(inner) => inner.mentions(index)
+    :all(parts) | :any(parts) => any part in parts { part.mentions(index) }
+    :until(left, right) => left.mentions(index) or right.mentions(index)
   }
 }
 

@@ -7,6 +7,14 @@ import ./formula
 // that's left out, it may depend on anything.
 pub data Condition<State> { holds: fn(State) -> Bool, reads: List<Text>? = none }
 
+internal fn Condition.evaluate(self, state: State) -> Bool {
+  claim result == @is_true_of(state)
+
+  @call(state)
+}
+
+fn Condition.call(self, state: State) -> Bool { @holds(state) }
+
 // The variables that a transition's `next` touches. One that it `writes` may be read too.
 //
 // `sends` and `receives` are for a channel, and promise more than `writes`: the transition only
@@ -34,7 +42,20 @@ pub data Transition<State: Owned> {
 }
 
 pub fn Transition.outcomes(self, state: State) -> List<State> {
-  if @guards.all(guard => guard.holds(state)) { @next(state) } else { [] }
+  claim identical(result, @successors(state))
+
+  proof unfold @successors(state)
+  if @false_guard(state) is none { @call(state) } else { [] }
+}
+
+fn Transition.call(self, state: State) -> List<State> { @next(state) }
+
+// The position of the first guard that's false. Those after it aren't tried.
+internal fn Transition.false_guard(self, state: State) -> Int? {
+  claim (result is none) == every guard in @guards { guard.is_true_of(state) }
+  claim if result is some(at) { 0 <= at < @guards.size and not @guards[at].is_true_of(state) }
+
+  @guards.find_where(guard => not guard.evaluate(state))
 }
 
 // `variables` names the parts of a state, for footprints and conditions to refer to. No two may
@@ -44,6 +65,13 @@ pub data Model<State: Owned> {
   transitions: List<Transition<State>> = [],
   propositions: Map<Text, Condition<State>> = Map(),
   variables: List<Text> = [],
+}
+
+// A proposition is given by its position.
+internal fn Model.evaluate(self, proposition: Size, state: State) -> Bool {
+  claim result == @is_true_of(proposition, state)
+
+  @propositions.value_at(proposition).evaluate(state)
 }
 
 pub type ModelError =
@@ -72,10 +100,19 @@ ModelError is Shown {
 // `true` or `not ready` would be silently taken for something else. A misspelled variable would
 // hide a race from the reduction.
 pub fn validate<State: Owned>(model: Model<State>) fails ModelError {
+  claim succeeds == is_well_formed(model)
+
   if model.initial.is_empty() { fail :no_initial_state }
 
   var names = Set<(Text, Text)>()
-  for transition in model.transitions {
+  for done, transition in model.transitions {
+    invariant are_distinct(model.transitions[..done])
+    invariant every key: (Text, Text) {
+      names.has(key) == any earlier in model.transitions[..done] {
+        earlier.machine == key.0 and earlier.name == key.1
+      }
+    }
+
     if not names.put((transition.machine, transition.name)) {
       fail :duplicate_transition(transition.machine, transition.name)
     }
@@ -92,6 +129,8 @@ pub fn validate<State: Owned>(model: Model<State>) fails ModelError {
 }
 
 fn declared_names<State: Owned>(model: Model<State>) -> List<Text> {
+  claim every name: Text { result.has(name) == is_declared(model, name) }
+
   var names = List<Text>()
   for transition in model.transitions {
     if transition.touches is some(touches) {
@@ -109,10 +148,66 @@ fn declared_names<State: Owned>(model: Model<State>) -> List<Text> {
 // that has no temporal operators.
 pub fn is_true_in<State: Owned>(model: Model<State>, state: State, asked: formula.Formula) -> Bool {
   match asked {
-    :proposition(index) => model.propositions.value_at(index).holds(state)
+    :proposition(index) => model.evaluate(index, state)
     :negation(inner) => not is_true_in(model, state, inner)
     :all(parts) => parts.all(part => is_true_in(model, state, part))
     :any(parts) => parts.any(part => is_true_in(model, state, part))
     :next(inner) | :until(_, inner) => is_true_in(model, state, inner)
   }
 }
+
+// The claims above are written in terms of these definitions.
+
+// These are opaque so that proofs rest on nothing about the user's functions but their answers.
+internal spec fn Condition.is_true_of(self, state: State) -> Bool {
+  opaque
+  @call(state) returns _ and @call(state)
+}
+
+internal spec fn Transition.successors(self, state: State) -> [State] {
+  opaque
+  if (every guard in @guards { guard.is_true_of(state) }) and @call(state) returns _ {
+    @call(state)
+  } else {
+    []
+  }
+}
+
+internal spec fn Model.is_true_of(self, proposition: Int, state: State) -> Bool {
+  0 <= proposition < @propositions.size and @propositions.value_at(proposition).is_true_of(state)
+}
+
+pub spec fn is_well_formed<State: Owned>(model: Model<State>) -> Bool {
+  not model.initial.is_empty()
+    and are_distinct(model.transitions)
+    and (every name, _ in model.propositions { formula.is_name(name) })
+    and every name: Text {
+      if is_declared(model, name) { model.variables.has(name) }
+    }
+}
+
+spec fn are_distinct<State: Owned>(transitions: [Transition<State>]) -> Bool {
+  every at, transition in transitions {
+    every earlier in 0..at {
+      transitions[earlier].machine != transition.machine
+        or transitions[earlier].name != transition.name
+    }
+  }
+}
+
+// Some footprint, guard or proposition names this variable.
+spec fn is_declared<State: Owned>(model: Model<State>, name: Text) -> Bool {
+  (any transition in model.transitions { transition.declares(name) })
+    or any _, proposition in model.propositions { proposition.declares(name) }
+}
+
+spec fn Transition.declares(self, name: Text) -> Bool {
+  (@touches is some(touches)
+      and (touches.reads.has(name)
+        or touches.writes.has(name)
+        or touches.sends.has(name)
+        or touches.receives.has(name)))
+    or any guard in @guards { guard.declares(name) }
+}
+
+spec fn Condition.declares(self, name: Text) -> Bool { @reads is some(names) and names.has(name) }

@@ -46,6 +46,12 @@ pub fn Goal.observed(self) -> List<Size> {
 // changes, which `next` can see. Nor does it keep which machines are enabled along the way, so the
 // run that it keeps in place of a fair one may be unfair.
 pub fn Goal.reduction(self, is_requested: Bool) -> Reduction {
+  claim (result is :on)
+    == (is_requested and match self {
+      :safety(_) => true
+      :temporal(required, fair_to) => fair_to.is_empty() and required.is_free_of_next()
+    })
+
   match self {
     _ if not is_requested => :off_by_request
     :temporal(_, fair_to) if not fair_to.is_empty() => :off_for_fairness
@@ -56,6 +62,10 @@ pub fn Goal.reduction(self, is_requested: Bool) -> Reduction {
 
 // Validates the model, and looks up the names that the property uses.
 pub fn resolve<State: Owned>(model: Model<State>, property: Property) -> Goal fails ModelError {
+  claim if succeeds {
+    models.is_well_formed(model) and is_goal_of(model, property, result)
+  }
+
   models.validate(model)
   match property {
     :no_deadlock => :safety(:in_stuck_states(parse(model, "false", :state)))
@@ -72,6 +82,10 @@ fn parse<State: Owned>(model: Model<State>, text: Str, subject: Subject) -> Form
 
 fn fair_machines<State: Owned>(model: Model<State>, fairness: Fairness) -> List<Text>
     fails ModelError {
+  claim if succeeds { lists_machines(model, fairness, result) }
+  claim fails
+    == (fairness is :weak_for(names) and any name in names { not has_machine(model, name) })
+
   machines = Set.of(model.transitions.map(transition => transition.machine))
   match fairness {
     :unfair => []
@@ -84,4 +98,46 @@ fn fair_machines<State: Owned>(model: Model<State>, fairness: Fairness) -> List<
       copy names
     }
   }
+}
+
+// The claims above are written in terms of these definitions.
+
+// The goal is of the property's kind, and has its formula and its machines.
+spec fn is_goal_of<State: Owned>(model: Model<State>, property: Property, goal: Goal) -> Bool {
+  match (property, goal) {
+    (:no_deadlock, :safety(:in_stuck_states(required))) =>
+      is_parsed(model, "false", :state, required)
+    (:stops_only_when(text), :safety(:in_stuck_states(required)))
+      | (:invariant(text), :safety(:in_every_state(required))) =>
+        is_parsed(model, text, :state, required)
+    (:temporal(text, fairness), :temporal(required, fair_to)) =>
+      is_parsed(model, text, :run, required) and lists_machines(model, fairness, fair_to)
+    else => false
+  }
+}
+
+spec fn is_parsed<State: Owned>(
+  model: Model<State>,
+  text: Str,
+  subject: Subject,
+  parsed: Formula,
+) -> Bool {
+  parse(model, text, subject) returns found and identical(found, parsed)
+}
+
+// The list has each of the model's machines that fairness was asked for, and nothing else.
+spec fn lists_machines<State: Owned>(
+  model: Model<State>,
+  fairness: Fairness,
+  machines: [Text],
+) -> Bool {
+  (every machine in machines { has_machine(model, machine) }) and match fairness {
+    :unfair => machines.is_empty()
+    :weak => every transition in model.transitions { machines.has(transition.machine) }
+    :weak_for(names) => machines == names
+  }
+}
+
+spec fn has_machine<State: Owned>(model: Model<State>, name: Str) -> Bool {
+  any transition in model.transitions { transition.machine == name }
 }

@@ -36,9 +36,8 @@ pub fn Reducer.choose<State: Owned>(
   shunned.retain_all(enabled)
   for seed in enabled.iter() {
     if best_size == 1 { break }
-    stubborn = @close(seed, enabled, shunned, index => {
-      model.transitions[index].guards.find_where(guard => not guard.holds(state))
-    })
+    stubborn =
+      @close(seed, enabled, shunned, index => { model.transitions[index].false_guard(state) })
 
     shunned.add(seed)
     members = stubborn else continue

@@ -81,10 +81,7 @@ fn is_true_of<State: Owned>(
   lasso: Lasso,
   formula: Formula,
 ) -> Bool {
-  lasso.truths(
-    formula,
-    (at, index) => model.propositions.value_at(index).holds(state_after(start, steps, at)),
-  )[0]
+  lasso.truths(formula, (at, index) => model.evaluate(index, state_after(start, steps, at)))[0]
 }
 
 fn first_impossible<State: Key + Copy + Owned>(
