@@ -35,11 +35,16 @@ pub type Automaton {
   mentioned: List<Size>,
   // How many more edges may be built.
   room: Size,
+  pub readonly budget: ProofOnly<Budget>,
 }
+  // So it never has more edges than its budget.
+  claim @edges.values().sum(row => row.size) + @room == @budget
 
 pub const initial_state: u32 = 0
 
 pub fn Automaton.new(formula: Formula, budget: Budget) -> Automaton {
+  claim result.budget == budget
+
   var terms = Set<Term>()
   root = add_term(edit terms, formula, true)
 
@@ -52,7 +57,16 @@ pub fn Automaton.new(formula: Formula, budget: Budget) -> Automaton {
   var states = Set<List<Size>>()
   states.put([root])
   mentioned = Set.of(formula.propositions()).into_list()
-  Automaton { terms, untils, states, edges: Map(), letters: Set(), mentioned, room: budget }
+  Automaton {
+    terms,
+    untils,
+    states,
+    edges: Map(),
+    letters: Set(),
+    mentioned,
+    room: budget,
+    budget: proof_only(budget),
+  }
 }
 
 // Adds the term which says that the formula's value is `wanted`.
@@ -95,10 +109,12 @@ pub fn Automaton.letter(edit self, holds: fn(Size) -> Bool) -> u32 {
 
 // Builds the edges that leave a state on a letter, if that's not been done, and returns their row.
 pub fn Automaton.expand(edit self, state: u32, letter: u32) -> Size fails OutOfBudget {
+  claim @budget == old @budget
+
   if @edges.position((state, letter)) is some(row) { return row }
 
   choices = @choices_for_all(@states.key_at(state), @letters.key_at(letter))
-  @room = Size.of(@room - choices.size) else fail OutOfBudget {}
+  room = Size.of(@room - choices.size) else fail OutOfBudget {}
   var edges = List<Edge>()
   for choice in take choices {
     target = number(edit @states, @without_implied(choice.owed))
@@ -106,6 +122,7 @@ pub fn Automaton.expand(edit self, state: u32, letter: u32) -> Size fails OutOfB
   }
 
   @edges[(state, letter)] = edges
+  @room = room
   @edges.size - 1
 }
 

@@ -14,6 +14,8 @@ pub fn search<State: Key + Copy + Owned>(
   take reducer: Reducer?,
   budget: Budget,
 ) -> Finding<State> {
+  claim result.states <= budget
+
   var runs = Product.new(model, :negation(required), fair_to, reducer, budget)
   outcome = decide(model, edit runs) catch OutOfBudget(_) { :out_of_budget }
   Finding { verdict: outcome, states: runs.state_count() }
@@ -23,6 +25,8 @@ fn decide<State: Key + Copy + Owned>(
   model: Model<State>,
   edit runs: Product<State>,
 ) -> Verdict<State> fails OutOfBudget {
+  claim runs.budget() == (old runs).budget()
+
   roots = runs.roots()
   seed = nested_search.find_accepting_cycle(roots, from => runs.arcs(from).map(arc => arc.target))
     else return :holds

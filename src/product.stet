@@ -26,6 +26,8 @@ pub type Product<State: Key + Copy + Owned> {
   // The note says whether the node's arcs have been asked for.
   nodes: Store<Node, Bool>,
 }
+  // The states, the pairs and the automaton's edges are each held to the one budget.
+  claim @graph.budget() == @nodes.budget and @automaton.budget == @nodes.budget
 
 pub fn Product.new(
   model: Model<State>,
@@ -34,6 +36,8 @@ pub fn Product.new(
   take reducer: Reducer?,
   budget: Budget,
 ) -> Product<State> {
+  claim result.budget() == budget
+
   Product {
     model,
     graph: StateGraph.new(model, reducer, budget),
@@ -51,6 +55,8 @@ fn transitions_of<State: Owned>(model: Model<State>, machine: Str) -> BitSet {
 
   owned
 }
+
+pub spec fn Product.budget(self) -> Int { @nodes.budget }
 
 pub fn Product.state_count(self) -> Size { @graph.size() }
 

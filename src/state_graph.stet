@@ -27,8 +27,12 @@ pub fn StateGraph.new(
   take reducer: Reducer?,
   budget: Budget,
 ) -> StateGraph<State> {
+  claim result.budget() == budget
+
   StateGraph { model, reducer, states: Store.new(budget) }
 }
+
+pub spec fn StateGraph.budget(self) -> Int { @states.budget }
 
 pub fn StateGraph.size(self) -> Size { @states.size() }
 
