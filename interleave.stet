@@ -5,6 +5,7 @@ pub module
 
 import ./src/channel
 import ./src/liveness
+import ./src/meaning
 import ./src/model as models
 import ./src/property as properties
 import ./src/reduction as reductions { Reducer }
@@ -43,12 +44,14 @@ pub fn check<State: Key + Copy + Owned>(
 
   // Without reduction, a success means that no run reaches a bad state.
   claim if succeeds and result.verdict is :holds and not reduce {
-    if properties.resolve(model, property) is :safety(required) { safety.is_safe(model, required) }
+    if properties.resolve(model, property) is :safety(required) { meaning.is_safe(model, required) }
   }
 
-  // This one is true because it's checked below, on every call.
+  // A counterexample is a true one, and so the property is false. That's checked below, on every
+  // call, by a replay that's proved to tell.
   claim if succeeds and result.verdict is :violated(run) {
-    replays.find_flaw(model, properties.resolve(model, property), run) is none
+    replays.is_counterexample(model, properties.resolve(model, property), run)
+      and not meaning.is_met(model, properties.resolve(model, property))
   }
 
   goal = properties.resolve(model, property)
@@ -63,6 +66,7 @@ pub fn check<State: Key + Copy + Owned>(
     panic("the search found a false counterexample: {flaw}")
   }
 
+  proof if found.verdict is :violated(run) { replays.counterexample_refutes(model, goal, run) }
   Report { verdict: found.verdict, states: found.states, reduction }
 }
 
@@ -73,6 +77,10 @@ pub fn replay<State: Key + Copy + Owned>(
   property: Property,
   run: Counterexample<State>,
 ) fails ModelError | Flaw {
+  claim succeeds
+    == (properties.resolve(model, property) succeeds
+      and replays.is_counterexample(model, properties.resolve(model, property), run))
+
   goal = properties.resolve(model, property)
   if replays.find_flaw(model, goal, run) is some(flaw) { fail flaw }
 }

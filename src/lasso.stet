@@ -1,48 +1,151 @@
-// The meaning of a formula on a run that ends in a loop, worked out with no automaton.
+// Works out a formula on a run that ends in a loop, with no automaton.
 import ./formula { Formula }
+import ./meaning { Lasso }
+import ./model { Model }
+import ./word { Track, Word }
 
-// The shape of a run whose positions are 0..size, and which goes back to `loop_start` after the
-// last.
-pub data Lasso { size: Size, loop_start: Size } where loop_start < size
-
-fn Lasso.after(self, position: Size) -> Size {
-  if position + 1 < @size { position + 1 } else { @loop_start }
-}
-
-// Says for each position whether the formula is true of the run from there on.
-pub fn Lasso.truths(
-  self,
+// Says for each position whether the formula is true of the run from there on. The run goes through
+// the states, and back to the one at `loop_start` after the last.
+pub fn truths<State: Owned>(
+  model: Model<State>,
+  states: [State],
+  loop_start: Size,
   formula: Formula,
-  holds: fn(position: Size, proposition: Size) -> Bool,
 ) -> List<Bool> {
+  spec word = Lasso { states, loop_start }.word(model)
+
+  require loop_start < states.size
+  claim is_row(result, word, formula)
+
+  size = states.size
   match formula {
-    :proposition(index) => List.filled_by(@size, at => holds(at, index))
-    :negation(inner) => @truths(inner, holds).map(truth => not truth)
+    :proposition(index) => states.map(state => model.evaluate(index, state))
+    :negation(inner) => truths(model, states, loop_start, inner).map(truth => not truth)
     :all(parts) => {
-      rows = parts.map(part => @truths(part, holds))
-      List.filled_by(@size, at => rows.all(row => row[at]))
+      rows = parts.map(part => truths(model, states, loop_start, part))
+      prove every k, part in parts { is_row(rows[k], word, part) }
+      List.filled_by(size, at => rows.all(row => row[at]))
     }
     :any(parts) => {
-      rows = parts.map(part => @truths(part, holds))
-      List.filled_by(@size, at => rows.any(row => row[at]))
+      rows = parts.map(part => truths(model, states, loop_start, part))
+      prove every k, part in parts { is_row(rows[k], word, part) }
+      List.filled_by(size, at => rows.any(row => row[at]))
     }
     :next(inner) => {
-      row = @truths(inner, holds)
-      List.filled_by(@size, at => row[@after(at)])
+      row = truths(model, states, loop_start, inner)
+      List.filled_by(size, at => row[after(at, size, loop_start)])
     }
-    :until(left, right) => @until(@truths(left, holds), @truths(right, holds))
+    :until(left, right) => {
+      lefts = truths(model, states, loop_start, left)
+      rights = truths(model, states, loop_start, right)
+      prove every at in 0..size {
+        is_until(lefts, rights, loop_start, at) == word.satisfies(formula, at)
+      } by {
+        until_by_rows(word, left, right, lefts, rights, at)
+      }
+
+      until(lefts, rights, loop_start)
+    }
   }
+}
+
+fn after(position: Size, size: Size, loop_start: Size) -> Size {
+  if position + 1 < size { position + 1 } else { loop_start }
 }
 
 // Truth spreads backward from where `right` holds. The first pass settles the start of the loop,
 // and the second carries that around to its end.
-fn Lasso.until(self, left: [Bool], right: [Bool]) -> List<Bool> {
-  var truths = copy right
-  for _ in 0..2 {
-    for at in reverse 0..@size {
-      if left[at] and truths[@after(at)] { truths[at] = true }
+fn until(left: [Bool], right: [Bool], loop_start: Size) -> List<Bool> {
+  require left.size == right.size, loop_start < right.size
+  claim result.size == right.size
+  claim every at, truth in result { truth == is_until(left, right, loop_start, at) }
+
+  var found = copy right
+  for pass in 0..2 {
+    invariant is_spread(left, right, loop_start, found, pass, right.size)
+
+    for at in reverse 0..right.size {
+      invariant is_spread(left, right, loop_start, found, pass, at)
+
+      proof until_unrolls(left, right, loop_start, at)
+      if left[at] and found[after(at, right.size, loop_start)] { found[at] = true }
     }
   }
 
-  truths
+  found
+}
+
+// The claims above are written in terms of these definitions.
+
+pub spec fn is_row(row: [Bool], word: Word, formula: Formula) -> Bool {
+  row.size == word.track.size and every at, truth in row { truth == word.satisfies(formula, at) }
+}
+
+spec fn is_until(left: [Bool], right: [Bool], loop_start: Int, at: Int) -> Bool {
+  require left.size == right.size, 0 <= loop_start < right.size
+
+  track = Track { size: right.size, loop_start }
+  any goal in 0..right.size {
+    track.reaches(at, goal) and right[goal] and every between in 0..right.size {
+      if track.passes(at, between, goal) { left[between] }
+    }
+  }
+}
+
+// The same, without going round the loop.
+spec fn is_until_by_end(left: [Bool], right: [Bool], at: Int) -> Bool {
+  require left.size == right.size, 0 <= at
+
+  any goal in at..right.size {
+    right[goal] and every between in at..goal { left[between] }
+  }
+}
+
+// What `until` has found after `passes` whole passes, and one more from the end down to `done`.
+spec fn is_spread(
+  left: [Bool],
+  right: [Bool],
+  loop_start: Int,
+  found: [Bool],
+  passes: Int,
+  done: Int,
+) -> Bool {
+  require left.size == right.size, 0 <= loop_start < right.size
+
+  found.size == right.size and every at in 0..right.size {
+    seen = if at >= done { passes + 1 } else { passes }
+    (if found[at] { is_until(left, right, loop_start, at) })
+      and (if right[at] { found[at] })
+      and (if seen >= 1 and is_until_by_end(left, right, at) { found[at] })
+      and (if seen >= 2 and is_until(left, right, loop_start, at) { found[at] })
+  }
+}
+
+proof fn until_unrolls(left: [Bool], right: [Bool], loop_start: Int, at: Int) {
+  require left.size == right.size, 0 <= loop_start < right.size, 0 <= at < right.size
+  claim is_until(left, right, loop_start, at)
+    == (right[at]
+      or (left[at]
+        and is_until(
+          left,
+          right,
+          loop_start,
+          if at + 1 < right.size { at + 1 } else { loop_start },
+        )))
+  claim is_until_by_end(left, right, at)
+    == (right[at] or (left[at] and is_until_by_end(left, right, at + 1)))
+  claim is_until(left, right, loop_start, loop_start) == is_until_by_end(left, right, loop_start)
+}
+
+proof fn until_by_rows(
+  word: Word,
+  left: Formula,
+  right: Formula,
+  lefts: [Bool],
+  rights: [Bool],
+  at: Int,
+) {
+  require is_row(lefts, word, left), is_row(rights, word, right)
+  claim is_until(lefts, rights, word.track.loop_start, at)
+    == word.satisfies(:until(left, right), at)
 }

@@ -1,11 +1,17 @@
 import ./formula as formulas
+import ./model { Condition }
+
+fn is_letter(letter: u8, wanted: u8) -> Bool { letter == wanted }
 
 // Each letter names the proposition that's true at its position.
 fn is_true(text: Str, prefix: Str, cycle: Str) -> Bool {
-  letters = prefix + cycle
-  lasso = Lasso { size: letters.size, loop_start: prefix.size }
+  var model = Model<u8> { initial: [] }
+  for name in ["a", "b", "c"] {
+    model.propositions[name] = Condition { holds: is_letter(_, name[0]) }
+  }
+
   formula = formulas.parse(text, ["a", "b", "c"], :run)
-  lasso.truths(formula, (at, index) => Int(letters[at] - 'a') == index)[0]
+  truths(model, concat([prefix, cycle]), prefix.size, formula)[0]
 }
 
 test is_true {
@@ -27,11 +33,11 @@ test is_true {
 
 test "until agrees with walking the run" (cells: List<(Bool, Bool)>, start: u8) {
   if cells.is_empty() { return }
-  lasso = Lasso { size: cells.size, loop_start: Int(start) % cells.size }
-  truths = lasso.until(cells.map(cell => cell.0), cells.map(cell => cell.1))
+  loop_start = Int(start) % cells.size
+  found = until(cells.map(cell => cell.0), cells.map(cell => cell.1), loop_start)
   for from in 0..cells.size {
-    run = cells[from..] + cells[lasso.loop_start..]
+    run = cells[from..] + cells[loop_start..]
     decisive = run.first_where(((left, right)) => right or not left)
-    expect truths[from] == (decisive is some((_, right)) and right)
+    expect found[from] == (decisive is some((_, right)) and right)
   }
 }

@@ -147,6 +147,8 @@ fn declared_names<State: Owned>(model: Model<State>) -> List<Text> {
 // Evaluates a formula on the run that stays in one state, which is the plain meaning of a formula
 // that has no temporal operators.
 pub fn is_true_in<State: Owned>(model: Model<State>, state: State, asked: formula.Formula) -> Bool {
+  claim result == model.satisfies(asked, state)
+
   match asked {
     :proposition(index) => model.evaluate(index, state)
     :negation(inner) => not is_true_in(model, state, inner)
@@ -175,6 +177,30 @@ internal spec fn Transition.successors(self, state: State) -> [State] {
 
 internal spec fn Model.is_true_of(self, proposition: Int, state: State) -> Bool {
   0 <= proposition < @propositions.size and @propositions.value_at(proposition).is_true_of(state)
+}
+
+internal spec fn Model.has_step<State: Key + Owned>(self, from: State, to: State) -> Bool {
+  any transition in @transitions { transition.successors(from).has(to) }
+}
+
+internal spec fn Model.is_stuck(self, state: State) -> Bool {
+  every transition in @transitions { transition.successors(state).is_empty() }
+}
+
+internal spec fn Model.is_disabled(self, machine: Str, state: State) -> Bool {
+  every transition in @transitions {
+    transition.machine != machine or transition.successors(state).is_empty()
+  }
+}
+
+internal spec fn Model.satisfies(self, asked: formula.Formula, state: State) -> Bool {
+  match asked {
+    :proposition(index) => @is_true_of(index, state)
+    :negation(inner) => not @satisfies(inner, state)
+    :all(parts) => every part in parts { @satisfies(part, state) }
+    :any(parts) => any part in parts { @satisfies(part, state) }
+    :next(inner) | :until(_, inner) => @satisfies(inner, state)
+  }
 }
 
 pub spec fn is_well_formed<State: Owned>(model: Model<State>) -> Bool {

@@ -27,6 +27,8 @@ pub fn Safety.is_broken<State: Owned>(
   state: State,
   is_stuck: Bool,
 ) -> Bool {
+  claim if is_stuck == model.is_stuck(state) { result == @is_bad(model, state) }
+
   match self {
     :in_every_state(required) => not models.is_true_in(model, state, required)
     :in_stuck_states(required) => is_stuck and not models.is_true_in(model, state, required)
@@ -101,6 +103,13 @@ fn fair_machines<State: Owned>(model: Model<State>, fairness: Fairness) -> List<
 }
 
 // The claims above are written in terms of these definitions.
+
+pub spec fn Safety.is_bad<State: Owned>(self, model: Model<State>, state: State) -> Bool {
+  match self {
+    :in_every_state(required) => not model.satisfies(required, state)
+    :in_stuck_states(required) => model.is_stuck(state) and not model.satisfies(required, state)
+  }
+}
 
 // The goal is of the property's kind, and has its formula and its machines.
 spec fn is_goal_of<State: Owned>(model: Model<State>, property: Property, goal: Goal) -> Bool {

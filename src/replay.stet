@@ -1,10 +1,13 @@
 // Confirms a counterexample by running it through the user's functions. It uses nothing that a
 // search worked out, so that a bug there can't lead to a false alarm.
 import ./formula { Formula }
-import ./lasso as lassos { Lasso }
+import ./lasso
+import ./meaning { Lasso, is_met, is_reachable }
 import ./model { Model }
 import ./property { Goal }
 import ./verdict { Counterexample, Step }
+
+part proofs/replay
 
 // Why a run isn't a counterexample. Steps are counted from 0, along the path and then the loop.
 pub type Flaw =
@@ -47,6 +50,9 @@ pub fn find_flaw<State: Key + Copy + Owned>(
     every machine in fair_to { has_its_turn(model, machine, cycle) }
   }
 
+  // It accepts every true counterexample, and nothing else.
+  claim (result is none) == is_counterexample(model, goal, run)
+
   if not model.initial.has(run.start) { return :not_initial }
 
   steps = if run.ending is :repeats(cycle) { run.path + cycle } else { copy run.path }
@@ -56,8 +62,7 @@ pub fn find_flaw<State: Key + Copy + Owned>(
   is_broken = match (goal, run.ending) {
     (:safety(safety), :bad_state) => safety.is_broken(model, end, is_stuck(model, end))
     (:temporal(required, _), :stuck) if is_stuck(model, end) => {
-      lasso = Lasso { size: steps.size + 1, loop_start: run.path.size }
-      not is_true_of(model, run.start, steps, lasso, required)
+      not is_true_of(model, run, required)
     }
     (:temporal(required, fair_to), :repeats(cycle))
         if cycle.last() is some(last) and last.state == end => {
@@ -65,8 +70,7 @@ pub fn find_flaw<State: Key + Copy + Owned>(
         return :unfair_to(machine)
       }
 
-      lasso = Lasso { size: steps.size, loop_start: run.path.size }
-      not is_true_of(model, run.start, steps, lasso, required)
+      not is_true_of(model, run, required)
     }
     else => return :wrong_ending
   }
@@ -74,14 +78,22 @@ pub fn find_flaw<State: Key + Copy + Owned>(
   if is_broken { none } else { :property_not_broken }
 }
 
-fn is_true_of<State: Owned>(
+fn is_true_of<State: Copy + Owned>(
   model: Model<State>,
-  start: State,
-  steps: [Step<State>],
-  lasso: Lasso,
+  run: Counterexample<State>,
   formula: Formula,
 ) -> Bool {
-  lasso.truths(formula, (at, index) => model.evaluate(index, state_after(start, steps, at)))[0]
+  claim result == lasso_of(run).word(model).satisfies(formula, 0)
+
+  var states: List<State> = [run.start]
+  states.append(run.path.map(step => copy step.state))
+  var loop_start = run.path.size
+  if run.ending is :repeats(cycle) and not cycle.is_empty() {
+    loop_start = states.size
+    states.append(cycle.map(step => copy step.state))
+  }
+
+  lasso.truths(model, states, loop_start, formula)[0]
 }
 
 fn first_impossible<State: Key + Copy + Owned>(
@@ -127,6 +139,35 @@ fn can_move<State: Owned>(model: Model<State>, machine: Str, state: State) -> Bo
 
 // The claims above are written in terms of these definitions.
 
+pub spec fn is_counterexample<State: Key + Owned>(
+  model: Model<State>,
+  goal: Goal,
+  run: Counterexample<State>,
+) -> Bool {
+  steps = if run.ending is :repeats(cycle) { run.path + cycle } else { run.path }
+  end = if run.path.last() is some(step) { step.state } else { run.start }
+  model.initial.has(run.start) and is_walk(model, run.start, steps) and match (goal, run.ending) {
+    (:safety(safety), :bad_state) => safety.is_bad(model, end)
+    (:temporal(required, _), :stuck) =>
+      model.is_stuck(end) and not lasso_of(run).word(model).satisfies(required, 0)
+    (:temporal(required, fair_to), :repeats(cycle)) => cycle.size > 0
+      and cycle[cycle.size - 1].state == end
+      and (every machine in fair_to { has_its_turn(model, machine, cycle) })
+      and not lasso_of(run).word(model).satisfies(required, 0)
+    else => false
+  }
+}
+
+// A stuck run stays in its last state, and a loop goes on with its first step.
+spec fn lasso_of<State>(run: Counterexample<State>) -> Lasso<State> {
+  before = [run.start] + run.path.map(step => step.state)
+  if run.ending is :repeats(cycle) and cycle.size > 0 {
+    Lasso { states: before + cycle.map(step => step.state), loop_start: before.size }
+  } else {
+    Lasso { states: before, loop_start: run.path.size }
+  }
+}
+
 // Each step is an outcome that the transition it names has in the state before.
 spec fn is_walk<State: Key + Owned>(
   model: Model<State>,
@@ -137,7 +178,7 @@ spec fn is_walk<State: Key + Owned>(
     any transition in model.transitions {
       transition.machine == step.machine
         and transition.name == step.transition
-        and transition.outcomes(if index == 0 { start } else { steps[index - 1].state })
+        and transition.successors(if index == 0 { start } else { steps[index - 1].state })
           .has(step.state)
     }
   }
@@ -150,8 +191,6 @@ spec fn has_its_turn<State: Owned>(
   cycle: [Step<State>],
 ) -> Bool {
   any step in cycle {
-    step.machine == machine or every transition in model.transitions {
-      transition.machine != machine or transition.outcomes(step.state).is_empty()
-    }
+    step.machine == machine or model.is_disabled(machine, step.state)
   }
 }

@@ -1,5 +1,6 @@
 // Searches breadth first for a bad state, so without reduction the path to one is as short as can
 // be.
+import ./meaning { Count, is_reachable, is_reached_in, is_safe }
 import ./model { Model }
 import ./property { Safety }
 import ./reduction { Reducer }
@@ -37,8 +38,7 @@ pub fn search<State: Key + Copy + Owned>(
       return Finding { verdict: :violated(path_to(model, seen, id)), states: seen.size() }
     }
 
-    prove is_stuck
-      == every transition in model.transitions { transition.outcomes(seen.states()[id]).is_empty() }
+    prove is_stuck == model.is_stuck(seen.states()[id])
 
     // Stuck states are all found whatever is put off. For an invariant, some successor has to be
     // still in the queue, so that following those ends in a state that puts nothing off.
@@ -102,26 +102,6 @@ fn path_to<State: Key + Copy + Owned>(
 
 // The claims above are written in terms of these definitions.
 
-// No run of the model, however long, reaches a bad state.
-pub spec fn is_safe<State: Key + Owned>(model: Model<State>, safety: Safety) -> Bool {
-  every run: [State] {
-    if is_run(model, run) {
-      every state in run { not is_bad(model, safety, state) }
-    }
-  }
-}
-
-spec fn is_run<State: Key + Owned>(model: Model<State>, run: [State]) -> Bool {
-  (run.size == 0 or model.initial.has(run[0])) and every at in 1..run.size {
-    any transition in model.transitions { transition.outcomes(run[at - 1]).has(run[at]) }
-  }
-}
-
-spec fn is_bad<State: Owned>(model: Model<State>, safety: Safety, state: State) -> Bool {
-  is_stuck = every transition in model.transitions { transition.outcomes(state).is_empty() }
-  safety.is_broken(model, state, is_stuck)
-}
-
 // The state is good, and all of its successors are among `states`.
 spec fn is_covered<State: Key + Owned>(
   model: Model<State>,
@@ -129,8 +109,8 @@ spec fn is_covered<State: Key + Owned>(
   state: State,
   states: [State],
 ) -> Bool {
-  not is_bad(model, safety, state)
-    and every transition in model.transitions { has_all(states, transition.outcomes(state)) }
+  not safety.is_bad(model, state)
+    and every transition in model.transitions { has_all(states, transition.successors(state)) }
 }
 
 proof fn exhaustion_is_proof<State: Key + Owned>(
@@ -142,10 +122,15 @@ proof fn exhaustion_is_proof<State: Key + Owned>(
     every state in states { is_covered(model, safety, state, states) }
   claim is_safe(model, safety)
 
-  prove every run: [State] {
-    if is_run(model, run) { has_all(states, run) }
+  prove every state: State {
+    if is_reachable(model, state) { states.has(state) }
   } by {
-    stays_inside(model, safety, states, run)
+    unfold is_reachable(model, state)
+    prove every steps: Count {
+      if is_reached_in(model, state, steps.value) { states.has(state) }
+    } by {
+      stays_inside(model, safety, states, state, steps.value)
+    }
   }
 }
 
@@ -153,11 +138,18 @@ proof fn stays_inside<State: Key + Owned>(
   model: Model<State>,
   safety: Safety,
   states: [State],
-  run: [State],
+  state: State,
+  steps: Int,
 ) {
   require has_all(states, model.initial),
-    every state in states { is_covered(model, safety, state, states) }
-  claim if is_run(model, run) { has_all(states, run) }
+    every each in states { is_covered(model, safety, each, states) }
+  claim if is_reached_in(model, state, steps) { states.has(state) }
 
-  if run.size > 1 { stays_inside(model, safety, states, run[..run.size - 1]) }
+  if steps > 0 {
+    prove every from: State {
+      if is_reached_in(model, from, steps - 1) { states.has(from) }
+    } by {
+      stays_inside(model, safety, states, from, steps - 1)
+    }
+  }
 }

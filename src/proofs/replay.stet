@@ -1,0 +1,95 @@
+// Why a counterexample shows that its property is false.
+part of replay
+
+pub proof fn counterexample_refutes<State: Key + Owned>(
+  model: Model<State>,
+  goal: Goal,
+  run: Counterexample<State>,
+) {
+  require is_counterexample(model, goal, run)
+  claim not is_met(model, goal)
+
+  if goal is :safety(_) { walk_is_reachable(model, run.start, run.path, run.path.size) }
+  if goal is :temporal(_, fair_to) {
+    if run.ending is :repeats(cycle) {
+      loop_is_fair_run(model, run, cycle, fair_to)
+    } else {
+      stop_is_fair_run(model, run, fair_to)
+    }
+  }
+}
+
+proof fn walk_is_reachable<State: Key + Owned>(
+  model: Model<State>,
+  start: State,
+  steps: [Step<State>],
+  count: Int,
+) {
+  require model.initial.has(start), is_walk(model, start, steps), 0 <= count <= steps.size
+  claim is_reachable(model, if count == 0 { start } else { steps[count - 1].state })
+
+  if count == 0 {
+    meaning.start_is_reachable(model, start)
+  } else {
+    walk_is_reachable(model, start, steps, count - 1)
+    from = if count == 1 { start } else { steps[count - 2].state }
+    meaning.step_is_reachable(model, from, steps[count - 1].state)
+  }
+}
+
+proof fn stop_is_fair_run<State: Key + Owned>(
+  model: Model<State>,
+  found: Counterexample<State>,
+  fair_to: [Text],
+) {
+  require found.ending is :stuck,
+    model.initial.has(found.start),
+    is_walk(model, found.start, found.path)
+  require model.is_stuck(if found.path.last() is some(step) { step.state } else { found.start })
+  claim lasso_of(found).is_fair_run_of(model, fair_to)
+
+  run = lasso_of(found)
+  prove every at in 0..run.states.size { run.goes_on(model, at) }
+  prove every machine in fair_to { run.is_turn_of(model, machine, found.path.size) }
+}
+
+proof fn loop_is_fair_run<State: Key + Owned>(
+  model: Model<State>,
+  found: Counterexample<State>,
+  cycle: [Step<State>],
+  fair_to: [Text],
+) {
+  spec path = found.path
+
+  require found.ending is :repeats(own) and identical(own[..], cycle), cycle.size > 0
+  require model.initial.has(found.start), is_walk(model, found.start, path + cycle)
+  require cycle[cycle.size - 1].state
+    == if path.last() is some(step) { step.state } else { found.start }
+  require every machine in fair_to { has_its_turn(model, machine, cycle) }
+
+  claim lasso_of(found).is_fair_run_of(model, fair_to)
+
+  steps = path + cycle
+  run = lasso_of(found)
+  prove every at, step in steps { run.states[at + 1] == step.state }
+  prove run.states[steps.size] == run.states[path.size]
+  prove every at in 0..steps.size { model.has_step(run.states[at], run.states[at + 1]) }
+  prove every at in 0..run.states.size { run.goes_on(model, at) }
+  prove every machine in fair_to {
+    any at in run.loop_start..run.states.size { run.is_turn_of(model, machine, at) }
+  } by {
+    prove every k, step in cycle {
+      if model.is_disabled(machine, step.state) {
+        run.is_turn_of(model, machine, path.size + k + 1)
+      }
+    }
+
+    prove every k, step in cycle {
+      if step.machine == machine {
+        run.is_turn_of(model, machine, if k == 0 { steps.size } else { path.size + k })
+      }
+    } by {
+      prove identical(steps[path.size + k], step)
+    }
+  }
+}

@@ -1,0 +1,43 @@
+// What a temporal formula means. There's no code here: replay and the automaton are both proved
+// against these definitions.
+import ./formula { Formula }
+
+// The order of positions in a run that has `size` of them, and goes back to `loop_start` after the
+// last.
+pub spec data Track { size: Int, loop_start: Int } where 0 <= loop_start < size
+
+pub spec fn Track.after(self, at: Int) -> Int {
+  if at + 1 < @size { at + 1 } else { @loop_start }
+}
+
+// Whether the run is at `to` when it's at `from`, or at some later time.
+pub spec fn Track.reaches(self, from: Int, to: Int) -> Bool { from <= to or @loop_start <= to }
+
+// Whether the run leaves `between` on its way from `from` to the first time that it's at `to`.
+pub spec fn Track.passes(self, from: Int, between: Int, to: Int) -> Bool {
+  if from <= to { from <= between < to } else { from <= between or @loop_start <= between < to }
+}
+
+// An endless run as a formula sees it. Each position's letter says which propositions are true.
+pub spec data Word { track: Track, letters: [[Bool]] }
+
+pub spec fn Word.has(self, at: Int, proposition: Int) -> Bool {
+  opaque
+  0 <= at < @letters.size and 0 <= proposition < @letters[at].size and @letters[at][proposition]
+}
+
+// Whether the formula is true of the run from this position on.
+pub spec fn Word.satisfies(self, formula: Formula, at: Int) -> Bool {
+  match formula {
+    :proposition(index) => @has(at, index)
+    :negation(inner) => not @satisfies(inner, at)
+    :all(parts) => every part in parts { @satisfies(part, at) }
+    :any(parts) => any part in parts { @satisfies(part, at) }
+    :next(inner) => @satisfies(inner, @track.after(at))
+    :until(left, right) => any goal in 0..@track.size {
+      @track.reaches(at, goal) and @satisfies(right, goal) and every between in 0..@track.size {
+        if @track.passes(at, between, goal) { @satisfies(left, between) }
+      }
+    }
+  }
+}
