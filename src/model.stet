@@ -52,8 +52,7 @@ fn Transition.call(self, state: State) -> List<State> { @next(state) }
 
 // The position of the first guard that's false. Those after it aren't tried.
 internal fn Transition.false_guard(self, state: State) -> Int? {
-  claim (result is none) == every guard in @guards { guard.is_true_of(state) }
-  claim if result is some(at) { 0 <= at < @guards.size and not @guards[at].is_true_of(state) }
+  claim result == @guards.find_where(guard => not guard.is_true_of(state))
 
   @guards.find_where(guard => not guard.evaluate(state))
 }
@@ -181,6 +180,12 @@ internal spec fn Model.is_true_of(self, proposition: Int, state: State) -> Bool 
 
 internal spec fn Model.has_step<State: Key + Owned>(self, from: State, to: State) -> Bool {
   any transition in @transitions { transition.successors(from).has(to) }
+}
+
+internal spec fn Model.has_outcomes(self, state: State, outcomes: [List<State>]) -> Bool {
+  outcomes.size == @transitions.size and every index, transition in @transitions {
+    identical(outcomes[index][..], transition.successors(state))
+  }
 }
 
 internal spec fn Model.is_stuck(self, state: State) -> Bool {
