@@ -4,6 +4,7 @@
 pub module
 
 import ./src/channel
+import ./src/honesty
 import ./src/liveness
 import ./src/meaning
 import ./src/model as models
@@ -42,8 +43,9 @@ pub fn check<State: Key + Copy + Owned>(
 ) -> Report<State> fails ModelError {
   claim if succeeds { result.states <= budget }
 
-  // Without reduction, a success means that no run reaches a bad state.
-  claim if succeeds and result.verdict is :holds and not reduce {
+  // A success means that no run reaches a bad state. With reduction, that takes honest
+  // declarations.
+  claim if succeeds and result.verdict is :holds and (not reduce or honesty.is_honest(model)) {
     if properties.resolve(model, property) is :safety(required) { meaning.is_safe(model, required) }
   }
 

@@ -54,6 +54,12 @@ pub spec fn Formula.mentions(self, index: Int) -> Bool {
   }
 }
 
+pub spec fn Formula.mentions_only(self, indexes: [Size]) -> Bool {
+  every index: Size {
+    if @mentions(index) { indexes.has(index) }
+  }
+}
+
 // A formula is about one state or about a whole run. Only the second may have temporal operators.
 pub type Subject = state | run
 

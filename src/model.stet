@@ -66,6 +66,13 @@ pub data Model<State: Owned> {
   variables: List<Text> = [],
 }
 
+// Lists each transition's outcomes.
+internal fn Model.outcomes(self, state: State) -> List<List<State>> {
+  claim @has_outcomes(state, result)
+
+  @transitions.map(transition => transition.outcomes(state))
+}
+
 // A proposition is given by its position.
 internal fn Model.evaluate(self, proposition: Size, state: State) -> Bool {
   claim result == @is_true_of(proposition, state)

@@ -38,6 +38,11 @@ pub fn Safety.is_broken<State: Owned>(
 // The propositions whose changes the reduction has to keep in order. A stuck state is reached in
 // every order or in none, so what's asked of it doesn't count.
 pub fn Goal.observed(self) -> List<Size> {
+  claim match self {
+    :safety(safety) => safety.is_watched_by(result)
+    :temporal(required, _) => required.mentions_only(result)
+  }
+
   match self {
     :safety(:in_every_state(required)) | :temporal(required, _) => required.propositions()
     :safety(:in_stuck_states(_)) => []
@@ -109,6 +114,10 @@ pub spec fn Safety.is_bad<State: Owned>(self, model: Model<State>, state: State)
     :in_every_state(required) => not model.satisfies(required, state)
     :in_stuck_states(required) => model.is_stuck(state) and not model.satisfies(required, state)
   }
+}
+
+pub spec fn Safety.is_watched_by(self, observed: [Size]) -> Bool {
+  if self is :in_every_state(required) { required.mentions_only(observed) } else { true }
 }
 
 // The goal is of the property's kind, and has its formula and its machines.

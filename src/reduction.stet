@@ -12,13 +12,13 @@ import ./model { Model, Transition }
 
 part proofs/reduction
 
-pub type Reducer { dependence: Dependence, pub readonly observed: ProofOnly<List<Size>> }
+pub type Reducer { dependence: Dependence, pub readonly observed: List<Size> }
 
 // `observed` lists the propositions whose changes have to stay in order.
 pub fn Reducer.new<State: Owned>(model: Model<State>, observed: [Size]) -> Reducer {
   claim result.is_for(model) and result.observed == observed
 
-  Reducer { dependence: dependences.analyze(model, observed), observed: proof_only(observed) }
+  Reducer { dependence: dependences.analyze(model, observed), observed: copy observed }
 }
 
 // Returns as few transitions as it can that stand for all the enabled ones in a state, or none if

@@ -1,11 +1,15 @@
 // Searches breadth first for a bad state, so without reduction the path to one is as short as can
 // be.
+import ./formula { Formula }
+import ./honesty { is_honest }
 import ./meaning { Count, is_reachable, is_reached_in, is_safe }
 import ./model { Model }
 import ./property { Safety }
-import ./reduction { Reducer }
+import ./reduction { Reducer, is_ample }
 import ./store { Budget, Store, begins_with, has_all }
 import ./verdict { Counterexample, Finding, Step }
+
+part proofs/safety
 
 // How a state was first reached. An initial state has none.
 data Arrival { from: u32, transition: u32 }
@@ -16,8 +20,14 @@ pub fn search<State: Key + Copy + Owned>(
   reducer: Reducer?,
   budget: Budget,
 ) -> Finding<State> {
+  spec observed = if reducer is some(own) { own.observed[..] } else { [] }
+  spec is_reduced = reducer is not none
+
+  proved require if reducer is some(own) { own.is_for(model) and safety.is_watched_by(observed) }
   claim result.states <= budget
-  claim if result.verdict is :holds and reducer is none { is_safe(model, safety) }
+  claim if result.verdict is :holds and (reducer is none or is_honest(model)) {
+    is_safe(model, safety)
+  }
 
   var seen = Store<State, Arrival?>.new(budget)
   var is_complete = seen.add_all(model.initial, none)
@@ -27,12 +37,13 @@ pub fn search<State: Key + Copy + Owned>(
   var id = 0
   while id < seen.size() {
     invariant 0 <= id <= seen.size() and seen.budget == budget
-    invariant if is_complete and reducer is none {
-      has_all(seen.states(), model.initial)
-        and every at in 0..id { is_covered(model, safety, seen.states()[at], seen.states()) }
+    invariant if is_complete {
+      has_all(seen.states(), model.initial) and every at in 0..id {
+        is_covered(model, safety, observed, is_reduced, seen.states(), at)
+      }
     }
 
-    outcomes = model.transitions.map(transition => transition.outcomes(seen.state(id)))
+    outcomes = model.outcomes(seen.state(id))
     is_stuck = outcomes.all(states => states.is_empty())
     if safety.is_broken(model, seen.state(id), is_stuck) {
       return Finding { verdict: :violated(path_to(model, seen, id)), states: seen.size() }
@@ -43,17 +54,63 @@ pub fn search<State: Key + Copy + Owned>(
     // Stuck states are all found whatever is put off. For an invariant, some successor has to be
     // still in the queue, so that following those ends in a state that puts nothing off.
     chosen = reducer?.choose(model, seen.state(id), outcomes, transitions => {
-      safety is :in_stuck_states(_) or transitions.any(transition => {
-        outcomes[transition].any(state => not (seen.find(state) is some(found) and found <= id))
-      })
+      safety is :in_stuck_states(_) or leads_onward(seen, id, outcomes, transitions)
     })
 
+    spec before = seen.states()
     if not add_successors(edit seen, id, outcomes, chosen) { is_complete = false }
+    prove if is_complete {
+      every at in 0..=id {
+        is_covered(model, safety, observed, is_reduced, seen.states(), at)
+      }
+    } by {
+      prove every at in 0..id {
+        is_covered(model, safety, observed, is_reduced, seen.states(), at)
+      } by {
+        stays_covered(model, safety, observed, is_reduced, before, seen.states(), at)
+      }
+
+      if chosen is some(transitions) {
+        prove is_ample(model, observed, before[id], transitions)
+        prove safety is :in_stuck_states(_) or has_later_successor(model, before, id, transitions)
+        covered_by_some(model, safety, observed, before, seen.states(), id, transitions)
+      } else {
+        unfold is_covered(model, safety, observed, is_reduced, seen.states(), id)
+        prove is_covered(model, safety, observed, is_reduced, seen.states(), id)
+      }
+    }
+
     id += 1
   }
 
-  proof if is_complete and reducer is none { exhaustion_is_proof(model, safety, seen.states()) }
+  proof if is_complete and (reducer is none or is_honest(model)) {
+    exhaustion_is_proof(model, safety, observed, is_reduced, seen.states())
+  }
+
   Finding { verdict: if is_complete { :holds } else { :out_of_budget }, states: seen.size() }
+}
+
+// Whether one of these transitions leads to a state that isn't among the first `id + 1`.
+fn leads_onward<State: Key + Copy + Owned>(
+  seen: Store<State, Arrival?>,
+  id: Int,
+  outcomes: [List<State>],
+  transitions: [Size],
+) -> Bool {
+  claim if result {
+    any transition in transitions {
+      transition < outcomes.size
+        and any state in outcomes[transition] { is_later(seen.states(), id, state) }
+    }
+  }
+
+  for transition in transitions {
+    for state in outcomes[transition] {
+      if not (seen.find(state) is some(found) and found <= id) { return true }
+    }
+  }
+
+  false
 }
 
 // Stores the outcomes of the chosen transitions, or of them all. Returns whether they all fit.
@@ -63,8 +120,11 @@ fn add_successors<State: Key + Copy + Owned>(
   outcomes: [List<State>],
   chosen: List<Size>?,
 ) -> Bool {
-  claim if result and chosen is none {
-    every states in outcomes { has_all(seen.states(), states) }
+  claim if result {
+    every transition, states in outcomes {
+      (chosen is some(transitions) and not transitions.has(transition))
+        or has_all(seen.states(), states)
+    }
   }
 
   claim begins_with(seen.states(), (old seen).states()) and seen.budget == old seen.budget
@@ -100,56 +160,9 @@ fn path_to<State: Key + Copy + Owned>(
   Counterexample { start: seen.state(id), path }
 }
 
-// The claims above are written in terms of these definitions.
+// The claims above are written in terms of this definition.
 
-// The state is good, and all of its successors are among `states`.
-spec fn is_covered<State: Key + Owned>(
-  model: Model<State>,
-  safety: Safety,
-  state: State,
-  states: [State],
-) -> Bool {
-  not safety.is_bad(model, state)
-    and every transition in model.transitions { has_all(states, transition.successors(state)) }
-}
-
-proof fn exhaustion_is_proof<State: Key + Owned>(
-  model: Model<State>,
-  safety: Safety,
-  states: [State],
-) {
-  require has_all(states, model.initial),
-    every state in states { is_covered(model, safety, state, states) }
-  claim is_safe(model, safety)
-
-  prove every state: State {
-    if is_reachable(model, state) { states.has(state) }
-  } by {
-    unfold is_reachable(model, state)
-    prove every steps: Count {
-      if is_reached_in(model, state, steps.value) { states.has(state) }
-    } by {
-      stays_inside(model, safety, states, state, steps.value)
-    }
-  }
-}
-
-proof fn stays_inside<State: Key + Owned>(
-  model: Model<State>,
-  safety: Safety,
-  states: [State],
-  state: State,
-  steps: Int,
-) {
-  require has_all(states, model.initial),
-    every each in states { is_covered(model, safety, each, states) }
-  claim if is_reached_in(model, state, steps) { states.has(state) }
-
-  if steps > 0 {
-    prove every from: State {
-      if is_reached_in(model, from, steps - 1) { states.has(from) }
-    } by {
-      stays_inside(model, safety, states, from, steps - 1)
-    }
-  }
+// The state isn't stored at `id` or before it.
+spec fn is_later<State: Key>(states: [State], id: Int, state: State) -> Bool {
+  every at, stored in states { at > id or stored != state }
 }

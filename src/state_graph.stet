@@ -65,7 +65,7 @@ pub fn StateGraph.expand(edit self, root: u32) fails OutOfBudget {
 type Extent = full | reduced
 
 fn StateGraph.add_moves(edit self, id: u32) -> Extent fails OutOfBudget {
-  outcomes = @model.transitions.map(transition => transition.outcomes(@state(id)))
+  outcomes = @model.outcomes(@state(id))
   chosen = @reducer?.choose(@model, @state(id), outcomes, transitions => {
     transitions.all(transition => outcomes[transition].all(state => not @closes_cycle(id, state)))
   })

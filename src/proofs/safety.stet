@@ -1,0 +1,348 @@
+// Why no bad state is reachable once every stored state has been examined.
+part of safety
+
+// The state at this position is good, and its successors are stored: all of them, or those of an
+// ample set.
+spec fn is_covered<State: Key + Owned>(
+  model: Model<State>,
+  safety: Safety,
+  observed: [Size],
+  is_reduced: Bool,
+  states: [State],
+  at: Int,
+) -> Bool {
+  opaque
+  0 <= at < states.size
+    and not safety.is_bad(model, states[at])
+    and ((every transition in model.transitions {
+      has_all(states, transition.successors(states[at]))
+    })
+      or (is_reduced
+        and any chosen: List<Size> { is_covered_by(model, safety, observed, states, at, chosen) }))
+}
+
+spec fn is_covered_by<State: Key + Owned>(
+  model: Model<State>,
+  safety: Safety,
+  observed: [Size],
+  states: [State],
+  at: Int,
+  chosen: [Size],
+) -> Bool {
+  require 0 <= at < states.size
+
+  is_ample(model, observed, states[at], chosen)
+    and (every index in chosen {
+      has_all(states, model.transitions[index].successors(states[at]))
+    })
+    and (safety is :in_stuck_states(_) or has_later_successor(model, states, at, chosen))
+}
+
+spec fn has_later_successor<State: Key + Owned>(
+  model: Model<State>,
+  states: [State],
+  at: Int,
+  chosen: [Size],
+) -> Bool {
+  require 0 <= at < states.size
+
+  any index in chosen {
+    index < model.transitions.size
+      and any state in model.transitions[index].successors(states[at]) {
+        is_later(states, at, state)
+      }
+  }
+}
+
+proof fn covered_by_some<State: Key + Owned>(
+  model: Model<State>,
+  safety: Safety,
+  observed: [Size],
+  before: [State],
+  states: [State],
+  at: Int,
+  chosen: List<Size>,
+) {
+  require 0 <= at < before.size, begins_with(states, before), not safety.is_bad(model, before[at])
+  require is_ample(model, observed, before[at], chosen)
+  require every index in chosen {
+    has_all(states, model.transitions[index].successors(before[at]))
+  }
+
+  require safety is :in_stuck_states(_) or has_later_successor(model, before, at, chosen)
+  claim is_covered(model, safety, observed, true, states, at)
+
+  prove is_covered_by(model, safety, observed, states, at, chosen)
+
+  unfold is_covered(model, safety, observed, true, states, at)
+}
+
+proof fn stays_covered<State: Key + Owned>(
+  model: Model<State>,
+  safety: Safety,
+  observed: [Size],
+  is_reduced: Bool,
+  before: [State],
+  states: [State],
+  at: Int,
+) {
+  require begins_with(states, before), is_covered(model, safety, observed, is_reduced, before, at)
+  claim is_covered(model, safety, observed, is_reduced, states, at)
+
+  unfold is_covered(model, safety, observed, is_reduced, before, at)
+  unfold is_covered(model, safety, observed, is_reduced, states, at)
+  prove every chosen: List<Size> {
+    if is_covered_by(model, safety, observed, before, at, chosen) {
+      is_covered_by(model, safety, observed, states, at, chosen)
+    }
+  }
+}
+
+// A bad state is at most this many steps away.
+spec fn can_fail<State: Key + Owned>(
+  model: Model<State>,
+  safety: Safety,
+  state: State,
+  steps: Int,
+) -> Bool {
+  safety.is_bad(model, state)
+    or (steps > 0 and any transition in model.transitions {
+      any next in transition.successors(state) { can_fail(model, safety, next, steps - 1) }
+    })
+}
+
+// What a complete search leaves behind.
+spec fn is_exhausted<State: Key + Owned>(
+  model: Model<State>,
+  safety: Safety,
+  observed: [Size],
+  is_reduced: Bool,
+  states: [State],
+) -> Bool {
+  has_all(states, model.initial)
+    and (not is_reduced or (is_honest(model) and safety.is_watched_by(observed)))
+    and every at in 0..states.size { is_covered(model, safety, observed, is_reduced, states, at) }
+}
+
+proof fn exhaustion_is_proof<State: Key + Owned>(
+  model: Model<State>,
+  safety: Safety,
+  observed: [Size],
+  is_reduced: Bool,
+  states: [State],
+) {
+  require is_exhausted(model, safety, observed, is_reduced, states)
+  claim is_safe(model, safety)
+
+  prove every state: State {
+    if is_reachable(model, state) { not safety.is_bad(model, state) }
+  } by {
+    unfold is_reachable(model, state)
+    prove every steps: Count {
+      if is_reached_in(model, state, steps.value) { not can_fail(model, safety, state, 0) }
+    } by {
+      reached_cannot_fail(model, safety, observed, is_reduced, states, state, steps.value, 0)
+    }
+  }
+}
+
+proof fn reached_cannot_fail<State: Key + Owned>(
+  model: Model<State>,
+  safety: Safety,
+  observed: [Size],
+  is_reduced: Bool,
+  states: [State],
+  state: State,
+  behind: Int,
+  ahead: Int,
+) {
+  require is_exhausted(model, safety, observed, is_reduced, states),
+    is_reached_in(model, state, behind),
+    ahead >= 0
+  decreases behind
+  claim not can_fail(model, safety, state, ahead)
+
+  if behind <= 0 {
+    meaning.start_is_reachable(model, state)
+    if states.find(state) is some(at) {
+      stored_cannot_fail(model, safety, observed, is_reduced, states, at, ahead)
+    }
+  } else {
+    prove every from: State {
+      if is_reached_in(model, from, behind - 1) { not can_fail(model, safety, from, ahead + 1) }
+    } by {
+      reached_cannot_fail(model, safety, observed, is_reduced, states, from, behind - 1, ahead + 1)
+    }
+  }
+}
+
+// Each stored successor is either closer to a bad state, or as close and later in the store.
+proof fn stored_cannot_fail<State: Key + Owned>(
+  model: Model<State>,
+  safety: Safety,
+  observed: [Size],
+  is_reduced: Bool,
+  states: [State],
+  at: Int,
+  steps: Int,
+) {
+  require is_exhausted(model, safety, observed, is_reduced, states)
+  require 0 <= at < states.size, is_reachable(model, states[at]), steps >= 0
+  decreases (steps, states.size - at)
+  claim not can_fail(model, safety, states[at], steps)
+
+  unfold is_covered(model, safety, observed, is_reduced, states, at)
+  if steps > 0 {
+    prove every to, state in states {
+      if model.has_step(states[at], state) { not can_fail(model, safety, state, steps - 1) }
+    } by {
+      meaning.step_is_reachable(model, states[at], state)
+      stored_cannot_fail(model, safety, observed, is_reduced, states, to, steps - 1)
+    }
+
+    prove every to, state in states {
+      if to > at and model.has_step(states[at], state) { not can_fail(model, safety, state, steps) }
+    } by {
+      meaning.step_is_reachable(model, states[at], state)
+      stored_cannot_fail(model, safety, observed, is_reduced, states, to, steps)
+    }
+
+    prove every chosen: List<Size> {
+      if is_reduced and is_covered_by(model, safety, observed, states, at, chosen) {
+        not can_fail(model, safety, states[at], steps)
+      }
+    } by {
+      prove not some_get_closer(model, safety, states[at], chosen, steps)
+      prove not all_stay_as_close(model, safety, states[at], chosen, steps)
+      if can_fail(model, safety, states[at], steps) {
+        chosen_can_fail(model, safety, observed, states[at], chosen, steps)
+      }
+    }
+  }
+}
+
+spec fn some_get_closer<State: Key + Owned>(
+  model: Model<State>,
+  safety: Safety,
+  state: State,
+  chosen: [Size],
+  steps: Int,
+) -> Bool {
+  steps > 0 and any index in chosen {
+    index < model.transitions.size and any next in model.transitions[index].successors(state) {
+      can_fail(model, safety, next, steps - 1)
+    }
+  }
+}
+
+spec fn all_stay_as_close<State: Key + Owned>(
+  model: Model<State>,
+  safety: Safety,
+  state: State,
+  chosen: [Size],
+  steps: Int,
+) -> Bool {
+  safety is :in_every_state(_) and every index in chosen {
+    index < model.transitions.size and every next in model.transitions[index].successors(state) {
+      can_fail(model, safety, next, steps)
+    }
+  }
+}
+
+// If a path to a bad state has a chosen step, that can be moved to the front. If it has none, it
+// can be followed just as well after any chosen step. A path to a stuck state always has one.
+proof fn chosen_can_fail<State: Key + Owned>(
+  model: Model<State>,
+  safety: Safety,
+  observed: [Size],
+  state: State,
+  chosen: [Size],
+  steps: Int,
+) {
+  require is_honest(model), safety.is_watched_by(observed), is_reachable(model, state)
+  require is_ample(model, observed, state, chosen),
+    can_fail(model, safety, state, steps),
+    steps >= 0
+  decreases steps
+  claim some_get_closer(model, safety, state, chosen, steps)
+    or all_stay_as_close(model, safety, state, chosen, steps)
+
+  if safety.is_bad(model, state) {
+    prove not model.transitions[chosen[0]].successors(state).is_empty()
+    if safety is :in_every_state(required) {
+      prove every index in chosen {
+        every next in model.transitions[index].successors(state) { safety.is_bad(model, next) }
+      } by {
+        reduction.chosen_is_unseen(model, observed, state, chosen, index, next)
+        same_propositions_same_truth(model, required, state, next)
+      }
+    }
+  } else {
+    prove every index, transition in model.transitions {
+      every next in transition.successors(state) {
+        if can_fail(model, safety, next, steps - 1) {
+          some_get_closer(model, safety, state, chosen, steps)
+            or all_stay_as_close(model, safety, state, chosen, steps)
+        }
+      }
+    } by {
+      if not chosen.has(index) {
+        meaning.step_is_reachable(model, state, next)
+        reduction.others_can_wait(model, observed, state, chosen, index, next)
+        chosen_can_fail(model, safety, observed, next, chosen, steps - 1)
+        swap_back(model, safety, state, chosen, index, next, steps)
+      }
+    }
+  }
+}
+
+proof fn swap_back<State: Key + Owned>(
+  model: Model<State>,
+  safety: Safety,
+  state: State,
+  chosen: [Size],
+  index: Int,
+  next: State,
+  steps: Int,
+) {
+  require 0 <= index < model.transitions.size, steps > 0
+  require every member in chosen {
+    member < model.transitions.size
+      and honesty.commutes(model.transitions[index], model.transitions[member], state, next)
+  }
+
+  claim if some_get_closer(model, safety, next, chosen, steps - 1) {
+    some_get_closer(model, safety, state, chosen, steps)
+  }
+
+  claim if all_stay_as_close(model, safety, next, chosen, steps - 1) {
+    all_stay_as_close(model, safety, state, chosen, steps)
+  }
+}
+
+proof fn same_propositions_same_truth<State: Owned>(
+  model: Model<State>,
+  asked: Formula,
+  first: State,
+  second: State,
+) {
+  require every index: Size {
+    if asked.mentions(index) {
+      model.is_true_of(index, first) == model.is_true_of(index, second)
+    }
+  }
+
+  claim model.satisfies(asked, first) == model.satisfies(asked, second)
+
+  if asked is :negation(inner) | :next(inner) | :until(_, inner) {
+    same_propositions_same_truth(model, inner, first, second)
+  }
+
+  if asked is :all(parts) | :any(parts) {
+    prove every part in parts {
+      model.satisfies(part, first) == model.satisfies(part, second)
+    } by {
+      same_propositions_same_truth(model, part, first, second)
+    }
+  }
+}
