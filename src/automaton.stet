@@ -7,16 +7,7 @@
 // propositions that might be true.
 import ./formula { Formula }
 import ./store { Budget, OutOfBudget }
-
-// A formula whose negations have been pushed down to the propositions. Its parts are given by their
-// positions in `Automaton.terms`, which has equal parts only once.
-type Term =
-  | literal(Size, Bool)
-  | all(List<Size>)
-  | any(List<Size>)
-  | next(Size)
-  | until(Size, Size)
-  | release(Size, Size)
+import ./terms as term_tables { Terms }
 
 // One way to satisfy a term at the current position. Both lists are sorted sets of terms: those
 // that have to hold at the next position, and the `until`s among them that were put off.
@@ -25,8 +16,8 @@ data Choice { owed: List<Size> = [], postponed: List<Size> = [] }
 pub type Edge { pub readonly target: u32, postponed: List<Size> }
 
 pub type Automaton {
-  terms: Set<Term>,
-  untils: List<Size>,
+  pub readonly terms: Terms,
+  pub readonly untils: List<Size>,
   states: Set<List<Size>>,
   // Keyed by a state and a letter.
   edges: Map<(u32, u32), List<Edge>>,
@@ -45,13 +36,12 @@ pub const initial_state: u32 = 0
 pub fn Automaton.new(formula: Formula, budget: Budget) -> Automaton {
   claim result.budget == budget
 
-  var terms = Set<Term>()
-  root = add_term(edit terms, formula, true)
+  (terms, root) = Terms.of(formula)
 
   // The outermost comes first, so that a search needn't count the others while that one is waiting.
   var untils = List<Size>()
-  for id in reverse 0..terms.size {
-    if terms.key_at(id) is :until(_, _) { untils.push(id) }
+  for id in reverse 0..terms.size() {
+    if terms.term(id) is :until(_, _) { untils.push(id) }
   }
 
   var states = Set<List<Size>>()
@@ -67,26 +57,6 @@ pub fn Automaton.new(formula: Formula, budget: Budget) -> Automaton {
     room: budget,
     budget: proof_only(budget),
   }
-}
-
-// Adds the term which says that the formula's value is `wanted`.
-fn add_term(edit terms: Set<Term>, formula: Formula, wanted: Bool) -> Size {
-  term: Term = match formula {
-    :proposition(index) => :literal(index, wanted)
-    :negation(inner) => return add_term(edit terms, inner, not wanted)
-    :all(parts) | :any(parts) => {
-      ids = parts.map(part => add_term(edit terms, part, wanted))
-      if (formula is :all(_)) == wanted { :all(ids) } else { :any(ids) }
-    }
-    :next(inner) => :next(add_term(edit terms, inner, wanted))
-    :until(left, right) => {
-      left_id = add_term(edit terms, left, wanted)
-      right_id = add_term(edit terms, right, wanted)
-      if wanted { :until(left_id, right_id) } else { :release(left_id, right_id) }
-    }
-  }
-
-  number(edit terms, term)
 }
 
 fn number<T: Key + Owned>(edit set: Set<T>, take item: T) -> Size {
@@ -130,14 +100,12 @@ pub fn Automaton.edges_in(self, row: Size) -> [Edge] { @edges.value_at(row) }
 
 // `a release b` asks for b anyway. Leaving b out gives `always eventually c` one state and not two.
 fn Automaton.without_implied(self, owed: [Size]) -> List<Size> {
-  owed.filter(
-    id => not owed.any(other => @terms.key_at(other) is :release(_, right) and right == id)
-  )
+  owed.filter(id => not owed.any(other => @terms.term(other) is :release(_, right) and right == id))
 }
 
 // allow(may-not-terminate): A term's parts come before it, and the parser limits their depth.
 fn Automaton.choices(self, id: Size, letter: [Size]) -> List<Choice> fails OutOfBudget {
-  match @terms.key_at(id) {
+  match @terms.term(id) {
     :literal(index, wanted) => if letter.has(index) == wanted { [Choice {}] } else { [] }
     :all(parts) => @choices_for_all(parts, letter)
     :any(parts) => pruned(parts.flat_map(part => @choices(part, letter)))

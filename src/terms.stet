@@ -1,0 +1,155 @@
+// A formula whose negations have been pushed down to the propositions, as a table of its parts.
+import ./formula { Formula }
+import ./word { Word }
+
+part proofs/terms
+
+// A term's parts are given by their positions in the table, which has equal parts only once.
+pub type Term =
+  | literal(Size, Bool)
+  | all(List<Size>)
+  | any(List<Size>)
+  | next(Size)
+  | until(Size, Size)
+  | release(Size, Size)
+
+pub type Terms {
+  set: Set<Term>,
+  // The formula that the terms come from, and each term written out as a formula.
+  pub readonly source: ProofOnly<Formula>,
+  pub readonly meanings: ProofOnly<List<Formula>>,
+}
+  claim @meanings.size == @set.size
+  claim every id, meaning in @meanings { spells(@meanings, @set.key_at(id), meaning) }
+  claim every meaning in @meanings { is_within(meaning, @source) }
+
+// Also returns the term that stands for the whole formula.
+pub fn Terms.of(formula: Formula) -> (Terms, Size) {
+  claim identical(result.0.source, formula) and has_term(result.0.meanings, result.1, formula, true)
+
+  var terms = Terms { set: Set(), source: proof_only(formula), meanings: proof_only([]) }
+  root = terms.add(formula, true)
+  (terms, root)
+}
+
+pub fn Terms.size(self) -> Size { @set.size }
+
+pub fn Terms.term(self, id: Size) -> read Term {
+  claim id < @meanings.size
+    and spells(@meanings, result, @meanings[id])
+    and is_within(@meanings[id], @source)
+
+  @set.key_at(id)
+}
+
+// Adds the term which says that the formula's value is `wanted`.
+fn Terms.add(edit self, formula: Formula, wanted: Bool) -> Size {
+  proved require is_within(formula, @source)
+  claim has_term(@meanings, result, formula, wanted)
+  claim @grew_from(old self)
+
+  term: Term = match formula {
+    :proposition(index) => :literal(index, wanted)
+    :negation(inner) => {
+      id = @add(inner, not wanted)
+      proof negation_flips(@meanings[id], inner, wanted)
+      return id
+    }
+    :all(parts) | :any(parts) => {
+      ids = @add_each(parts, wanted)
+      if (formula is :all(_)) == wanted { :all(ids) } else { :any(ids) }
+    }
+    :next(inner) => :next(@add(inner, wanted))
+    :until(left, right) => {
+      left_id = @add(left, wanted)
+      right_id = @add(right, wanted)
+      if wanted { :until(left_id, right_id) } else { :release(left_id, right_id) }
+    }
+  }
+
+  prove translates(@meanings, term, formula, wanted)
+  spec before = @meanings
+  proof spelling_is_within(@meanings, term, formula, wanted, @source)
+  id = @number(term)
+  prove translates(@meanings, term, formula, wanted)
+  proof translation_is_right(@meanings, term, @meanings[id], formula, wanted)
+  id
+}
+
+fn Terms.add_each(edit self, parts: [Formula], wanted: Bool) -> List<Size> {
+  proved require every part in parts { is_within(part, @source) }
+  claim have_terms(@meanings, result, parts, wanted)
+  claim @grew_from(old self)
+
+  var ids = List<Size>()
+  for done, part in parts {
+    invariant have_terms(@meanings, ids, parts[..done], wanted) and @grew_from(old self)
+
+    ids.push(@add(part, wanted))
+  }
+
+  ids
+}
+
+fn Terms.number(edit self, term: Term) -> Size {
+  proved require has_parts(@meanings, term) and is_within(spelling(@meanings, term), @source)
+  claim result < @meanings.size and spells(@meanings, term, @meanings[result])
+  claim @grew_from(old self)
+
+  if @set.position(term) is some(position) { return position }
+  @meanings = proof_only(@meanings + [spelling(@meanings, term)])
+  @set.put(term)
+  @set.size - 1
+}
+
+// The claims above are written in terms of these definitions.
+
+spec fn Terms.grew_from(self, earlier: Terms) -> Bool {
+  identical(@source, earlier.source)
+    and @meanings.size >= earlier.meanings.size
+    and every id, meaning in earlier.meanings { identical(@meanings[id], meaning) }
+}
+
+// The term at `id` is true wherever the formula's value is `wanted`, and nowhere else.
+pub spec fn has_term(meanings: [Formula], id: Int, formula: Formula, wanted: Bool) -> Bool {
+  0 <= id < meanings.size and says(meanings[id], formula, wanted)
+}
+
+spec fn have_terms(meanings: [Formula], ids: [Size], parts: [Formula], wanted: Bool) -> Bool {
+  ids.size == parts.size and every k, part in parts { has_term(meanings, ids[k], part, wanted) }
+}
+
+pub spec fn says(meaning: Formula, formula: Formula, wanted: Bool) -> Bool {
+  opaque
+  every word: Word {
+    every at in 0..word.track.size {
+      word.satisfies(meaning, at) == (word.satisfies(formula, at) == wanted)
+    }
+  }
+}
+
+// The part has no proposition, and no `next`, that the whole doesn't.
+pub spec fn is_within(part: Formula, whole: Formula) -> Bool {
+  (part.is_free_of_next() or not whole.is_free_of_next()) and every index: Size {
+    if part.mentions(index) { whole.mentions(index) }
+  }
+}
+
+// The formula is the term, with its parts written out.
+pub spec fn spells(meanings: [Formula], term: Term, formula: Formula) -> Bool {
+  match (term, formula) {
+    (:literal(index, true), :proposition(own))
+      | (:literal(index, false), :negation(:proposition(own))) => own == index
+    (:all(ids), :all(parts)) | (:any(ids), :any(parts)) => ids.size == parts.size
+      and every k, id in ids { is_at(meanings, id, parts[k]) }
+    (:next(id), :next(inner)) => is_at(meanings, id, inner)
+    (:until(left_id, right_id), :until(left, right))
+      | (:release(left_id, right_id), :negation(:until(:negation(left), :negation(right)))) =>
+        is_at(meanings, left_id, left) and is_at(meanings, right_id, right)
+    else => false
+  }
+}
+
+spec fn is_at(meanings: [Formula], id: Int, formula: Formula) -> Bool {
+  0 <= id < meanings.size and identical(meanings[id], formula)
+}
