@@ -1,11 +1,19 @@
 import ./formula as formulas
+import ./model { Condition }
 
 fn automaton_of(text: Str, budget: Budget = 1000) -> Automaton {
   Automaton.new(formulas.parse(text, List.filled_by(40, index => "p{index}"), :run), budget)
 }
 
+fn is_listed(true_now: List<Size>, index: Size) -> Bool { true_now.has(index) }
+
 fn Automaton.edges_on(edit self, state: u32, true_now: [Size]) -> List<Edge> {
-  letter = @letter(index => true_now.has(index))
+  var model = Model<List<Size>> { initial: [] }
+  for index in 0..40 {
+    model.propositions["p{index}"] = Condition { holds: is_listed(_, index) }
+  }
+
+  letter = @letter(model, copy true_now)
   row = @expand(state, letter)
   copy @edges_in(row)
 }

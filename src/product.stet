@@ -81,7 +81,7 @@ pub fn Product.roots(edit self) -> List<Vertex> fails OutOfBudget {
 pub fn Product.arcs(edit self, from: Vertex) -> List<Arc> fails OutOfBudget {
   node = copy @nodes.state(from.id)
   @nodes.note(from.id) = true
-  letter = @automaton.letter(index => @model.evaluate(index, @graph.state(node.state)))
+  letter = @automaton.letter(@model, @graph.state(node.state))
   row = @automaton.expand(node.automaton_state, letter)
   if @automaton.edges_in(row).is_empty() { return [] }
 

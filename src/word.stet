@@ -41,3 +41,10 @@ pub spec fn Word.satisfies(self, formula: Formula, at: Int) -> Bool {
     }
   }
 }
+
+pub proof fn until_unrolls(word: Word, left: Formula, right: Formula, at: Int) {
+  require 0 <= at < word.track.size
+  claim word.satisfies(:until(left, right), at)
+    == (word.satisfies(right, at)
+      or (word.satisfies(left, at) and word.satisfies(:until(left, right), word.track.after(at))))
+}
