@@ -28,8 +28,7 @@ fn decide<State: Key + Copy + Owned>(
   claim runs.budget() == (old runs).budget()
 
   roots = runs.roots()
-  seed = nested_search.find_accepting_cycle(roots, from => runs.arcs(from).map(arc => arc.target))
-    else return :holds
+  seed = nested_search.find_accepting_cycle(edit runs, roots) else return :holds
 
   // The search's own path wanders, so shorter ones are found among the nodes that it explored.
   (root, path) = shortest_path(edit runs, roots, seed)

@@ -4,21 +4,27 @@ fn vertex(id: Int, accepting: Int) -> Vertex {
   Vertex { id: u32(id), is_accepting: (accepting >> id) & 1 == 1 }
 }
 
-// Searches from vertex 0. `accepting` has a bit for each vertex.
-fn expect_right_answer(successors: [List<Int>], accepting: Int) {
-  var calls = List.filled(successors.size, 0)
-  found = find_accepting_cycle([vertex(0, accepting)], from => {
-    calls[from.id] += 1
-    successors[from.id].map(id => vertex(id, accepting))
-  })
+// `accepting` has a bit for each vertex.
+data Listed { lists: List<List<Int>>, accepting: Int, calls: List<Int> }
 
+Listed is Explorable {
+  fn successors(edit self, from: Vertex) -> List<Vertex> {
+    @calls[from.id] += 1
+    @lists[from.id].map(id => vertex(id, @accepting))
+  }
+}
+
+// Searches from vertex 0.
+fn expect_right_answer(successors: [List<Int>], accepting: Int) {
+  var listed = Listed { lists: copy successors, accepting, calls: List.filled(successors.size, 0) }
+  found = find_accepting_cycle(edit listed, [vertex(0, accepting)])
   whole = Graph.of_lists(successors)
   answers = whole.reachable([0]).filter(id => {
     vertex(id, accepting).is_accepting and whole.reached(successors[id])[id]
   })
 
   expect if found is some(seed) { answers.has(seed.id) } else { answers.is_empty() }
-  expect calls.all(count => count <= 2)
+  expect listed.calls.all(count => count <= 2)
 }
 
 test "every graph of three vertices is answered rightly" {
@@ -37,12 +43,16 @@ test "larger graphs are too" (edges: List<(Id, Id)>, accepting: u8) {
   expect_right_answer(successors, accepting)
 }
 
-test "a cycle that only the inner search can close is found, however long" {
-  size = 200_000
-  found = find_accepting_cycle([Vertex { id: 0, is_accepting: false }], from => {
-    id = u32((from.id + 1) % size)
-    [Vertex { id, is_accepting: id == 5 }]
-  })
+data Ring { size: Int }
 
-  expect found?.id == 5
+Ring is Explorable {
+  fn successors(edit self, from: Vertex) -> List<Vertex> {
+    id = u32((from.id + 1) % @size)
+    [Vertex { id, is_accepting: id == 5 }]
+  }
+}
+
+test "a cycle that only the inner search can close is found, however long" {
+  var ring = Ring { size: 200_000 }
+  expect find_accepting_cycle(edit ring, [Vertex { id: 0, is_accepting: false }])?.id == 5
 }

@@ -4,7 +4,7 @@ import bitset { BitSet }
 import ./automaton as automata { Automaton, Edge }
 import ./formula { Formula }
 import ./model { Model }
-import ./nested_search { Vertex }
+import ./nested_search { Explorable, Vertex }
 import ./reduction { Reducer }
 import ./state_graph { Move, StateGraph }
 import ./store { Budget, OutOfBudget, Store }
@@ -75,6 +75,12 @@ pub fn Product.roots(edit self) -> List<Vertex> fails OutOfBudget {
   }
 
   roots
+}
+
+pub Product<State: Key + Copy + Owned> is Explorable {
+  fn successors(edit self, from: Vertex) -> List<Vertex> fails OutOfBudget {
+    @arcs(from).map(arc => arc.target)
+  }
 }
 
 // The automaton reads the state that an arc leaves.
