@@ -18,6 +18,12 @@ pub fn Store.new(budget: Budget) -> Store<State, Note> { Store { budget, notes: 
 // The states in the order of their numbers.
 pub spec fn Store.states(self) -> [State] { @notes.keys() }
 
+pub spec fn Store.note_at(self, id: Int) -> Note {
+  require 0 <= id < @size()
+
+  @notes.value_at(id)
+}
+
 pub fn Store.size(self) -> Size { @notes.size }
 
 pub fn Store.state(self, id: Int) -> read State {
@@ -44,6 +50,9 @@ pub fn Store.add(edit self, state: State, take note: Note) -> Int? {
   )
   claim if result is some(id) { 0 <= id < @size() and @states()[id] == state }
   claim @budget == old @budget
+  claim every id in 0..@size() {
+    identical(@note_at(id), if id < (old self).size() { (old self).note_at(id) } else { old note })
+  }
 
   if @notes.size < @budget {
     @notes.position_or_insert(state, note)
