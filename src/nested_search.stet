@@ -53,19 +53,24 @@ type Task = enter(Vertex) | leave(Vertex)
 // Returns an accepting vertex that's reachable from a root and from itself, if there is one.
 pub fn find_accepting_cycle<G: Explorable>(edit graph: G, roots: [Vertex]) -> Vertex?
     fails G.Failure {
-  proved require graph.is_valid() and every root in roots { graph.knows(root) }
-  claim if succeeds { graph.is_valid() and forgets_nothing(old graph, graph) }
-  claim if succeeds and result is none {
+  spec was_ready = (old graph).is_valid() and every root in roots { (old graph).knows(root) }
+
+  claim if succeeds and was_ready { graph.is_valid() and forgets_nothing(old graph, graph) }
+  claim if succeeds and was_ready and result is none {
     any ranking: Ranking { ranking.rules_out_cycles(graph, roots) }
   }
 
   var colors = Colors {}, tasks = roots.map(root => Task.enter(root))
   var trail: ProofOnly<Trail> = proof_only(Trail.empty())
   while tasks.pop() is some(task) {
-    invariant graph.is_valid()
-      and forgets_nothing(old graph, graph)
-      and trail.is_true_of(graph, colors)
-    invariant every waiting in tasks { graph.knows(waiting.vertex()) }
+    invariant if was_ready {
+      graph.is_valid()
+        and forgets_nothing(old graph, graph)
+        and trail.is_true_of(graph, colors)
+        and every waiting in tasks { graph.knows(waiting.vertex()) }
+    }
+
+    invariant trail.is_in_step_with(colors)
     invariant is_path(colors, trail, tasks)
     invariant every root in roots { is_due(colors, tasks, root) }
     invariant every id: u32 { is_followed(colors, trail, tasks, id) }
@@ -99,7 +104,7 @@ pub fn find_accepting_cycle<G: Explorable>(edit graph: G, roots: [Vertex]) -> Ve
     }
   }
 
-  proof finished_is_ranked(graph, roots, colors, trail)
+  proof if was_ready { finished_is_ranked(graph, roots, colors, trail) }
   none
 }
 
@@ -134,26 +139,34 @@ fn leads_back<G: Explorable>(
   edit trail: ProofOnly<Trail>,
   seed: Vertex,
 ) -> Bool fails G.Failure {
-  proved require graph.is_valid()
-    and trail.is_true_of(graph, colors)
+  spec was_ready = (old graph).is_valid() and (old trail).is_true_of(old graph, old colors)
+
+  proved require trail.is_in_step_with(colors)
     and colors.at(seed.id) is :on_path
-  proved require every id: u32 {
-    if colors.at(id) is :cleared { is_closed(colors, trail, id) }
+    and every id: u32 {
+      if colors.at(id) is :cleared { is_closed(colors, trail, id) }
+    }
+
+  claim if succeeds and was_ready {
+    graph.is_valid()
+      and forgets_nothing(old graph, graph)
+      and (result or trail.is_true_of(graph, colors))
   }
 
-  claim if succeeds { graph.is_valid() and forgets_nothing(old graph, graph) }
   claim if succeeds and not result {
-    trail.is_true_of(graph, colors)
+    trail.is_in_step_with(colors)
       and only_clears(old colors, old trail, colors, trail, seed)
       and is_cleared_to(colors, trail, [], seed)
   }
 
   var pending: List<Vertex> = [seed]
   while pending.pop() is some(vertex) {
-    invariant graph.is_valid()
-      and forgets_nothing(old graph, graph)
-      and trail.is_true_of(graph, colors)
-    invariant only_clears(old colors, old trail, colors, trail, seed)
+    invariant if was_ready {
+      graph.is_valid() and forgets_nothing(old graph, graph) and trail.is_true_of(graph, colors)
+    }
+
+    invariant trail.is_in_step_with(colors)
+      and only_clears(old colors, old trail, colors, trail, seed)
     invariant is_cleared_to(colors, trail, pending, seed)
 
     successors = graph.successors(vertex)

@@ -1,13 +1,18 @@
 // The model running in step with an automaton. An accepting cycle in this graph is a fair run of
 // the model that the automaton accepts.
 import bitset { BitSet }
-import ./automaton as automata { Automaton, Edge }
+import ./automaton as automata { Automaton, Edge, Stride }
 import ./formula { Formula }
+import ./ledger { Ledger }
 import ./model { Model }
-import ./nested_search { Explorable, Vertex }
+import ./nested_search { Answer, Explorable, Vertex }
+import ./question { Place, Question, Turn }
 import ./reduction { Reducer }
 import ./state_graph { Move, StateGraph }
 import ./store { Budget, OutOfBudget, Store }
+import ./terms { has_term }
+
+part proofs/product
 
 // A run has to meet several goals again and again: first the automaton's, and then one for each
 // machine that it has to be fair to. They're waited for in turn. `goals_met` counts those of the
@@ -23,6 +28,7 @@ pub type Product<State: Key + Copy + Owned> {
   automaton: Automaton,
   // For each machine that runs have to be fair to, which transitions are its own.
   fair_to: List<BitSet>,
+  machines: ProofOnly<List<Text>>,
   // The note says whether the node's arcs have been asked for.
   nodes: Store<Node, Bool>,
 }
@@ -36,27 +42,37 @@ pub fn Product.new(
   take reducer: Reducer?,
   budget: Budget,
 ) -> Product<State> {
-  claim result.budget() == budget
+  claim result.budget() == budget and result.is_about(model, accepted, fair_to)
+  claim if reducer is none or (reducer is some(own) and own.is_for(model)) {
+    result.is_consistent()
+  }
+
+  claim result.observed() == if reducer is some(own) { some(own.observed) } else { none }
 
   Product {
     model,
     graph: StateGraph.new(model, reducer, budget),
     automaton: Automaton.new(accepted, budget),
     fair_to: fair_to.map(machine => transitions_of(model, machine)),
+    machines: proof_only(fair_to),
     nodes: Store.new(budget),
   }
 }
 
 fn transitions_of<State: Owned>(model: Model<State>, machine: Str) -> BitSet {
+  claim is_owned_by(result, model, machine)
+
   var owned = BitSet.new()
   for index, transition in model.transitions {
+    invariant every at, other in model.transitions {
+      owned.has(at) == (at < index and other.machine == machine)
+    }
+
     if transition.machine == machine { owned.add(index) }
   }
 
   owned
 }
-
-pub spec fn Product.budget(self) -> Int { @nodes.budget }
 
 pub fn Product.state_count(self) -> Size { @graph.size() }
 
@@ -68,8 +84,18 @@ pub fn Product.state_at(self, vertex: Vertex) -> read State {
 pub fn Product.is_explored(self, vertex: Vertex) -> Bool { @nodes.note(vertex.id) }
 
 pub fn Product.roots(edit self) -> List<Vertex> fails OutOfBudget {
+  claim @extends(old self)
+  claim if succeeds and (old self).is_consistent() {
+    @is_consistent() and @are_roots(result, @question().model.initial)
+  }
+
   var roots = List<Vertex>()
   for index in 0..@model.initial.size {
+    invariant @extends(old self)
+    invariant if (old self).is_consistent() {
+      @is_consistent() and @are_roots(roots, @model.initial[..index])
+    }
+
     state = @graph.add(@model.initial[index])
     roots.push(@add(Node { state, automaton_state: automata.initial_state, goals_met: 0 }))
   }
@@ -79,41 +105,98 @@ pub fn Product.roots(edit self) -> List<Vertex> fails OutOfBudget {
 
 pub Product<State: Key + Copy + Owned> is Explorable {
   fn successors(edit self, from: Vertex) -> List<Vertex> fails OutOfBudget {
-    @arcs(from).map(arc => arc.target)
+    spec before = self
+    targets = @arcs(from).map(arc => arc.target)
+    proof extension_forgets_nothing(before, self)
+    targets
   }
+
+  spec fn is_valid(self) -> Bool { @is_consistent() }
+  spec fn grew_from(self, earlier: Product<State>) -> Bool { @extends(earlier) }
+  spec fn knows(self, vertex: Vertex) -> Bool { @has(vertex) }
+  spec fn gave(self, answer: Answer) -> Bool { @is_complete(answer.from, answer.targets) }
 }
 
 // The automaton reads the state that an arc leaves.
 pub fn Product.arcs(edit self, from: Vertex) -> List<Arc> fails OutOfBudget {
+  spec was_consistent = (old self).is_consistent()
+
+  claim @extends(old self)
+  claim if succeeds and was_consistent {
+    @is_consistent() and @is_complete(from.id, result.map(arc => arc.target))
+  }
+
   node = copy @nodes.state(from.id)
   @nodes.note(from.id) = true
   letter = @automaton.letter(@model, @graph.state(node.state))
+  spec letters = @automaton.alphabet()
   row = @automaton.expand(node.automaton_state, letter)
+  prove if was_consistent { @is_consistent() and @has_row(node, row) } by {
+    row_is_complete(self, node, row, letters[letter])
+  }
+
   if @automaton.edges_in(row).is_empty() { return [] }
 
   @graph.expand(node.state)
-  var targets = List<(u32?, Node)>()
-  moves = @graph.moves_from(node.state)
-  for edge in @automaton.edges_in(row) {
-    if moves.is_empty() { targets.push((none, @follow(node, edge, none))) }
-    for move in moves { targets.push((move.transition, @follow(node, edge, move))) }
+  prove if was_consistent { @is_consistent() and @has_row(node, row) }
+  targets = @targets(node, row)
+  spec expanded = self
+  arcs = @add_all(targets)
+  proof if was_consistent {
+    targets_are_complete(expanded, self, from.id, row, targets, arcs.map(arc => arc.target))
   }
 
-  targets.map(((transition, target)) => Arc { transition, target: @add(target) })
+  arcs
+}
+
+// Pairs each of the automaton's edges in a row with each of the model's moves.
+fn Product.targets(self, from: Node, row: Size) -> List<(u32?, Node)> {
+  spec is_ready = @is_consistent() and @has_row(from, row) and @graph.is_expanded(from.state)
+
+  claim if is_ready { @has_nodes(result) }
+  claim every edge in @automaton.row(row) {
+    @has_targets(result, from, edge, @graph.moves_of(from.state))
+  }
+
+  proof if is_ready { moves_are_stored(@graph, from.state) }
+  var targets = List<(u32?, Node)>()
+  moves = @graph.moves_from(from.state)
+  edges = @automaton.edges_in(row)
+  for done, edge in edges {
+    invariant if is_ready { @has_nodes(targets) }
+    invariant every earlier in edges[..done] { @has_targets(targets, from, earlier, moves) }
+
+    if moves.is_empty() { targets.push((none, @follow(from, edge, none))) }
+    for taken, move in moves {
+      invariant if is_ready { @has_nodes(targets) }
+      invariant every earlier in edges[..done] { @has_targets(targets, from, earlier, moves) }
+      invariant if moves.is_empty() { @has_target(targets, from, edge, none) }
+      invariant every earlier in moves[..taken] { @has_target(targets, from, edge, earlier) }
+
+      targets.push((move.transition, @follow(from, edge, move)))
+    }
+  }
+
+  targets
 }
 
 fn Product.follow(self, from: Node, edge: Edge, move: Move?) -> Node {
-  first_machine = @automaton.goal_count()
-  goals_met = advance(from.goals_met, @goal_count(), goal => {
-    if goal < first_machine { return @automaton.meets(edge, goal) }
-    @is_fair_to(@fair_to[goal - first_machine], from.state, move)
-  })
+  claim @leads_to(from, edge, move, result)
 
+  goals_met = advance(from.goals_met, @goal_count(), goal => @meets(goal, from.state, edge, move))
   Node {
     state: move?.target else from.state,
     automaton_state: edge.target,
     goals_met: u32(goals_met),
   }
+}
+
+fn Product.meets(self, goal: Size, state: u32, edge: Edge, move: Move?) -> Bool {
+  claim result == @is_met(goal, state, edge, move)
+
+  first_machine = @automaton.goal_count()
+  if goal < first_machine { return @automaton.meets(edge, goal) }
+  @is_fair_to(@fair_to[goal - first_machine], state, move)
 }
 
 // A machine has had its turn if it makes the move, or if it has none to make.
@@ -137,7 +220,125 @@ fn advance(goals_met: Size, goal_count: Size, meets: fn(Size) -> Bool) -> Size {
   goal
 }
 
+fn Product.add_all(edit self, targets: [(u32?, Node)]) -> List<Arc> fails OutOfBudget {
+  claim @only_added(old self)
+  claim if succeeds {
+    result.size == targets.size
+      and every k, arc in result { @is_vertex_of(arc.target, targets[k].1) }
+  }
+
+  claim if (old self).is_consistent() and (old self).has_nodes(targets) { @is_consistent() }
+
+  var arcs = List<Arc>()
+  arcs.reserve(targets.size)
+  for done, (transition, target) in targets {
+    invariant @only_added(old self)
+    invariant arcs.size == done and every k, arc in arcs { @is_vertex_of(arc.target, targets[k].1) }
+    invariant if (old self).is_consistent() and (old self).has_nodes(targets) { @is_consistent() }
+
+    arcs.push(Arc { transition, target: @add(target) })
+  }
+
+  arcs
+}
+
 fn Product.add(edit self, node: Node) -> Vertex fails OutOfBudget {
+  claim @only_added(old self)
+  claim if succeeds { @is_vertex_of(result, node) }
+  claim if (old self).is_consistent() and (old self).has_node(node) { @is_consistent() }
+
   id = @nodes.add(node, false) else fail OutOfBudget {}
   Vertex { id: u32(id), is_accepting: node.goals_met == @goal_count() }
+}
+
+// The claims above are written in terms of these definitions.
+
+pub spec fn Product.budget(self) -> Int { @nodes.budget }
+
+pub spec fn Product.question(self) -> Question<State> {
+  Question { model: @model, terms: @automaton.terms, untils: @automaton.untils, fair_to: @machines }
+}
+
+pub spec fn Product.ledger(self) -> Ledger<State> { @graph.ledger }
+
+// The propositions that the reduction watches, or none if there's no reduction.
+pub spec fn Product.observed(self) -> List<Size>? { @graph.observed() }
+
+// The automaton begins by owing the formula.
+pub spec fn Product.is_about(
+  self,
+  model: Model<State>,
+  accepted: Formula,
+  fair_to: [Text],
+) -> Bool {
+  identical(@question().model, model)
+    and @machines == fair_to
+    and identical(@automaton.terms.source, accepted)
+    and @first_owed() is [root]
+    and has_term(@automaton.terms.meanings, root, accepted, true)
+}
+
+pub spec fn Product.first_owed(self) -> [Size] { @automaton.owed().first() else [] }
+
+pub spec fn Product.has_place(self, id: Int) -> Bool {
+  0 <= id < @nodes.states().size and @has_node(@nodes.states()[id])
+}
+
+pub spec fn Product.place(self, id: Int) -> Place<State> {
+  require @has_place(id)
+
+  @place_of(@nodes.states()[id])
+}
+
+pub spec fn Product.has(self, vertex: Vertex) -> Bool {
+  @has_place(vertex.id)
+    and vertex.is_accepting == (@place(vertex.id).goals_met == @question().goal_count())
+}
+
+pub spec fn Product.are_roots(self, roots: [Vertex], states: [State]) -> Bool {
+  roots.size == states.size and every k, root in roots {
+    @has(root) and @place(root.id).state == states[k] and @place(root.id).owed == @first_owed()
+  }
+}
+
+// Whatever the word and the model do next, one of the targets keeps up with both.
+pub spec fn Product.is_complete(self, from: u32, targets: [Vertex]) -> Bool {
+  opaque
+
+  claim if result {
+    @has_place(from) and every target in targets { @has(target) }
+  }
+
+  @has_place(from) and (every target in targets { @has(target) }) and every stride: Stride {
+    if @question().fits(@place(from), stride) {
+      @ledger().depth_of(@place(from).state) is some(depth) and every turn: Turn<State> {
+        if @question().offers(@place(from).state, @ledger().entries[depth].chosen, turn) {
+          any target in targets {
+            @question().advances(@place(from), stride, turn, @place(target.id))
+          }
+        }
+      }
+    }
+  }
+}
+
+pub spec fn Product.extends(self, earlier: Product<State>) -> Bool {
+  identical(@model, earlier.model)
+    and identical(@machines, earlier.machines)
+    and identical(@fair_to, earlier.fair_to)
+    and @graph.grew_from(earlier.graph)
+    and @automaton.grew_from(earlier.automaton)
+    and @budget() == earlier.budget()
+    and earlier.nodes.states().is_prefix_of(@nodes.states())
+}
+
+pub spec fn Product.is_consistent(self) -> Bool {
+  claim if result { @ledger().is_sound(@model, @observed()) }
+
+  @graph.is_valid()
+    and identical(@graph.model, @model)
+    and @automaton.owed().size > 0
+    and @fair_to.size == @machines.size
+    and (every k, machine in @machines { is_owned_by(@fair_to[k], @model, machine) })
+    and every node in @nodes.states() { @has_node(node) }
 }

@@ -67,20 +67,24 @@ pub fn StateGraph.add(edit self, state: State) -> u32 fails OutOfBudget {
 // Every cycle needs a state with all of its moves, or a transition could be put off forever. So the
 // moves of a reduced state are followed at once, depth first, and none may lead back to that path.
 pub fn StateGraph.expand(edit self, root: u32) fails OutOfBudget {
-  proved require @is_valid()
+  spec was_valid = (old self).is_valid()
+
   claim @grew_from(old self)
-  claim if succeeds { @is_valid() and @is_expanded(root) }
+  claim if succeeds and was_valid { @is_valid() and @is_expanded(root) }
 
   if @states.note(root) is not none { return }
 
   var tasks: List<Task> = [:enter(root)]
   while tasks.pop() is some(task) {
-    invariant @grew_from(old self) and @is_consistent()
-    invariant @status(root) is not :unexpanded or tasks.has(:enter(root))
-    invariant @is_path(tasks)
+    invariant @grew_from(old self)
+    invariant if was_valid {
+      @is_consistent()
+        and @is_path(tasks)
+        and (@status(root) is not :unexpanded or tasks.has(:enter(root)))
+    }
 
     spec (before, rest) = (self, tasks)
-    prove before.is_path(rest + [task])
+    prove if was_valid { before.is_path(rest + [task]) }
     match task {
       :enter(id) => if @states.note(id) is none {
         if @add_moves(id) is :full {
@@ -91,12 +95,12 @@ pub fn StateGraph.expand(edit self, root: u32) fails OutOfBudget {
         }
       }
       :leave(id) => {
-        proof top_can_finish(before, rest, id)
+        proof if was_valid { top_can_finish(before, rest, id) }
         @finish(id)
       }
     }
 
-    proof path_goes_on(before, rest, task, self, tasks)
+    proof if was_valid { path_goes_on(before, rest, task, self, tasks) }
   }
 }
 
@@ -110,13 +114,14 @@ type Extent = full | reduced
 
 // Leaves the state on the path.
 fn StateGraph.add_moves(edit self, id: u32) -> Extent fails OutOfBudget {
-  proved require @is_consistent() and @status(id) is :unexpanded
+  spec was_ready = (old self).is_consistent() and (old self).status(id) is :unexpanded
+
   claim @grew_from(old self)
-  claim if succeeds {
+  claim if succeeds and was_ready {
     @is_consistent() and @only_changed(old self, id) and @status(id) is :on_path
   }
 
-  claim if succeeds {
+  claim if succeeds and was_ready {
     if result is :full {
       @chosen(id) is none
     } else {
@@ -135,18 +140,14 @@ fn StateGraph.add_moves(edit self, id: u32) -> Extent fails OutOfBudget {
 
   start = @moves.size
   push_moves(edit @states, edit @moves, outcomes, chosen)
-  proof stays_consistent(before, self)
-  proof outcomes_are_moves(
-    @model,
-    @stored(),
-    before.stored()[id],
-    outcomes,
-    chosen,
-    @moves[start..],
-  )
+  proof if was_ready {
+    stays_consistent(before, self)
+    outcomes_are_moves(@model, @stored(), before.stored()[id], outcomes, chosen, @moves[start..])
+  }
+
   spec pushed = self
   @states.note(id) = Span { start, end: @moves.size, is_on_path: true, chosen: proof_only(chosen) }
-  proof entry_is_consistent(pushed, self, id)
+  proof if was_ready { entry_is_consistent(pushed, self, id) }
   if chosen is none { :full } else { :reduced }
 }
 
@@ -195,16 +196,17 @@ fn push_moves<State: Key + Copy + Owned>(
 
 // Takes the state off the path.
 fn StateGraph.finish(edit self, id: u32) {
-  proved require @is_consistent() and @can_finish(id)
+  spec was_ready = (old self).is_consistent() and (old self).can_finish(id)
+
   claim @grew_from(old self)
-    and @is_consistent()
-    and @only_changed(old self, id)
-    and @status(id) is :finished
+  claim if was_ready {
+    @is_consistent() and @only_changed(old self, id) and @status(id) is :finished
+  }
 
   spec before = self
-  @ledger = proof_only(@ledger.with_entry(@stored()[id], @chosen(id)))
   @span(id).is_on_path = false
-  proof finish_is_consistent(before, self, id)
+  @ledger = proof_only(@ledger.with_entry(@stored()[id], @chosen(id)))
+  proof if was_ready { finish_is_consistent(before, self, id) }
 }
 
 // Whether none of these transitions leads to this state, or to one on the path.

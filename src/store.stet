@@ -19,7 +19,7 @@ pub fn Store.new(budget: Budget) -> Store<State, Note> { Store { budget, notes: 
 pub spec fn Store.states(self) -> [State] { @notes.keys() }
 
 pub spec fn Store.note_at(self, id: Int) -> Note {
-  require 0 <= id < @size()
+  require 0 <= id < @states().size
 
   @notes.value_at(id)
 }

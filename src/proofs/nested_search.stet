@@ -42,8 +42,15 @@ spec fn Trail.is_true_of<G: Explorable>(self, graph: G, colors: Colors) -> Bool 
     if colors.at(id) is not :unvisited {
       graph.knows(Vertex { id, is_accepting: @visit(id).is_accepting })
         and graph.gave(Answer { from: id, targets: @visit(id).targets })
+    }
+  }
+}
+
+spec fn Trail.is_in_step_with(self, colors: Colors) -> Bool {
+  every id: u32 {
+    if colors.at(id) is not :unvisited {
+      0 <= @visit(id).round <= @round
         and not (colors.at(id) is :finished and @visit(id).is_accepting)
-        and 0 <= @visit(id).round <= @round
     }
   }
 }
@@ -224,7 +231,7 @@ proof fn finished_is_ranked<G: Explorable>(
   colors: Colors,
   trail: Trail,
 ) {
-  require trail.is_true_of(graph, colors), is_path(colors, trail, [])
+  require trail.is_true_of(graph, colors), trail.is_in_step_with(colors), is_path(colors, trail, [])
   require every root in roots { is_due(colors, [], root) }
   require every id: u32 { is_followed(colors, trail, [], id) }
   require every id: u32 {

@@ -1,6 +1,8 @@
 // Why no bad state is reachable once every stored state has been examined.
 part of safety
 
+spec data Chosen { transitions: [Size] }
+
 // The state at this position is good, and its successors are stored: all of them, or those of an
 // ample set.
 spec fn is_covered<State: Key + Owned>(
@@ -18,7 +20,7 @@ spec fn is_covered<State: Key + Owned>(
       has_all(states, transition.successors(states[at]))
     })
       or (is_reduced
-        and any chosen: List<Size> { is_covered_by(model, safety, observed, states, at, chosen) }))
+        and any chosen: Chosen { is_covered_by(model, safety, observed, states, at, chosen) }))
 }
 
 spec fn is_covered_by<State: Key + Owned>(
@@ -27,10 +29,11 @@ spec fn is_covered_by<State: Key + Owned>(
   observed: [Size],
   states: [State],
   at: Int,
-  chosen: [Size],
+  selection: Chosen,
 ) -> Bool {
   require 0 <= at < states.size
 
+  chosen = selection.transitions
   is_ample(model, observed, states[at], chosen)
     and (every index in chosen {
       has_all(states, model.transitions[index].successors(states[at]))
@@ -72,7 +75,7 @@ proof fn covered_by_some<State: Key + Owned>(
   require safety is :in_stuck_states(_) or has_later_successor(model, before, at, chosen)
   claim is_covered(model, safety, observed, true, states, at)
 
-  prove is_covered_by(model, safety, observed, states, at, chosen)
+  prove is_covered_by(model, safety, observed, states, at, Chosen { transitions: chosen })
 
   unfold is_covered(model, safety, observed, true, states, at)
 }
@@ -91,7 +94,7 @@ proof fn stays_covered<State: Key + Owned>(
 
   unfold is_covered(model, safety, observed, is_reduced, before, at)
   unfold is_covered(model, safety, observed, is_reduced, states, at)
-  prove every chosen: List<Size> {
+  prove every chosen: Chosen {
     if is_covered_by(model, safety, observed, before, at, chosen) {
       is_covered_by(model, safety, observed, states, at, chosen)
     }
@@ -207,15 +210,15 @@ proof fn stored_cannot_fail<State: Key + Owned>(
       stored_cannot_fail(model, safety, observed, is_reduced, states, to, steps)
     }
 
-    prove every chosen: List<Size> {
+    prove every chosen: Chosen {
       if is_reduced and is_covered_by(model, safety, observed, states, at, chosen) {
         not can_fail(model, safety, states[at], steps)
       }
     } by {
-      prove not some_get_closer(model, safety, states[at], chosen, steps)
-      prove not all_stay_as_close(model, safety, states[at], chosen, steps)
+      prove not some_get_closer(model, safety, states[at], chosen.transitions, steps)
+      prove not all_stay_as_close(model, safety, states[at], chosen.transitions, steps)
       if can_fail(model, safety, states[at], steps) {
-        chosen_can_fail(model, safety, observed, states[at], chosen, steps)
+        chosen_can_fail(model, safety, observed, states[at], chosen.transitions, steps)
       }
     }
   }

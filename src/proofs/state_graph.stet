@@ -4,7 +4,7 @@ part of state_graph
 spec type Status = unexpanded | on_path | finished
 
 spec fn StateGraph.span_at(self, id: Int) -> Span? {
-  if 0 <= id < @states.size() { @states.note_at(id) } else { none }
+  if 0 <= id < @stored().size { @states.note_at(id) } else { none }
 }
 
 spec fn StateGraph.status(self, id: Int) -> Status {
@@ -93,8 +93,8 @@ spec fn only_added<State: Key + Copy + Owned>(
 ) -> Bool {
   after.budget == before.budget
     and before.states().is_prefix_of(after.states())
-    and every id in 0..after.size() {
-      if id < before.size() {
+    and every id in 0..after.states().size {
+      if id < before.states().size {
         identical(after.note_at(id), before.note_at(id))
       } else {
         after.note_at(id) is none
