@@ -43,11 +43,22 @@ pub fn check<State: Key + Copy + Owned>(
 ) -> Report<State> fails ModelError {
   claim if succeeds { result.states <= budget }
 
-  // A success means that no run reaches a bad state. With reduction, that takes honest
-  // declarations.
-  claim if succeeds and result.verdict is :holds and (not reduce or honesty.is_honest(model)) {
-    if properties.resolve(model, property) is :safety(required) { meaning.is_safe(model, required) }
+  // A success means that the property is true. With reduction, that takes honest declarations.
+  claim if succeeds
+      and result.verdict is :holds
+      and (result.reduction is not :on or honesty.is_honest(model)) {
+    meaning.is_met(model, properties.resolve(model, property))
   }
+
+  // Reduction is off if it isn't wanted, under fairness, and for a formula that uses `next`.
+  claim if succeeds and result.reduction is :on {
+    reduce
+      and if properties.resolve(model, property) is :temporal(required, fair_to) {
+        fair_to.is_empty() and required.is_free_of_next()
+      }
+  }
+
+  claim succeeds == (properties.resolve(model, property) succeeds)
 
   // A counterexample is a true one, and so the property is false. That's checked below, on every
   // call, by a replay that's proved to tell.

@@ -1,5 +1,7 @@
 // This file is only here for its proofs, and the package's users can't import it.
+import ./interleave { Budget, Model, Property, check }
 import ./src/channel { Channel }
+import ./src/honesty { is_honest }
 
 // The reduction lets a send and a receive on one channel go in either order. If both can go now,
 // each can still go after the other, and the message and the channel come out the same.
@@ -12,4 +14,18 @@ pub fn send_and_receive_commute(channel: Channel<Int>, message: Int) -> Bool {
     and sent_first.send(message)
     and sent_first.receive() == early
     and sent_first == received_first
+}
+
+// If the declarations are honest, one search can't say that a property holds while another finds a
+// counterexample, whatever their budgets, and whether or not either is reduced.
+pub fn verdicts_contradict(
+  model: Model<Int>,
+  property: Property,
+  budgets: [Budget; 2],
+  reduce: [Bool; 2],
+) -> Bool {
+  claim if succeeds and is_honest(model) { not result }
+
+  check(model, property, budgets[0], reduce[0]).verdict is :holds
+    and check(model, property, budgets[1], reduce[1]).verdict is :violated(_)
 }

@@ -1,11 +1,19 @@
 // Checks a temporal formula, by searching for a fair run that its negation's automaton accepts.
+import ./automaton { Stride, is_true_at, is_waiting }
 import ./formula { Formula }
+import ./honesty { is_honest }
+import ./meaning { Lasso, is_reachable, is_true_of_runs }
 import ./model { Model }
-import ./nested_search { Vertex }
+import ./nested_search { Ranking, Vertex }
 import ./product { Arc, Product }
+import ./question { Question, Turn }
 import ./reduction { Reducer }
 import ./store { Budget, OutOfBudget }
+import ./terms
 import ./verdict { Counterexample, Finding, Step, Verdict }
+import ./word as words { Track, Word }
+
+part proofs/liveness, proofs/liveness_reduced
 
 pub fn search<State: Key + Copy + Owned>(
   model: Model<State>,
@@ -14,10 +22,23 @@ pub fn search<State: Key + Copy + Owned>(
   take reducer: Reducer?,
   budget: Budget,
 ) -> Finding<State> {
+  spec is_sound = if (old reducer) is some(own) {
+    own.is_for(model) and may_reduce(model, required, fair_to, own.observed)
+  } else {
+    true
+  }
+
   claim result.states <= budget
+  claim if result.verdict is :holds and is_sound { is_true_of_runs(model, required, fair_to) }
 
   var runs = Product.new(model, :negation(required), fair_to, reducer, budget)
+  spec fresh = runs
   outcome = decide(model, edit runs) catch OutOfBudget(_) { :out_of_budget }
+  proof if outcome is :holds and is_sound {
+    product.places_are_kept(fresh, runs)
+    exhaustion_is_proof(runs, model, required, fair_to)
+  }
+
   Finding { verdict: outcome, states: runs.state_count() }
 }
 
@@ -26,9 +47,26 @@ fn decide<State: Key + Copy + Owned>(
   edit runs: Product<State>,
 ) -> Verdict<State> fails OutOfBudget {
   claim runs.budget() == (old runs).budget()
+  claim if succeeds and result is :holds and (old runs).is_consistent() {
+    runs.extends(old runs)
+      and runs.is_consistent()
+      and any ranking: Ranking { is_exhausted(runs, ranking) }
+  }
 
   roots = runs.roots()
-  seed = nested_search.find_accepting_cycle(edit runs, roots) else return :holds
+  spec rooted = runs
+  seed = nested_search.find_accepting_cycle(edit runs, roots) else {
+    prove if (old runs).is_consistent() {
+      runs.extends(rooted) and every ranking: Ranking {
+        if ranking.rules_out_cycles(runs, roots) { is_exhausted(runs, ranking) }
+      }
+    } by {
+      prove rooted.grew_from(rooted)
+      product.places_are_kept(rooted, runs)
+    }
+
+    return :holds
+  }
 
   // The search's own path wanders, so shorter ones are found among the nodes that it explored.
   (root, path) = shortest_path(edit runs, roots, seed)
@@ -108,4 +146,32 @@ fn steps_of<State: Key + Copy + Owned>(
       state: runs.state_at(arc.target),
     }
   })
+}
+
+// The claims above are written in terms of these definitions.
+
+// What reduction takes for granted.
+pub spec fn may_reduce<State: Key + Owned>(
+  model: Model<State>,
+  required: Formula,
+  fair_to: [Text],
+  observed: [Size],
+) -> Bool {
+  is_honest(model)
+    and fair_to.is_empty()
+    and required.is_free_of_next()
+    and required.mentions_only(observed)
+}
+
+// The ranking rules out accepting cycles, and has a node for each initial state.
+spec fn is_exhausted<State: Key + Copy + Owned>(runs: Product<State>, ranking: Ranking) -> Bool {
+  (every id: u32 { ranking.descends_from(runs, id) })
+    and every state in runs.question().model.initial {
+      any id: u32 {
+        ranking.ranks[id] is not none
+          and runs.has_place(id)
+          and runs.place(id).state == state
+          and runs.place(id).owed == runs.first_owed()
+      }
+    }
 }

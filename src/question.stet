@@ -17,7 +17,7 @@ pub spec data Question<State: Owned> {
 pub spec data Place<State> { state: State, owed: [Size], goals_met: Int }
 
 // There's no transition if the model is stuck, and so stays where it is.
-pub spec data Turn<State> { transition: Int?, to: State }
+pub spec data Turn<State> { transition: Size?, to: State }
 
 pub spec fn Question.goal_count(self) -> Int { @untils.size + @fair_to.size }
 

@@ -48,3 +48,29 @@ pub proof fn until_unrolls(word: Word, left: Formula, right: Formula, at: Int) {
     == (word.satisfies(right, at)
       or (word.satisfies(left, at) and word.satisfies(:until(left, right), word.track.after(at))))
 }
+
+// A formula with no `next` can't tell a position from the next one, if their letters are the same.
+pub proof fn repeat_is_unseen(word: Word, formula: Formula, at: Int) {
+  spec then = word.track.after(at)
+
+  require 0 <= at < word.track.size, formula.is_free_of_next()
+  require every index: Size {
+    if formula.mentions(index) { word.has(at, index) == word.has(then, index) }
+  }
+
+  claim word.satisfies(formula, at) == word.satisfies(formula, then)
+
+  if formula is :negation(inner) { repeat_is_unseen(word, inner, at) }
+  if formula is :all(parts) | :any(parts) {
+    prove every part in parts { word.satisfies(part, at) == word.satisfies(part, then) } by {
+      repeat_is_unseen(word, part, at)
+    }
+  }
+
+  if formula is :until(left, right) {
+    repeat_is_unseen(word, left, at)
+    repeat_is_unseen(word, right, at)
+    until_unrolls(word, left, right, at)
+    until_unrolls(word, left, right, then)
+  }
+}
