@@ -75,7 +75,7 @@ pub fn resolve<State: Owned>(model: Model<State>, property: Property) -> Goal fa
 
   models.validate(model)
   match property {
-    :no_deadlock => :safety(:in_stuck_states(parse(model, "false", :state)))
+    :no_deadlock => :safety(:in_stuck_states(:any([])))
     :stops_only_when(text) => :safety(:in_stuck_states(parse(model, text, :state)))
     :invariant(text) => :safety(:in_every_state(parse(model, text, :state)))
     :temporal(text, fairness) => :temporal(parse(model, text, :run), fair_machines(model, fairness))
@@ -123,8 +123,7 @@ pub spec fn Safety.is_watched_by(self, observed: [Size]) -> Bool {
 // The goal is of the property's kind, and has its formula and its machines.
 spec fn is_goal_of<State: Owned>(model: Model<State>, property: Property, goal: Goal) -> Bool {
   match (property, goal) {
-    (:no_deadlock, :safety(:in_stuck_states(required))) =>
-      is_parsed(model, "false", :state, required)
+    (:no_deadlock, :safety(:in_stuck_states(required))) => required is :any([])
     (:stops_only_when(text), :safety(:in_stuck_states(required)))
       | (:invariant(text), :safety(:in_every_state(required))) =>
         is_parsed(model, text, :state, required)

@@ -5,6 +5,7 @@ import interleave { Counterexample, Model }
 
 pub type Ltl =
   | name(Text)
+  | constant(Bool)
   | negated(Ltl)
   | both(Ltl, Ltl)
   | either(Ltl, Ltl)
@@ -18,6 +19,7 @@ pub type Ltl =
 pub fn Ltl.written(self) -> Text {
   match self {
     :name(name) => name
+    :constant(value) => "{value}"
     :negated(a) => "(not {a.written()})"
     :both(a, b) => "({a.written()} and {b.written()})"
     :either(a, b) => "({a.written()} or {b.written()})"
@@ -89,6 +91,7 @@ data Reading { guess: Int, operators: Int = 0, facts: Int = 0, waiting: Int = 0 
 fn Reading.value(edit self, formula: Ltl, holds: fn(Str) -> Bool) -> Bool {
   (a, b) = match formula {
     :name(name) => return holds(name)
+    :constant(value) => return value
     :negated(x) | :next(x) | :always(x) | :eventually(x) => (false, @value(x, holds))
     :both(x, y) | :either(x, y) | :implies(x, y) | :until(x, y) | :release(x, y) =>
       (@value(x, holds), @value(y, holds))
@@ -96,7 +99,7 @@ fn Reading.value(edit self, formula: Ltl, holds: fn(Str) -> Bool) -> Bool {
 
   later = (@guess >> @operators) & 1 == 1
   value = match formula {
-    :name(_) | :negated(_) => return not b
+    :name(_) | :constant(_) | :negated(_) => return not b
     :both(_, _) => return a and b
     :either(_, _) => return a or b
     :implies(_, _) => return not a or b
