@@ -31,10 +31,26 @@ fn Tally.compare_safety(edit self, model: Model<World>) {
   ids = List.filled_by(space.states.size, id => id)
   stuck = ids.filter(id => space.moves[id].is_empty())
 
-  @compare(model, :no_deadlock, stuck.is_empty())
-  @compare(model, :stops_only_when("p"), stuck.all(id => p[id]))
-  @compare(model, :invariant("not p"), ids.all(id => not p[id]))
-  @compare(model, :invariant("p implies q"), ids.all(id => not p[id] or q[id]))
+  distances = space.distances()
+  questions: List<(Property, List<Int>)> = [
+    (:no_deadlock, stuck),
+    (:stops_only_when("p"), stuck.filter(id => not p[id])),
+    (:invariant("not p"), ids.filter(id => p[id])),
+    (:invariant("p implies q"), ids.filter(id => p[id] and not q[id])),
+  ]
+
+  for (property, bad) in questions {
+    @compare(model, property, bad.is_empty())
+
+    // Without reduction, a search needs no more room than the states take, and its path is a
+    // shortest one.
+    report = check(model, property, space.states.size, reduce: false)
+    if bad.map(id => distances[id]).min() is some(nearest) {
+      expect report.verdict is :violated(run) and run.path.size == nearest
+    } else {
+      expect report.verdict is :holds and report.states == space.states.size
+    }
+  }
 }
 
 fn Tally.compare_temporal(edit self, model: Model<World>, edit rng: Rng) {
@@ -139,6 +155,35 @@ test "they agree on systems with over a hundred transitions, variables and propo
   }
 
   expect tally.held > 100 and tally.violated > 100 and tally.reduced > 25
+}
+
+// A search can run out anywhere: in its states, its pairs or its automaton.
+test "each budget leaves the question open or gives the answer, and one more never loses it" {
+  set_time_limit(120s)
+  (style, reduce) = (each(Style.all), each(false, true))
+  for seed in 0..100 {
+    var rng = random.new(seed)
+    model = worlds.random_model(edit rng, style)
+    text = worlds.random_formula(edit rng, 3).written()
+    properties: List<Property> = [
+      :no_deadlock,
+      :invariant("not p"),
+      :temporal(text, :unfair),
+      :temporal(text, :weak),
+    ]
+    for property in properties {
+      should_hold = check(model, property, 1_000_000, reduce).verdict is :holds
+      var is_answered = false
+      for budget in 0..40 {
+        report = check(model, property, budget, reduce)
+        expect report.states <= budget
+        if report.verdict is not :out_of_budget { is_answered = true }
+        if is_answered {
+          expect if should_hold { report.verdict is :holds } else { report.verdict is :violated(_) }
+        }
+      }
+    }
+  }
 }
 
 test "they agree from any seed" (seed: Int, style: Style) {

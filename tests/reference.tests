@@ -55,6 +55,19 @@ pub fn explore<State: Key + Copy + Owned>(model: Model<State>) -> Space<State> {
   Space { states: states.into_list(), initial_count, moves }
 }
 
+// The fewest steps that lead to each state.
+pub fn Space.distances(self) -> List<Int> {
+  var distances = List.filled(@initial_count, 0)
+  for from, moves in @moves {
+    for (_, target) in moves {
+      // States are numbered in the order that they were met, breadth first.
+      if target == distances.size { distances.push(distances[from] + 1) }
+    }
+  }
+
+  distances
+}
+
 // The space whose only run is this one, with a state for each of its positions.
 pub fn space_of<State: Key + Copy + Owned>(run: Counterexample<State>) -> Space<State> {
   steps = if run.ending is :repeats(cycle) { run.path + cycle } else { copy run.path }
