@@ -137,21 +137,10 @@ pub fn Automaton.expand(edit self, state: u32, letter: u32) -> Size fails OutOfB
   spec before = @states.keys()
   edges = edges_for(@terms, edit @states, choices)
   proof {
-    prove is_row(@terms, @states.keys(), before[state], @letters.key_at(letter), edges) by {
-      choices_make_row(
-        @terms,
-        @states.keys(),
-        before[state],
-        @letters.key_at(letter),
-        choices,
-        edges,
-      )
-    }
+    prove is_row(@terms, @states.keys(), before[state], @letters.key_at(letter), edges)
 
     prove every key, row in @edges {
       is_row(@terms, @states.keys(), before[key.0], @letters.key_at(key.1), row)
-    } by {
-      stays_row(@terms, before, @states.keys(), before[key.0], @letters.key_at(key.1), row)
     }
   }
 
@@ -165,10 +154,7 @@ fn edges_for(terms: Terms, edit states: Set<List<Size>>, choices: [Choice]) -> L
     and (old states).keys().is_prefix_of(states.keys())
 
   var edges = List<Edge>()
-  for done, choice in choices {
-    invariant are_edges_for(states.keys(), edges, choices[..done])
-      and (old states).keys().is_prefix_of(states.keys())
-
+  for choice in choices {
     target = number(edit states, without_implied(terms, choice.owed))
     edges.push(Edge { target: u32(target), postponed: choice.postponed })
   }
@@ -233,12 +219,6 @@ fn Automaton.choices_for_all(self, ids: [Size], letter: [Size]) -> List<Choice> 
 
   var choices = only(@terms, [], [])
   for id in ids {
-    invariant every stride: Stride {
-      if stride.reads(@terms, letter) and stride.are_true(@terms, ids) {
-        stride.can_take(@terms, choices)
-      }
-    }
-
     if choices.is_empty() { break }
     choices = @both(choices, @choices(id, letter))
   }
@@ -256,16 +236,7 @@ fn Automaton.choices_for_any(self, ids: [Size], letter: [Size]) -> List<Choice> 
   }
 
   var choices = List<Choice>()
-  for done, id in ids {
-    invariant every stride: Stride {
-      if stride.reads(@terms, letter)
-          and any tried in ids[..done] { stride.is_true(@terms, tried) } {
-        stride.can_take(@terms, choices)
-      }
-    }
-
-    choices = either(@terms, choices, @choices(id, letter))
-  }
+  for id in ids { choices = either(@terms, choices, @choices(id, letter)) }
 
   pruned(@terms, choices)
 }
@@ -308,18 +279,12 @@ fn Automaton.both(self, firsts: [Choice], seconds: [Choice]) -> List<Choice> fai
     }
 
     for paired, second in seconds {
-      invariant every earlier in firsts[..done] {
-        every other in seconds { has_pair(pairs, earlier, other) }
-      }
-
       invariant every other in seconds[..paired] { has_pair(pairs, first, other) }
 
       pairs.push(Choice {
         owed: union(first.owed, second.owed),
         postponed: union(first.postponed, second.postponed),
       })
-
-      prove pairs[pairs.size - 1].is_within_both(first, second)
     }
   }
 

@@ -54,12 +54,7 @@ pub fn analyze<State: Owned>(model: Model<State>, observed: [Size]) -> Dependenc
     List.filled_by(usages.size, index => names.relations(usages, model.transitions, index))
 
   var visible = BitSet.new()
-  for done, index in observed {
-    invariant every watched in observed[..done] {
-      watched < model.propositions.size
-        and has_changers(visible, model.transitions, model.propositions.value_at(watched))
-    }
-
+  for index in observed {
     visible.add_all(names.changers(usages, model.transitions, model.propositions.value_at(index)))
   }
 
@@ -80,15 +75,11 @@ fn Names.relations<State: Owned>(
   conflicts = positions_where(usages, other => usage.disturbs(other) or other.disturbs(usage))
   prove every at, other in transitions {
     if may_conflict(transitions[index], other) { conflicts.has(at) }
-  } by {
-    unfold may_conflict(transitions[index], other)
   }
 
   enablers = positions_where(usages, other => other.changes_any(variables))
   prove every at, other in transitions {
     if may_enable(other, transitions[index]) { enablers.has(at) }
-  } by {
-    unfold may_enable(other, transitions[index])
   }
 
   guard_enablers = transitions[index].guards.map(guard => @changers(usages, transitions, guard))

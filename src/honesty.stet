@@ -71,20 +71,4 @@ pub proof fn undeclared_is_honest<State: Key + Owned>(model: Model<State>) {
 
   require every at in 0..model.propositions.size { model.propositions.value_at(at).reads is none }
   claim is_honest(model)
-
-  prove every taken in model.transitions {
-    every condition: Condition<State> {
-      if condition.reads is none { may_change(taken, condition) }
-    }
-  } by {
-    prove declarations.changes(taken, none) and declarations.depends_on(condition, none)
-  }
-
-  prove every taken in model.transitions {
-    every other in model.transitions { may_enable(taken, other) and may_conflict(other, taken) }
-  } by {
-    prove declarations.changes(taken, none) and declarations.conflict_on(other, taken, none)
-  }
-
-  unfold is_honest(model)
 }

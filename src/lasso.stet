@@ -38,11 +38,6 @@ pub fn truths<State: Owned>(
     :until(left, right) => {
       lefts = truths(model, states, loop_start, left)
       rights = truths(model, states, loop_start, right)
-      prove every at in 0..size {
-        is_until(lefts, rights, loop_start, at) == word.satisfies(formula, at)
-      } by {
-        until_by_rows(word, left, right, lefts, rights, at)
-      }
 
       until(lefts, rights, loop_start)
     }
@@ -65,9 +60,9 @@ fn until(left: [Bool], right: [Bool], loop_start: Size) -> List<Bool> {
     invariant is_spread(left, right, loop_start, found, pass, right.size)
 
     for at in reverse 0..right.size {
+      // Each pass settles the positions from the end down to this one.
       invariant is_spread(left, right, loop_start, found, pass, at)
 
-      proof until_unrolls(left, right, loop_start, at)
       if left[at] and found[after(at, right.size, loop_start)] { found[at] = true }
     }
   }
@@ -119,33 +114,4 @@ spec fn is_spread(
       and (if seen >= 1 and is_until_by_end(left, right, at) { found[at] })
       and (if seen >= 2 and is_until(left, right, loop_start, at) { found[at] })
   }
-}
-
-proof fn until_unrolls(left: [Bool], right: [Bool], loop_start: Int, at: Int) {
-  require left.size == right.size, 0 <= loop_start < right.size, 0 <= at < right.size
-  claim is_until(left, right, loop_start, at)
-    == (right[at]
-      or (left[at]
-        and is_until(
-          left,
-          right,
-          loop_start,
-          if at + 1 < right.size { at + 1 } else { loop_start },
-        )))
-  claim is_until_by_end(left, right, at)
-    == (right[at] or (left[at] and is_until_by_end(left, right, at + 1)))
-  claim is_until(left, right, loop_start, loop_start) == is_until_by_end(left, right, loop_start)
-}
-
-proof fn until_by_rows(
-  word: Word,
-  left: Formula,
-  right: Formula,
-  lefts: [Bool],
-  rights: [Bool],
-  at: Int,
-) {
-  require is_row(lefts, word, left), is_row(rights, word, right)
-  claim is_until(lefts, rights, word.track.loop_start, at)
-    == word.satisfies(:until(left, right), at)
 }

@@ -32,12 +32,8 @@ pub fn search<State: Key + Copy + Owned>(
   claim if result.verdict is :holds and is_sound { is_true_of_runs(model, required, fair_to) }
 
   var runs = Product.new(model, :negation(required), fair_to, reducer, budget)
-  spec fresh = runs
   outcome = decide(model, edit runs) catch OutOfBudget(_) { :out_of_budget }
-  proof if outcome is :holds and is_sound {
-    product.places_are_kept(fresh, runs)
-    exhaustion_is_proof(runs, model, required, fair_to)
-  }
+  proof if outcome is :holds and is_sound { exhaustion_is_proof(runs, model, required, fair_to) }
 
   Finding { verdict: outcome, states: runs.state_count() }
 }
@@ -60,9 +56,6 @@ fn decide<State: Key + Copy + Owned>(
       runs.extends(rooted) and every ranking: Ranking {
         if ranking.rules_out_cycles(runs, roots) { is_exhausted(runs, ranking) }
       }
-    } by {
-      prove rooted.grew_from(rooted)
-      product.places_are_kept(rooted, runs)
     }
 
     return :holds

@@ -108,8 +108,6 @@ pub spec fn Lasso.is_turn_of<State: Key + Owned>(
 pub proof fn start_is_reachable<State: Key + Owned>(model: Model<State>, state: State) {
   require model.initial.has(state)
   claim is_reachable(model, state)
-
-  reached_is_reachable(model, state, Count { value: 0 })
 }
 
 pub proof fn step_is_reachable<State: Key + Owned>(model: Model<State>, from: State, to: State) {

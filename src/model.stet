@@ -44,7 +44,6 @@ pub data Transition<State: Owned> {
 pub fn Transition.outcomes(self, state: State) -> List<State> {
   claim identical(result, @successors(state))
 
-  proof unfold @successors(state)
   if @false_guard(state) is none { @call(state) } else { [] }
 }
 
@@ -113,11 +112,6 @@ pub fn validate<State: Owned>(model: Model<State>) fails ModelError {
   var names = Set<(Text, Text)>()
   for done, transition in model.transitions {
     invariant are_distinct(model.transitions[..done])
-    invariant every key: (Text, Text) {
-      names.has(key) == any earlier in model.transitions[..done] {
-        earlier.machine == key.0 and earlier.name == key.1
-      }
-    }
 
     if not names.put((transition.machine, transition.name)) {
       fail :duplicate_transition(transition.machine, transition.name)

@@ -118,9 +118,7 @@ fn queue_or_close(
 ) -> Vertex? {
   claim if result is none { are_queued(colors, old tasks, tasks, successors) }
 
-  for at, successor in reverse successors {
-    invariant are_queued(colors, old tasks, tasks, successors[at..])
-
+  for successor in reverse successors {
     match colors.of(successor) {
       :unvisited => tasks.push(:enter(successor))
       :on_path if from.is_accepting => return from
@@ -194,10 +192,7 @@ fn clear_or_close(
       and every successor in successors { colors.at(successor.id) is :cleared }
   }
 
-  for done, successor in successors {
-    invariant are_cleared(old colors, old trail, old pending, colors, trail, pending)
-    invariant every earlier in successors[..done] { colors.at(earlier.id) is :cleared }
-
+  for successor in successors {
     match colors.of(successor) {
       :on_path => return true
       :finished => {

@@ -158,19 +158,16 @@ fn Product.targets(self, from: Node, row: Size) -> List<(u32?, Node)> {
     @has_targets(result, from, edge, @graph.moves_of(from.state))
   }
 
-  proof if is_ready { moves_are_stored(@graph, from.state) }
   var targets = List<(u32?, Node)>()
   moves = @graph.moves_from(from.state)
   edges = @automaton.edges_in(row)
   for done, edge in edges {
     invariant if is_ready { @has_nodes(targets) }
-    invariant every earlier in edges[..done] { @has_targets(targets, from, earlier, moves) }
 
     if moves.is_empty() { targets.push((none, @follow(from, edge, none))) }
     for taken, move in moves {
       invariant if is_ready { @has_nodes(targets) }
       invariant every earlier in edges[..done] { @has_targets(targets, from, earlier, moves) }
-      invariant if moves.is_empty() { @has_target(targets, from, edge, none) }
       invariant every earlier in moves[..taken] { @has_target(targets, from, edge, earlier) }
 
       targets.push((move.transition, @follow(from, edge, move)))
@@ -232,9 +229,7 @@ fn Product.add_all(edit self, targets: [(u32?, Node)]) -> List<Arc> fails OutOfB
   var arcs = List<Arc>()
   arcs.reserve(targets.size)
   for done, (transition, target) in targets {
-    invariant @only_added(old self)
     invariant arcs.size == done and every k, arc in arcs { @is_vertex_of(arc.target, targets[k].1) }
-    invariant if (old self).is_consistent() and (old self).has_nodes(targets) { @is_consistent() }
 
     arcs.push(Arc { transition, target: @add(target) })
   }

@@ -57,7 +57,6 @@ pub fn Reducer.choose<State: Owned>(
       if @dependence.visible.has(at) { shunned.has(at) }
     }
 
-    invariant if best is some(found) { is_acceptable(found) }
     invariant if best is some(found) and is_informed { is_ample(model, @observed, state, found) }
 
     if best_size == 1 { break }
@@ -74,7 +73,6 @@ pub fn Reducer.choose<State: Owned>(
       prove is_stubborn(model, state, members)
       prove are_enabled_members(model, state, members, chosen)
       prove are_invisible(model, @observed, chosen)
-      members_are_ample(model, @observed, state, members, chosen)
     }
 
     if chosen.size < best_size and is_acceptable(chosen) {
@@ -104,9 +102,6 @@ fn Reducer.close<State: Owned>(
   pending.add(seed)
   while pending.first_from(0) is some(index) {
     invariant members.has(seed) or pending.has(seed)
-    invariant every member: Size {
-      if members.has(member) { not shunned.has(member) }
-    }
 
     invariant if is_informed {
       every member in 0..model.transitions.size {

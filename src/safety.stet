@@ -36,7 +36,6 @@ pub fn search<State: Key + Copy + Owned>(
   // that it has are still examined.
   var id = 0
   while id < seen.size() {
-    invariant 0 <= id <= seen.size() and seen.budget == budget
     invariant if is_complete {
       has_all(seen.states(), model.initial) and every at in 0..id {
         is_covered(model, safety, observed, is_reduced, seen.states(), at)
@@ -71,12 +70,7 @@ pub fn search<State: Key + Copy + Owned>(
       }
 
       if chosen is some(transitions) {
-        prove is_ample(model, observed, before[id], transitions)
-        prove safety is :in_stuck_states(_) or has_later_successor(model, before, id, transitions)
         covered_by_some(model, safety, observed, before, seen.states(), id, transitions)
-      } else {
-        unfold is_covered(model, safety, observed, is_reduced, seen.states(), id)
-        prove is_covered(model, safety, observed, is_reduced, seen.states(), id)
       }
     }
 

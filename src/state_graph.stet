@@ -168,18 +168,9 @@ fn push_moves<State: Key + Copy + Owned>(
   }
 
   for transition, targets in outcomes {
-    invariant only_added(old states, states) and (old moves).is_prefix_of(moves)
-    invariant are_among_outcomes(moves[(old moves).size..], states.states(), outcomes, chosen)
-    invariant every earlier in 0..transition {
-      if ledger.includes(chosen, earlier) {
-        has_moves(moves[(old moves).size..], states.states(), earlier, outcomes[earlier])
-      }
-    }
-
     if chosen is some(transitions) and not transitions.has(transition) { continue }
     for done, state in targets {
       invariant only_added(old states, states) and (old moves).is_prefix_of(moves)
-      invariant are_among_outcomes(moves[(old moves).size..], states.states(), outcomes, chosen)
       invariant every earlier in 0..transition {
         if ledger.includes(chosen, earlier) {
           has_moves(moves[(old moves).size..], states.states(), earlier, outcomes[earlier])

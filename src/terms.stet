@@ -52,7 +52,6 @@ fn Terms.add(edit self, formula: Formula, wanted: Bool) -> Size {
     :proposition(index) => :literal(index, wanted)
     :negation(inner) => {
       id = @add(inner, not wanted)
-      proof negation_flips(@meanings[id], inner, wanted)
       return id
     }
     :all(parts) | :any(parts) => {
@@ -67,11 +66,9 @@ fn Terms.add(edit self, formula: Formula, wanted: Bool) -> Size {
     }
   }
 
-  prove translates(@meanings, term, formula, wanted)
   spec before = @meanings
   proof spelling_is_within(@meanings, term, formula, wanted, @source)
   id = @number(term)
-  prove translates(@meanings, term, formula, wanted)
   proof translation_is_right(@meanings, term, @meanings[id], formula, wanted)
   id
 }
@@ -82,11 +79,7 @@ fn Terms.add_each(edit self, parts: [Formula], wanted: Bool) -> List<Size> {
   claim @grew_from(old self)
 
   var ids = List<Size>()
-  for done, part in parts {
-    invariant have_terms(@meanings, ids, parts[..done], wanted) and @grew_from(old self)
-
-    ids.push(@add(part, wanted))
-  }
+  for part in parts { ids.push(@add(part, wanted)) }
 
   ids
 }

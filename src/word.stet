@@ -70,7 +70,5 @@ pub proof fn repeat_is_unseen(word: Word, formula: Formula, at: Int) {
   if formula is :until(left, right) {
     repeat_is_unseen(word, left, at)
     repeat_is_unseen(word, right, at)
-    until_unrolls(word, left, right, at)
-    until_unrolls(word, left, right, then)
   }
 }

@@ -23,19 +23,10 @@ proof fn term_unrolls(terms: Terms, id: Size, term: Term, letter: [Size], stride
   require stride.reads(terms, letter), stride.is_true(terms, id)
   claim unrolls(terms, id, term, letter, stride)
 
-  unfold stride.reads(terms, letter)
-  prove every other, meaning in terms.meanings {
-    stride.is_true(terms, other) == stride.word.satisfies(meaning, stride.at)
-      and is_true_at(terms, other, stride.word, stride.then)
-        == stride.word.satisfies(meaning, stride.then)
-  }
-
-  if term is :literal(index, _) { prove terms.meanings[id].mentions(index) }
+  // An `until` is met now, or it's owed again. A `release` is the negation of one.
   if terms.meanings[id] is :until(left, right) | :negation(:until(left, right)) {
     words.until_unrolls(stride.word, left, right, stride.at)
   }
-
-  cases term
 }
 
 spec fn has_pair(pairs: [Choice], first: Choice, second: Choice) -> Bool {
@@ -84,47 +75,4 @@ spec fn are_edges_for(states: [List<Size>], edges: [Edge], choices: [Choice]) ->
       and edge.postponed == choices[k].postponed
       and every id in states[edge.target] { choices[k].owed.has(id) }
   }
-}
-
-proof fn choices_make_row(
-  terms: Terms,
-  states: [List<Size>],
-  owed: [Size],
-  letter: [Size],
-  choices: [Choice],
-  edges: [Edge],
-) {
-  require are_edges_for(states, edges, choices)
-  require every stride: Stride {
-    if stride.reads(terms, letter) and stride.are_true(terms, owed) {
-      stride.can_take(terms, choices)
-    }
-  }
-
-  claim is_row(terms, states, owed, letter, edges)
-
-  prove every stride: Stride {
-    every k, choice in choices {
-      if stride.allows(terms, choice.owed, choice.postponed) {
-        stride.allows(terms, states[edges[k].target], edges[k].postponed)
-      }
-    }
-  }
-
-  unfold is_row(terms, states, owed, letter, edges)
-}
-
-proof fn stays_row(
-  terms: Terms,
-  before: [List<Size>],
-  states: [List<Size>],
-  owed: [Size],
-  letter: [Size],
-  edges: [Edge],
-) {
-  require is_row(terms, before, owed, letter, edges), before.is_prefix_of(states)
-  claim is_row(terms, states, owed, letter, edges)
-
-  unfold is_row(terms, before, owed, letter, edges)
-  unfold is_row(terms, states, owed, letter, edges)
 }

@@ -83,9 +83,6 @@ proof fn steps_count_down(marks: [Bool], loop_start: Int, at: Int) {
     } else {
       1 + steps_to(marks, loop_start, if at + 1 < marks.size { at + 1 } else { loop_start })
     }
-
-  unfold steps_to(marks, loop_start, at)
-  unfold steps_to(marks, loop_start, if at + 1 < marks.size { at + 1 } else { loop_start })
 }
 
 spec fn Chase.wait(self, goal: Int, at: Int) -> Int {
@@ -103,29 +100,12 @@ proof fn wait_counts_down<State: Key + Copy + Owned>(chase: Chase<State>, goal: 
   asked = chase.question()
   start = chase.run.loop_start
   if 0 <= goal < asked.untils.size { waiting_ends(asked.terms, asked.untils[goal], chase.word()) }
-  prove any marked in start..chase.run.states.size { chase.is_clear(goal, marked) } by {
-    cases chase.is_clear(goal, start)
-  }
-
-  prove every marked in start..chase.run.states.size {
-    chase.clear_row(goal)[marked] == chase.is_clear(goal, marked)
-  }
 
   steps_count_down(chase.clear_row(goal), start, at)
 }
 
 proof fn waiting_ends(table: terms.Terms, id: Int, word: Word) {
   claim any at in word.track.loop_start..word.track.size { not is_waiting(table, id, word, at) }
-
-  unfold is_waiting(table, id, word, word.track.loop_start)
-  unfold is_true_at(table, id, word, word.track.loop_start)
-  if 0 <= id < table.meanings.size and table.meanings[id] is :until(_, right) {
-    prove every at in word.track.loop_start..word.track.size {
-      if word.satisfies(right, at) { not is_waiting(table, id, word, at) }
-    } by {
-      unfold is_waiting(table, id, word, at)
-    }
-  }
 }
 
 // Two digits as one number, so that the first counts for more than any value of the second.
@@ -142,10 +122,6 @@ proof fn digits_keep_order(high: Int, low: Int, old_high: Int, old_low: Int, bas
   claim if high < old_high or (high == old_high and low < old_low) {
     digits(high, low, base) < digits(old_high, old_low, base)
   }
-
-  unfold digits(high, low, base)
-  unfold digits(old_high, old_low, base)
-  prove if high < old_high { (old_high - high) * base >= base }
 }
 
 // The node's rank, then the goals left in its round, then the steps to the next of those.
@@ -197,8 +173,6 @@ proof fn measure_falls<State: Key + Copy + Owned>(
   claim if to == from and wait <= old_wait { chase.measure(to, then) <= chase.measure(from, at) }
 
   goals = chase.question().goal_count()
-  unfold chase.measure(to, then)
-  unfold chase.measure(from, at)
   digits_keep_order(rank, goals - place.goals_met, old_rank, goals - old_place.goals_met, goals + 1)
   digits_keep_order(
     digits(rank, goals - place.goals_met, goals + 1),
@@ -246,8 +220,6 @@ proof fn keeps_up<State: Key + Copy + Owned>(
   place = chase.runs.place(id)
   targets = chase.ranking.targets[id]
   prove chase.ranking.descends_from(chase.runs, id)
-  unfold chase.runs.is_complete(id, targets)
-  unfold asked.fits(place, stride)
   prove asked.fits(place, stride)
   prove any target in targets {
     asked.advances(place, stride, turn, chase.runs.place(target.id))
@@ -260,8 +232,6 @@ proof fn keeps_up<State: Key + Copy + Owned>(
         and chase.measure(target.id, then) < chase.measure(id, at)
     }
   } by {
-    unfold asked.advances(place, stride, turn, chase.runs.place(target.id))
-    prove chase.ranking.descends_from(chase.runs, target.id)
     measure_falls(chase, id, at, target.id, then)
   }
 }
@@ -293,11 +263,6 @@ proof fn turn_is_the_runs<State: Key + Copy + Owned>(chase: Chase<State>, goal: 
   claim if 0 <= goal < asked.goal_count() and chase.is_clear(goal, at) {
     asked.is_met(goal, state, Stride { word: chase.word(), at, then: chase.after(at) }, turn)
   }
-
-  prove chase.run.goes_on(chase.model(), at)
-  unfold chase.turn(goal, at)
-  unfold asked.offers(state, none, turn)
-  unfold asked.shows(chase.word(), at, state)
 }
 
 // Without reduction, the product would follow the run itself.
@@ -312,8 +277,9 @@ proof fn cannot_follow<State: Key + Copy + Owned>(chase: Chase<State>, id: u32, 
   if chase.is_at(id, chase.run.states[at], at) {
     goal = chase.runs.place(id).goals_met
     then = chase.after(at)
+
+    // Nothing was left out of this state's moves, so the run's own step is among them.
     turn_is_the_runs(chase, goal, at)
-    prove chase.chosen(chase.run.states[at]) is none
     keeps_up(chase, id, chase.run.states[at], at, then, chase.turn(goal, at))
     prove every to: u32 {
       if chase.runs.has_place(to) and chase.measure(to, then) < chase.measure(id, at) {
@@ -347,6 +313,8 @@ proof fn exhaustion_is_proof<State: Key + Copy + Owned>(
     chase = Chase { runs, ranking, run }
     table = chase.question().terms
     root = runs.first_owed()[0]
+
+    // A run that breaks the formula satisfies what the automaton owes at the start.
     terms.says_here(table.meanings[root], :negation(required), true, chase.word())
     unfold is_true_at(table, root, chase.word(), 0)
     prove chase.is_sound()

@@ -99,7 +99,6 @@ proof fn turn_goes_on<State: Key + Copy + Owned>(
   claim is_reachable(chase.model(), turn.to)
   claim chase.chosen(state) is none or chase.depth(turn.to) < chase.depth(state)
 
-  unfold chase.question().offers(state, chase.chosen(state), turn)
   if turn.transition is not none { meaning.step_is_reachable(chase.model(), state, turn.to) }
 }
 
@@ -118,8 +117,6 @@ proof fn skip_is_free<State: Key + Copy + Owned>(
   claim chase.is_at(id, state, then) and chase.measure(id, then) <= chase.measure(id, at)
 
   goal = chase.runs.place(id).goals_met
-  unfold asked.shows(chase.word(), at, state)
-  unfold asked.shows(chase.word(), then, state)
   prove every term: Size {
     is_true_at(asked.terms, term, chase.word(), at)
         == is_true_at(asked.terms, term, chase.word(), then)
@@ -129,7 +126,6 @@ proof fn skip_is_free<State: Key + Copy + Owned>(
     term_is_unchanged(asked.terms, term, chase.word(), at)
   }
 
-  wait_counts_down(chase, goal, at)
   wait_counts_down(chase, goal, then)
   measure_falls(chase, id, at, id, then)
 }
@@ -145,14 +141,7 @@ proof fn term_is_unchanged(table: terms.Terms, id: Int, word: Word, at: Int) {
   claim is_true_at(table, id, word, at) == is_true_at(table, id, word, then)
   claim is_waiting(table, id, word, at) == is_waiting(table, id, word, then)
 
-  unfold is_true_at(table, id, word, at)
-  unfold is_true_at(table, id, word, then)
-  unfold is_waiting(table, id, word, at)
-  unfold is_waiting(table, id, word, then)
-  if 0 <= id < table.meanings.size {
-    words.repeat_is_unseen(word, table.meanings[id], at)
-    if table.meanings[id] is :until(_, right) { words.repeat_is_unseen(word, right, at) }
-  }
+  if 0 <= id < table.meanings.size { words.repeat_is_unseen(word, table.meanings[id], at) }
 }
 
 spec fn Chase.has_chosen_mimic(
@@ -253,9 +242,6 @@ proof fn chosen_shows_the_same<State: Key + Copy + Owned>(
 
   claim asked.shows(chase.word(), at, turn.to)
 
-  unfold asked.offers(state, chosen, turn)
-  unfold asked.shows(chase.word(), at, state)
-  unfold asked.shows(chase.word(), at, turn.to)
   prove every index in chosen {
     if turn.transition == Int(index) { asked.shows(chase.word(), at, turn.to) }
   } by {
@@ -307,9 +293,6 @@ proof fn swap_back<State: Key + Copy + Owned>(
         (early, other) =
           (Turn { transition: member, to: middle }, Turn { transition: index, to: late.to })
         unfold asked.offers(state, chosen, early)
-        unfold asked.offers(middle, none, other)
-        prove asked.offers(state, chosen, early) and asked.offers(middle, none, other)
-        prove chase.mimics(early.to, at, steps, skips)
       }
     }
   }

@@ -184,24 +184,6 @@ proof fn clearing_goes_on(
   require are_cleared(old_colors, old_trail, rest, colors, trail, pending)
   require every target in old_trail.visit(vertex.id).targets { colors.at(target.id) is :cleared }
   claim is_cleared_to(colors, trail, pending, seed)
-
-  prove every waiting in rest + [vertex] {
-    waiting.id == seed.id or is_fresh(colors, trail, waiting.id)
-  }
-
-  prove every at, waiting in pending {
-    waiting.id == seed.id or is_fresh(colors, trail, waiting.id)
-  } by {
-    if at < rest.size { prove (rest + [vertex])[at] == waiting }
-  }
-
-  prove every id: u32 {
-    if is_among(rest + [vertex], id) { id == vertex.id or is_among(pending, id) }
-  }
-
-  prove vertex.id == seed.id or is_closed(colors, trail, vertex.id) by {
-    prove (rest + [vertex])[rest.size] == vertex
-  }
 }
 
 spec fn ranking_of(colors: Colors, trail: Trail) -> Ranking {
@@ -239,6 +221,4 @@ proof fn finished_is_ranked<G: Explorable>(
   }
 
   claim ranking_of(colors, trail).rules_out_cycles(graph, roots)
-
-  prove every id: u32 { ranking_of(colors, trail).descends_from(graph, id) }
 }

@@ -123,29 +123,6 @@ proof fn row_is_complete<State: Key + Copy + Owned>(
   }
 
   claim runs.has_row(node, row)
-
-  unfold automata.is_row(
-    runs.automaton.terms,
-    runs.automaton.owed(),
-    runs.place_of(node).owed,
-    letter,
-    runs.automaton.row(row),
-  )
-  prove every stride: Stride {
-    if runs.question().fits(runs.place_of(node), stride) {
-      stride.reads(runs.automaton.terms, letter)
-        and stride.are_true(runs.automaton.terms, runs.place_of(node).owed)
-    }
-  } by {
-    unfold runs.question().fits(runs.place_of(node), stride)
-    unfold runs.question().shows(stride.word, stride.at, runs.place_of(node).state)
-    unfold stride.reads(runs.automaton.terms, letter)
-  }
-}
-
-proof fn moves_are_stored<State: Key + Copy + Owned>(graph: StateGraph<State>, id: u32) {
-  require graph.is_expanded(id)
-  claim every move in graph.moves_of(id) { move.target < graph.stored().size }
 }
 
 proof fn targets_are_complete<State: Key + Copy + Owned>(
@@ -200,8 +177,6 @@ proof fn targets_are_complete<State: Key + Copy + Owned>(
       )
     }
   }
-
-  unfold runs.is_complete(from, vertices)
 }
 
 proof fn some_target_advances<State: Key + Copy + Owned>(
@@ -224,13 +199,7 @@ proof fn some_target_advances<State: Key + Copy + Owned>(
 
   claim any target in targets { asked.advances(place, stride, turn, runs.place_of(target.1)) }
 
-  unfold asked.offers(place.state, chosen, turn)
-  unfold state_graph.lists_moves(runs.model, runs.graph.stored(), place.state, chosen, moves)
-  if turn.transition is none {
-    prove moves.is_empty() by {
-      if moves.size > 0 { prove moves[0].transition < runs.model.transitions.size }
-    }
-  }
+  if turn.transition is none { prove moves.is_empty() }
 
   prove every edge in runs.automaton.row(row) {
     every target in targets {
@@ -240,8 +209,6 @@ proof fn some_target_advances<State: Key + Copy + Owned>(
         asked.advances(place, stride, turn, runs.place_of(target.1))
       }
     }
-  } by {
-    target_advances(runs, node, edge, none, target.1, stride, turn)
   }
 
   prove every edge in runs.automaton.row(row) {
@@ -283,9 +250,6 @@ proof fn target_advances<State: Key + Copy + Owned>(
   }
 
   claim runs.question().advances(runs.place_of(from), stride, turn, runs.place_of(to))
-
-  unfold runs.leads_to(from, edge, move, to)
-  unfold runs.question().advances(runs.place_of(from), stride, turn, runs.place_of(to))
 }
 
 proof fn extension_forgets_nothing<State: Key + Copy + Owned>(
@@ -296,9 +260,6 @@ proof fn extension_forgets_nothing<State: Key + Copy + Owned>(
   claim nested_search.forgets_nothing(before, after)
 
   places_are_kept(before, after)
-  prove every earlier: Product<State> {
-    if before.extends(earlier) { after.extends(earlier) }
-  }
 
   prove every answer: Answer {
     if before.is_complete(answer.from, answer.targets) {

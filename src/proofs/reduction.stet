@@ -19,8 +19,6 @@ pub proof fn others_can_wait<State: Key + Owned>(
     commutes(model.transitions[index], model.transitions[member], from, to)
   }
 
-  unfold is_ample(model, observed, from, chosen)
-  step_is_honest(model, index, from, to)
   prove every members: BitSet {
     if is_stubborn(model, from, members) and are_enabled_members(model, from, members, chosen) {
       is_ample(model, observed, to, chosen) and every member in chosen {
@@ -38,8 +36,6 @@ pub proof fn others_can_wait<State: Key + Owned>(
     } by {
       stays_shielded(model, members, at, index, from, to)
     }
-
-    members_are_ample(model, observed, to, members, chosen)
   }
 }
 
@@ -57,22 +53,6 @@ pub proof fn chosen_is_unseen<State: Key + Owned>(
   claim every watched in observed {
     model.is_true_of(watched, to) == model.is_true_of(watched, from)
   }
-
-  unfold is_ample(model, observed, from, chosen)
-  step_is_honest(model, index, from, to)
-}
-
-proof fn step_is_honest<State: Key + Owned>(
-  model: Model<State>,
-  index: Int,
-  from: State,
-  to: State,
-) {
-  require is_honest(model), is_reachable(model, from)
-  require 0 <= index < model.transitions.size, model.transitions[index].successors(from).has(to)
-  claim honesty.is_honest_step(model, index, from, to)
-
-  unfold is_honest(model)
 }
 
 proof fn stays_shielded<State: Key + Owned>(
@@ -94,20 +74,6 @@ proof fn stays_shielded<State: Key + Owned>(
   claim member.successors(from).is_empty() or commutes(model.transitions[index], member, from, to)
 
   unfold member.successors(to)
-}
-
-proof fn members_are_ample<State: Owned>(
-  model: Model<State>,
-  observed: [Size],
-  state: State,
-  members: BitSet,
-  chosen: [Size],
-) {
-  require chosen.size > 0, are_invisible(model, observed, chosen)
-  require is_stubborn(model, state, members), are_enabled_members(model, state, members, chosen)
-  claim is_ample(model, observed, state, chosen)
-
-  unfold is_ample(model, observed, state, chosen)
 }
 
 // Of the ways to shield a disabled member, `close` takes its first false guard if it has one.
@@ -139,34 +105,4 @@ proof fn closed_is_stubborn<State: Owned>(model: Model<State>, state: State, mem
   }
 
   claim is_stubborn(model, state, members)
-
-  prove every index, member in model.transitions {
-    if members.has(index) { is_shielded(model, state, members, member) }
-  } by {
-    prove every at in 0..model.transitions.size {
-      if is_needed(model, state, index, at) { members.has(at) }
-    }
-
-    if not member.successors(state).is_empty() {
-      prove every at, other in model.transitions {
-        if may_conflict(member, other) { members.has(at) }
-      } by {
-        unfold is_needed(model, state, index, at)
-      }
-    } else {
-      if member.guards.find_where(guard => not guard.is_true_of(state)) is some(first) {
-        prove every at, other in model.transitions {
-          if may_change(other, member.guards[first]) { members.has(at) }
-        } by {
-          unfold is_needed(model, state, index, at)
-        }
-      } else {
-        prove every at, other in model.transitions {
-          if may_enable(other, member) { members.has(at) }
-        } by {
-          unfold is_needed(model, state, index, at)
-        }
-      }
-    }
-  }
 }

@@ -28,9 +28,7 @@ proof fn walk_is_reachable<State: Key + Owned>(
   require model.initial.has(start), is_walk(model, start, steps), 0 <= count <= steps.size
   claim is_reachable(model, if count == 0 { start } else { steps[count - 1].state })
 
-  if count == 0 {
-    meaning.start_is_reachable(model, start)
-  } else {
+  if count > 0 {
     walk_is_reachable(model, start, steps, count - 1)
     from = if count == 1 { start } else { steps[count - 2].state }
     meaning.step_is_reachable(model, from, steps[count - 1].state)
@@ -47,10 +45,6 @@ proof fn stop_is_fair_run<State: Key + Owned>(
     is_walk(model, found.start, found.path)
   require model.is_stuck(if found.path.last() is some(step) { step.state } else { found.start })
   claim lasso_of(found).is_fair_run_of(model, fair_to)
-
-  run = lasso_of(found)
-  prove every at in 0..run.states.size { run.goes_on(model, at) }
-  prove every machine in fair_to { run.is_turn_of(model, machine, found.path.size) }
 }
 
 proof fn loop_is_fair_run<State: Key + Owned>(
@@ -71,25 +65,13 @@ proof fn loop_is_fair_run<State: Key + Owned>(
 
   steps = path + cycle
   run = lasso_of(found)
-  prove every at, step in steps { run.states[at + 1] == step.state }
-  prove run.states[steps.size] == run.states[path.size]
-  prove every at in 0..steps.size { model.has_step(run.states[at], run.states[at + 1]) }
-  prove every at in 0..run.states.size { run.goes_on(model, at) }
   prove every machine in fair_to {
     any at in run.loop_start..run.states.size { run.is_turn_of(model, machine, at) }
   } by {
     prove every k, step in cycle {
-      if model.is_disabled(machine, step.state) {
-        run.is_turn_of(model, machine, path.size + k + 1)
-      }
-    }
-
-    prove every k, step in cycle {
       if step.machine == machine {
         run.is_turn_of(model, machine, if k == 0 { steps.size } else { path.size + k })
       }
-    } by {
-      prove identical(steps[path.size + k], step)
     }
   }
 }

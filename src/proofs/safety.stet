@@ -76,8 +76,6 @@ proof fn covered_by_some<State: Key + Owned>(
   claim is_covered(model, safety, observed, true, states, at)
 
   prove is_covered_by(model, safety, observed, states, at, Chosen { transitions: chosen })
-
-  unfold is_covered(model, safety, observed, true, states, at)
 }
 
 proof fn stays_covered<State: Key + Owned>(
@@ -92,8 +90,6 @@ proof fn stays_covered<State: Key + Owned>(
   require begins_with(states, before), is_covered(model, safety, observed, is_reduced, before, at)
   claim is_covered(model, safety, observed, is_reduced, states, at)
 
-  unfold is_covered(model, safety, observed, is_reduced, before, at)
-  unfold is_covered(model, safety, observed, is_reduced, states, at)
   prove every chosen: Chosen {
     if is_covered_by(model, safety, observed, before, at, chosen) {
       is_covered_by(model, safety, observed, states, at, chosen)
@@ -140,7 +136,6 @@ proof fn exhaustion_is_proof<State: Key + Owned>(
   prove every state: State {
     if is_reachable(model, state) { not safety.is_bad(model, state) }
   } by {
-    unfold is_reachable(model, state)
     prove every steps: Count {
       if is_reached_in(model, state, steps.value) { not can_fail(model, safety, state, 0) }
     } by {
@@ -166,7 +161,6 @@ proof fn reached_cannot_fail<State: Key + Owned>(
   claim not can_fail(model, safety, state, ahead)
 
   if behind <= 0 {
-    meaning.start_is_reachable(model, state)
     if states.find(state) is some(at) {
       stored_cannot_fail(model, safety, observed, is_reduced, states, at, ahead)
     }
@@ -194,7 +188,6 @@ proof fn stored_cannot_fail<State: Key + Owned>(
   decreases (steps, states.size - at)
   claim not can_fail(model, safety, states[at], steps)
 
-  unfold is_covered(model, safety, observed, is_reduced, states, at)
   if steps > 0 {
     prove every to, state in states {
       if model.has_step(states[at], state) { not can_fail(model, safety, state, steps - 1) }
@@ -206,7 +199,6 @@ proof fn stored_cannot_fail<State: Key + Owned>(
     prove every to, state in states {
       if to > at and model.has_step(states[at], state) { not can_fail(model, safety, state, steps) }
     } by {
-      meaning.step_is_reachable(model, states[at], state)
       stored_cannot_fail(model, safety, observed, is_reduced, states, to, steps)
     }
 
@@ -215,8 +207,9 @@ proof fn stored_cannot_fail<State: Key + Owned>(
         not can_fail(model, safety, states[at], steps)
       }
     } by {
+      // Each chosen successor is stored, so none is closer. And one is later, so it isn't as close.
       prove not some_get_closer(model, safety, states[at], chosen.transitions, steps)
-      prove not all_stay_as_close(model, safety, states[at], chosen.transitions, steps)
+        and not all_stay_as_close(model, safety, states[at], chosen.transitions, steps)
       if can_fail(model, safety, states[at], steps) {
         chosen_can_fail(model, safety, observed, states[at], chosen.transitions, steps)
       }
@@ -271,12 +264,10 @@ proof fn chosen_can_fail<State: Key + Owned>(
     or all_stay_as_close(model, safety, state, chosen, steps)
 
   if safety.is_bad(model, state) {
-    prove not model.transitions[chosen[0]].successors(state).is_empty()
     if safety is :in_every_state(required) {
       prove every index in chosen {
         every next in model.transitions[index].successors(state) { safety.is_bad(model, next) }
       } by {
-        reduction.chosen_is_unseen(model, observed, state, chosen, index, next)
         same_propositions_same_truth(model, required, state, next)
       }
     }

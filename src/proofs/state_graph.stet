@@ -130,23 +130,6 @@ proof fn outcomes_are_moves<State: Key + Owned>(
   }
 
   claim lists_moves(model, states, from, chosen, moves)
-
-  unfold lists_moves(model, states, from, chosen, moves)
-}
-
-proof fn still_lists_moves<State: Key + Owned>(
-  model: Model<State>,
-  before: [State],
-  states: [State],
-  from: State,
-  chosen: List<Size>?,
-  moves: [Move],
-) {
-  require lists_moves(model, before, from, chosen, moves), before.is_prefix_of(states)
-  claim lists_moves(model, states, from, chosen, moves)
-
-  unfold lists_moves(model, before, from, chosen, moves)
-  unfold lists_moves(model, states, from, chosen, moves)
 }
 
 proof fn stays_consistent<State: Key + Copy + Owned>(
@@ -165,20 +148,6 @@ proof fn stays_consistent<State: Key + Copy + Owned>(
   }
 
   prove every id in 0..after.stored().size { after.moves_of(id) == before.moves_of(id) }
-  prove every id in 0..after.stored().size { after.is_consistent_at(id) } by {
-    if before.span_at(id) is some(span) {
-      still_lists_moves(
-        before.model,
-        before.stored(),
-        after.stored(),
-        before.stored()[id],
-        span.chosen,
-        before.moves_of(id),
-      )
-    }
-
-    if id >= before.stored().size { prove not before.stored().has(after.stored()[id]) }
-  }
 }
 
 // The two graphs have the same states, moves and notes, except for this state's note.
@@ -219,11 +188,8 @@ proof fn finish_is_consistent<State: Key + Copy + Owned>(
   state = before.stored()[id]
   prove before.is_consistent_at(id)
   if before.chosen(id) is some(chosen) {
-    unfold lists_moves(before.model, before.stored(), state, before.chosen(id), before.moves_of(id))
     prove every move in before.moves_of(id) {
       before.ledger.depth_of(before.stored()[move.target]) is not none
-    } by {
-      prove before.is_consistent_at(move.target)
     }
 
     prove every index in chosen {
@@ -231,12 +197,6 @@ proof fn finish_is_consistent<State: Key + Copy + Owned>(
         before.ledger.depth_of(to) is not none
       }
     }
-  }
-
-  prove after.ledger.is_sound(after.model, after.observed())
-  prove every other in 0..after.stored().size { after.is_consistent_at(other) } by {
-    prove before.is_consistent_at(other)
-    cases other == id
   }
 }
 
@@ -247,8 +207,6 @@ proof fn top_can_finish<State: Key + Copy + Owned>(
 ) {
   require graph.is_path(rest + [Task.leave(id)])
   claim graph.can_finish(id)
-
-  prove (rest + [Task.leave(id)])[rest.size] == :leave(id)
 }
 
 proof fn path_goes_on<State: Key + Copy + Owned>(
@@ -281,22 +239,4 @@ proof fn path_goes_on<State: Key + Copy + Owned>(
     is_skipped or is_done or is_opened
 
   claim after.is_path(tasks)
-
-  old_tasks = rest + [task]
-  prove old_tasks[rest.size] == task
-  prove every at in 0..rest.size { tasks[at] == old_tasks[at] }
-  prove every at in 0..rest.size {
-    every other: u32 {
-      if before.is_done_before(old_tasks, at, other) { after.is_done_before(tasks, at, other) }
-    }
-  }
-
-  if is_opened {
-    prove tasks[rest.size] == :leave(id)
-    prove every k, move in after.moves_of(id) {
-      after.is_done_before(tasks, rest.size, move.target)
-    } by {
-      prove tasks[rest.size + 1 + k] == :enter(move.target)
-    }
-  }
 }

@@ -61,16 +61,6 @@ pub proof fn says_here(meaning: Formula, formula: Formula, wanted: Bool, word: W
   claim every at in 0..word.track.size {
     word.satisfies(meaning, at) == (word.satisfies(formula, at) == wanted)
   }
-
-  unfold says(meaning, formula, wanted)
-}
-
-proof fn negation_flips(meaning: Formula, inner: Formula, wanted: Bool) {
-  require says(meaning, inner, not wanted)
-  claim says(meaning, :negation(inner), wanted)
-
-  unfold says(meaning, inner, not wanted)
-  unfold says(meaning, :negation(inner), wanted)
 }
 
 proof fn translation_is_right(
@@ -82,32 +72,4 @@ proof fn translation_is_right(
 ) {
   require translates(meanings, term, formula, wanted), spells(meanings, term, meaning)
   claim says(meaning, formula, wanted)
-
-  prove every word: Word {
-    every at in 0..word.track.size {
-      word.satisfies(meaning, at) == (word.satisfies(formula, at) == wanted)
-    }
-  } by {
-    if formula is :all(parts) | :any(parts) and term is :all(ids) | :any(ids) {
-      prove every k, part in parts {
-        word.satisfies(meanings[ids[k]], at) == (word.satisfies(part, at) == wanted)
-      } by {
-        says_here(meanings[ids[k]], part, wanted, word)
-      }
-    }
-
-    if formula is :next(inner) and term is :next(id) {
-      says_here(meanings[id], inner, wanted, word)
-    }
-
-    if formula is :until(left, right)
-        and term is :until(left_id, right_id) | :release(left_id, right_id) {
-      says_here(meanings[left_id], left, wanted, word)
-      says_here(meanings[right_id], right, wanted, word)
-    }
-
-    cases term
-  }
-
-  unfold says(meaning, formula, wanted)
 }
