@@ -34,6 +34,7 @@ pub type Automaton {
 }
   // So it never has more edges than its budget.
   claim @edges.values().sum(row => row.size) + @room == @budget
+  claim @terms.is_valid()
   claim every index: Size { @mentioned.has(index) == @terms.source.mentions(index) }
   claim every key, row in @edges {
     key.0 < @states.size

@@ -67,19 +67,20 @@ fn Names.relations<State: Owned>(
   transitions: [Transition<State>],
   index: Size,
 ) -> Relations {
-  proved require @describes_all(usages, transitions)
-  claim result.misses_nothing(transitions, transitions[index])
+  spec is_described = @describes_all(usages, transitions)
+
+  claim if is_described { result.misses_nothing(transitions, transitions[index]) }
 
   usage = usages[index]
   variables = usage.variables()
   conflicts = positions_where(usages, other => usage.disturbs(other) or other.disturbs(usage))
   prove every at, other in transitions {
-    if may_conflict(transitions[index], other) { conflicts.has(at) }
+    if is_described and may_conflict(transitions[index], other) { conflicts.has(at) }
   }
 
   enablers = positions_where(usages, other => other.changes_any(variables))
   prove every at, other in transitions {
-    if may_enable(other, transitions[index]) { enablers.has(at) }
+    if is_described and may_enable(other, transitions[index]) { enablers.has(at) }
   }
 
   guard_enablers = transitions[index].guards.map(guard => @changers(usages, transitions, guard))

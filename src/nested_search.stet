@@ -138,20 +138,19 @@ fn leads_back<G: Explorable>(
   seed: Vertex,
 ) -> Bool fails G.Failure {
   spec was_ready = (old graph).is_valid() and (old trail).is_true_of(old graph, old colors)
-
-  proved require trail.is_in_step_with(colors)
-    and colors.at(seed.id) is :on_path
+  spec was_closed = (old trail).is_in_step_with(old colors)
+    and (old colors).at(seed.id) is :on_path
     and every id: u32 {
-      if colors.at(id) is :cleared { is_closed(colors, trail, id) }
+      if (old colors).at(id) is :cleared { is_closed(old colors, old trail, id) }
     }
 
-  claim if succeeds and was_ready {
+  claim if succeeds and was_ready and was_closed {
     graph.is_valid()
       and forgets_nothing(old graph, graph)
       and (result or trail.is_true_of(graph, colors))
   }
 
-  claim if succeeds and not result {
+  claim if succeeds and was_closed and not result {
     trail.is_in_step_with(colors)
       and only_clears(old colors, old trail, colors, trail, seed)
       and is_cleared_to(colors, trail, [], seed)
@@ -159,22 +158,26 @@ fn leads_back<G: Explorable>(
 
   var pending: List<Vertex> = [seed]
   while pending.pop() is some(vertex) {
-    invariant if was_ready {
+    invariant if was_ready and was_closed {
       graph.is_valid() and forgets_nothing(old graph, graph) and trail.is_true_of(graph, colors)
     }
 
-    invariant trail.is_in_step_with(colors)
-      and only_clears(old colors, old trail, colors, trail, seed)
-    invariant is_cleared_to(colors, trail, pending, seed)
+    invariant if was_closed {
+      trail.is_in_step_with(colors)
+        and only_clears(old colors, old trail, colors, trail, seed)
+        and is_cleared_to(colors, trail, pending, seed)
+    }
 
     successors = graph.successors(vertex)
     trail = proof_only(
       trail.with_visit(vertex.id, Visit { ..trail.visit(vertex.id), targets: successors })
     )
     spec (old_colors, old_trail, rest) = (colors, trail, pending)
-    prove is_cleared_to(colors, trail, rest + [vertex], seed)
+    prove if was_closed { is_cleared_to(colors, trail, rest + [vertex], seed) }
     if clear_or_close(edit colors, edit trail, edit pending, successors) { return true }
-    proof clearing_goes_on(old_colors, old_trail, rest, vertex, colors, trail, pending, seed)
+    proof if was_closed {
+      clearing_goes_on(old_colors, old_trail, rest, vertex, colors, trail, pending, seed)
+    }
   }
 
   false

@@ -22,12 +22,14 @@ pub fn search<State: Key + Copy + Owned>(
 ) -> Finding<State> {
   spec observed = if reducer is some(own) { own.observed[..] } else { [] }
   spec is_reduced = reducer is not none
-
-  proved require if reducer is some(own) { own.is_for(model) and safety.is_watched_by(observed) }
-  claim result.states <= budget
-  claim if result.verdict is :holds and (reducer is none or is_honest(model)) {
-    is_safe(model, safety)
+  spec is_sound = if reducer is some(own) {
+    own.is_for(model) and safety.is_watched_by(observed) and is_honest(model)
+  } else {
+    true
   }
+
+  claim result.states <= budget
+  claim if result.verdict is :holds and is_sound { is_safe(model, safety) }
 
   var seen = Store<State, Arrival?>.new(budget)
   var is_complete = seen.add_all(model.initial, none)
@@ -36,7 +38,7 @@ pub fn search<State: Key + Copy + Owned>(
   // that it has are still examined.
   var id = 0
   while id < seen.size() {
-    invariant if is_complete {
+    invariant if is_complete and is_sound {
       has_all(seen.states(), model.initial) and every at in 0..id {
         is_covered(model, safety, observed, is_reduced, seen.states(), at)
       }
@@ -58,7 +60,7 @@ pub fn search<State: Key + Copy + Owned>(
 
     spec before = seen.states()
     if not add_successors(edit seen, id, outcomes, chosen) { is_complete = false }
-    prove if is_complete {
+    prove if is_complete and is_sound {
       every at in 0..=id {
         is_covered(model, safety, observed, is_reduced, seen.states(), at)
       }
@@ -77,7 +79,7 @@ pub fn search<State: Key + Copy + Owned>(
     id += 1
   }
 
-  proof if is_complete and (reducer is none or is_honest(model)) {
+  proof if is_complete and is_sound {
     exhaustion_is_proof(model, safety, observed, is_reduced, seen.states())
   }
 

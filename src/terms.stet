@@ -19,13 +19,12 @@ pub type Terms {
   pub readonly source: ProofOnly<Formula>,
   pub readonly meanings: ProofOnly<List<Formula>>,
 }
-  claim @meanings.size == @set.size
-  claim every id, meaning in @meanings { spells(@meanings, @set.key_at(id), meaning) }
-  claim every meaning in @meanings { is_within(meaning, @source) }
 
 // Also returns the term that stands for the whole formula.
 pub fn Terms.of(formula: Formula) -> (Terms, Size) {
-  claim identical(result.0.source, formula) and has_term(result.0.meanings, result.1, formula, true)
+  claim result.0.is_valid()
+    and identical(result.0.source, formula)
+    and has_term(result.0.meanings, result.1, formula, true)
 
   var terms = Terms { set: Set(), source: proof_only(formula), meanings: proof_only([]) }
   root = terms.add(formula, true)
@@ -35,25 +34,23 @@ pub fn Terms.of(formula: Formula) -> (Terms, Size) {
 pub fn Terms.size(self) -> Size { @set.size }
 
 pub fn Terms.term(self, id: Size) -> read Term {
-  claim id < @meanings.size
-    and spells(@meanings, result, @meanings[id])
-    and is_within(@meanings[id], @source)
+  claim if @is_valid() {
+    id < @meanings.size and spells(@meanings, result, @meanings[id])
+  }
 
   @set.key_at(id)
 }
 
 // Adds the term which says that the formula's value is `wanted`.
 fn Terms.add(edit self, formula: Formula, wanted: Bool) -> Size {
-  proved require is_within(formula, @source)
-  claim has_term(@meanings, result, formula, wanted)
+  spec was_ready = (old self).is_valid() and is_within(formula, old @source)
+
+  claim if was_ready { @is_valid() and has_term(@meanings, result, formula, wanted) }
   claim @grew_from(old self)
 
   term: Term = match formula {
     :proposition(index) => :literal(index, wanted)
-    :negation(inner) => {
-      id = @add(inner, not wanted)
-      return id
-    }
+    :negation(inner) => return @add(inner, not wanted)
     :all(parts) | :any(parts) => {
       ids = @add_each(parts, wanted)
       if (formula is :all(_)) == wanted { :all(ids) } else { :any(ids) }
@@ -66,16 +63,23 @@ fn Terms.add(edit self, formula: Formula, wanted: Bool) -> Size {
     }
   }
 
-  spec before = @meanings
-  proof spelling_is_within(@meanings, term, formula, wanted, @source)
+  proof if was_ready {
+    spelling_is_within(@meanings, term, formula, wanted, @source)
+  }
+
   id = @number(term)
-  proof translation_is_right(@meanings, term, @meanings[id], formula, wanted)
+  proof if was_ready {
+    translation_is_right(@meanings, term, @meanings[id], formula, wanted)
+  }
+
   id
 }
 
 fn Terms.add_each(edit self, parts: [Formula], wanted: Bool) -> List<Size> {
-  proved require every part in parts { is_within(part, @source) }
-  claim have_terms(@meanings, result, parts, wanted)
+  claim if (old self).is_valid() and every part in parts { is_within(part, @source) } {
+    @is_valid() and have_terms(@meanings, result, parts, wanted)
+  }
+
   claim @grew_from(old self)
 
   var ids = List<Size>()
@@ -85,8 +89,12 @@ fn Terms.add_each(edit self, parts: [Formula], wanted: Bool) -> List<Size> {
 }
 
 fn Terms.number(edit self, term: Term) -> Size {
-  proved require has_parts(@meanings, term) and is_within(spelling(@meanings, term), @source)
-  claim result < @meanings.size and spells(@meanings, term, @meanings[result])
+  claim if (old self).is_valid()
+      and has_parts(old @meanings, term)
+      and is_within(spelling(old @meanings, term), @source) {
+    @is_valid() and result < @meanings.size and spells(@meanings, term, @meanings[result])
+  }
+
   claim @grew_from(old self)
 
   if @set.position(term) is some(position) { return position }
@@ -96,6 +104,12 @@ fn Terms.number(edit self, term: Term) -> Size {
 }
 
 // The claims above are written in terms of these definitions.
+
+pub spec fn Terms.is_valid(self) -> Bool {
+  @meanings.size == @set.size
+    and (every id, meaning in @meanings { spells(@meanings, @set.key_at(id), meaning) })
+    and every meaning in @meanings { is_within(meaning, @source) }
+}
 
 spec fn Terms.grew_from(self, earlier: Terms) -> Bool {
   identical(@source, earlier.source)

@@ -20,7 +20,8 @@ spec fn Chase.word(self) -> Word { @run.word(@model()) }
 spec fn Chase.after(self, at: Int) -> Int { @run.track().after(at) }
 
 spec fn Chase.is_sound(self) -> Bool {
-  @runs.ledger().is_sound(@model(), @runs.observed())
+  @question().terms.is_valid()
+    and @runs.ledger().is_sound(@model(), @runs.observed())
     and (every id: u32 { @ranking.descends_from(@runs, id) })
     and @run.is_fair_run_of(@model(), @question().fair_to)
 }

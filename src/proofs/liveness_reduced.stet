@@ -133,7 +133,7 @@ proof fn skip_is_free<State: Key + Copy + Owned>(
 proof fn term_is_unchanged(table: terms.Terms, id: Int, word: Word, at: Int) {
   spec then = word.track.after(at)
 
-  require 0 <= at < word.track.size, table.source.is_free_of_next()
+  require 0 <= at < word.track.size, table.is_valid(), table.source.is_free_of_next()
   require every index: Size {
     if table.source.mentions(index) { word.has(at, index) == word.has(then, index) }
   }

@@ -13,9 +13,9 @@ spec fn has_parts(meanings: [Formula], term: Term) -> Bool {
 spec fn spelling(meanings: [Formula], term: Term) -> Formula {
   opaque
 
-  require has_parts(meanings, term)
-  claim spells(meanings, term, result)
+  claim if has_parts(meanings, term) { spells(meanings, term, result) }
 
+  if not has_parts(meanings, term) { return :all([]) }
   match term {
     :literal(index, true) => :proposition(index)
     :literal(index, false) => :negation(:proposition(index))
