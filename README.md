@@ -92,18 +92,23 @@ The budget is the most states that a search may store, from 0 to 2^32 - 1. A tem
 Whole states are kept, and not just hashes. Ten million states of 8 bytes, with 7 moves each, took 6 seconds and 370 MB for a deadlock search, and 13 seconds and 1.8 GB for a temporal one, which also keeps the moves.
 
 ## What's proved, and what isn't
-The proofs are checked for the state types and functions of the demo, and cover calls that return.
+The proofs are checked for the state types and functions of the demo, and cover calls that return. They begin once a formula has been parsed. src/meaning.stet says what it means for a property to be true, and src/word.stet what a temporal formula means.
 
 **Proved**
-- With `reduce: false`, if one of the first three properties `holds`, then no run of any length reaches a state that breaks it. Parsing the formula and evaluating it in a state are only tested.
-- The number of states that a report gives is within the budget, and no store of states or pairs outgrows the budget that it was given.
-- A run that passes replay starts in an initial state, and takes only steps that your functions list. Its loop closes, and each machine that it has to be fair to moves or is disabled somewhere in that loop. That it breaks the formula, and that a `:stuck` run is stuck, are only tested.
+- If one of the first three properties `holds`, then no run of any length reaches a state that breaks it.
+- If a temporal formula `holds`, then it's true of every fair run that ends in a loop or stops, however long. In a model with finitely many states, that makes it true of all fair runs, but that last step is the textbook's and isn't proved here.
+- Both are so with reduction too, if the declarations are honest. So a search with reduction and one without can't contradict each other, whatever their budgets.
+- Reduction is off under fairness, for a formula that uses `next`, and with `reduce: false`.
+- `replay` accepts a run exactly if it's a true counterexample: it starts in an initial state, takes only steps that your functions list, and breaks the property. Its loop closes and is fair to each machine that you asked for, and a `:stuck` run is stuck. If there is such a run, the property is false.
+- The number of states that a report gives is within the budget. So are the stored pairs of a temporal search, and its automaton's stored edges. The moves that it keeps, and the memory that it needs while it builds edges, aren't covered.
+- A question is refused if its model has no initial state, a machine has two transitions of one name, a proposition's name isn't usable, or a declaration or `:weak_for` names something that the model doesn't have.
 - A channel keeps its messages in order and within its capacity, and a send and a receive that can both go give the same result in either order.
-- Two steps inside the searches: a stubborn set has all that its members are recorded as needing, and counting off an automaton's and fairness's goals skips none.
 
-**Checked on every call:** `check` replays each counterexample before it returns it, with no use of the automaton, and panics if that fails.
+**Supposed:** that your declarations are honest, as src/honesty.stet defines it. In each reachable state, a step changes no guard or proposition, and enables no transition, unless it's declared to change something that they touch. And two enabled transitions that don't conflict by their declarations can go in either order, with the same results. A model that declares nothing is proved to be honest. That a truthful `Footprint` is enough is only tested, on the random systems and the demo's election.
+
+**Checked on every call:** `check` replays each counterexample before it returns it, with no use of the automaton, and panics if that fails. So a `violated` is always right, but that it never comes to that panic is only tested.
 
 **Only tested**
-- That a temporal `holds` is right, with or without fairness, and that reduction keeps every verdict. Thousands of random systems are compared with a separate, slow checker (tests/reference.tests), with reduction on and off, and with budgets that are too small.
-- That a search gives a verdict whenever its budget is enough, and that replay accepts every true counterexample.
-- That a mistaken model or formula is refused.
+- That a formula's text is parsed as described above, that a mistaken one is refused, and which names are usable. Random formulas with few parentheses are compared with a separate, slow checker (tests/reference.tests).
+- That a search ends, and gives a verdict whenever its budget is enough. The proofs would let it always answer `out_of_budget`. Thousands of random systems are compared with that checker, with reduction on and off, and with budgets that are too small. Some relay messages between two channels, and some have over a hundred transitions and variables.
+- That a sound question is accepted, that reduction saves states, and that without it a safety counterexample is as short as can be.
