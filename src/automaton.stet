@@ -137,13 +137,7 @@ pub fn Automaton.expand(edit self, state: u32, letter: u32) -> Size fails OutOfB
   room = Size.of(@room - choices.size) else fail OutOfBudget {}
   spec before = @states.keys()
   edges = edges_for(@terms, edit @states, choices)
-  proof {
-    prove is_row(@terms, @states.keys(), before[state], @letters.key_at(letter), edges)
-
-    prove every key, row in @edges {
-      is_row(@terms, @states.keys(), before[key.0], @letters.key_at(key.1), row)
-    }
-  }
+  prove is_row(@terms, @states.keys(), before[state], @letters.key_at(letter), edges)
 
   @edges[(state, letter)] = edges
   @room = room

@@ -57,8 +57,6 @@ fn until(left: [Bool], right: [Bool], loop_start: Size) -> List<Bool> {
 
   var found = copy right
   for pass in 0..2 {
-    invariant is_spread(left, right, loop_start, found, pass, right.size)
-
     for at in reverse 0..right.size {
       // Each pass settles the positions from the end down to this one.
       invariant is_spread(left, right, loop_start, found, pass, at)

@@ -161,13 +161,12 @@ fn Product.targets(self, from: Node, row: Size) -> List<(u32?, Node)> {
   var targets = List<(u32?, Node)>()
   moves = @graph.moves_from(from.state)
   edges = @automaton.edges_in(row)
-  for done, edge in edges {
+  for edge in edges {
     invariant if is_ready { @has_nodes(targets) }
 
     if moves.is_empty() { targets.push((none, @follow(from, edge, none))) }
     for taken, move in moves {
       invariant if is_ready { @has_nodes(targets) }
-      invariant every earlier in edges[..done] { @has_targets(targets, from, earlier, moves) }
       invariant every earlier in moves[..taken] { @has_target(targets, from, edge, earlier) }
 
       targets.push((move.transition, @follow(from, edge, move)))
@@ -228,11 +227,7 @@ fn Product.add_all(edit self, targets: [(u32?, Node)]) -> List<Arc> fails OutOfB
 
   var arcs = List<Arc>()
   arcs.reserve(targets.size)
-  for done, (transition, target) in targets {
-    invariant arcs.size == done and every k, arc in arcs { @is_vertex_of(arc.target, targets[k].1) }
-
-    arcs.push(Arc { transition, target: @add(target) })
-  }
+  for (transition, target) in targets { arcs.push(Arc { transition, target: @add(target) }) }
 
   arcs
 }

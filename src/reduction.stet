@@ -70,7 +70,6 @@ pub fn Reducer.choose<State: Owned>(
     chosen = seeds.filter(index => members.has(index))
     prove if is_informed { is_ample(model, @observed, state, chosen) } by {
       prove chosen.has(seed)
-      prove is_stubborn(model, state, members)
       prove are_enabled_members(model, state, members, chosen)
       prove are_invisible(model, @observed, chosen)
     }

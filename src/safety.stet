@@ -50,8 +50,6 @@ pub fn search<State: Key + Copy + Owned>(
       return Finding { verdict: :violated(path_to(model, seen, id)), states: seen.size() }
     }
 
-    prove is_stuck == model.is_stuck(seen.states()[id])
-
     // Stuck states are all found whatever is put off. For an invariant, some successor has to be
     // still in the queue, so that following those ends in a state that puts nothing off.
     chosen = reducer?.choose(model, seen.state(id), outcomes, transitions => {

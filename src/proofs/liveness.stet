@@ -74,18 +74,6 @@ spec fn steps_to(marks: [Bool], loop_start: Int, at: Int) -> Int {
   marks[at..].find(true) else (marks.size - at + (marks[loop_start..].find(true) else 0))
 }
 
-proof fn steps_count_down(marks: [Bool], loop_start: Int, at: Int) {
-  require 0 <= loop_start < marks.size,
-    0 <= at < marks.size,
-    any marked in loop_start..marks.size { marks[marked] }
-  claim steps_to(marks, loop_start, at)
-    == if marks[at] {
-      0
-    } else {
-      1 + steps_to(marks, loop_start, if at + 1 < marks.size { at + 1 } else { loop_start })
-    }
-}
-
 spec fn Chase.wait(self, goal: Int, at: Int) -> Int {
   require 0 <= at < @run.states.size
 
@@ -99,10 +87,7 @@ proof fn wait_counts_down<State: Key + Copy + Owned>(chase: Chase<State>, goal: 
     == if chase.is_clear(goal, at) { 0 } else { 1 + chase.wait(goal, chase.after(at)) }
 
   asked = chase.question()
-  start = chase.run.loop_start
   if 0 <= goal < asked.untils.size { waiting_ends(asked.terms, asked.untils[goal], chase.word()) }
-
-  steps_count_down(chase.clear_row(goal), start, at)
 }
 
 proof fn waiting_ends(table: terms.Terms, id: Int, word: Word) {
@@ -318,7 +303,6 @@ proof fn exhaustion_is_proof<State: Key + Copy + Owned>(
     // A run that breaks the formula satisfies what the automaton owes at the start.
     terms.says_here(table.meanings[root], :negation(required), true, chase.word())
     unfold is_true_at(table, root, chase.word(), 0)
-    prove chase.is_sound()
     prove every id: u32 {
       if runs.has_place(id) { not chase.is_at(id, run.states[0], 0) }
     } by {

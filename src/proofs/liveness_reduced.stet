@@ -27,7 +27,6 @@ proof fn cannot_follow_reduced<State: Key + Copy + Owned>(chase: Chase<State>, i
 
   if chase.is_at(id, chase.run.states[0], 0) {
     steps = chase.measure(id, 0) + 1
-    meaning.start_is_reachable(chase.model(), chase.run.states[0])
     run_mimics_itself(chase, 0, steps)
     cannot_mimic(chase, id, chase.run.states[0], 0, steps, 0)
   }

@@ -152,7 +152,6 @@ proof fn targets_are_complete<State: Key + Copy + Owned>(
 
   asked = runs.question()
   place = runs.place(from)
-  prove identical(place, before.place_of(node))
   prove every k, vertex in vertices {
     runs.has(vertex) and identical(runs.place(vertex.id), before.place_of(targets[k].1))
   }
@@ -265,9 +264,6 @@ proof fn extension_forgets_nothing<State: Key + Copy + Owned>(
     if before.is_complete(answer.from, answer.targets) {
       after.is_complete(answer.from, answer.targets)
     }
-  } by {
-    unfold before.is_complete(answer.from, answer.targets)
-    unfold after.is_complete(answer.from, answer.targets)
   }
 }
 
