@@ -1,6 +1,6 @@
 // Models that are large in one way, and have little to explore. These tests set no time limit, so
 // they fail on the limit of steps, which is the same on every computer.
-import interleave { Condition, Model, Transition, check }
+import interleave { Condition, Fairness, Model, Property, Transition, check }
 
 fn pick(at: Int, count: Size) -> List<Int> {
   if at == 0 { List.filled_by(count, index => index + 1) } else { [] }
@@ -21,4 +21,63 @@ test "fairness doesn't make a choice among 65,536 inputs slow" {
   ]
 
   expect check(model, :temporal("eventually done", :weak), 1_000_000).verdict is :violated(_)
+}
+
+// How a model comes to have many states, each a step or none from state 0.
+type Fan = outcomes | repeated_outcomes | initial_states
+
+fn pick_again(at: Int, count: Size) -> List<Int> {
+  if at == 0 { List.filled(count, 1) } else { [] }
+}
+
+// It goes from 0 to another state and back, forever. One machine never moves.
+fn fanned(fan: Fan, count: Size) -> Model<Int> {
+  next = match fan {
+    :outcomes => pick(_, count)
+    :repeated_outcomes => pick_again(_, count)
+    :initial_states => pick(_, 1)
+  }
+
+  var model = Model<Int> { initial: if fan is :initial_states { pick(0, count) } else { [0] } }
+  model.propositions["idle"] = Condition { holds: is_at(_, 0) }
+  model.propositions["done"] = Condition { holds: is_at(_, -1) }
+  model.transitions = [
+    Transition { machine: "user", name: "picks", next },
+    Transition { machine: "server", name: "finishes", next: finish },
+    Transition { machine: "sleeper", name: "never moves", next: pick(_, 0) },
+  ]
+
+  model
+}
+
+// Each kind of search, both to its end and to a counterexample, and whether its property holds.
+fn questions() -> List<(Property, Bool)> {
+  var all: List<(Property, Bool)> = [
+    (:no_deadlock, true),
+    (:stops_only_when("done"), true),
+    (:invariant("not done"), true),
+    (:invariant("idle"), false),
+  ]
+
+  for fairness in [Fairness.unfair, :weak, :weak_for(["server"])] {
+    all += [
+      (:temporal("always eventually idle", fairness), true),
+      (:temporal("always eventually not idle", fairness), true),
+      (:temporal("eventually done", fairness), false),
+      (:temporal("always (idle implies next idle)", fairness), false),
+    ]
+  }
+
+  all
+}
+
+fn expect_answers(model: Model<Int>, reduce: Bool) {
+  for (property, should_hold) in questions() {
+    verdict = check(model, property, 1_000_000, reduce).verdict
+    expect if should_hold { verdict is :holds } else { verdict is :violated(_) }
+  }
+}
+
+test "no search takes time in the square of a state's moves, or of the initial states" {
+  expect_answers(fanned(each(Fan.all), 100_000), reduce: each(false, true))
 }
