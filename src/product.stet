@@ -161,25 +161,35 @@ fn Product.targets(self, from: Node, row: Size) -> List<(u32?, Node)> {
   var targets = List<(u32?, Node)>()
   moves = @graph.moves_from(from.state)
   edges = @automaton.edges_in(row)
+  is_disabled = @disabled_machines(from.state)
   for edge in edges {
     invariant if is_ready { @has_nodes(targets) }
 
-    if moves.is_empty() { targets.push((none, @follow(from, edge, none))) }
+    if moves.is_empty() { targets.push((none, @follow(from, is_disabled, edge, none))) }
     for taken, move in moves {
       invariant if is_ready { @has_nodes(targets) }
       invariant every earlier in moves[..taken] { @has_target(targets, from, edge, earlier) }
 
-      targets.push((move.transition, @follow(from, edge, move)))
+      targets.push((move.transition, @follow(from, is_disabled, edge, move)))
     }
   }
 
   targets
 }
 
-fn Product.follow(self, from: Node, edge: Edge, move: Move?) -> Node {
-  claim @leads_to(from, edge, move, result)
+// Says for each machine in `fair_to` whether it has no move to make. A state may have very many
+// moves, so this is worked out once for them all.
+fn Product.disabled_machines(self, state: u32) -> List<Bool> {
+  claim @marks_disabled(result, state)
 
-  goals_met = advance(from.goals_met, @goal_count(), goal => @meets(goal, from.state, edge, move))
+  moves = @graph.moves_from(state)
+  @fair_to.map(machine => not moves.any(move => machine.has(move.transition)))
+}
+
+fn Product.follow(self, from: Node, is_disabled: [Bool], edge: Edge, move: Move?) -> Node {
+  claim if @marks_disabled(is_disabled, from.state) { @leads_to(from, edge, move, result) }
+
+  goals_met = advance(from.goals_met, @goal_count(), goal => @meets(goal, is_disabled, edge, move))
   Node {
     state: move?.target else from.state,
     automaton_state: edge.target,
@@ -187,18 +197,17 @@ fn Product.follow(self, from: Node, edge: Edge, move: Move?) -> Node {
   }
 }
 
-fn Product.meets(self, goal: Size, state: u32, edge: Edge, move: Move?) -> Bool {
-  claim result == @is_met(goal, state, edge, move)
+fn Product.meets(self, goal: Size, is_disabled: [Bool], edge: Edge, move: Move?) -> Bool {
+  claim every state: u32 {
+    if @marks_disabled(is_disabled, state) { result == @is_met(goal, state, edge, move) }
+  }
 
   first_machine = @automaton.goal_count()
   if goal < first_machine { return @automaton.meets(edge, goal) }
-  @is_fair_to(@fair_to[goal - first_machine], state, move)
-}
 
-// A machine has had its turn if it makes the move, or if it has none to make.
-fn Product.is_fair_to(self, machine: BitSet, state: u32, taken: Move?) -> Bool {
-  (taken is some(move) and machine.has(move.transition))
-    or not @graph.moves_from(state).any(offered => machine.has(offered.transition))
+  // A machine has had its turn if it has no move to make, or if it makes this one.
+  machine = goal - first_machine
+  is_disabled[machine] or (move is some(taken) and @fair_to[machine].has(taken.transition))
 }
 
 fn Product.goal_count(self) -> Size { @automaton.goal_count() + @fair_to.size }

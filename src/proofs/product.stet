@@ -55,6 +55,12 @@ spec fn Product.has_row(self, node: Node, row: Int) -> Bool {
     }
 }
 
+spec fn Product.marks_disabled(self, is_disabled: [Bool], state: u32) -> Bool {
+  is_disabled.size == @fair_to.size and every k, machine in @fair_to {
+    is_disabled[k] == every move in @graph.moves_of(state) { not machine.has(move.transition) }
+  }
+}
+
 spec fn Product.is_met(self, goal: Int, state: u32, edge: Edge, move: Move?) -> Bool {
   untils = @automaton.untils
   if 0 <= goal < untils.size { return not edge.postponed.has(untils[goal]) }
