@@ -1,6 +1,6 @@
 // Models that are large in one way, and have little to explore. These tests set no time limit, so
 // they fail on the limit of steps, which is the same on every computer.
-import interleave { Condition, Fairness, Model, Property, Transition, check }
+import interleave { Condition, Fairness, Footprint, Model, Property, Transition, check }
 
 fn pick(at: Int, count: Size) -> List<Int> {
   if at == 0 { List.filled_by(count, index => index + 1) } else { [] }
@@ -80,4 +80,25 @@ fn expect_answers(model: Model<Int>, reduce: Bool) {
 
 test "no search takes time in the square of a state's moves, or of the initial states" {
   expect_answers(fanned(each(Fan.all), 100_000), reduce: each(false, true))
+}
+
+fn hop(at: Int, from: Int, to: Int) -> List<Int> {
+  if at == from { [to] } else { [] }
+}
+
+// Each transition takes a token from one place of a ring to the next.
+test "reduction doesn't take minutes to prepare for 20,000 transitions and variables" {
+  places = 20_000
+  var model = Model<Int> { initial: [0], variables: List.filled_by(places, at => "place{at}") }
+  for from in 0..places {
+    to = (from + 1) % places
+    model.transitions.push(Transition {
+      machine: "token",
+      name: "leaves {from}",
+      next: hop(_, from, to),
+      touches: Footprint { writes: ["place{from}", "place{to}"] },
+    })
+  }
+
+  expect check(model, :no_deadlock, 10).verdict is :out_of_budget
 }
