@@ -102,3 +102,47 @@ test "reduction doesn't take minutes to prepare for 20,000 transitions and varia
 
   expect check(model, :no_deadlock, 10).verdict is :out_of_budget
 }
+
+// What each of many transitions says that it touches.
+type Declared = nothing | own_variable | one_variable | own_channels | guard | guard_on_anything
+
+// Adds transitions that never move, and a variable and a proposition for each.
+fn crowd(edit model: Model<Int>, declared: Declared, count: Size) {
+  model.variables = List.filled_by(count, index => "v{index}")
+  for index in 0..count {
+    (own, other) = ("v{index}", "v{(index + 1) % count}")
+    touches: Footprint? = match declared {
+      :nothing => none
+      :one_variable => Footprint { writes: ["v{count - 1}"] }
+      :own_channels => Footprint { receives: [own], sends: [other] }
+      :own_variable | :guard | :guard_on_anything => Footprint { writes: [own] }
+    }
+
+    is_done = Condition { holds: is_at(_, -1), reads: [other] }
+    guards: List<Condition<Int>> = match declared {
+      :guard => [is_done]
+      :guard_on_anything => [Condition { ..is_done, reads: none }]
+      :nothing | :own_variable | :one_variable | :own_channels => []
+    }
+
+    model.propositions["done{index}"] = is_done
+    model.transitions.push(Transition {
+      machine: "sleeper",
+      name: own,
+      next: pick(_, 0),
+      touches,
+      guards,
+    })
+  }
+}
+
+test "reduction doesn't compare every pair of transitions, however they're declared" {
+  count = 20_000
+  var model = fanned(:outcomes, 1)
+  crowd(edit model, each(Declared.all), count)
+  all_done = List.filled_by(count, index => "done{index}").join(" and ")
+  for property in [Property.no_deadlock, :invariant("not ({all_done})")] {
+    report = check(model, property, 10)
+    expect report.verdict is :holds and report.reduction is :on
+  }
+}
