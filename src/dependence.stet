@@ -3,32 +3,6 @@ import bitset { BitSet }
 import ./declarations { may_change, may_conflict, may_enable }
 import ./model { Condition, Footprint, Model, Transition }
 
-// Sets of variables, by their positions in the model.
-data Usage { reads: BitSet, writes: BitSet, sends: BitSet, receives: BitSet }
-
-fn Usage.changes_any(self, variables: BitSet) -> Bool {
-  @writes.has_any(variables) or @sends.has_any(variables) or @receives.has_any(variables)
-}
-
-// Whether taking this transition could disable another, or change what that one does. A send can
-// enable a receive, and a receive a send, but neither disturbs the other once it's enabled.
-fn Usage.disturbs(self, other: Usage) -> Bool {
-  @changes_any(other.reads)
-    or @changes_any(other.writes)
-    or @writes.has_any(other.sends)
-    or @sends.has_any(other.sends)
-    or @writes.has_any(other.receives)
-    or @receives.has_any(other.receives)
-}
-
-fn Usage.variables(self) -> BitSet {
-  var all = copy @reads
-  all.add_all(@writes)
-  all.add_all(@sends)
-  all.add_all(@receives)
-  all
-}
-
 // Each set here is of transitions, by their positions in the model.
 pub data Relations {
   // Those that can't be swapped with this one when both are enabled.
@@ -42,111 +16,173 @@ pub data Relations {
 // `visible` has the transitions that could change a proposition that the property mentions.
 pub data Dependence { relations: List<Relations>, visible: BitSet }
 
-// This compares every pair of transitions, which costs about as much as exploring one state for
-// each.
+// A generated model can have tens of thousands of transitions. So this never compares them in
+// pairs, but looks up those that use each variable.
 pub fn analyze<State: Owned>(model: Model<State>, observed: [Size]) -> Dependence {
   claim result.misses_nothing(model, observed)
 
-  names = Names { all: Set.of(model.variables) }
-  usages = model.transitions.map(transition => names.usage(transition))
-  prove names.describes_all(usages, model.transitions)
-  relations =
-    List.filled_by(usages.size, index => names.relations(usages, model.transitions, index))
+  index = Index.new(model.transitions)
+  relations = model.transitions.map(transition => index.relations(transition))
 
   var visible = BitSet.new()
-  for index in observed {
-    visible.add_all(names.changers(usages, model.transitions, model.propositions.value_at(index)))
+  for done, watched in observed {
+    invariant every earlier in observed[..done] {
+      earlier < model.propositions.size
+        and has_changers(visible, model.transitions, model.propositions.value_at(earlier))
+    }
+
+    visible.add_all(index.changers(model.propositions.value_at(watched).reads))
   }
 
   Dependence { relations, visible }
 }
 
-fn Names.relations<State: Owned>(
-  self,
-  usages: [Usage],
-  transitions: [Transition<State>],
-  index: Size,
-) -> Relations {
-  spec is_described = @describes_all(usages, transitions)
+// Some variables, or none for the whole state.
+type Scope = List<Text>?
 
-  claim if is_described { result.misses_nothing(transitions, transitions[index]) }
-
-  usage = usages[index]
-  variables = usage.variables()
-  conflicts = positions_where(usages, other => usage.disturbs(other) or other.disturbs(usage))
-  prove every at, other in transitions {
-    if is_described and may_conflict(transitions[index], other) { conflicts.has(at) }
-  }
-
-  enablers = positions_where(usages, other => other.changes_any(variables))
-  prove every at, other in transitions {
-    if is_described and may_enable(other, transitions[index]) { enablers.has(at) }
-  }
-
-  guard_enablers = transitions[index].guards.map(guard => @changers(usages, transitions, guard))
-  Relations { conflicts, guard_enablers, enablers }
-}
-
-fn Names.changers<State: Owned>(
-  self,
-  usages: [Usage],
-  transitions: [Transition<State>],
-  condition: Condition<State>,
-) -> BitSet {
-  claim if @describes_all(usages, transitions) { has_changers(result, transitions, condition) }
-
-  variables = @read_by(condition)
-  positions_where(usages, usage => usage.changes_any(variables))
-}
-
-fn positions_where(usages: [Usage], matches: fn(Usage) -> Bool) -> BitSet {
-  claim every position, usage in usages { result.has(position) == matches(usage) }
-
-  var positions = BitSet.new()
-  for position, usage in usages {
-    invariant every at in 0..usages.size {
-      positions.has(at) == (at < position and matches(usages[at]))
-    }
-
-    if matches(usage) { positions.add(position) }
-  }
-
-  positions
-}
-
-type Names { all: Set<Text> }
-
-fn Names.set_of(self, names: [Text]) -> BitSet {
+fn joined(take first: Scope, second: Scope) -> Scope {
   claim every variable: Text? {
-    if declarations.is_among(variable, names) { result.has(@number(variable)) }
+    covers(result, variable) == (covers(old first, variable) or covers(second, variable))
   }
 
-  BitSet.of(names.map(name => Size(@all.position(name) else panic("the model has been validated"))))
+  var names = try first
+  names += try second
+  names
 }
 
-// There's one more than the model names, which stands for the rest of the state.
-fn Names.everything(self) -> BitSet { BitSet.new().complement(@all.size + 1) }
+// What a transition touches. `reads` includes what its guards do.
+data Usage { reads: Scope, writes: Scope, sends: Scope, receives: Scope }
 
-fn Names.read_by<State>(self, condition: Condition<State>) -> BitSet {
-  claim every variable: Text? {
-    if declarations.depends_on(condition, variable) { result.has(@number(variable)) }
-  }
-
-  if condition.reads is some(names) { @set_of(names) } else { @everything() }
-}
-
-fn Names.usage<State: Owned>(self, transition: Transition<State>) -> Usage {
-  claim @describes(result, transition)
+fn Usage.of<State: Owned>(transition: Transition<State>) -> Usage {
+  claim result.describes(transition)
 
   touches = transition.touches else Footprint {}
-  var reads = @set_of(touches.reads)
-  for guard in transition.guards { reads.add_all(@read_by(guard)) }
+  var reads: Scope = touches.reads
+  for guard in transition.guards { reads = joined(reads, guard.reads) }
   Usage {
     reads,
-    writes: if transition.touches is none { @everything() } else { @set_of(touches.writes) },
-    sends: @set_of(touches.sends),
-    receives: @set_of(touches.receives),
+    writes: transition.touches?.writes,
+    sends: touches.sends,
+    receives: touches.receives,
   }
+}
+
+// The transitions that use variables in one way, such as by writing them. `of_any` has them all,
+// and `of_all` has those whose scope is the whole state.
+data Users { by_variable: Map<Text, BitSet>, of_all: BitSet, of_any: BitSet }
+
+// `scopes` has each transition's.
+fn Users.new(scopes: [Scope]) -> Users {
+  claim every at, scope in scopes { result.lists(at, scope) }
+
+  var users = Users { by_variable: Map(), of_all: BitSet.new(), of_any: BitSet.new() }
+  for at, scope in scopes { users.add(at, scope) }
+  users
+}
+
+fn Users.add(edit self, transition: Size, scope: Scope) {
+  claim every at: Int {
+    every variable: Text? {
+      if (old self).has(at, variable) or (at == transition and covers(scope, variable)) {
+        @has(at, variable)
+      }
+    }
+  }
+
+  if scope is some([]) { return }
+  @of_any.add(transition)
+  if scope is some(names) {
+    for done, name in names {
+      invariant every at: Int {
+        every variable: Text {
+          if (old self).names(at, variable) or (at == transition and names[..done].has(variable)) {
+            @names(at, variable)
+          }
+        }
+      }
+
+      @by_variable.get_or_insert(name, BitSet.new()).add(transition)
+    }
+  } else {
+    @of_all.add(transition)
+  }
+}
+
+// Those that use some variable in the scope.
+fn Users.within(self, scope: Scope) -> BitSet {
+  claim every at: Int {
+    every variable: Text? {
+      if @has(at, variable) and covers(scope, variable) { result.has(at) }
+    }
+  }
+
+  names = scope else return @of_any
+  if names.is_empty() { return BitSet.new() }
+
+  var found = copy @of_all
+  for done, name in names {
+    invariant every at: Int {
+      if @of_all.has(at) or any earlier in names[..done] { @names(at, earlier) } { found.has(at) }
+    }
+
+    if @by_variable.get(name) is some(users) { found.add_all(users) }
+  }
+
+  found
+}
+
+data Index { readers: Users, writers: Users, senders: Users, receivers: Users }
+
+fn Index.new<State: Owned>(transitions: [Transition<State>]) -> Index {
+  claim result.describes(transitions)
+
+  usages = transitions.map(transition => Usage.of(transition))
+  Index {
+    readers: Users.new(usages.map(usage => copy usage.reads)),
+    writers: Users.new(usages.map(usage => copy usage.writes)),
+    senders: Users.new(usages.map(usage => copy usage.sends)),
+    receivers: Users.new(usages.map(usage => copy usage.receives)),
+  }
+}
+
+// The transitions that change some variable in the scope.
+fn Index.changers(self, scope: Scope) -> BitSet {
+  claim every at: Int {
+    every variable: Text? {
+      if covers(scope, variable)
+          and (@writers.has(at, variable)
+            or @senders.has(at, variable)
+            or @receivers.has(at, variable)) {
+        result.has(at)
+      }
+    }
+  }
+
+  var found = @writers.within(scope)
+  found.add_all(@senders.within(scope))
+  found.add_all(@receivers.within(scope))
+  found
+}
+
+fn Index.relations<State: Owned>(self, transition: Transition<State>) -> Relations {
+  claim every transitions: [Transition<State>] {
+    if @describes(transitions) { result.misses_nothing(transitions, transition) }
+  }
+
+  usage = Usage.of(transition)
+  changed = joined(usage.writes, joined(usage.sends, usage.receives))
+  touched = joined(usage.reads, changed)
+
+  // A send can enable a receive, and a receive a send, but neither disturbs the other once it's
+  // enabled. Any other two uses of a variable conflict, unless both only read it.
+  read_or_written = joined(usage.reads, usage.writes)
+  var conflicts = @writers.within(touched)
+  conflicts.add_all(@readers.within(changed))
+  conflicts.add_all(@senders.within(joined(read_or_written, usage.sends)))
+  conflicts.add_all(@receivers.within(joined(read_or_written, usage.receives)))
+
+  guard_enablers = transition.guards.map(guard => @changers(guard.reads))
+  Relations { conflicts, guard_enablers, enablers: @changers(touched) }
 }
 
 // The claims above are written in terms of these definitions.
@@ -192,30 +228,41 @@ pub spec fn has_changers<State: Owned>(
   }
 }
 
-spec fn Names.number(self, variable: Text?) -> Int {
-  claim 0 <= result <= @all.size
+spec fn covers(scope: Scope, variable: Text?) -> Bool {
+  if scope is some(names) { declarations.is_among(variable, names) } else { true }
+}
 
-  if variable is some(name) and @all.position(name) is some(position) {
-    position
-  } else {
-    @all.size
+spec fn Usage.describes<State: Owned>(self, transition: Transition<State>) -> Bool {
+  every variable: Text? {
+    (if declarations.reads(transition, variable) { covers(@reads, variable) })
+      and (if declarations.writes(transition, variable) { covers(@writes, variable) })
+      and (if declarations.sends(transition, variable) { covers(@sends, variable) })
+      and (if declarations.receives(transition, variable) { covers(@receives, variable) })
   }
 }
 
-spec fn Names.describes_all<State: Owned>(
-  self,
-  usages: [Usage],
-  transitions: [Transition<State>],
-) -> Bool {
-  usages.size == transitions.size
-    and every at, transition in transitions { @describes(usages[at], transition) }
+spec fn Users.has(self, transition: Int, variable: Text?) -> Bool {
+  @of_any.has(transition)
+    and (@of_all.has(transition) or (variable is some(name) and @names(transition, name)))
 }
 
-spec fn Names.describes<State: Owned>(self, usage: Usage, transition: Transition<State>) -> Bool {
+spec fn Users.names(self, transition: Int, variable: Text) -> Bool {
+  @by_variable.get(variable) is some(users) and users.has(transition)
+}
+
+spec fn Users.lists(self, transition: Int, scope: Scope) -> Bool {
   every variable: Text? {
-    (if declarations.reads(transition, variable) { usage.reads.has(@number(variable)) })
-      and (if declarations.writes(transition, variable) { usage.writes.has(@number(variable)) })
-      and (if declarations.sends(transition, variable) { usage.sends.has(@number(variable)) })
-      and (if declarations.receives(transition, variable) { usage.receives.has(@number(variable)) })
+    if covers(scope, variable) { @has(transition, variable) }
+  }
+}
+
+spec fn Index.describes<State: Owned>(self, transitions: [Transition<State>]) -> Bool {
+  every at, transition in transitions {
+    every variable: Text? {
+      (if declarations.reads(transition, variable) { @readers.has(at, variable) })
+        and (if declarations.writes(transition, variable) { @writers.has(at, variable) })
+        and (if declarations.sends(transition, variable) { @senders.has(at, variable) })
+        and (if declarations.receives(transition, variable) { @receivers.has(at, variable) })
+    }
   }
 }
