@@ -4,6 +4,7 @@
 - **Whom is weak fairness fair to?** The spec doesn't say whether it's machines or transitions. Here it's machines. A transition that needs fairness of its own can be given a machine of its own.
 - **What does a temporal formula mean on a run that stops?** Here the last state repeats forever, so `eventually done` fails if the system can stop without being done.
 - **What does the budget measure?** Here it's stored states and not time, so a verdict is the same on every computer.
+- **Should a `select` be allowed to say `receives`?** Here it has to say `writes`, as README.md tells the user. If it says `receives` for its two inboxes, which is an easy slip, it can get a false `holds`, and nothing detects that. Treating several `receives` or `sends` in one footprint as `writes` would catch that slip, but would cost broadcasts their reduction.
 
 ## Rules that must always hold
 1. If I'm told that a property holds, no run of my system breaks it.

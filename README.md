@@ -78,10 +78,10 @@ Fairness is `:unfair`, `:weak`, or `:weak_for(["server"])` for just some machine
 A `Counterexample` has a `start`, a `path` of steps, and an `ending`: `:bad_state` for the first three properties, and `:repeats(steps)` or `:stuck` for a temporal one. `replay(model, property, counterexample)` fails with a `Flaw` unless it still breaks the property, so you can try it on a model that you've mended.
 
 ## Reduction
-Partial-order reduction skips orders that can't matter. In the demo's election, it stores 37 states in place of 2,861. It needs you to name the parts of the state in `model.variables`, and to say what touches them, as demo/election.stet does:
+Partial-order reduction skips orders that can't matter. In the demo's election, it stores 37 states in place of 2,861. It needs you to name the parts of the state in `model.variables`, with no two overlapping, and to say what touches them, as demo/election.stet does:
 
 - A transition's `touches` is a `Footprint` of what its `next` `reads` and `writes`.
-- For a channel, `sends` and `receives` reduce more than `writes`. They promise that the transition only adds at the back, or only takes from the front. It may be disabled for want of room or of a message, but nothing else that it does may depend on how full the channel is. One that drops a message only when there's no room has to say `writes`.
+- For a channel, `sends` and `receives` reduce more than `writes`. They promise that the transition only adds at the back, or only takes from the front. The whole transition may be disabled for want of room or of a message, but nothing else that it does may depend on how full the channel is. So one that drops a message only when there's no room has to say `writes`, and so does one that lists an outcome for each channel that's ready, like a `select`. That one can instead be split into a transition for each channel.
 - A proposition has `reads`, and so does each of a transition's `guards`, which are conditions that have to be true for it to move. Making "this machine is at this step" the first guard often reduces much more than testing it in `next`.
 
 Whatever has no declaration is taken to touch everything, which is always safe. **A declaration that leaves something out can give a false `holds`,** and nothing detects that, so compare with `reduce: false` on a small instance. Reduction turns itself off under fairness and for a formula that uses `next`.
