@@ -3,12 +3,14 @@
 ## Open questions about the spec
 - **Whom is weak fairness fair to?** The spec doesn't say whether it's machines or transitions. Here it's machines. A transition that needs fairness of its own can be given a machine of its own.
 - **What does a temporal formula mean on a run that stops?** Here the last state repeats forever, so `eventually done` fails if the system can stop without being done.
-- **What does the budget measure?** Here it's stored states and not time, so a verdict is the same on every computer.
+- **What does the budget measure?** Here it's stored states and not time, so a verdict is the same on every computer. It doesn't limit memory, since the moves that a temporal search keeps and reduction's tables aren't counted. Counting them would, but would make many searches that finish today need a larger budget.
+- **Should `replay` accept a path that goes through a bad state and on to a good one?** Here it fails with `:property_not_broken`, as the spec speaks of a path *to* a bad state, though such a run does break the invariant.
+- **Should a temporal search report a formula that's already false, before it finds a loop?** Here it doesn't, as the spec asks for a path into a loop. So on a model with endless states it can run out of budget, though the first state breaks the formula.
 - **Should a `select` be allowed to say `receives`?** Here it has to say `writes`, as README.md tells the user. If it says `receives` for its two inboxes, which is an easy slip, it can get a false `holds`, and nothing detects that. Treating several `receives` or `sends` in one footprint as `writes` would catch that slip, but would cost broadcasts their reduction.
 
 ## Rules that must always hold
 1. If I'm told that a property holds, no run of my system breaks it.
-2. A search that ran out of budget says so, and never passes for a success. It stores no more than I allowed.
+2. A search that ran out of budget says so, and never passes for a success. It stores no more states than I allowed.
 3. Every counterexample replays through my own functions, and really breaks the property.
 4. If I ask for weak fairness, no counterexample's loop ignores a machine that could move all along.
 5. If my declarations are honest, completed searches give the same verdict with reduction on or off.
@@ -17,7 +19,7 @@
 ## Other rules that a user would notice
 - Without reduction, a safety counterexample is as short as can be. A temporal one is shortened, but may not be the shortest.
 - When a safety search's store is full, it still examines the states that it has, and may find a violation. A temporal search stops at once.
-- A temporal search doesn't go past a point where the formula is settled, so it can succeed on a model with endless states.
+- A temporal search doesn't go past a point where the formula is settled as true, so it can succeed on a model with endless states.
 - Reduction can change which counterexample is found, and which searches finish within a budget.
 - A proposition's name has only ASCII letters, digits, `_` and `.`, and isn't one of the formulas' keywords.
 - No two transitions of one machine may have the same name.

@@ -75,7 +75,7 @@ A formula is made of `true`, `false`, the model's propositions, parentheses and 
 
 Fairness is `:unfair`, `:weak`, or `:weak_for(["server"])` for just some machines. Weak fairness leaves out the runs in which, from some point on, a machine can always move and never does.
 
-A `Counterexample` has a `start`, a `path` of steps, and an `ending`: `:bad_state` for the first three properties, and `:repeats(steps)` or `:stuck` for a temporal one. `replay(model, property, counterexample)` fails with a `Flaw` unless it still breaks the property, so you can try it on a model that you've mended.
+A `Counterexample` has a `start`, a `path` of steps, and an `ending`: `:bad_state` for the first three properties, and `:repeats(steps)` or `:stuck` for a temporal one. `replay(model, property, counterexample)` fails with a `Flaw` unless it still breaks the property, so you can try it on a model that you've mended. For an invariant, it only looks at the path's last state.
 
 ## Reduction
 Partial-order reduction skips orders that can't matter. In the demo's election, it stores 37 states in place of 2,861. It needs you to name the parts of the state in `model.variables`, with no two overlapping, and to say what touches them, as demo/election.stet does:
@@ -86,20 +86,26 @@ Partial-order reduction skips orders that can't matter. In the demo's election, 
 
 Whatever has no declaration is taken to touch everything, which is always safe. **A declaration that leaves something out can give a false `holds`,** and nothing detects that, so compare with `reduce: false` on a small instance. Reduction turns itself off under fairness and for a formula that uses `next`.
 
-## The budget
-The budget is the most states that a search may store, from 0 to 2^32 - 1. A temporal search pairs each state with a formula's automaton, and may store that many pairs, and that many of the automaton's edges, too. So it can need a budget of several times the model's states, especially under fairness.
+Reduction has costs that the budget doesn't count. It keeps two bits or more for each pair of transitions, which is 100 MB for 20,000. And with thousands of transitions, each state can take several times as long. So pass `reduce: false` for such a model if it saves no states.
 
-Whole states are kept, and not just hashes. Ten million states of 8 bytes, with 7 moves each, took 6 seconds and 370 MB for a deadlock search, and 13 seconds and 1.8 GB for a temporal one, which also keeps the moves.
+## The budget
+The budget is the most states that a search may store, from 0 to 2^32 - 1. A temporal search pairs each state with a formula's automaton, and may store that many pairs, and that many of the automaton's edges, too. The edges that it's still working out have to fit as well. So it can need a budget of several times the model's states, especially under fairness.
+
+Some formulas need far more. Each assumption like `eventually always a`, or `always eventually a implies always eventually b`, multiplies the automaton's size. Nine of the second kind took 12 seconds and 365 MB on a model of 18 states.
+
+A temporal counterexample has to loop or stop, so on a model with endless states `:temporal("always a", :unfair)` may run out of budget where `:invariant("a")` finds the fault.
+
+Whole states are kept, and not just hashes. Ten million states of 8 bytes, with 7 moves each, took 6 seconds and 370 MB for a deadlock search, and 13 seconds and 1.8 GB for a temporal one, which also keeps the moves. The budget doesn't count those, so 10,000 states with 10,000 moves each took 1 GB.
 
 ## What's proved, and what isn't
 The proofs are checked for the state types and functions of the demo, and cover calls that return. They begin once a formula has been parsed. src/meaning.stet says what it means for a property to be true, and src/word.stet what a temporal formula means.
 
 **Proved**
 - If one of the first three properties `holds`, then no run of any length reaches a state that breaks it.
-- If a temporal formula `holds`, then it's true of every fair run that ends in a loop or stops, however long. In a model with finitely many states, that makes it true of all fair runs, but that last step is the textbook's and isn't proved here.
+- If a temporal formula `holds`, then it's true of every fair run that ends in a loop or stops, however long. In a model with finitely many states, that makes it true of all fair runs, but that last step is the textbook's and isn't proved here. In a model with endless states, nothing is proved of the runs that never repeat.
 - Both are so with reduction too, if the declarations are honest. So a search with reduction and one without can't contradict each other, whatever their budgets.
 - Reduction is off under fairness, for a formula that uses `next`, and with `reduce: false`.
-- `replay` accepts a run exactly if it's a true counterexample: it starts in an initial state, takes only steps that your functions list, and breaks the property. Its loop closes and is fair to each machine that you asked for, and a `:stuck` run is stuck. If there is such a run, the property is false.
+- `replay` accepts a run exactly if it's a true counterexample: it starts in an initial state, takes only steps that your functions list, and breaks the property. For the first three properties, that means that its last state is a bad one. Its loop closes and is fair to each machine that you asked for, and a `:stuck` run is stuck. If there is such a run, the property is false.
 - The number of states that a report gives is within the budget. So are the stored pairs of a temporal search, and its automaton's stored edges. The moves that it keeps, and the memory that it needs while it builds edges, aren't covered.
 - A question is refused if its model has no initial state, a machine has two transitions of one name, a proposition's name isn't usable, or a declaration or `:weak_for` names something that the model doesn't have.
 - A channel keeps its messages in order and within its capacity, and a send and a receive that can both go give the same result in either order.
@@ -111,4 +117,5 @@ The proofs are checked for the state types and functions of the demo, and cover 
 **Only tested**
 - That a formula's text is parsed as described above, that a mistaken one is refused, and which names are usable. Random formulas with few parentheses are compared with a separate, slow checker (tests/reference.tests).
 - That a search ends, and gives a verdict whenever its budget is enough. The proofs would let it always answer `out_of_budget`. Thousands of random systems are compared with that checker, with reduction on and off, and with budgets that are too small. Some relay messages between two channels, and some have over a hundred transitions and variables.
+- That a search stays quick on a state with 100,000 moves, and that reduction is quick to prepare for 20,000 transitions.
 - That a sound question is accepted, that reduction saves states, and that without it a safety counterexample is as short as can be.
