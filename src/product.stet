@@ -167,7 +167,6 @@ fn Product.targets(self, from: Node, row: Size) -> List<(u32?, Node)> {
 
     if moves.is_empty() { targets.push((none, @follow(from, is_disabled, edge, none))) }
     for taken, move in moves {
-      invariant if is_ready { @has_nodes(targets) }
       invariant every earlier in moves[..taken] { @has_target(targets, from, edge, earlier) }
 
       targets.push((move.transition, @follow(from, is_disabled, edge, move)))

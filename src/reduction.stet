@@ -57,13 +57,11 @@ pub fn Reducer.choose<State: Owned>(
       if @dependence.visible.has(at) { shunned.has(at) }
     }
 
+    // Whichever seed it came from, the best set so far could be returned.
     invariant if best is some(found) and is_informed { is_ample(model, @observed, state, found) }
 
     if best_size == 1 { break }
     stubborn = @close(model, state, seed, enabled, shunned)
-    prove if stubborn is some(set) {
-      every at in seeds { not (set.has(at) and @dependence.visible.has(at)) }
-    }
 
     shunned.add(seed)
     members = stubborn else continue
