@@ -1,22 +1,22 @@
 # Notes
 
 ## Open questions about the spec
-- **Whom is weak fairness fair to?** The spec doesn't say whether it's machines or transitions. Here it's machines. A transition that needs fairness of its own can be given a machine of its own.
-- **What does a temporal formula mean on a run that stops?** Here the last state repeats forever, so `eventually done` fails if the system can stop without being done.
-- **What does the budget measure?** Here it's stored states and not time, so a verdict is the same on every computer. It doesn't limit memory, since the moves that a temporal search keeps and reduction's tables aren't counted. Counting them would, but would make many searches that finish today need a larger budget.
 - **Should `replay` accept a path that goes through a bad state and on to a good one?** Here it fails with `:property_not_broken`, as the spec speaks of a path *to* a bad state, though such a run does break the invariant.
-- **Should a temporal search report a formula that's already false, before it finds a loop?** Here it doesn't, as the spec asks for a path into a loop. So on a model with endless states it can run out of budget, though the first state breaks the formula.
 - **Should a `select` be allowed to say `receives`?** Here it has to say `writes`, as README.md tells the user. If it says `receives` for its two inboxes, which is an easy slip, it can get a false `holds`, and nothing detects that. Treating several `receives` or `sends` in one footprint as `writes` would catch that slip, but would cost broadcasts their reduction.
 
 ## Rules that must always hold
 1. If I'm told that a property holds, no run of my system breaks it.
-2. A search that ran out of budget says so, and never passes for a success. It stores no more states than I allowed.
+2. A search that ran out of budget says so, and never passes for a success. It stores no more states than I allowed, and a temporal search's stored pairs and its automaton's stored edges are each within the budget too.
 3. Every counterexample replays through my own functions, and really breaks the property.
 4. If I ask for weak fairness, no counterexample's loop ignores a machine that could move all along.
 5. If my declarations are honest, completed searches give the same verdict with reduction on or off.
 6. A mistake in my question, such as a misspelled proposition or a model with no initial state, is refused and never passes for a success.
 
 ## Other rules that a user would notice
+- Weak fairness is to machines, and not to transitions. A transition that needs fairness of its own can be given a machine of its own.
+- A run that stops repeats its last state forever, so `eventually done` fails if the system can stop without being done.
+- A temporal counterexample loops or stops. So on a model with endless states, a formula that's already false may give `out_of_budget`.
+- The budget limits neither time nor memory, so a verdict is the same on every computer.
 - Without reduction, a safety counterexample is as short as can be. A temporal one is shortened, but may not be the shortest.
 - When a safety search's store is full, it still examines the states that it has, and may find a violation. A temporal search stops at once.
 - A temporal search doesn't go past a point where the formula is settled as true, so it can succeed on a model with endless states.
