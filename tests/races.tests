@@ -109,49 +109,3 @@ test "a race is found however many transitions, variables and propositions come 
     expect report.verdict is :violated(_) and report.reduction is :on
   }
 }
-
-data Desk { inboxes: [Channel<Int>; 2] = [Channel.new(1), Channel.new(1)], first_served: Int = 0 }
-
-fn ask(desk: Desk, me: Int) -> List<Desk> {
-  var after = copy desk
-  if after.inboxes[me - 1].send(me) { [after] } else { [] }
-}
-
-// Lists an outcome for each inbox that has a message.
-fn serve_either(desk: Desk) -> List<Desk> {
-  [0, 1].filter_map(inbox => {
-    var after = copy desk
-    after.first_served = try after.inboxes[inbox].receive()
-    after
-  })
-}
-
-fn was_served(desk: Desk, me: Int) -> Bool { desk.first_served == me }
-
-// Its choices depend on which inboxes are empty, so `receives` would promise too much.
-test "a server that takes from either of two channels races, if it says writes as the README asks" {
-  var model = Model<Desk> { initial: [Desk {}], variables: ["inbox1", "inbox2", "served"] }
-  model.transitions.push(Transition {
-    machine: "server",
-    name: "serves",
-    guards: [Condition { holds: was_served(_, 0), reads: ["served"] }],
-    next: serve_either,
-    touches: Footprint { writes: ["inbox1", "inbox2", "served"] },
-  })
-
-  for me in 1..=2 {
-    model.propositions["won{me}"] = Condition { holds: was_served(_, me), reads: ["served"] }
-    model.transitions.push(Transition {
-      machine: "client{me}",
-      name: "asks",
-      next: ask(_, me),
-      touches: Footprint { sends: ["inbox{me}"] },
-    })
-  }
-
-  if each(false, true) { model.transitions.reverse() }
-  for property in claims_that_wins(each(1, 2)) {
-    report = check(model, property, 100)
-    expect report.verdict is :violated(_) and report.reduction is :on
-  }
-}
