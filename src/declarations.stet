@@ -2,7 +2,7 @@
 //
 // A variable is given by its name, or is none for the rest of the state, which only what declares
 // nothing is taken to touch.
-import ./model { Condition, Transition }
+import ./model { Condition, Footprint, Transition }
 
 // The transition changes something that the condition reads.
 pub spec fn may_change<State: Owned>(
@@ -69,7 +69,16 @@ pub spec fn reads<State: Owned>(transition: Transition<State>, variable: Text?) 
 }
 
 pub spec fn writes<State: Owned>(transition: Transition<State>, variable: Text?) -> Bool {
-  if transition.touches is some(footprint) { is_among(variable, footprint.writes) } else { true }
+  footprint = transition.touches else return true
+  is_among(variable, footprint.writes)
+    or (may_select(footprint) and (sends(transition, variable) or receives(transition, variable)))
+}
+
+// It receives from two different variables, so it may be choosing among its channels.
+pub spec fn may_select(footprint: Footprint) -> Bool {
+  any first in footprint.receives {
+    any second in footprint.receives { first != second }
+  }
 }
 
 pub spec fn sends<State: Owned>(transition: Transition<State>, variable: Text?) -> Bool {
@@ -86,4 +95,28 @@ pub spec fn depends_on<State>(condition: Condition<State>, variable: Text?) -> B
 
 pub spec fn is_among(variable: Text?, names: [Text]) -> Bool {
   variable is some(name) and names.has(name)
+}
+
+// A transition that receives from several channels promises just what `plain` does, which lists all
+// its channels under `writes`.
+pub proof fn select_promises_no_more<State: Owned>(
+  select: Transition<State>,
+  plain: Transition<State>,
+  other: Transition<State>,
+  condition: Condition<State>,
+) {
+  require select.touches is some(own)
+    and plain.touches is some(listed)
+    and (any name in own.receives { name != own.receives[0] })
+    and listed.reads == own.reads
+    and listed.writes == own.writes + own.sends + own.receives
+    and listed.sends.is_empty()
+    and listed.receives.is_empty()
+  require identical(select.guards, plain.guards)
+
+  claim may_conflict(select, other) == may_conflict(plain, other)
+  claim may_conflict(other, select) == may_conflict(other, plain)
+  claim may_enable(select, other) == may_enable(plain, other)
+  claim may_enable(other, select) == may_enable(other, plain)
+  claim may_change(select, condition) == may_change(plain, condition)
 }

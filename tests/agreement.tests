@@ -1,5 +1,5 @@
 // Compares the package with the reference checker, on random systems, with reduction on and off.
-import interleave { Fairness, Model, Property, check }
+import interleave { Condition, Fairness, Footprint, Model, Property, check }
 import random { Rng }
 import ./reference
 import ./worlds { Style, World }
@@ -86,7 +86,7 @@ fn Tally.compare_temporal(edit self, model: Model<World>, edit rng: Rng) {
 test "safety verdicts agree with the reference" {
   set_time_limit(120s)
   var tally = Tally {}
-  (style, count) = each((Style.simple, 3000), (Style.relaying, 6000))
+  (style, count) = each((Style.simple, 3000), (Style.relaying, 6000), (Style.selecting, 6000))
   for seed in 0..count {
     var rng = random.new(seed)
     tally.compare_safety(worlds.random_model(edit rng, style))
@@ -145,7 +145,7 @@ test "common temporal properties keep their verdicts under reduction" {
 test "they agree on systems with over a hundred transitions, variables and propositions" {
   set_time_limit(120s)
   var tally = Tally {}
-  (style, count) = each((Style.simple, 60), (Style.relaying, 100))
+  (style, count) = each((Style.simple, 60), (Style.relaying, 100), (Style.selecting, 100))
   for seed in 0..count {
     var rng = random.new(seed)
     var model = worlds.random_model(edit rng, style)
@@ -182,6 +182,58 @@ test "each budget leaves the question open or gives the answer, and one more nev
           expect if should_hold { report.verdict is :holds } else { report.verdict is :violated(_) }
         }
       }
+    }
+  }
+}
+
+fn is_same(world: World, other: World) -> Bool { world == other }
+
+// A random proposition seldom tells who won a race, so this asks about each ending by itself.
+test "reduction misses no state that a system can stop in" {
+  set_time_limit(120s)
+  style = each(Style.all)
+  for seed in 0..2000 {
+    var rng = random.new(seed)
+    var model = worlds.random_model(edit rng, style)
+    space = reference.explore(model)
+    for id, world in space.states {
+      if not space.moves[id].is_empty() { continue }
+      model.propositions["there"] = Condition { holds: is_same(_, world) }
+      expect check(model, :stops_only_when("not there"), 1_000_000).verdict is :violated(_)
+    }
+  }
+}
+
+// Lists under `writes` all the channels of each transition that receives from several.
+fn with_selects_writing(take model: Model<World>) -> Model<World> {
+  for edit transition in model.transitions {
+    own = transition.touches else continue
+    if Set.of(own.receives).size < 2 { continue }
+    transition.touches = Footprint {
+      reads: own.reads,
+      writes: own.writes + own.sends + own.receives,
+    }
+  }
+
+  model
+}
+
+test "receiving from several channels gives the same report as writing them all" {
+  set_time_limit(120s)
+  properties: List<Property> = [
+    :no_deadlock,
+    :stops_only_when("p"),
+    :invariant("p implies q"),
+    :temporal("always eventually p", :unfair),
+  ]
+
+  (style, budget) = (each(Style.relaying, :selecting), each(10, 1_000_000))
+  for seed in 0..1000 {
+    var rng = random.new(seed)
+    model = worlds.random_model(edit rng, style)
+    plain = with_selects_writing(model)
+    for property in properties {
+      expect check(model, property, budget) == check(plain, property, budget)
     }
   }
 }

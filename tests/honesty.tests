@@ -20,7 +20,9 @@ fn accesses<State: Owned>(transition: Transition<State>, variable: Text?) -> Lis
   touches = transition.touches else return found + [Access.writes]
   name = variable else return found
   if touches.reads.has(name) { found.push(:reads) }
-  if touches.writes.has(name) { found.push(:writes) }
+  is_channel = touches.sends.has(name) or touches.receives.has(name)
+  may_select = Set.of(touches.receives).size >= 2
+  if touches.writes.has(name) or (may_select and is_channel) { found.push(:writes) }
   if touches.sends.has(name) { found.push(:sends) }
   if touches.receives.has(name) { found.push(:receives) }
   found

@@ -7,12 +7,13 @@ import ./reference { Ltl }
 pub data World {
   places: [Int; 3] = [0; 3],
   flags: [Bool; 2] = [false; 2],
-  mail: [Channel<Bool>; 2] = [Channel.new(2), Channel.new(1)],
+  mail: [Channel<Bool>; 3] = [Channel.new(2), Channel.new(1), Channel.new(1)],
 }
 
 // A `simple` system has one channel in use, and one action to a transition. A `relaying` one uses
-// both, and a transition may take two actions at once.
-pub type Style = simple | relaying
+// two, and a transition may take two actions at once. A `selecting` one uses all three, and a
+// transition may choose between two inboxes.
+pub type Style = simple | relaying | selecting
 
 // Each number is a flag's or a channel's. An action that has both gives the channel first.
 type Action =
@@ -62,8 +63,9 @@ fn World.act(edit self, action: Action) -> Bool {
   true
 }
 
-// A transition goes from one place to either of two, which are often the same.
-data Rule { machine: Int, from: Int, to: [Int; 2], actions: [Action; 2] }
+// A transition goes from one place to either of two, which are often the same. It takes both of its
+// actions, unless it's a choice between them.
+data Rule { machine: Int, from: Int, to: [Int; 2], actions: [Action; 2], is_choice: Bool }
 
 fn Rule.footprint(self) -> Footprint {
   (first, second) = (@actions[0].footprint(), @actions[1].footprint())
@@ -77,9 +79,13 @@ fn Rule.footprint(self) -> Footprint {
 
 fn follow(world: World, rule: Rule) -> List<World> {
   if world.places[rule.machine] != rule.from { return [] }
+  if not rule.is_choice { return take_actions(world, rule, rule.actions) }
+  rule.actions.flat_map(action => take_actions(world, rule, [action]))
+}
 
+fn take_actions(world: World, rule: Rule, actions: [Action]) -> List<World> {
   var after = copy world
-  for action in rule.actions {
+  for action in actions {
     if not after.act(action) { return [] }
   }
 
@@ -128,8 +134,30 @@ fn random_mail_action(edit rng: Rng) -> Action {
   }
 }
 
-fn random_actions(edit rng: Rng, style: Style) -> [Action; 2] {
+fn random_receive(edit rng: Rng, from: Int) -> Action {
+  match rng.below(4) {
+    0 => :receive_only(from, rng.chance(0.5))
+    1 => :receive_into(from, rng.below(2))
+    else => :forward(from, 2)
+  }
+}
+
+fn random_actions(edit rng: Rng, style: Style, is_choice: Bool) -> [Action; 2] {
+  if is_choice {
+    return [random_receive(edit rng, 0), random_receive(edit rng, 1)]
+  }
+
   if style is :simple { return [random_action(edit rng), :idle] }
+  if style is :selecting {
+    action: Action = match rng.below(8) {
+      0 => :receive_into(2, rng.below(2))
+      1..=3 => :send(rng.below(3), rng.chance(0.5))
+      else => random_action(edit rng)
+    }
+
+    return [action, :idle]
+  }
+
   first = random_mail_action(edit rng)
   [first, if rng.chance(0.3) { random_action(edit rng) } else { :idle }]
 }
@@ -138,7 +166,9 @@ fn random_transition(edit rng: Rng, style: Style, machine: Int, number: Int) -> 
   from = number % 3
   to = if rng.chance(0.7) { (from + 1) % 3 } else { rng.below(3) }
   other = if rng.chance(0.2) { rng.below(3) } else { to }
-  rule = Rule { machine, from, to: [to, other], actions: random_actions(edit rng, style) }
+  is_choice = style is :selecting and rng.chance(0.2)
+  actions = random_actions(edit rng, style, is_choice)
+  rule = Rule { machine, from, to: [to, other], actions, is_choice }
   var guards = List<Condition<World>>()
   if rng.chance(0.9) { guards.push(at_place(machine, from)) }
   if rng.chance(0.1) { guards.push(random_condition(edit rng, style)) }
@@ -152,7 +182,7 @@ fn random_transition(edit rng: Rng, style: Style, machine: Int, number: Int) -> 
 }
 
 fn random_condition(edit rng: Rng, style: Style) -> Condition<World> {
-  if style is :relaying and rng.chance(0.4) {
+  if style is not :simple and rng.chance(0.4) {
     channel = rng.below(2)
     return Condition { holds: is_next(_, channel), reads: ["mail{channel}"] }
   }
@@ -176,6 +206,15 @@ pub fn random_model(edit rng: Rng, style: Style) -> Model<World> {
   if rng.chance(0.2) { model.initial.push(World { flags: [true, false] }) }
   if style is :relaying {
     for edit world in model.initial { _ = world.mail[rng.below(2)].send(rng.chance(0.5)) }
+  }
+
+  if style is :selecting {
+    model.variables.push("mail2")
+    for edit world in model.initial {
+      for edit channel in world.mail {
+        if rng.chance(0.6) { _ = channel.send(rng.chance(0.5)) }
+      }
+    }
   }
 
   for machine in 0..3 {
