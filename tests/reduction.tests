@@ -1,4 +1,5 @@
-import interleave { Condition, Fairness, Footprint, Model, Property, Transition, check }
+import interleave { Channel, Condition, Fairness, Footprint, Model, Property, Transition, check }
+import ../demo/election
 
 // Each machine has a counter of its own.
 type Counters = List<Int>
@@ -84,4 +85,75 @@ test "reduction is off under fairness" {
   report =
     check(model, :temporal("eventually done1", each(Fairness.weak, :weak_for(["m1"]))), 10_000)
   expect report.verdict is :holds and report.reduction is :off_for_fairness
+}
+
+// The last counter is the publisher's. Each of the others is a subscriber's, who has a channel.
+data Feed { counters: [Int; 8] = [0; 8], channels: List<Channel<Int>> }
+
+fn publish(feed: Feed) -> List<Feed> {
+  var after = copy feed
+  for edit channel in after.channels {
+    if not channel.send(feed.counters[7]) { return [] }
+  }
+
+  after.counters[7] += 1
+  [after]
+}
+
+fn take_news(feed: Feed, me: Int) -> List<Feed> {
+  var after = copy feed
+  after.counters[me] += 1
+  if after.channels[me].receive() is none { [] } else { [after] }
+}
+
+fn has_counted(feed: Feed, me: Int, count: Int) -> Bool { feed.counters[me] == count }
+
+fn counted(me: Int, count: Int) -> Condition<Feed> {
+  Condition { holds: has_counted(_, me, count), reads: ["counter{me}"] }
+}
+
+test "a broadcast to several channels is reduced" {
+  channels = List.filled_by(7, me => "channel{me}")
+  var model = Model<Feed> {
+    initial: [Feed { channels: List.filled(7, Channel<Int>.new(2)) }],
+    variables: channels + List.filled_by(8, me => "counter{me}"),
+  }
+
+  model.propositions["done"] = counted(7, 5)
+  for count in 0..5 {
+    model.transitions.push(Transition {
+      machine: "publisher",
+      name: "sends {count}",
+      guards: [counted(7, count)],
+      next: publish,
+      touches: Footprint { writes: ["counter7"], sends: channels },
+    })
+
+    for me, channel in channels {
+      model.transitions.push(Transition {
+        machine: "subscriber{me}",
+        name: "takes {count}",
+        guards: [counted(me, count)],
+        next: take_news(_, me),
+        touches: Footprint { writes: ["counter{me}"], receives: [channel] },
+      })
+    }
+  }
+
+  (reduce, states) = each((true, 41), (false, 8877))
+  report = check(model, :stops_only_when("done"), 10_000, reduce)
+  expect report.verdict is :holds and report.states == states
+}
+
+test "the election's relays are reduced, even if each names its inbox twice" {
+  var model = election.model(7)
+  if each(false, true) {
+    for edit transition in model.transitions {
+      own = transition.touches else panic("the election declares everything")
+      transition.touches = Footprint { ..own, receives: own.receives + own.receives }
+    }
+  }
+
+  report = check(model, :stops_only_when("leader6"), 10_000)
+  expect report.verdict is :holds and report.states == 37
 }
