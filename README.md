@@ -81,7 +81,9 @@ A `Counterexample` has a `start`, a `path` of steps, and an `ending`: `:bad_stat
 Partial-order reduction skips orders that can't matter. In the demo's election, it stores 37 states in place of 2,861. It needs you to name the parts of the state in `model.variables`, with no two overlapping, and to say what touches them, as demo/election.stet does:
 
 - A transition's `touches` is a `Footprint` of what its `next` `reads` and `writes`.
-- For a channel, `sends` and `receives` reduce more than `writes`. They promise that the transition only adds at the back, or only takes from the front. The whole transition may be disabled for want of room or of a message, but nothing else that it does may depend on how full the channel is. So one that drops a message only when there's no room has to say `writes`, and so does one that lists an outcome for each channel that's ready, like a `select`. That one can instead be split into a transition for each channel.
+- For a channel, `sends` and `receives` reduce more than `writes`. They promise that the transition only adds at the back, or only takes from the front. The whole transition may be disabled for want of room or of a message, but nothing else that it does may depend on how full the channel is. So one that drops a message only when there's no room has to say `writes`.
+- A transition whose `receives` names two or more different variables is taken to write every variable in its `receives` and its `sends`, and promises no more than if it listed them under `writes`. So a server may take from whichever inbox has a message, like a `select`. A name given twice counts once.
+- No other footprint is taken that way, so a relay and a broadcast keep their reduction. **A choice between channels to send to, or between one receive and a send, still has to say `writes`,** or be split into a transition for each channel.
 - A proposition has `reads`, and so does each of a transition's `guards`, which are conditions that have to be true for it to move. Making "this machine is at this step" the first guard often reduces much more than testing it in `next`.
 
 Whatever has no declaration is taken to touch everything, which is always safe. **A declaration that leaves something out can give a false `holds`,** and nothing detects that, so compare with `reduce: false` on a small instance. Reduction turns itself off under fairness and for a formula that uses `next`.
@@ -104,6 +106,7 @@ The proofs are checked for the state types and functions of the demo, and cover 
 - If one of the first three properties `holds`, then no run of any length reaches a state that breaks it.
 - If a temporal formula `holds`, then it's true of every fair run that ends in a loop or stops, however long. In a model with finitely many states, that makes it true of all fair runs, but that last step is the textbook's and isn't proved here. In a model with endless states, nothing is proved of the runs that never repeat.
 - Both are so with reduction too, if the declarations are honest. So a search with reduction and one without can't contradict each other, whatever their budgets.
+- A transition that receives from several channels has to do no more to be honest than if it listed all its channels under `writes`: it may conflict with, enable and change just the same things. That the two get the very same report is only tested.
 - Reduction is off under fairness, for a formula that uses `next`, and with `reduce: false`.
 - `replay` accepts a run exactly if it's a true counterexample: it starts in an initial state, takes only steps that your functions list, and breaks the property. For the first three properties, that means that its last state is a bad one. Its loop closes and is fair to each machine that you asked for, and a `:stuck` run is stuck. If there is such a run, the property is false.
 - The number of states that a report gives is within the budget. So are the stored pairs of a temporal search, and its automaton's stored edges. The moves that it keeps, and the memory that it needs while it builds edges, aren't covered.
@@ -116,6 +119,6 @@ The proofs are checked for the state types and functions of the demo, and cover 
 
 **Only tested**
 - That a formula's text is parsed as described above, that a mistaken one is refused, and which names are usable. Random formulas with few parentheses are compared with a separate, slow checker (tests/reference.tests).
-- That a search ends, and gives a verdict whenever its budget is enough. The proofs would let it always answer `out_of_budget`. Thousands of random systems are compared with that checker, with reduction on and off, and with budgets that are too small. Some relay messages between two channels, and some have over a hundred transitions and variables.
+- That a search ends, and gives a verdict whenever its budget is enough. The proofs would let it always answer `out_of_budget`. Thousands of random systems are compared with that checker, with reduction on and off, and with budgets that are too small. Some relay messages between two channels, some choose between two inboxes, and some have over a hundred transitions and variables.
 - That a search stays quick on a state with 100,000 moves, and that reduction is quick to prepare for 20,000 transitions.
 - That a sound question is accepted, that reduction saves states, and that without it a safety counterexample is as short as can be.

@@ -50,7 +50,7 @@ fn joined(take first: Scope, second: Scope) -> Scope {
   names
 }
 
-// What a transition touches. `reads` includes what its guards do.
+// What a transition is taken to touch. `reads` includes what its guards do.
 data Usage { reads: Scope, writes: Scope, sends: Scope, receives: Scope }
 
 fn Usage.of<State: Owned>(transition: Transition<State>) -> Usage {
@@ -59,12 +59,15 @@ fn Usage.of<State: Owned>(transition: Transition<State>) -> Usage {
   touches = transition.touches else Footprint {}
   var reads: Scope = touches.reads
   for guard in transition.guards { reads = joined(reads, guard.reads) }
-  Usage {
-    reads,
-    writes: transition.touches?.writes,
-    sends: touches.sends,
-    receives: touches.receives,
+
+  // If it has several inboxes it may be choosing among them, and then what it can do depends on how
+  // full each of its channels is.
+  var writes: Scope = transition.touches?.writes
+  if touches.receives.any(name => name != touches.receives[0]) {
+    writes = joined(writes, touches.sends + touches.receives)
   }
+
+  Usage { reads, writes, sends: touches.sends, receives: touches.receives }
 }
 
 // The transitions that use variables in one way, such as by writing them. `of_any` has them all,

@@ -19,8 +19,11 @@ fn Condition.call(self, state: State) -> Bool { @holds(state) }
 //
 // `sends` and `receives` are for a channel, and promise more than `writes`: the transition only
 // adds messages at the back, or only takes them from the front. It may be disabled for want of room
-// or of a message, but nothing else that it does may depend on how full the channel is. So one that
-// lists an outcome for each channel that's ready, like a `select`, has to say `writes`.
+// or of a message, but nothing else that it does may depend on how full the channel is.
+//
+// If `receives` names two or more different variables, as a `select` does, the transition is taken
+// to write all those in `receives` and `sends`, and promises no more than that. A choice between
+// channels to send to, or between one receive and a send, has to say `writes`.
 pub data Footprint {
   reads: List<Text> = [],
   writes: List<Text> = [],
