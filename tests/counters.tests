@@ -7,6 +7,10 @@ fn jump(at: Int, from: Int, to: Int) -> List<Int> {
 
 fn count_up(at: Int) -> List<Int> { [at + 1] }
 
+fn count_below(at: Int, limit: Int) -> List<Int> {
+  if at < limit { [at + 1] } else { [] }
+}
+
 fn is_at(at: Int, wanted: Int) -> Bool { at == wanted }
 
 fn counter(take transitions: List<Transition<Int>>) -> Model<Int> {
@@ -23,6 +27,11 @@ pub fn jumps(edges: [(Str, Int, Int)]) -> Model<Int> {
   counter(edges.map(((machine, from, to)) => {
     Transition { machine, name: "{from} to {to}", next: jump(_, from, to) }
   }))
+}
+
+// Counts up from 0, and stops at the limit.
+pub fn up_to(limit: Int) -> Model<Int> {
+  counter([Transition { machine: "a", name: "count", next: count_below(_, limit) }])
 }
 
 // Counts up from 0 forever.

@@ -1,5 +1,5 @@
-import interleave { Counterexample, Ending, Model, Step, check, replay }
-import ./counters { jumps }
+import interleave { Counterexample, Ending, Model, Property, Step, check, replay }
+import ./counters { jumps, up_to }
 
 fn step(machine: Str, from: Int, to: Int) -> Step<Int> {
   Step { machine, transition: "{from} to {to}", state: to }
@@ -31,11 +31,34 @@ test "a step has to name the right machine, transition and outcome" {
   expect replay(line(), :invariant("false"), run) fails :impossible_step(1)
 }
 
-test "a path has to end in a bad state" {
+test "a path has to have a bad state" {
   run = Counterexample { start: 0, path: [step("a", 0, 1), step("b", 1, 2)] }
   expect replay(line(), :invariant("not at2"), run) succeeds
-  expect replay(line(), :invariant("not at1"), run) fails :property_not_broken
+  expect replay(line(), :invariant("not at3"), run) fails :property_not_broken
   expect replay(line(), :stops_only_when("at2"), run) fails :property_not_broken
+}
+
+fn counting(states: [Int]) -> Counterexample<Int> {
+  path = states[1..].map(state => Step { machine: "a", transition: "count", state })
+  Counterexample { start: states[0], path }
+}
+
+test "a run breaks an invariant even if it goes on to a good state" {
+  run = counting([0, 1, 2])
+  expect replay(up_to(3), :invariant(each("not at1", "not at0")), run) succeeds
+  expect replay(up_to(3), :invariant("not at3"), run) fails :property_not_broken
+  expect replay(up_to(3), :no_deadlock, run) fails :property_not_broken
+}
+
+test "a flaw that comes after a bad state is still reported" {
+  never_one = Property.invariant("not at1")
+  expect replay(up_to(3), never_one, counting([0, 1, 3])) fails :impossible_step(1)
+  stuck = Counterexample { ..counting([0, 1, 2]), ending: :stuck }
+  expect replay(up_to(3), never_one, stuck) fails :wrong_ending
+}
+
+test "a search's counterexample stops at the bad state" {
+  expect check(up_to(3), :invariant("not at1"), 100).verdict == :violated(counting([0, 1]))
 }
 
 fn seesaw() -> Model<Int> { jumps([("a", 0, 1), ("a", 1, 2), ("a", 2, 1), ("b", 2, 3)]) }
