@@ -67,6 +67,13 @@ pub fn check<State: Key + Copy + Owned>(
       and not meaning.is_met(model, properties.resolve(model, property))
   }
 
+  // For the first three properties, it ends in a bad state.
+  claim if succeeds
+      and result.verdict is :violated(run)
+      and properties.resolve(model, property) is :safety(required) {
+    required.is_bad(model, verdict.end_of(run))
+  }
+
   goal = properties.resolve(model, property)
   reduction = goal.reduction(reduce)
   reducer = if reduction is :on { some(Reducer.new(model, goal.observed())) } else { none }

@@ -5,7 +5,7 @@ import ./lasso
 import ./meaning { Lasso, is_met, is_reachable }
 import ./model { Model }
 import ./property { Goal }
-import ./verdict { Counterexample, Step }
+import ./verdict { Counterexample, Step, end_of }
 
 part proofs/replay
 
@@ -145,7 +145,7 @@ pub spec fn is_counterexample<State: Key + Owned>(
   run: Counterexample<State>,
 ) -> Bool {
   steps = if run.ending is :repeats(cycle) { run.path + cycle } else { run.path }
-  end = if run.path.last() is some(step) { step.state } else { run.start }
+  end = end_of(run)
   model.initial.has(run.start) and is_walk(model, run.start, steps) and match (goal, run.ending) {
     (:safety(safety), :bad_state) => safety.is_bad(model, end)
     (:temporal(required, _), :stuck) =>

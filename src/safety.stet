@@ -7,7 +7,7 @@ import ./model { Model }
 import ./property { Safety }
 import ./reduction { Reducer, is_ample }
 import ./store { Budget, Store, begins_with, has_all }
-import ./verdict { Counterexample, Finding, Step }
+import ./verdict { Counterexample, Finding, Step, end_of }
 
 part proofs/safety
 
@@ -30,6 +30,7 @@ pub fn search<State: Key + Copy + Owned>(
 
   claim result.states <= budget
   claim if result.verdict is :holds and is_sound { is_safe(model, safety) }
+  claim if result.verdict is :violated(run) { safety.is_bad(model, end_of(run)) }
 
   var seen = Store<State, Arrival?>.new(budget)
   var is_complete = seen.add_all(model.initial, none)
@@ -138,8 +139,16 @@ fn path_to<State: Key + Copy + Owned>(
   seen: Store<State, Arrival?>,
   end: Int,
 ) -> Counterexample<State> {
+  claim identical(end_of(result), seen.states()[end])
+
   var path = List<Step<State>>(), id = end
   while seen.note(id) is some(arrival) {
+    invariant if path.first() is some(step) {
+      identical(step.state, seen.states()[end])
+    } else {
+      id == end
+    }
+
     transition = model.transitions[arrival.transition]
     path.push(Step {
       machine: transition.machine,

@@ -16,6 +16,11 @@ pub data Counterexample<State> {
   ending: Ending<State> = :bad_state,
 }
 
+// The state that a run's path leads to.
+pub spec fn end_of<State>(run: Counterexample<State>) -> State {
+  if run.path.last() is some(step) { step.state } else { run.start }
+}
+
 // `holds` is only given after a complete search. `out_of_budget` says nothing about the property.
 pub type Verdict<State> = holds | violated(Counterexample<State>) | out_of_budget
 

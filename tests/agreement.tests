@@ -42,6 +42,12 @@ fn Tally.compare_safety(edit self, model: Model<World>) {
   for (property, bad) in questions {
     @compare(model, property, bad.is_empty())
 
+    // Replay would accept a path that went on past its bad state.
+    if check(model, property, 1_000_000).verdict is :violated(run) {
+      end = run.path.last()?.state else run.start
+      expect bad.any(id => space.states[id] == end)
+    }
+
     // Without reduction, a search needs no more room than the states take, and its path is a
     // shortest one.
     report = check(model, property, space.states.size, reduce: false)
