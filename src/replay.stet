@@ -50,6 +50,14 @@ pub fn find_flaw<State: Key + Copy + Owned>(
     every machine in fair_to { has_its_turn(model, machine, cycle) }
   }
 
+  // It never clears a run of breaking an invariant when one of its states does, however it ends.
+  claim if result is some(:property_not_broken)
+      and goal is :safety(safety)
+      and safety is :in_every_state(_) {
+    not safety.is_bad(model, run.start)
+      and every step in all_steps { not safety.is_bad(model, step.state) }
+  }
+
   // It accepts every true counterexample, and nothing else.
   claim (result is none) == is_counterexample(model, goal, run)
 
@@ -147,6 +155,7 @@ pub spec fn is_counterexample<State: Key + Owned>(
   steps = if run.ending is :repeats(cycle) { run.path + cycle } else { run.path }
   end = end_of(run)
   model.initial.has(run.start) and is_walk(model, run.start, steps) and match (goal, run.ending) {
+    (:safety(:in_every_state(required)), :bad_state) => not is_true_throughout(model, run, required)
     (:safety(safety), :bad_state) => safety.is_bad(model, end)
     (:temporal(required, _), :stuck) =>
       model.is_stuck(end) and not lasso_of(run).word(model).satisfies(required, 0)
@@ -156,6 +165,16 @@ pub spec fn is_counterexample<State: Key + Owned>(
       and not lasso_of(run).word(model).satisfies(required, 0)
     else => false
   }
+}
+
+// The formula is true in the run's start, and after each step of its path.
+spec fn is_true_throughout<State: Owned>(
+  model: Model<State>,
+  run: Counterexample<State>,
+  formula: Formula,
+) -> Bool {
+  model.satisfies(formula, run.start)
+    and every step in run.path { model.satisfies(formula, step.state) }
 }
 
 // A stuck run stays in its last state, and a loop goes on with its first step.

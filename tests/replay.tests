@@ -57,6 +57,19 @@ test "a flaw that comes after a bad state is still reported" {
   expect replay(up_to(3), never_one, stuck) fails :wrong_ending
 }
 
+// The run goes from 0 to `last`, and the invariant rules out each number whose bit is in `bad`.
+test "an invariant is broken by just the runs that have a bad state, wherever it is" {
+  (last, bad) = (each(0..=4), each(0..32))
+  bad_states = List.filled_by(5, at => at).filter(at => (bad >> at) & 1 == 1)
+  property = Property.invariant("true{bad_states.map(at => " and not at{at}").join("")}")
+  run = counting(List.filled_by(last + 1, at => at))
+  if bad_states.any(at => at <= last) {
+    expect replay(up_to(4), property, run) succeeds
+  } else {
+    expect replay(up_to(4), property, run) fails :property_not_broken
+  }
+}
+
 test "a search's counterexample stops at the bad state" {
   expect check(up_to(3), :invariant("not at1"), 100).verdict == :violated(counting([0, 1]))
 }

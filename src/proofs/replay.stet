@@ -9,7 +9,13 @@ pub proof fn counterexample_refutes<State: Key + Owned>(
   require is_counterexample(model, goal, run)
   claim not is_met(model, goal)
 
-  if goal is :safety(_) { walk_is_reachable(model, run.start, run.path, run.path.size) }
+  if goal is :safety(_) {
+    walk_is_reachable(model, run.start, run.path, 0)
+    prove every at, step in run.path { is_reachable(model, step.state) } by {
+      walk_is_reachable(model, run.start, run.path, at + 1)
+    }
+  }
+
   if goal is :temporal(_, fair_to) {
     if run.ending is :repeats(cycle) {
       loop_is_fair_run(model, run, cycle, fair_to)
