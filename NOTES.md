@@ -1,7 +1,7 @@
 # Notes
 
 ## Open questions about the spec
-- **Should `replay` accept a path that goes through a bad state and on to a good one?** Here it fails with `:property_not_broken`, as the spec speaks of a path *to* a bad state, though such a run does break the invariant.
+There are none.
 
 ## Rules that must always hold
 1. If I'm told that a property holds, no run of my system breaks it.
@@ -11,6 +11,7 @@
 5. If my declarations are honest, completed searches give the same verdict with reduction on or off.
 6. A mistake in my question, such as a misspelled proposition or a model with no initial state, is refused and never passes for a success.
 7. A transition that receives from several channels never gets me a `holds` that I wouldn't get by declaring all its channels as `writes`.
+8. Replay never tells me that a possible run doesn't break an invariant when one of its states does.
 
 ## Other rules that a user would notice
 - Weak fairness is to machines, and not to transitions. A transition that needs fairness of its own can be given a machine of its own.

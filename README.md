@@ -75,7 +75,7 @@ A formula is made of `true`, `false`, the model's propositions, parentheses and 
 
 Fairness is `:unfair`, `:weak`, or `:weak_for(["server"])` for just some machines. Weak fairness leaves out the runs in which, from some point on, a machine can always move and never does.
 
-A `Counterexample` has a `start`, a `path` of steps, and an `ending`: `:bad_state` for the first three properties, and `:repeats(steps)` or `:stuck` for a temporal one. `replay(model, property, counterexample)` fails with a `Flaw` unless it still breaks the property, so you can try it on a model that you've mended. For an invariant, it only looks at the path's last state.
+A `Counterexample` has a `start`, a `path` of steps, and an `ending`: `:bad_state` for the first three properties, and `:repeats(steps)` or `:stuck` for a temporal one. `replay(model, property, counterexample)` fails with a `Flaw` unless it still breaks the property, so you can try it on a model that you've mended. For an invariant, any of the run's states may be the bad one, including its start, but every step still has to be possible and the ending has to be `:bad_state`.
 
 ## Reduction
 Partial-order reduction skips orders that can't matter. In the demo's election, it stores 37 states in place of 2,861. It needs you to name the parts of the state in `model.variables`, with no two overlapping, and to say what touches them, as demo/election.stet does:
@@ -108,7 +108,9 @@ The proofs are checked for the state types and functions of the demo, and cover 
 - Both are so with reduction too, if the declarations are honest. So a search with reduction and one without can't contradict each other, whatever their budgets.
 - A transition that receives from several channels has to do no more to be honest than if it listed all its channels under `writes`: it may conflict with, enable and change just the same things. That the two get the very same report is only tested.
 - Reduction is off under fairness, for a formula that uses `next`, and with `reduce: false`.
-- `replay` accepts a run exactly if it's a true counterexample: it starts in an initial state, takes only steps that your functions list, and breaks the property. For the first three properties, that means that its last state is a bad one. Its loop closes and is fair to each machine that you asked for, and a `:stuck` run is stuck. If there is such a run, the property is false.
+- `replay` accepts a run exactly if it's a true counterexample: it starts in an initial state, takes only steps that your functions list, and breaks the property. For an invariant, that means that one of its states is bad, and for `:no_deadlock` and `:stops_only_when`, that its last state is. Its loop closes and is fair to each machine that you asked for, and a `:stuck` run is stuck. If there is such a run, the property is false.
+- `replay` never says that a run doesn't break an invariant when one of its states does.
+- A counterexample that `check` gives for one of the first three properties ends in a bad state.
 - The number of states that a report gives is within the budget. So are the stored pairs of a temporal search, and its automaton's stored edges. The moves that it keeps, and the memory that it needs while it builds edges, aren't covered.
 - A question is refused if its model has no initial state, a machine has two transitions of one name, a proposition's name isn't usable, or a declaration or `:weak_for` names something that the model doesn't have.
 - A channel keeps its messages in order and within its capacity, and a send and a receive that can both go give the same result in either order.
@@ -121,4 +123,5 @@ The proofs are checked for the state types and functions of the demo, and cover 
 - That a formula's text is parsed as described above, that a mistaken one is refused, and which names are usable. Random formulas with few parentheses are compared with a separate, slow checker (tests/reference.tests).
 - That a search ends, and gives a verdict whenever its budget is enough. The proofs would let it always answer `out_of_budget`. Thousands of random systems are compared with that checker, with reduction on and off, and with budgets that are too small. Some relay messages between two channels, some choose between two inboxes, and some have over a hundred transitions and variables.
 - That a search stays quick on a state with 100,000 moves, and that reduction is quick to prepare for 20,000 transitions.
+- Which `Flaw` a run is refused with, apart from what's proved above.
 - That a sound question is accepted, that reduction saves states, and that without it a safety counterexample is as short as can be.

@@ -91,7 +91,8 @@ pub fn check<State: Key + Copy + Owned>(
 }
 
 // Runs a counterexample through the model's functions, and fails unless it breaks the property.
-// `check` has already done this for the ones that it returns.
+// Any of its states can break an invariant. `check` has already done this for the ones that it
+// returns.
 pub fn replay<State: Key + Copy + Owned>(
   model: Model<State>,
   property: Property,
@@ -100,6 +101,12 @@ pub fn replay<State: Key + Copy + Owned>(
   claim succeeds
     == (properties.resolve(model, property) succeeds
       and replays.is_counterexample(model, properties.resolve(model, property), run))
+
+  // It never clears a run when one of its states breaks the invariant.
+  claim if (fails Flaw.property_not_broken)
+      and properties.resolve(model, property) is :safety(:in_every_state(required)) {
+    replays.is_true_throughout(model, run, required) and run.ending is :bad_state
+  }
 
   goal = properties.resolve(model, property)
   if replays.find_flaw(model, goal, run) is some(flaw) { fail flaw }

@@ -3,7 +3,7 @@
 import ./formula { Formula }
 import ./lasso
 import ./meaning { Lasso, is_met, is_reachable }
-import ./model { Model }
+import ./model as models { Model }
 import ./property { Goal }
 import ./verdict { Counterexample, Step, end_of }
 
@@ -68,6 +68,7 @@ pub fn find_flaw<State: Key + Copy + Owned>(
 
   end = state_after(run.start, steps, run.path.size)
   is_broken = match (goal, run.ending) {
+    (:safety(:in_every_state(required)), :bad_state) => is_ever_false(model, run, required)
     (:safety(safety), :bad_state) => safety.is_broken(model, end, is_stuck(model, end))
     (:temporal(required, _), :stuck) if is_stuck(model, end) => {
       not is_true_of(model, run, required)
@@ -84,6 +85,21 @@ pub fn find_flaw<State: Key + Copy + Owned>(
   }
 
   if is_broken { none } else { :property_not_broken }
+}
+
+// It looks from the end, since that's where a search's counterexample has its bad state.
+fn is_ever_false<State: Owned>(
+  model: Model<State>,
+  run: Counterexample<State>,
+  formula: Formula,
+) -> Bool {
+  claim result == not is_true_throughout(model, run, formula)
+
+  for step in reverse run.path {
+    if not models.is_true_in(model, step.state, formula) { return true }
+  }
+
+  not models.is_true_in(model, run.start, formula)
 }
 
 fn is_true_of<State: Copy + Owned>(
@@ -168,7 +184,7 @@ pub spec fn is_counterexample<State: Key + Owned>(
 }
 
 // The formula is true in the run's start, and after each step of its path.
-spec fn is_true_throughout<State: Owned>(
+pub spec fn is_true_throughout<State: Owned>(
   model: Model<State>,
   run: Counterexample<State>,
   formula: Formula,

@@ -4,7 +4,8 @@
 pub data Step<State> { machine: Text, transition: Text, state: State }
 
 // What follows a counterexample's path.
-// - `bad_state`: nothing more is needed, as its last state is a deadlock or breaks an invariant.
+// - `bad_state`: nothing more is needed, as it ends in a deadlock or has a state that breaks an
+//   invariant. In a search's counterexample, that's its last state.
 // - `stuck`: no machine can move, so the system stays in that state forever.
 // - `repeats`: these steps lead back to that state, and are taken again and again.
 pub type Ending<State> = bad_state | stuck | repeats(List<Step<State>>)
