@@ -10,7 +10,6 @@ pub proof fn counterexample_refutes<State: Key + Owned>(
   claim not is_met(model, goal)
 
   if goal is :safety(_) {
-    walk_is_reachable(model, run.start, run.path, 0)
     prove every at, step in run.path { is_reachable(model, step.state) } by {
       walk_is_reachable(model, run.start, run.path, at + 1)
     }
