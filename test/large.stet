@@ -1,5 +1,5 @@
 // Runs each kind of search on hundreds of thousands of states, and on paths as long.
-import interleave { Condition, Footprint, Model, Property, Transition }
+import interleave { Condition, Counterexample, Footprint, Model, Property, Step, Transition }
 
 type Dials = [u32; 6]
 
@@ -52,8 +52,17 @@ fn main() {
   run(dials(6, 10), any_state, 999_999, "gave up at 999999")
   run(dials(5, 10), :temporal("always eventually last0", :weak), 5_000_000, "holds in 100000")
 
-  long = dials(1, 500_000)
+  var long = dials(1, 500_000)
   run(long, :invariant("not last0"), 1_000_000, "499999 steps")
+
+  // Only the start of this run is bad, and replay looks there last.
+  long.propositions["first"] = Condition { holds: is_at(_, 0, 0) }
+  path = List.filled_by(499_999, at => {
+    Step<Dials> { machine: "dial0", transition: "turns", state: [u32(at + 1), 0, 0, 0, 0, 0] }
+  })
+
+  interleave.replay(long, :invariant("not first"), Counterexample { start: long.initial[0], path })
+
   run(
     long,
     :temporal("eventually always last0", :unfair),

@@ -104,7 +104,14 @@ test "reduction doesn't take minutes to prepare for 20,000 transitions and varia
 }
 
 // What each of many transitions says that it touches.
-type Declared = nothing | own_variable | one_variable | own_channels | guard | guard_on_anything
+type Declared =
+  | nothing
+  | own_variable
+  | one_variable
+  | own_channels
+  | two_inboxes
+  | guard
+  | guard_on_anything
 
 // Adds transitions that never move, and a variable and a proposition for each.
 fn crowd(edit model: Model<Int>, declared: Declared, count: Size) {
@@ -115,6 +122,7 @@ fn crowd(edit model: Model<Int>, declared: Declared, count: Size) {
       :nothing => none
       :one_variable => Footprint { writes: ["v{count - 1}"] }
       :own_channels => Footprint { receives: [own], sends: [other] }
+      :two_inboxes => Footprint { receives: [own, other], sends: ["v0"] }
       :own_variable | :guard | :guard_on_anything => Footprint { writes: [own] }
     }
 
@@ -122,7 +130,7 @@ fn crowd(edit model: Model<Int>, declared: Declared, count: Size) {
     guards: List<Condition<Int>> = match declared {
       :guard => [is_done]
       :guard_on_anything => [Condition { ..is_done, reads: none }]
-      :nothing | :own_variable | :one_variable | :own_channels => []
+      :nothing | :own_variable | :one_variable | :own_channels | :two_inboxes => []
     }
 
     model.propositions["done{index}"] = is_done
