@@ -4,7 +4,7 @@
 There are none.
 
 ## Rules that must always hold
-1. If I'm told that a property holds, no run of my system breaks it.
+1. If I'm told that a property holds, no run of my system breaks it. If I'm told that it holds under my assumptions, no run that keeps them all breaks it.
 2. A search that ran out of budget says so, and never passes for a success. It stores no more states than I allowed, and a temporal search's stored pairs and its automaton's stored edges are each within the budget too.
 3. Every counterexample replays through my own functions, and really breaks the property.
 4. If I ask for weak fairness, no counterexample's loop ignores a machine that could move all along.
@@ -12,14 +12,19 @@ There are none.
 6. A mistake in my question, such as a misspelled proposition or a model with no initial state, is refused and never passes for a success.
 7. A transition that receives from several channels never gets me a `holds` that I wouldn't get by declaring all its channels as `writes`.
 8. Replay never tells me that a possible run doesn't break an invariant when one of its states does.
+9. No counterexample neglects an assumption that I made, and replay accepts none that does.
 
 ## Other rules that a user would notice
-- Weak fairness is to machines, and not to transitions. A transition that needs fairness of its own can be given a machine of its own.
+- `:weak`, `:weak_for` and `:strong` are fair to machines, and not to transitions. A transition that needs fairness of its own gets it from `:assuming`.
+- Repeating an assumption, or a pair in a group, doesn't change the budget that a check needs.
+- Any assumption in the list turns reduction off, even `:each_machine` of a model that has no transitions. With `reduce: false`, the report gives that as the reason, whatever the fairness.
+- Of several mistakes in one group, the first pair's is reported.
 - A run that stops repeats its last state forever, so `eventually done` fails if the system can stop without being done.
 - A temporal counterexample loops or stops. So on a model with endless states, a formula that's already false may give `out_of_budget`.
 - The budget limits neither time nor memory, so a verdict is the same on every computer.
 - Without reduction, a safety counterexample is as short as can be. A temporal one is shortened, but may not be the shortest.
 - When a safety search's store is full, it still examines the states that it has, and may find a violation. A temporal search stops at once.
+- A check whose assumptions are all weak stops at the first violation that it finds, as `:weak` does. One with a strong assumption explores everything first.
 - A temporal search doesn't go past a point where the formula is settled as true, so it can succeed on a model with endless states.
 - Reduction can change which counterexample is found, and which searches finish within a budget.
 - A proposition's name has only ASCII letters, digits, `_` and `.`, and isn't one of the formulas' keywords.
