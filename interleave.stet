@@ -4,6 +4,7 @@
 pub module
 
 import ./src/channel
+import ./src/fairness
 import ./src/honesty
 import ./src/liveness
 import ./src/meaning
@@ -21,7 +22,7 @@ pub type Footprint = models.Footprint
 pub type Condition<State> = models.Condition<State>
 pub type Channel<Message: Owned> = channel.Channel<Message>
 pub type Property = properties.Property
-pub type Fairness = properties.Fairness
+pub type Fairness = fairness.Fairness
 pub type ModelError = models.ModelError
 pub type Budget = store.Budget
 pub type Report<State> = verdict.Report<State>

@@ -1,5 +1,6 @@
 // Checks a temporal formula, by searching for a fair run that its negation's automaton accepts.
 import ./automaton { Stride, is_true_at, is_waiting }
+import ./fairness { Group }
 import ./formula { Formula }
 import ./honesty { is_honest }
 import ./meaning { Lasso, is_reachable, is_true_of_runs }
@@ -18,7 +19,7 @@ part proofs/liveness, proofs/liveness_reduced
 pub fn search<State: Key + Copy + Owned>(
   model: Model<State>,
   required: Formula,
-  fair_to: [Text],
+  fair_to: [Group],
   take reducer: Reducer?,
   budget: Budget,
 ) -> Finding<State> {
@@ -147,7 +148,7 @@ fn steps_of<State: Key + Copy + Owned>(
 pub spec fn may_reduce<State: Key + Owned>(
   model: Model<State>,
   required: Formula,
-  fair_to: [Text],
+  fair_to: [Group],
   observed: [Size],
 ) -> Bool {
   is_honest(model)

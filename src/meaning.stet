@@ -1,5 +1,6 @@
 // What it means for a model to have a property. There's no code here: these are the terms in which
 // `check` makes its claims.
+import ./fairness { Group }
 import ./formula { Formula }
 import ./model { Model }
 import ./property { Goal, Safety }
@@ -43,7 +44,7 @@ pub spec fn is_reached_in<State: Key + Owned>(
 pub spec fn is_true_of_runs<State: Key + Owned>(
   model: Model<State>,
   required: Formula,
-  fair_to: [Text],
+  fair_to: [Group],
 ) -> Bool {
   every run: Lasso<State> {
     if run.is_fair_run_of(model, fair_to) { run.word(model).satisfies(required, 0) }
@@ -73,12 +74,12 @@ pub spec fn Lasso.word<State: Owned>(self, model: Model<State>) -> Word {
 pub spec fn Lasso.is_fair_run_of<State: Key + Owned>(
   self,
   model: Model<State>,
-  fair_to: [Text],
+  fair_to: [Group],
 ) -> Bool {
   model.initial.has(@states[0])
     and (every at in 0..@states.size { @goes_on(model, at) })
-    and every machine in fair_to {
-      any at in @loop_start..@states.size { @is_turn_of(model, machine, at) }
+    and every group in fair_to {
+      any at in @loop_start..@states.size { @is_turn_of(model, group, at) }
     }
 }
 
@@ -90,18 +91,18 @@ pub spec fn Lasso.goes_on<State: Key + Owned>(self, model: Model<State>, at: Int
   model.has_step(from, to) or (model.is_stuck(from) and to == from)
 }
 
-// The machine can take the run's step here, or it has no move to make.
+// The group can take the run's step here, or it has no move to make.
 pub spec fn Lasso.is_turn_of<State: Key + Owned>(
   self,
   model: Model<State>,
-  machine: Str,
+  group: Group,
   at: Int,
 ) -> Bool {
   require 0 <= at < @states.size
 
   (from, to) = (@states[at], @states[@track().after(at)])
-  model.is_disabled(machine, from) or any transition in model.transitions {
-    transition.machine == machine and transition.successors(from).has(to)
+  group.is_disabled(model, from) or any index, transition in model.transitions {
+    group.transitions.has(index) and transition.successors(from).has(to)
   }
 }
 

@@ -197,12 +197,6 @@ internal spec fn Model.is_stuck(self, state: State) -> Bool {
   every transition in @transitions { transition.successors(state).is_empty() }
 }
 
-internal spec fn Model.is_disabled(self, machine: Str, state: State) -> Bool {
-  every transition in @transitions {
-    transition.machine != machine or transition.successors(state).is_empty()
-  }
-}
-
 internal spec fn Model.satisfies(self, asked: formula.Formula, state: State) -> Bool {
   match asked {
     :proposition(index) => @is_true_of(index, state)

@@ -2,6 +2,7 @@
 // the model that the automaton accepts.
 import bitset { BitSet }
 import ./automaton as automata { Automaton, Edge, Stride }
+import ./fairness { Group }
 import ./formula { Formula }
 import ./ledger { Ledger }
 import ./model { Model }
@@ -15,7 +16,7 @@ import ./terms { has_term }
 part proofs/product
 
 // A run has to meet several goals again and again: first the automaton's, and then one for each
-// machine that it has to be fair to. They're waited for in turn. `goals_met` counts those of the
+// group that it has to be fair to. They're waited for in turn. `goals_met` counts those of the
 // current round, and a node that completes a round is accepting.
 data Node { state: u32, automaton_state: u32, goals_met: u32 }
 
@@ -26,9 +27,9 @@ pub type Product<State: Key + Copy + Owned> {
   model: read Model<State>,
   graph: StateGraph<State>,
   automaton: Automaton,
-  // For each machine that runs have to be fair to, which transitions are its own.
+  // For each group that runs have to be fair to, which transitions are its own.
   fair_to: List<BitSet>,
-  machines: ProofOnly<List<Text>>,
+  groups: ProofOnly<List<Group>>,
   // The note says whether the node's arcs have been asked for.
   nodes: Store<Node, Bool>,
 }
@@ -38,7 +39,7 @@ pub type Product<State: Key + Copy + Owned> {
 pub fn Product.new(
   model: Model<State>,
   accepted: Formula,
-  fair_to: [Text],
+  fair_to: [Group],
   take reducer: Reducer?,
   budget: Budget,
 ) -> Product<State> {
@@ -53,25 +54,10 @@ pub fn Product.new(
     model,
     graph: StateGraph.new(model, reducer, budget),
     automaton: Automaton.new(accepted, budget),
-    fair_to: fair_to.map(machine => transitions_of(model, machine)),
-    machines: proof_only(fair_to),
+    fair_to: fair_to.map(group => BitSet.of(group.transitions)),
+    groups: proof_only(fair_to),
     nodes: Store.new(budget),
   }
-}
-
-fn transitions_of<State: Owned>(model: Model<State>, machine: Str) -> BitSet {
-  claim is_owned_by(result, model, machine)
-
-  var owned = BitSet.new()
-  for index, transition in model.transitions {
-    invariant every at, other in model.transitions {
-      owned.has(at) == (at < index and other.machine == machine)
-    }
-
-    if transition.machine == machine { owned.add(index) }
-  }
-
-  owned
 }
 
 pub fn Product.state_count(self) -> Size { @graph.size() }
@@ -161,7 +147,7 @@ fn Product.targets(self, from: Node, row: Size) -> List<(u32?, Node)> {
   var targets = List<(u32?, Node)>()
   moves = @graph.moves_from(from.state)
   edges = @automaton.edges_in(row)
-  is_disabled = @disabled_machines(from.state)
+  is_disabled = @disabled_groups(from.state)
   for edge in edges {
     invariant if is_ready { @has_nodes(targets) }
 
@@ -176,13 +162,13 @@ fn Product.targets(self, from: Node, row: Size) -> List<(u32?, Node)> {
   targets
 }
 
-// Says for each machine in `fair_to` whether it has no move to make. A state may have very many
+// Says for each group in `fair_to` whether it has no move to make. A state may have very many
 // moves, so this is worked out once for them all.
-fn Product.disabled_machines(self, state: u32) -> List<Bool> {
+fn Product.disabled_groups(self, state: u32) -> List<Bool> {
   claim @marks_disabled(result, state)
 
   moves = @graph.moves_from(state)
-  @fair_to.map(machine => not moves.any(move => machine.has(move.transition)))
+  @fair_to.map(group => not moves.any(move => group.has(move.transition)))
 }
 
 fn Product.follow(self, from: Node, is_disabled: [Bool], edge: Edge, move: Move?) -> Node {
@@ -201,12 +187,12 @@ fn Product.meets(self, goal: Size, is_disabled: [Bool], edge: Edge, move: Move?)
     if @marks_disabled(is_disabled, state) { result == @is_met(goal, state, edge, move) }
   }
 
-  first_machine = @automaton.goal_count()
-  if goal < first_machine { return @automaton.meets(edge, goal) }
+  first_group = @automaton.goal_count()
+  if goal < first_group { return @automaton.meets(edge, goal) }
 
-  // A machine has had its turn if it has no move to make, or if it makes this one.
-  machine = goal - first_machine
-  is_disabled[machine] or (move is some(taken) and @fair_to[machine].has(taken.transition))
+  // A group has had its turn if it has no move to make, or if it makes this one.
+  group = goal - first_group
+  is_disabled[group] or (move is some(taken) and @fair_to[group].has(taken.transition))
 }
 
 fn Product.goal_count(self) -> Size { @automaton.goal_count() + @fair_to.size }
@@ -254,7 +240,7 @@ fn Product.add(edit self, node: Node) -> Vertex fails OutOfBudget {
 pub spec fn Product.budget(self) -> Int { @nodes.budget }
 
 pub spec fn Product.question(self) -> Question<State> {
-  Question { model: @model, terms: @automaton.terms, untils: @automaton.untils, fair_to: @machines }
+  Question { model: @model, terms: @automaton.terms, untils: @automaton.untils, fair_to: @groups }
 }
 
 pub spec fn Product.ledger(self) -> Ledger<State> { @graph.ledger }
@@ -267,10 +253,10 @@ pub spec fn Product.is_about(
   self,
   model: Model<State>,
   accepted: Formula,
-  fair_to: [Text],
+  fair_to: [Group],
 ) -> Bool {
   identical(@question().model, model)
-    and @machines == fair_to
+    and identical(@groups[..], fair_to)
     and identical(@automaton.terms.source, accepted)
     and @first_owed() is [root]
     and has_term(@automaton.terms.meanings, root, accepted, true)
@@ -322,7 +308,7 @@ pub spec fn Product.is_complete(self, from: u32, targets: [Vertex]) -> Bool {
 
 pub spec fn Product.extends(self, earlier: Product<State>) -> Bool {
   identical(@model, earlier.model)
-    and identical(@machines, earlier.machines)
+    and identical(@groups, earlier.groups)
     and identical(@fair_to, earlier.fair_to)
     and @graph.grew_from(earlier.graph)
     and @automaton.grew_from(earlier.automaton)
@@ -336,7 +322,7 @@ pub spec fn Product.is_consistent(self) -> Bool {
   @graph.is_valid()
     and identical(@graph.model, @model)
     and @automaton.owed().size > 0
-    and @fair_to.size == @machines.size
-    and (every k, machine in @machines { is_owned_by(@fair_to[k], @model, machine) })
+    and @fair_to.size == @groups.size
+    and (every k, group in @groups { is_set_of(@fair_to[k], @model, group) })
     and every node in @nodes.states() { @has_node(node) }
 }

@@ -1,4 +1,5 @@
 // The questions that a user can ask of a model.
+import ./fairness { Fairness, Group, lists_groups }
 import ./formula { Formula, Subject }
 import ./model as models { Model, ModelError }
 import ./verdict { Reduction }
@@ -10,13 +11,9 @@ import ./verdict { Reduction }
 // - `temporal`: the formula is true of every fair run. Only this one may have temporal operators.
 pub type Property = no_deadlock | stops_only_when(Text) | invariant(Text) | temporal(Text, Fairness)
 
-// A run is weakly fair to a machine unless, from some point on, the machine can always move and
-// never does. `weak` asks that for every machine, and `weak_for` for just those that it names.
-pub type Fairness = unfair | weak | weak_for(List<Text>)
-
-// A property whose names have been looked up in a model. The list has the machines that runs have
+// A property whose names have been looked up in a model. The list has the groups that runs have
 // to be fair to.
-pub type Goal = safety(Safety) | temporal(Formula, List<Text>)
+pub type Goal = safety(Safety) | temporal(Formula, List<Group>)
 
 // A property that one bad state breaks.
 pub type Safety = in_every_state(Formula) | in_stuck_states(Formula)
@@ -78,33 +75,13 @@ pub fn resolve<State: Owned>(model: Model<State>, property: Property) -> Goal fa
     :no_deadlock => :safety(:in_stuck_states(:any([])))
     :stops_only_when(text) => :safety(:in_stuck_states(parse(model, text, :state)))
     :invariant(text) => :safety(:in_every_state(parse(model, text, :state)))
-    :temporal(text, fairness) => :temporal(parse(model, text, :run), fair_machines(model, fairness))
+    :temporal(text, asked) => :temporal(parse(model, text, :run), fairness.resolve(model, asked))
   }
 }
 
 fn parse<State: Owned>(model: Model<State>, text: Str, subject: Subject) -> Formula
     fails ModelError {
   formula.parse(text, model.propositions.keys(), subject) catch e { fail :bad_formula(e) }
-}
-
-fn fair_machines<State: Owned>(model: Model<State>, fairness: Fairness) -> List<Text>
-    fails ModelError {
-  claim if succeeds { lists_machines(model, fairness, result) }
-  claim fails
-    == (fairness is :weak_for(names) and any name in names { not has_machine(model, name) })
-
-  machines = Set.of(model.transitions.map(transition => transition.machine))
-  match fairness {
-    :unfair => []
-    :weak => machines.keys()
-    :weak_for(names) => {
-      if names.first_where(name => not machines.has(name)) is some(name) {
-        fail :unknown_machine(name)
-      }
-
-      copy names
-    }
-  }
 }
 
 // The claims above are written in terms of these definitions.
@@ -120,15 +97,15 @@ pub spec fn Safety.is_watched_by(self, observed: [Size]) -> Bool {
   if self is :in_every_state(required) { required.mentions_only(observed) } else { true }
 }
 
-// The goal is of the property's kind, and has its formula and its machines.
+// The goal is of the property's kind, and has its formula and its groups.
 spec fn is_goal_of<State: Owned>(model: Model<State>, property: Property, goal: Goal) -> Bool {
   match (property, goal) {
     (:no_deadlock, :safety(:in_stuck_states(required))) => required is :any([])
     (:stops_only_when(text), :safety(:in_stuck_states(required)))
       | (:invariant(text), :safety(:in_every_state(required))) =>
         is_parsed(model, text, :state, required)
-    (:temporal(text, fairness), :temporal(required, fair_to)) =>
-      is_parsed(model, text, :run, required) and lists_machines(model, fairness, fair_to)
+    (:temporal(text, asked), :temporal(required, fair_to)) =>
+      is_parsed(model, text, :run, required) and lists_groups(model, asked, fair_to)
     else => false
   }
 }
@@ -140,21 +117,4 @@ spec fn is_parsed<State: Owned>(
   parsed: Formula,
 ) -> Bool {
   parse(model, text, subject) returns found and identical(found, parsed)
-}
-
-// The list has each of the model's machines that fairness was asked for, and nothing else.
-spec fn lists_machines<State: Owned>(
-  model: Model<State>,
-  fairness: Fairness,
-  machines: [Text],
-) -> Bool {
-  (every machine in machines { has_machine(model, machine) }) and match fairness {
-    :unfair => machines.is_empty()
-    :weak => every transition in model.transitions { machines.has(transition.machine) }
-    :weak_for(names) => machines == names
-  }
-}
-
-spec fn has_machine<State: Owned>(model: Model<State>, name: Str) -> Bool {
-  any transition in model.transitions { transition.machine == name }
 }

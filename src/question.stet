@@ -1,17 +1,18 @@
 // For proofs, what a node of the product stands for, and what its arcs have to offer. It's all in
 // terms of values and not ids, so it stays true as a search grows. There's no code here.
 import ./automaton { Stride }
+import ./fairness { Group }
 import ./ledger
 import ./model { Model }
 import ./terms { Terms }
 import ./word { Word }
 
-// The goals are the `untils`, and then the machines in `fair_to`.
+// The goals are the `untils`, and then the groups in `fair_to`.
 pub spec data Question<State: Owned> {
   model: Model<State>,
   terms: Terms,
   untils: [Size],
-  fair_to: [Text],
+  fair_to: [Group],
 }
 
 pub spec data Place<State> { state: State, owed: [Size], goals_met: Int }
@@ -80,9 +81,9 @@ pub spec fn Question.is_met(
     return not automaton.is_waiting(@terms, @untils[goal], stride.word, stride.at)
   }
 
-  machine = @fair_to[goal - @untils.size]
-  @model.is_disabled(machine, from)
+  group = @fair_to[goal - @untils.size]
+  group.is_disabled(@model, from)
     or (turn.transition is some(index)
       and 0 <= index < @model.transitions.size
-      and @model.transitions[index].machine == machine)
+      and group.transitions.has(index))
 }

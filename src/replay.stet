@@ -1,5 +1,6 @@
 // Confirms a counterexample by running it through the user's functions. It uses nothing that a
 // search worked out, so that a bug there can't lead to a false alarm.
+import ./fairness { Group }
 import ./formula { Formula }
 import ./lasso
 import ./meaning { Lasso, is_met, is_reachable }
@@ -47,7 +48,7 @@ pub fn find_flaw<State: Key + Copy + Owned>(
   }
 
   claim if result is none and run.ending is :repeats(cycle) and goal is :temporal(_, fair_to) {
-    every machine in fair_to { has_its_turn(model, machine, cycle) }
+    every group in fair_to { has_its_turn(model, group, cycle) }
   }
 
   // It never clears a run of breaking an invariant when one of its states does, however it ends.
@@ -75,8 +76,8 @@ pub fn find_flaw<State: Key + Copy + Owned>(
     }
     (:temporal(required, fair_to), :repeats(cycle))
         if cycle.last() is some(last) and last.state == end => {
-      if fair_to.first_where(machine => is_starved(model, machine, cycle)) is some(machine) {
-        return :unfair_to(machine)
+      if fair_to.first_where(group => is_starved(model, group, cycle)) is some(group) {
+        return :unfair_to(group.machine)
       }
 
       not is_true_of(model, run, required)
@@ -151,14 +152,19 @@ fn is_stuck<State: Owned>(model: Model<State>, state: State) -> Bool {
   model.transitions.all(transition => transition.outcomes(state).is_empty())
 }
 
-fn is_starved<State: Owned>(model: Model<State>, machine: Str, cycle: [Step<State>]) -> Bool {
-  cycle.all(step => step.machine != machine and can_move(model, machine, step.state))
+fn is_starved<State: Owned>(model: Model<State>, group: Group, cycle: [Step<State>]) -> Bool {
+  cycle.all(step => not moves_in(model, group, step) and can_move(model, group, step.state))
 }
 
-fn can_move<State: Owned>(model: Model<State>, machine: Str, state: State) -> Bool {
-  model.transitions.any(
-    transition => transition.machine == machine and not transition.outcomes(state).is_empty()
-  )
+fn moves_in<State: Owned>(model: Model<State>, group: Group, step: Step<State>) -> Bool {
+  group.transitions.any(index => {
+    transition = model.transitions[index]
+    transition.machine == step.machine and transition.name == step.transition
+  })
+}
+
+fn can_move<State: Owned>(model: Model<State>, group: Group, state: State) -> Bool {
+  group.transitions.any(index => not model.transitions[index].outcomes(state).is_empty())
 }
 
 // The claims above are written in terms of these definitions.
@@ -177,7 +183,7 @@ pub spec fn is_counterexample<State: Key + Owned>(
       model.is_stuck(end) and not lasso_of(run).word(model).satisfies(required, 0)
     (:temporal(required, fair_to), :repeats(cycle)) => cycle.size > 0
       and cycle[cycle.size - 1].state == end
-      and (every machine in fair_to { has_its_turn(model, machine, cycle) })
+      and (every group in fair_to { has_its_turn(model, group, cycle) })
       and not lasso_of(run).word(model).satisfies(required, 0)
     else => false
   }
@@ -219,13 +225,22 @@ spec fn is_walk<State: Key + Owned>(
   }
 }
 
-// Somewhere in the loop, the machine moves or has no move to make.
+// Somewhere in the loop, the group moves or has no move to make.
 spec fn has_its_turn<State: Owned>(
   model: Model<State>,
-  machine: Str,
+  group: Group,
   cycle: [Step<State>],
 ) -> Bool {
   any step in cycle {
-    step.machine == machine or model.is_disabled(machine, step.state)
+    is_step_of(model, group, step) or group.is_disabled(model, step.state)
+  }
+}
+
+// The step names one of the group's transitions.
+spec fn is_step_of<State: Owned>(model: Model<State>, group: Group, step: Step<State>) -> Bool {
+  any index, transition in model.transitions {
+    group.transitions.has(index)
+      and transition.machine == step.machine
+      and transition.name == step.transition
   }
 }

@@ -80,7 +80,7 @@ spec fn Chase.wait(self, goal: Int, at: Int) -> Int {
   steps_to(@clear_row(goal), @run.loop_start, at)
 }
 
-// Every goal is met somewhere in the loop: an `until` by its meaning, and a machine's by fairness.
+// Every goal is met somewhere in the loop: an `until` by its meaning, and a group's by fairness.
 proof fn wait_counts_down<State: Key + Copy + Owned>(chase: Chase<State>, goal: Int, at: Int) {
   require chase.is_sound(), 0 <= at < chase.run.states.size
   claim chase.wait(goal, at)
@@ -222,16 +222,17 @@ proof fn keeps_up<State: Key + Copy + Owned>(
   }
 }
 
-// The run's own step from this position, taken by the goal's machine if that can take it.
+// The run's own step from this position, taken by the goal's group if that can take it.
 spec fn Chase.turn(self, goal: Int, at: Int) -> Turn<State> {
   opaque
 
   require 0 <= at < @run.states.size
 
   (from, to) = (@run.states[at], @run.states[@after(at)])
-  machine = @question().fair_to.get(goal - @question().untils.size)
-  own = @model().transitions
-    .find_where(transition => machine == transition.machine and transition.successors(from).has(to))
+  members = @question().fair_to.get(goal - @question().untils.size)?.transitions else []
+  own = range_list(0, @model().transitions.size).find_where(
+    index => members.has(index) and @model().transitions[index].successors(from).has(to)
+  )
   Turn {
     transition: own
       else @model().transitions.find_where(transition => transition.successors(from).has(to)),
@@ -281,7 +282,7 @@ proof fn exhaustion_is_proof<State: Key + Copy + Owned>(
   runs: Product<State>,
   model: Model<State>,
   required: Formula,
-  fair_to: [Text],
+  fair_to: [Group],
 ) {
   require runs.is_consistent(),
     runs.is_about(model, :negation(required), fair_to),

@@ -1,8 +1,8 @@
 // Why a node's arcs leave out no way for the model and a word to go on together.
 part of product
 
-spec fn is_owned_by<State: Owned>(set: BitSet, model: Model<State>, machine: Str) -> Bool {
-  every index, transition in model.transitions { set.has(index) == (transition.machine == machine) }
+spec fn is_set_of<State: Owned>(set: BitSet, model: Model<State>, group: Group) -> Bool {
+  every index in 0..model.transitions.size { set.has(index) == group.transitions.has(index) }
 }
 
 spec fn Product.has_node(self, node: Node) -> Bool {
@@ -34,7 +34,7 @@ spec fn Product.is_vertex_of(self, vertex: Vertex, node: Node) -> Bool {
 // Only the nodes have changed.
 spec fn Product.only_added(self, earlier: Product<State>) -> Bool {
   identical(@model, earlier.model)
-    and identical(@machines, earlier.machines)
+    and identical(@groups, earlier.groups)
     and identical(@fair_to, earlier.fair_to)
     and identical(@graph, earlier.graph)
     and identical(@automaton, earlier.automaton)
@@ -56,17 +56,17 @@ spec fn Product.has_row(self, node: Node, row: Int) -> Bool {
 }
 
 spec fn Product.marks_disabled(self, is_disabled: [Bool], state: u32) -> Bool {
-  is_disabled.size == @fair_to.size and every k, machine in @fair_to {
-    is_disabled[k] == every move in @graph.moves_of(state) { not machine.has(move.transition) }
+  is_disabled.size == @fair_to.size and every k, group in @fair_to {
+    is_disabled[k] == every move in @graph.moves_of(state) { not group.has(move.transition) }
   }
 }
 
 spec fn Product.is_met(self, goal: Int, state: u32, edge: Edge, move: Move?) -> Bool {
   untils = @automaton.untils
   if 0 <= goal < untils.size { return not edge.postponed.has(untils[goal]) }
-  machine = @fair_to.get(goal - untils.size) else return false
-  (move is some(taken) and machine.has(taken.transition))
-    or every offered in @graph.moves_of(state) { not machine.has(offered.transition) }
+  group = @fair_to.get(goal - untils.size) else return false
+  (move is some(taken) and group.has(taken.transition))
+    or every offered in @graph.moves_of(state) { not group.has(offered.transition) }
 }
 
 spec fn Product.leads_to(self, from: Node, edge: Edge, move: Move?, to: Node) -> Bool {

@@ -6,7 +6,7 @@ pub proof fn counterexample_refutes<State: Key + Owned>(
   goal: Goal,
   run: Counterexample<State>,
 ) {
-  require is_counterexample(model, goal, run)
+  require models.is_well_formed(model), is_counterexample(model, goal, run)
   claim not is_met(model, goal)
 
   if goal is :safety(_) {
@@ -43,7 +43,7 @@ proof fn walk_is_reachable<State: Key + Owned>(
 proof fn stop_is_fair_run<State: Key + Owned>(
   model: Model<State>,
   found: Counterexample<State>,
-  fair_to: [Text],
+  fair_to: [Group],
 ) {
   require found.ending is :stuck,
     model.initial.has(found.start),
@@ -56,26 +56,27 @@ proof fn loop_is_fair_run<State: Key + Owned>(
   model: Model<State>,
   found: Counterexample<State>,
   cycle: [Step<State>],
-  fair_to: [Text],
+  fair_to: [Group],
 ) {
   spec path = found.path
 
   require found.ending is :repeats(own) and identical(own[..], cycle), cycle.size > 0
+  require models.is_well_formed(model)
   require model.initial.has(found.start), is_walk(model, found.start, path + cycle)
   require cycle[cycle.size - 1].state
     == if path.last() is some(step) { step.state } else { found.start }
-  require every machine in fair_to { has_its_turn(model, machine, cycle) }
+  require every group in fair_to { has_its_turn(model, group, cycle) }
 
   claim lasso_of(found).is_fair_run_of(model, fair_to)
 
   steps = path + cycle
   run = lasso_of(found)
-  prove every machine in fair_to {
-    any at in run.loop_start..run.states.size { run.is_turn_of(model, machine, at) }
+  prove every group in fair_to {
+    any at in run.loop_start..run.states.size { run.is_turn_of(model, group, at) }
   } by {
     prove every k, step in cycle {
-      if step.machine == machine {
-        run.is_turn_of(model, machine, if k == 0 { steps.size } else { path.size + k })
+      if is_step_of(model, group, step) {
+        run.is_turn_of(model, group, if k == 0 { steps.size } else { path.size + k })
       }
     }
   }
