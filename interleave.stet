@@ -23,6 +23,8 @@ pub type Condition<State> = models.Condition<State>
 pub type Channel<Message: Owned> = channel.Channel<Message>
 pub type Property = properties.Property
 pub type Fairness = fairness.Fairness
+pub type Assumption = fairness.Assumption
+pub type Who = fairness.Who
 pub type ModelError = models.ModelError
 pub type Budget = store.Budget
 pub type Report<State> = verdict.Report<State>
@@ -80,7 +82,8 @@ pub fn check<State: Key + Copy + Owned>(
   reducer = if reduction is :on { some(Reducer.new(model, goal.observed())) } else { none }
   found = match goal {
     :safety(required) => safety.search(model, required, reducer, budget)
-    :temporal(required, fair_to) => liveness.search(model, required, fair_to, reducer, budget)
+    :temporal(required, fair_to) =>
+      liveness.search(model, required, fair_to.groups, reducer, budget)
   }
 
   if found.verdict is :violated(run) and replays.find_flaw(model, goal, run) is some(flaw) {

@@ -90,6 +90,8 @@ pub type ModelError =
   | bad_formula(scan.ParseError)
   | unknown_machine(Text)
   | unknown_variable(Text)
+  | unknown_transition(Text, Text)
+  | empty_group
 
 ModelError is Shown {
   fn text(self) -> Text {
@@ -100,6 +102,8 @@ ModelError is Shown {
       :bad_formula(error) => "{error.line}:{error.column} of the formula: {error.message}"
       :unknown_machine(name) => "the model has no machine named {name}"
       :unknown_variable(name) => "the model has no variable named {name}"
+      :unknown_transition(machine, name) => "{machine} has no transition named {name}"
+      :empty_group => "an assumption's group has no transitions"
     }
   }
 }

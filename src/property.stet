@@ -1,5 +1,5 @@
 // The questions that a user can ask of a model.
-import ./fairness { Fairness, Group, lists_groups }
+import ./fairness { Demands, Fairness, are_demands_of }
 import ./formula { Formula, Subject }
 import ./model as models { Model, ModelError }
 import ./verdict { Reduction }
@@ -11,9 +11,8 @@ import ./verdict { Reduction }
 // - `temporal`: the formula is true of every fair run. Only this one may have temporal operators.
 pub type Property = no_deadlock | stops_only_when(Text) | invariant(Text) | temporal(Text, Fairness)
 
-// A property whose names have been looked up in a model. The list has the groups that runs have
-// to be fair to.
-pub type Goal = safety(Safety) | temporal(Formula, List<Group>)
+// A property whose names have been looked up in a model.
+pub type Goal = safety(Safety) | temporal(Formula, Demands)
 
 // A property that one bad state breaks.
 pub type Safety = in_every_state(Formula) | in_stuck_states(Formula)
@@ -105,7 +104,7 @@ spec fn is_goal_of<State: Owned>(model: Model<State>, property: Property, goal: 
       | (:invariant(text), :safety(:in_every_state(required))) =>
         is_parsed(model, text, :state, required)
     (:temporal(text, asked), :temporal(required, fair_to)) =>
-      is_parsed(model, text, :run, required) and lists_groups(model, asked, fair_to)
+      is_parsed(model, text, :run, required) and are_demands_of(model, asked, fair_to)
     else => false
   }
 }

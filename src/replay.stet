@@ -1,6 +1,6 @@
 // Confirms a counterexample by running it through the user's functions. It uses nothing that a
 // search worked out, so that a bug there can't lead to a false alarm.
-import ./fairness { Group }
+import ./fairness { Assumption, Group }
 import ./formula { Formula }
 import ./lasso
 import ./meaning { Lasso, is_met, is_reachable }
@@ -11,12 +11,14 @@ import ./verdict { Counterexample, Step, end_of }
 part proofs/replay
 
 // Why a run isn't a counterexample. Steps are counted from 0, along the path and then the loop.
+// An unfair loop gets `unfair_to` under `:weak` and `:weak_for`, and otherwise `neglects`.
 pub type Flaw =
   | not_initial
   | impossible_step(Size)
   | wrong_ending
   | unfair_to(Text)
   | property_not_broken
+  | neglects(Assumption)
 
 Flaw is Shown {
   fn text(self) -> Text {
@@ -26,6 +28,7 @@ Flaw is Shown {
       :wrong_ending => "the run doesn't end as it says, or as this kind of property needs"
       :unfair_to(machine) => "{machine} can move all through the loop, and never does"
       :property_not_broken => "the run doesn't break the property"
+      :neglects(:weak(who)) => "{who.subject()} can move all through the loop, and never does"
     }
   }
 }
@@ -48,7 +51,7 @@ pub fn find_flaw<State: Key + Copy + Owned>(
   }
 
   claim if result is none and run.ending is :repeats(cycle) and goal is :temporal(_, fair_to) {
-    every group in fair_to { has_its_turn(model, group, cycle) }
+    every group in fair_to.groups { has_its_turn(model, group, cycle) }
   }
 
   // It never clears a run of breaking an invariant when one of its states does, however it ends.
@@ -76,8 +79,11 @@ pub fn find_flaw<State: Key + Copy + Owned>(
     }
     (:temporal(required, fair_to), :repeats(cycle))
         if cycle.last() is some(last) and last.state == end => {
-      if fair_to.first_where(group => is_starved(model, group, cycle)) is some(group) {
-        return :unfair_to(group.machine)
+      if fair_to.groups.first_where(group => is_starved(model, group, cycle)) is some(group) {
+        return match group.assumption {
+          :weak(:machine(name)) if not fair_to.is_assumed => :unfair_to(name)
+          else => :neglects(group.assumption)
+        }
       }
 
       not is_true_of(model, run, required)
@@ -183,7 +189,7 @@ pub spec fn is_counterexample<State: Key + Owned>(
       model.is_stuck(end) and not lasso_of(run).word(model).satisfies(required, 0)
     (:temporal(required, fair_to), :repeats(cycle)) => cycle.size > 0
       and cycle[cycle.size - 1].state == end
-      and (every group in fair_to { has_its_turn(model, group, cycle) })
+      and (every group in fair_to.groups { has_its_turn(model, group, cycle) })
       and not lasso_of(run).word(model).satisfies(required, 0)
     else => false
   }

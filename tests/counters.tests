@@ -29,6 +29,17 @@ pub fn jumps(edges: [(Str, Int, Int)]) -> Model<Int> {
   }))
 }
 
+fn jump_any(at: Int, edges: List<(Int, Int)>) -> List<Int> {
+  edges.flat_map(((from, to)) => jump(at, from, to))
+}
+
+// Starts at 0, and has a transition for each (machine, name, edges). An edge is (from, to).
+pub fn named_jumps(transitions: [(Str, Str, List<(Int, Int)>)]) -> Model<Int> {
+  counter(transitions.map(((machine, name, edges)) => {
+    Transition { machine, name, next: jump_any(_, edges) }
+  }))
+}
+
 // Counts up from 0, and stops at the limit.
 pub fn up_to(limit: Int) -> Model<Int> {
   counter([Transition { machine: "a", name: "count", next: count_below(_, limit) }])

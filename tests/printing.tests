@@ -1,4 +1,4 @@
-import interleave { Channel, Counterexample, Model, Property, check, replay }
+import interleave { Assumption, Channel, Counterexample, Model, Property, Step, check, replay }
 import ./counters { endless, jumps }
 
 fn printed(model: Model<Int>, property: Property) -> Text { "{check(model, property, 1000)}" }
@@ -42,4 +42,26 @@ test refusal {
   :invariant("at0")                  => "the run doesn't break the property"
   :invariant("at0 or at10")          => "1:8 of the formula: the model has no proposition named at10"
   :temporal("at0", :weak_for(["b"])) => "the model has no machine named b"
+}
+
+// Machine a idles forever, while b and c could each move.
+fn neglect(assumption: Assumption) -> Text {
+  model = jumps([("a", 0, 0), ("b", 0, 1), ("c", 0, 2)])
+  idling = Step { machine: "a", transition: "0 to 0", state: 0 }
+  run = Counterexample { start: 0, path: [], ending: :repeats([idling]) }
+  replay(model, :temporal("false", :assuming([assumption])), run) catch e { return "{e}" }
+  "accepted"
+}
+
+test neglect {
+  :weak(:machine("a"))           => "accepted"
+  :weak(:each_machine)           => "b can move all through the loop, and never does"
+  :weak(:each_transition)        => "b 0 to 1 can move all through the loop, and never does"
+  :weak(:group([("b", "hops")])) => "b has no transition named hops"
+  :weak(:group([]))              => "an assumption's group has no transitions"
+}
+
+test "a neglected group prints all of its transitions" {
+  expect neglect(:weak(:group([("c", "0 to 2"), ("b", "0 to 1")])))
+    == "the group (c 0 to 2, b 0 to 1) can move all through the loop, and never does"
 }
