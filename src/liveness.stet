@@ -6,6 +6,7 @@ import ./honesty { is_honest }
 import ./meaning { Lasso, is_reachable, is_true_of_runs }
 import ./model { Model }
 import ./nested_search { Ranking, Vertex }
+import ./paths
 import ./product { Arc, Product }
 import ./question { Question, Turn }
 import ./reduction { Reducer }
@@ -96,34 +97,11 @@ fn shortest_path<State: Key + Copy + Owned>(
   starts: [Vertex],
   goal: Vertex,
 ) -> (Vertex, List<Arc>) fails OutOfBudget {
-  // This is also the queue. Each value is the position of the vertex before, and the arc from it.
-  var reached = Map<Vertex, (Size, Arc)?>()
-  for start in starts { reached[start] = none }
-
-  var position: Size = 0
-  while position < reached.size {
-    from = copy reached.key_at(position)
-    arcs: List<Arc> = if runs.is_explored(from) { runs.arcs(from) } else { [] }
-    for arc in arcs {
-      if arc.target == goal { return path_back(reached, position, arc) }
-      _ = reached.position_or_insert(arc.target, (position, arc))
-    }
-
-    position += 1
-  }
-
-  panic("the nested search went from a root to the seed, and from there back to it")
-}
-
-fn path_back(reached: Map<Vertex, (Size, Arc)?>, end: Size, last: Arc) -> (Vertex, List<Arc>) {
-  var arcs: List<Arc> = [last], position = end
-  while reached.value_at(position) is some((before, arc)) {
-    arcs.push(arc)
-    position = before
-  }
-
-  arcs.reverse()
-  (reached.key_at(position), arcs)
+  paths.shortest(
+    starts,
+    from => if runs.is_explored(from) { runs.arcs(from) } else { [] },
+    arc => arc.target == goal,
+  )
 }
 
 // Leaves out the arcs on which a stuck model stays where it is.
