@@ -47,8 +47,10 @@ pub fn check<State: Key + Copy + Owned>(
   claim if succeeds { result.states <= budget }
 
   // A success means that the property is true. With reduction, that takes honest declarations.
+  // Under a strong assumption, it's only tested.
   claim if succeeds
       and result.verdict is :holds
+      and not property.assumes_strong()
       and (result.reduction is not :on or honesty.is_honest(model)) {
     meaning.is_met(model, properties.resolve(model, property))
   }

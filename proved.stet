@@ -17,14 +17,15 @@ pub fn send_and_receive_commute(channel: Channel<Int>, message: Int) -> Bool {
 }
 
 // If the declarations are honest, one search can't say that a property holds while another finds a
-// counterexample, whatever their budgets, and whether or not either is reduced.
+// counterexample, whatever their budgets, and whether or not either is reduced. Under a strong
+// assumption, that's only tested.
 pub fn verdicts_contradict(
   model: Model<Int>,
   property: Property,
   budgets: [Budget; 2],
   reduce: [Bool; 2],
 ) -> Bool {
-  claim if succeeds and is_honest(model) { not result }
+  claim if succeeds and is_honest(model) and not property.assumes_strong() { not result }
 
   check(model, property, budgets[0], reduce[0]).verdict is :holds
     and check(model, property, budgets[1], reduce[1]).verdict is :violated(_)

@@ -3,12 +3,14 @@ import ./model as models { Model, ModelError, Transition }
 
 // A run is weakly fair to a machine unless, from some point on, the machine can always move and
 // never does. `weak` asks that for every machine, and `weak_for` for just those that it names.
-// `assuming` judges only the runs that keep every assumption in its list.
-pub type Fairness = unfair | weak | weak_for(List<Text>) | assuming(List<Assumption>)
+// `assuming` judges only the runs that keep every assumption in its list, and `strong` is short for
+// `assuming([:strong(:each_machine)])`.
+pub type Fairness = unfair | weak | weak_for(List<Text>) | strong | assuming(List<Assumption>)
 
 // A run neglects a `weak` assumption if, from some point on, its group is always enabled and never
-// moves. A run that stops keeps every assumption.
-pub type Assumption = weak(Who)
+// moves. It neglects a `strong` one if its group is enabled again and again, and from some point on
+// never moves. A run that stops keeps every assumption.
+pub type Assumption = weak(Who) | strong(Who)
 
 // A `machine`'s transitions are one group, and so are the (machine, transition) pairs that `group`
 // lists. The other two make a separate assumption for each, in the order of the model's
@@ -25,16 +27,16 @@ pub data Demands { groups: List<Group>, is_assumed: Bool }
 
 pub fn Demands.is_empty(self) -> Bool { @groups.is_empty() and not @is_assumed }
 
+pub fn Assumption.is_strong(self) -> Bool { self is :strong(_) }
+
 pub fn Assumption.who(self) -> read Who {
   match self {
-    :weak(who) => who
+    :weak(who) | :strong(who) => who
   }
 }
 
 fn Assumption.about(self, take who: Who) -> Assumption {
-  match self {
-    :weak(_) => :weak(who)
-  }
+  if @is_strong() { :strong(who) } else { :weak(who) }
 }
 
 // Names the machine or the transitions, as the subject of a sentence.
@@ -61,7 +63,7 @@ pub fn resolve<State: Owned>(model: Model<State>, fairness: Fairness) -> Demands
   groups = Directory.of(model).groups(assumptions)
   match fairness {
     :unfair | :weak | :weak_for(_) => Demands { groups, is_assumed: false }
-    :assuming(_) => Demands {
+    :strong | :assuming(_) => Demands {
       groups: without_repeats(groups),
       is_assumed: not assumptions.is_empty(),
     }
@@ -73,6 +75,7 @@ fn Fairness.assumptions(self) -> List<Assumption> {
     :unfair => []
     :weak => [:weak(:each_machine)]
     :weak_for(names) => names.map(name => Assumption.weak(:machine(name)))
+    :strong => [:strong(:each_machine)]
     :assuming(listed) => listed
   }
 }
@@ -133,9 +136,9 @@ fn Directory.position_of(self, pair: (Text, Text)) -> Size fails ModelError {
 // A search counts off each group in turn, so a repeat could make it run out of budget. The first is
 // the one that's kept, since replay reports that one.
 fn without_repeats(groups: [Group]) -> List<Group> {
-  var seen = Set<List<Size>>(), kept = List<Group>()
+  var seen = Set<(Bool, List<Size>)>(), kept = List<Group>()
   for group in groups {
-    if seen.put(group.transitions) { kept.push(group) }
+    if seen.put((group.assumption.is_strong(), group.transitions)) { kept.push(group) }
   }
 
   kept
@@ -147,6 +150,14 @@ pub spec fn Group.is_disabled<State: Owned>(self, model: Model<State>, state: St
   every index, transition in model.transitions {
     not @transitions.has(index) or transition.successors(state).is_empty()
   }
+}
+
+pub spec fn Fairness.has_strong(self) -> Bool {
+  self is :strong or (self is :assuming(listed) and any written in listed { written is :strong(_) })
+}
+
+pub spec fn are_all_weak(groups: [Group]) -> Bool {
+  every group in groups { not group.assumption.is_strong() }
 }
 
 // There's a group for each assumption that was made, and for no other.
@@ -172,7 +183,9 @@ spec fn is_made<State: Owned>(
   assumptions: [Assumption],
   single: Assumption,
 ) -> Bool {
-  any written in assumptions { written.who().has_part(model, single.who()) }
+  any written in assumptions {
+    written.is_strong() == single.is_strong() and written.who().has_part(model, single.who())
+  }
 }
 
 spec fn Who.has_part<State: Owned>(self, model: Model<State>, part: Who) -> Bool {
@@ -183,9 +196,9 @@ spec fn Who.has_part<State: Owned>(self, model: Model<State>, part: Who) -> Bool
   }
 }
 
-// The group has just the transitions that the assumption names.
+// The group has just the transitions that the assumption names, and is as strong.
 spec fn Group.is_for<State: Owned>(self, model: Model<State>, single: Assumption) -> Bool {
-  every index, transition in model.transitions {
+  @assumption.is_strong() == single.is_strong() and every index, transition in model.transitions {
     @transitions.has(index) == single.who().names(transition)
   }
 }

@@ -1,6 +1,7 @@
 // Checks a temporal formula, by searching for a fair run that its negation's automaton accepts.
 import ./automaton { Stride, is_true_at, is_waiting }
-import ./fairness { Group }
+import ./fair_cycle
+import ./fairness { Group, are_all_weak }
 import ./formula { Formula }
 import ./honesty { is_honest }
 import ./meaning { Lasso, is_reachable, is_true_of_runs }
@@ -31,7 +32,13 @@ pub fn search<State: Key + Copy + Owned>(
   }
 
   claim result.states <= budget
-  claim if result.verdict is :holds and is_sound { is_true_of_runs(model, required, fair_to) }
+  claim if result.verdict is :holds and is_sound and are_all_weak(fair_to) {
+    is_true_of_runs(model, required, fair_to)
+  }
+
+  if fair_to.any(group => group.assumption.is_strong()) {
+    return search_in_full(model, required, fair_to, budget)
+  }
 
   var runs = Product.new(model, :negation(required), fair_to, reducer, budget)
   outcome = decide(model, edit runs) catch OutOfBudget(_) { :out_of_budget }
@@ -67,6 +74,38 @@ fn decide<State: Key + Copy + Owned>(
   (root, path) = shortest_path(edit runs, roots, seed)
   (_, cycle) = shortest_path(edit runs, [seed], seed)
   :violated(run_of(runs.state_at(root), steps_of(model, runs, path), steps_of(model, runs, cycle)))
+}
+
+// Strong fairness can't be counted off goal by goal. So this product is given no groups, which also
+// makes its size the same whatever is assumed, and they're applied once all of it is known.
+fn search_in_full<State: Key + Copy + Owned>(
+  model: Model<State>,
+  required: Formula,
+  fair_to: [Group],
+  budget: Budget,
+) -> Finding<State> {
+  claim result.states <= budget
+
+  var runs = Product.new(model, :negation(required), [], none, budget)
+  outcome = decide_in_full(model, edit runs, fair_to) catch OutOfBudget(_) { :out_of_budget }
+  Finding { verdict: outcome, states: runs.state_count() }
+}
+
+fn decide_in_full<State: Key + Copy + Owned>(
+  model: Model<State>,
+  edit runs: Product<State>,
+  fair_to: [Group],
+) -> Verdict<State> fails OutOfBudget {
+  claim runs.budget() == (old runs).budget()
+
+  roots = runs.roots()
+  var arcs = List<List<Arc>>()
+  while arcs.size < runs.size() { arcs.push(runs.arcs(runs.vertex(arcs.size))) }
+
+  vertices = List.filled_by(runs.size(), id => runs.vertex(id))
+  route = fair_cycle.find(vertices, arcs, roots, fair_to, model.transitions.size) else return :holds
+  (path, cycle) = (steps_of(model, runs, route.path), steps_of(model, runs, route.cycle))
+  :violated(run_of(runs.state_at(route.root), path, cycle))
 }
 
 // The automaton may need a lap or two of the model's loop before it repeats too. So for as long as

@@ -78,9 +78,18 @@ pub spec fn Lasso.is_fair_run_of<State: Key + Owned>(
 ) -> Bool {
   model.initial.has(@states[0])
     and (every at in 0..@states.size { @goes_on(model, at) })
-    and every group in fair_to {
-      any at in @loop_start..@states.size { @is_turn_of(model, group, at) }
-    }
+    and every group in fair_to { @is_fair_to(model, group) }
+}
+
+// A lasso doesn't say which transition takes a step, so it's enough that the group can. If several
+// groups need the one step, they can take it on different laps.
+pub spec fn Lasso.is_fair_to<State: Key + Owned>(self, model: Model<State>, group: Group) -> Bool {
+  if group.assumption.is_strong() {
+    (any at in @loop_start..@states.size { @can_take(model, group, at) })
+      or every at in @loop_start..@states.size { group.is_disabled(model, @states[at]) }
+  } else {
+    any at in @loop_start..@states.size { @is_turn_of(model, group, at) }
+  }
 }
 
 // The run takes one of the model's steps here, or it's stuck and stays where it is.
@@ -100,8 +109,19 @@ pub spec fn Lasso.is_turn_of<State: Key + Owned>(
 ) -> Bool {
   require 0 <= at < @states.size
 
+  group.is_disabled(model, @states[at]) or @can_take(model, group, at)
+}
+
+pub spec fn Lasso.can_take<State: Key + Owned>(
+  self,
+  model: Model<State>,
+  group: Group,
+  at: Int,
+) -> Bool {
+  require 0 <= at < @states.size
+
   (from, to) = (@states[at], @states[@track().after(at)])
-  group.is_disabled(model, from) or any index, transition in model.transitions {
+  any index, transition in model.transitions {
     group.transitions.has(index) and transition.successors(from).has(to)
   }
 }

@@ -62,6 +62,13 @@ pub fn Product.new(
 
 pub fn Product.state_count(self) -> Size { @graph.size() }
 
+// How many nodes have been met. Their ids count up from 0.
+pub fn Product.size(self) -> Size { @nodes.size() }
+
+pub fn Product.vertex(self, id: Size) -> Vertex {
+  Vertex { id: u32(id), is_accepting: @nodes.state(id).goals_met == @goal_count() }
+}
+
 pub fn Product.state_at(self, vertex: Vertex) -> read State {
   @graph.state(@nodes.state(vertex.id).state)
 }

@@ -85,6 +85,10 @@ fn parse<State: Owned>(model: Model<State>, text: Str, subject: Subject) -> Form
 
 // The claims above are written in terms of these definitions.
 
+pub spec fn Property.assumes_strong(self) -> Bool {
+  self is :temporal(_, asked) and asked.has_strong()
+}
+
 pub spec fn Safety.is_bad<State: Owned>(self, model: Model<State>, state: State) -> Bool {
   match self {
     :in_every_state(required) => not model.satisfies(required, state)

@@ -29,6 +29,7 @@ Flaw is Shown {
       :unfair_to(machine) => "{machine} can move all through the loop, and never does"
       :property_not_broken => "the run doesn't break the property"
       :neglects(:weak(who)) => "{who.subject()} can move all through the loop, and never does"
+      :neglects(:strong(who)) => "{who.subject()} can move somewhere in the loop, and never does"
     }
   }
 }
@@ -79,7 +80,7 @@ pub fn find_flaw<State: Key + Copy + Owned>(
     }
     (:temporal(required, fair_to), :repeats(cycle))
         if cycle.last() is some(last) and last.state == end => {
-      if fair_to.groups.first_where(group => is_starved(model, group, cycle)) is some(group) {
+      if fair_to.groups.first_where(group => is_neglected(model, group, cycle)) is some(group) {
         return match group.assumption {
           :weak(:machine(name)) if not fair_to.is_assumed => :unfair_to(name)
           else => :neglects(group.assumption)
@@ -158,8 +159,13 @@ fn is_stuck<State: Owned>(model: Model<State>, state: State) -> Bool {
   model.transitions.all(transition => transition.outcomes(state).is_empty())
 }
 
-fn is_starved<State: Owned>(model: Model<State>, group: Group, cycle: [Step<State>]) -> Bool {
-  cycle.all(step => not moves_in(model, group, step) and can_move(model, group, step.state))
+fn is_neglected<State: Owned>(model: Model<State>, group: Group, cycle: [Step<State>]) -> Bool {
+  match group.assumption {
+    :weak(_) =>
+      cycle.all(step => not moves_in(model, group, step) and can_move(model, group, step.state))
+    :strong(_) => not cycle.any(step => moves_in(model, group, step))
+      and cycle.any(step => can_move(model, group, step.state))
+  }
 }
 
 fn moves_in<State: Owned>(model: Model<State>, group: Group, step: Step<State>) -> Bool {
@@ -231,14 +237,16 @@ spec fn is_walk<State: Key + Owned>(
   }
 }
 
-// Somewhere in the loop, the group moves or has no move to make.
+// Somewhere in the loop, the group moves. Or else it has no move to make: in one of the loop's
+// states if its assumption is weak, and in all of them if it's strong.
 spec fn has_its_turn<State: Owned>(
   model: Model<State>,
   group: Group,
   cycle: [Step<State>],
 ) -> Bool {
-  any step in cycle {
-    is_step_of(model, group, step) or group.is_disabled(model, step.state)
+  (any step in cycle { is_step_of(model, group, step) }) or match group.assumption {
+    :weak(_) => any step in cycle { group.is_disabled(model, step.state) }
+    :strong(_) => every step in cycle { group.is_disabled(model, step.state) }
   }
 }
 

@@ -85,6 +85,7 @@ test refusal {
   [:weak(:each_machine), :weak(:machine("p9"))]      => some(:unknown_machine("p9"))
   [:weak(:group([("p0", "take"), ("p9", "takes")]))] => some(:unknown_transition("p0", "take"))
   [:weak(:group([])), :weak(:machine("p9"))]         => some(:empty_group)
+  [:strong(:group([])), :weak(:machine("p9"))]       => some(:empty_group)
   [:weak(:machine("p9")), :weak(:group([]))]         => some(:unknown_machine("p9"))
 }
 

@@ -57,6 +57,7 @@ test neglect {
   :weak(:machine("a"))           => "accepted"
   :weak(:each_machine)           => "b can move all through the loop, and never does"
   :weak(:each_transition)        => "b 0 to 1 can move all through the loop, and never does"
+  :strong(:machine("c"))         => "c can move somewhere in the loop, and never does"
   :weak(:group([("b", "hops")])) => "b has no transition named hops"
   :weak(:group([]))              => "an assumption's group has no transitions"
 }

@@ -71,12 +71,10 @@ proof fn loop_is_fair_run<State: Key + Owned>(
 
   steps = path + cycle
   run = lasso_of(found)
-  prove every group in fair_to {
-    any at in run.loop_start..run.states.size { run.is_turn_of(model, group, at) }
-  } by {
+  prove every group in fair_to { run.is_fair_to(model, group) } by {
     prove every k, step in cycle {
       if is_step_of(model, group, step) {
-        run.is_turn_of(model, group, if k == 0 { steps.size } else { path.size + k })
+        run.can_take(model, group, if k == 0 { steps.size } else { path.size + k })
       }
     }
   }
