@@ -1,5 +1,5 @@
 // Compares the package with the reference checker, on random systems, with reduction on and off.
-import interleave { Condition, Fairness, Footprint, Model, Property, check }
+import interleave { Assumption, Condition, Fairness, Footprint, Model, Property, check }
 import random { Rng }
 import ./reference
 import ./worlds { Style, World }
@@ -72,14 +72,15 @@ fn Tally.compare_temporal(edit self, model: Model<World>, edit rng: Rng) {
   ]
 
   answers = levels.map(((fairness, machines)) => {
-    should_hold = reference.is_true_of_runs(model, space, formula, machines)
+    duties = reference.duties(model, machines.map(name => Assumption.weak(:machine(name))))
+    should_hold = reference.is_true_of_runs(model, space, formula, duties)
     property = Property.temporal(formula.written(), fairness)
     @compare(model, property, should_hold)
 
     // Replay shares the parser and the list of machines with the search, and the reference doesn't.
     if check(model, property, 1_000_000).verdict is :violated(run) {
       expect not reference.is_true_of_runs(model, reference.space_of(run), formula, [])
-      expect not machines.any(machine => reference.starves(space, run, machine))
+      expect not duties.any(duty => reference.neglects(space, run, duty))
     }
 
     should_hold

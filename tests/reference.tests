@@ -1,7 +1,7 @@
 // A slow checker to compare with. It calls nothing of the package's, and goes about it another way:
 // it lists every state, guesses every future, and looks for a fair strongly connected component.
 import graph { Graph }
-import interleave { Counterexample, Model }
+import interleave { Assumption, Counterexample, Model, Who }
 
 pub type Ltl =
   | name(Text)
@@ -32,20 +32,24 @@ pub fn Ltl.written(self) -> Text {
   }
 }
 
-// Every reachable state, with the initial ones first, and each one's moves as (machine, target).
-pub data Space<State> { states: List<State>, initial_count: Int, moves: List<List<(Text, Int)>> }
+// A transition's machine and its name.
+pub type Pair = (Text, Text)
+
+// Every reachable state, with the initial ones first, and each one's moves as (pair, target).
+pub data Space<State> { states: List<State>, initial_count: Int, moves: List<List<(Pair, Int)>> }
 
 pub fn explore<State: Key + Copy + Owned>(model: Model<State>) -> Space<State> {
-  var states = Set.of(model.initial), moves = List<List<(Text, Int)>>()
+  var states = Set.of(model.initial), moves = List<List<(Pair, Int)>>()
   initial_count = states.size
   while moves.size < states.size {
-    var row = List<(Text, Int)>()
+    var row = List<(Pair, Int)>()
     for transition in model.transitions {
       from = copy states.key_at(moves.size)
       if transition.guards.any(guard => not guard.holds(from)) { continue }
       for state in transition.next(from) {
         states.add(state)
-        row.push((transition.machine, states.position(state) else panic("it was just added")))
+        target = states.position(state) else panic("it was just added")
+        row.push(((transition.machine, transition.name), target))
       }
     }
 
@@ -72,7 +76,10 @@ pub fn Space.distances(self) -> List<Int> {
 pub fn space_of<State: Key + Copy + Owned>(run: Counterexample<State>) -> Space<State> {
   steps = if run.ending is :repeats(cycle) { run.path + cycle } else { copy run.path }
   var states = [run.start].list() + steps.map(step => step.state)
-  var moves = List.filled_by(steps.size, at => [(copy steps[at].machine, at + 1)].list())
+  var moves = List.filled_by(
+    steps.size,
+    at => [((copy steps[at].machine, copy steps[at].transition), at + 1)].list(),
+  )
   if run.ending is :repeats(_) {
     _ = states.pop()
     moves[steps.size - 1][0].1 = run.path.size
@@ -83,17 +90,51 @@ pub fn space_of<State: Key + Copy + Owned>(run: Counterexample<State>) -> Space<
   Space { states, initial_count: 1, moves }
 }
 
-// Whether a machine could move in each state of the run's loop, and never does.
-pub fn starves<State: Key + Copy + Owned>(
+// An assumption about one group, and the transitions in that group.
+pub data Duty { assumption: Assumption, pairs: List<Pair> }
+
+pub fn duties<State: Owned>(model: Model<State>, assumptions: [Assumption]) -> List<Duty> {
+  all = model.transitions.map(transition => (copy transition.machine, copy transition.name))
+  var found = List<Duty>()
+  for written in assumptions {
+    singles: List<Who> = match written {
+      :weak(:each_machine) | :strong(:each_machine) => all.map(pair => Who.machine(pair.0))
+      :weak(:each_transition) | :strong(:each_transition) => all.map(pair => Who.group([pair]))
+      :weak(who) | :strong(who) => [who]
+    }
+
+    for who in singles {
+      found.push_unique(Duty {
+        assumption: if written is :weak(_) { :weak(who) } else { :strong(who) },
+        pairs: all.filter(
+          pair => who == :machine(pair.0) or (who is :group(pairs) and pairs.has(pair))
+        ),
+      })
+    }
+  }
+
+  found
+}
+
+fn Space.enables(self, id: Int, duty: Duty) -> Bool {
+  @moves[id].any(move => duty.pairs.has(move.0))
+}
+
+// Whether a group never moves in the run's loop, though it could in each state of it, or for a
+// strong assumption, in any.
+pub fn neglects<State: Key + Copy + Owned>(
   space: Space<State>,
   run: Counterexample<State>,
-  machine: Str,
+  duty: Duty,
 ) -> Bool {
   :repeats(cycle) = run.ending else return false
-  cycle.all(step => {
+  chances = cycle.count(step => {
     id = space.states.find(step.state) else panic("a counterexample's states are reachable")
-    step.machine != machine and space.moves[id].any(move => move.0 == machine)
+    space.enables(id, duty)
   })
+
+  not cycle.any(step => duty.pairs.has((step.machine, step.transition)))
+    and chances >= if duty.assumption is :weak(_) { cycle.size } else { 1 }
 }
 
 // A formula read in one state. `guess` has a bit for each temporal operator, which stands for what
@@ -130,12 +171,12 @@ fn Reading.value(edit self, formula: Ltl, holds: fn(Str) -> Bool) -> Bool {
   value
 }
 
-// Whether the formula is true of every run that's weakly fair to these machines.
+// Whether the formula is true of every run that keeps these duties.
 pub fn is_true_of_runs<State: Key + Copy + Owned>(
   model: Model<State>,
   space: Space<State>,
   formula: Ltl,
-  fair_to: [Text],
+  fair_to: [Duty],
 ) -> Bool {
   var counted = Reading { guess: 0 }
   _ = counted.value(formula, _ => false)
@@ -152,28 +193,47 @@ pub fn is_true_of_runs<State: Key + Copy + Owned>(
     }
   }
 
-  var arcs = List.filled(readings.size, List<(Text, Int)>())
+  var arcs = List.filled(readings.size, List<(Pair, Int)>())
   for id, moves in space.moves {
-    for (machine, target) in if moves.is_empty() { [("", id)] } else { copy moves } {
+    for (pair, target) in if moves.is_empty() { [(("", ""), id)] } else { copy moves } {
       for node in target * guesses..(target + 1) * guesses {
-        arcs[id * guesses + readings[node].facts].push((machine, node))
+        arcs[id * guesses + readings[node].facts].push((pair, node))
       }
     }
   }
 
   whole = Graph.of_lists(arcs.map(row => row.map(arc => arc.1)))
   is_reached = whole.reached(refuting)
-  not whole.strongly_connected_components().to_lists().any(nodes => {
-    if not is_reached[nodes[0]] { return false }
-    members = Set.of(nodes)
-    movers = nodes.flat_map(node => arcs[node].filter(arc => members.has(arc.1)).map(arc => arc.0))
-    not movers.is_empty()
-      and List
+
+  // Each strong group either moves again and again, or is shunned: from some point on, the run
+  // stays out of the states that enable it. Every choice of groups to shun is tried.
+  strong = fair_to.filter(duty => duty.assumption is :strong(_))
+  enabling = List.filled_by(space.states.size, id => {
+    List.filled_by(strong.size, bit => Int(space.enables(id, strong[bit])) << bit).sum()
+  })
+
+  for shunned in 0..1 << strong.size {
+    allowed =
+      whole.filter_edges((from, _) => is_reached[from] and enabling[from / guesses] & shunned == 0)
+    components = allowed.strongly_connected_components()
+    for nodes in components.to_lists() {
+      if not allowed.is_on_cycle(components, nodes[0]) { continue }
+      members = Set.of(nodes)
+      movers =
+        nodes.flat_map(node => arcs[node].filter(arc => members.has(arc.1)).map(arc => arc.0))
+      is_accepting = List
         .filled_by(counted.operators, bit => 1 << bit)
         .all(bit => nodes.any(node => readings[node].waiting & bit == 0))
-      and fair_to.all(
-        machine => movers.has(machine)
-          or nodes.any(node => space.moves[node / guesses].all(move => move.0 != machine))
+      is_fair = fair_to.all(
+        duty => duty.pairs.any(pair => movers.has(pair)) or match strong.find(duty) {
+          some(bit) => (shunned >> bit) & 1 == 1
+          none => nodes.any(node => not space.enables(node / guesses, duty))
+        }
       )
-  })
+
+      if is_accepting and is_fair { return false }
+    }
+  }
+
+  true
 }
