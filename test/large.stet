@@ -51,6 +51,7 @@ fn main() {
   run(dials(6, 10), any_state, 1_000_000, "holds in 1000000")
   run(dials(6, 10), any_state, 999_999, "gave up at 999999")
   run(dials(5, 10), :temporal("always eventually last0", :weak), 5_000_000, "holds in 100000")
+  run(dials(5, 10), :temporal("always eventually last0", :strong), 200_000, "holds in 100000")
 
   var long = dials(1, 500_000)
   run(long, :invariant("not last0"), 1_000_000, "499999 steps")
@@ -70,4 +71,5 @@ fn main() {
     "0 steps into a loop of 500000",
   )
   run(long, :temporal("eventually false", :unfair), 2_000_000, "0 steps into a loop of 500000")
+  run(long, :temporal("eventually false", :strong), 2_000_000, "0 steps into a loop of 500000")
 }

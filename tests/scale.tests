@@ -1,6 +1,6 @@
 // Models that are large in one way, and have little to explore. These tests set no time limit, so
 // they fail on the limit of steps, which is the same on every computer.
-import interleave { Condition, Fairness, Footprint, Model, Property, Transition, check }
+import interleave { Assumption, Condition, Fairness, Footprint, Model, Property, Transition, check }
 
 fn pick(at: Int, count: Size) -> List<Int> {
   if at == 0 { List.filled_by(count, index => index + 1) } else { [] }
@@ -59,7 +59,7 @@ fn questions() -> List<(Property, Bool)> {
     (:invariant("idle"), false),
   ]
 
-  for fairness in [Fairness.unfair, :weak, :weak_for(["server"])] {
+  for fairness in [Fairness.unfair, :weak, :weak_for(["server"]), :strong] {
     all += [
       (:temporal("always eventually idle", fairness), true),
       (:temporal("always eventually not idle", fairness), true),
@@ -153,4 +153,20 @@ test "reduction doesn't compare every pair of transitions, however they're decla
     report = check(model, property, 10)
     expect report.verdict is :holds and report.reduction is :on
   }
+}
+
+test "an assumption for each of 20,000 transitions is quick to look up and to check" {
+  var model = fanned(:outcomes, 1)
+  crowd(edit model, :nothing, 20_000)
+  pairs = model.transitions.map(transition => (copy transition.machine, copy transition.name))
+  fairness = Fairness.assuming(
+    each(
+      [Assumption.weak(:each_transition)].list(),
+      [:strong(:each_transition)],
+      [:strong(:group(pairs))],
+      pairs.map(pair => Assumption.strong(:group([pair]))),
+    )
+  )
+
+  expect check(model, :temporal("eventually done", fairness), 100).verdict is :violated(_)
 }

@@ -138,3 +138,39 @@ test "a starvation can be replayed under stronger assumptions" {
   expect replay_starvation(3, [weak, strong]) fails :neglects(:weak(:machine("p2")))
   expect replay_starvation(3, [strong, weak]) fails :neglects(:strong(:machine("p0")))
 }
+
+test "a semaphore of 12 is checked quickly, under as many as 36 strong assumptions" {
+  set_time_limit(120s)
+  fairness = each(Fairness.strong, :assuming([:strong(:each_transition)]))
+  report = check(semaphore_of(12), p0_gets_in(fairness), budget)
+  expect report.verdict is :holds and report.states == 28_672
+}
+
+test "eleven strong machines all move in the loop that starves a weak one" {
+  set_time_limit(120s)
+  others = List.filled_by(11, index => "p{index + 1}")
+  assumptions =
+    [Assumption.weak(:machine("p0"))].list() + others.map(name => Assumption.strong(:machine(name)))
+  expect check(semaphore_of(12), p0_gets_in(:assuming(assumptions)), budget).verdict
+      is :violated(run)
+    and run.ending is :repeats(cycle)
+    and others.all(name => cycle.any(step => step.machine == name))
+}
+
+// Each rung is only ruled out once the one above it is, so the search splits a component 200 times.
+test "neither time nor budget doubles with each of 200 assumptions that depend on each other" {
+  var edges: List<(Str, Int, Int)> = [("climber", 200, -1), ("climber", -1, -1)]
+  for rung in 0..200 {
+    edges += [("climber", rung, rung + 1), ("slipper", rung + 1, rung)]
+  }
+
+  var model = jumps(edges)
+  model.propositions["out"] = interleave.Condition { holds: is_negative }
+  climbs = List.filled_by(200, rung => Assumption.strong(only("climber", "{rung} to {rung + 1}")))
+  all = climbs + [Assumption.strong(only("climber", "200 to -1"))]
+  expect check(model, :temporal("eventually out", :assuming(all)), 202).verdict is :holds
+  expect loop_of(verdict(model, "eventually out", :assuming(all[2..])))
+    == ["climber 0 to 1", "slipper 1 to 0"]
+}
+
+fn is_negative(at: Int) -> Bool { at < 0 }
