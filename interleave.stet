@@ -59,7 +59,7 @@ pub fn check<State: Key + Copy + Owned>(
   claim if succeeds and result.reduction is :on {
     reduce
       and if properties.resolve(model, property) is :temporal(required, fair_to) {
-        fair_to.is_empty() and required.is_free_of_next()
+        fair_to.groups.is_empty() and not fair_to.is_assumed and required.is_free_of_next()
       }
   }
 

@@ -52,15 +52,14 @@ pub fn Who.subject(self) -> Text {
 
 // Looks up the names that the fairness uses.
 pub fn resolve<State: Owned>(model: Model<State>, fairness: Fairness) -> Demands fails ModelError {
-  spec is_ready = models.is_well_formed(model)
+  spec is_ready = models.are_distinct(model.transitions)
 
   claim if succeeds and is_ready { are_demands_of(model, fairness, result) }
-  claim if is_ready {
-    fails == any written in fairness.assumptions() { not written.who().is_in(model) }
-  }
+  claim if succeeds and not fairness.has_strong() { are_all_weak(result.groups) }
+  claim if is_ready { succeeds == fairness.is_in(model) }
 
   assumptions = fairness.assumptions()
-  groups = Directory.of(model).groups(assumptions)
+  groups = Directory.of(model).groups(model, assumptions)
   match fairness {
     :unfair | :weak | :weak_for(_) => Demands { groups, is_assumed: false }
     :strong | :assuming(_) => Demands {
@@ -84,8 +83,13 @@ fn Fairness.assumptions(self) -> List<Assumption> {
 data Directory { by_machine: Map<Text, List<Size>>, by_pair: Map<(Text, Text), Size> }
 
 fn Directory.of<State: Owned>(model: Model<State>) -> Directory {
+  claim result.lists(model.transitions)
+
   var by_machine = Map<Text, List<Size>>(), by_pair = Map<(Text, Text), Size>()
   for index, transition in model.transitions {
+    invariant lists_machines(by_machine, model.transitions[..index])
+    invariant lists_pairs(by_pair, model.transitions[..index])
+
     by_machine.get_or_insert(transition.machine, []).push(index)
     by_pair[(transition.machine, transition.name)] = index
   }
@@ -93,56 +97,118 @@ fn Directory.of<State: Owned>(model: Model<State>) -> Directory {
   Directory { by_machine, by_pair }
 }
 
-fn Directory.groups(self, assumptions: [Assumption]) -> List<Group> fails ModelError {
+fn Directory.groups<State: Owned>(
+  self,
+  model: Model<State>,
+  assumptions: [Assumption],
+) -> List<Group> fails ModelError {
+  spec is_ready = @lists(model.transitions) and models.are_distinct(model.transitions)
+
+  claim if is_ready {
+    succeeds == every written in assumptions { written.who().is_in(model) }
+  }
+
+  claim if succeeds and is_ready { are_groups_for(model, assumptions, result) }
+  claim if succeeds and every written in assumptions { written.who() is :machine(_) } {
+    result.map(group => group.assumption) == assumptions
+  }
+
+  claim if succeeds and every written in assumptions { written is :weak(_) } {
+    are_all_weak(result)
+  }
+
   var groups = List<Group>()
-  for written in assumptions {
-    for who in @each_of(written.who()) {
-      groups.push(Group { assumption: written.about(who), transitions: @transitions_of(who) })
+  for done, written in assumptions {
+    invariant if is_ready { are_groups_for(model, assumptions[..done], groups) }
+    invariant if every other in assumptions { other.who() is :machine(_) } {
+      groups.map(group => group.assumption) == assumptions[..done]
     }
+
+    groups.append(@groups_for(model, written))
   }
 
   groups
 }
 
-fn Directory.each_of(self, who: Who) -> List<Who> {
-  match who {
-    :each_machine => @by_machine.keys().map(name => Who.machine(name))
-    :each_transition => @by_pair.keys().map(pair => Who.group([pair]))
-    :machine(_) | :group(_) => [who]
+fn Directory.groups_for<State: Owned>(self, model: Model<State>, written: Assumption) -> List<Group>
+    fails ModelError {
+  spec is_ready = @lists(model.transitions) and models.are_distinct(model.transitions)
+
+  claim if is_ready { succeeds == written.who().is_in(model) }
+  claim if succeeds and is_ready { are_groups_for(model, [written], result) }
+  claim if succeeds and written.who() is :machine(_) {
+    result is [only] and only.assumption == written
+  }
+
+  claim if succeeds and written is :weak(_) { are_all_weak(result) }
+
+  match written.who() {
+    :machine(name) => [
+      Group {
+        assumption: written,
+        transitions: @by_machine.get(name) else fail :unknown_machine(name),
+      },
+    ]
+    :group(pairs) => [Group { assumption: written, transitions: @positions_of(pairs) }]
+    :each_machine => @by_machine.map((name, transitions) => Group {
+      assumption: written.about(:machine(name)),
+      transitions,
+    })
+    :each_transition => @by_pair.map((pair, position) => Group {
+      assumption: written.about(:group([pair])),
+      transitions: [position],
+    })
   }
 }
 
-// They're in rising order with no repeats, so that equal groups have equal lists.
-fn Directory.transitions_of(self, who: Who) -> List<Size> fails ModelError {
-  match who {
-    :machine(name) => @by_machine.get(name) else fail :unknown_machine(name)
-    :group([]) => fail :empty_group
-    :group(pairs) => {
-      var transitions = pairs.map(pair => @position_of(pair))
-      transitions.sort()
-      transitions.dedup()
-      transitions
+// They're in rising order with no repeats, as a machine's are, so that equal groups have equal
+// lists.
+fn Directory.positions_of(self, pairs: [(Text, Text)]) -> List<Size> fails ModelError {
+  claim succeeds
+    == (not pairs.is_empty()
+      and every pair in pairs { @by_machine.has(pair.0) and @by_pair.has(pair) })
+  claim if succeeds {
+    every index: Size {
+      result.has(index) == any pair in pairs { @by_pair.get(pair) == index }
     }
-    :each_machine | :each_transition => panic("each_of has split these up")
   }
-}
 
-fn Directory.position_of(self, pair: (Text, Text)) -> Size fails ModelError {
-  (machine, name) = pair
-  if not @by_machine.has(machine) { fail :unknown_machine(machine) }
-  @by_pair.get(pair) else fail :unknown_transition(machine, name)
+  if pairs.is_empty() { fail :empty_group }
+
+  var positions = List<Size>()
+  for pair in pairs {
+    if not @by_machine.has(pair.0) { fail :unknown_machine(pair.0) }
+    positions.push(@by_pair.get(pair) else fail :unknown_transition(pair.0, pair.1))
+  }
+
+  positions.sort()
+  positions.dedup()
+  positions
 }
 
 // A search counts off each group in turn, so a repeat could make it run out of budget. The first is
 // the one that's kept, since replay reports that one.
 fn without_repeats(groups: [Group]) -> List<Group> {
+  claim every group in result { groups.has(group) }
+  claim every group in groups {
+    any other in result { other.is_like(group) }
+  }
+
   var seen = Set<(Bool, List<Size>)>(), kept = List<Group>()
-  for group in groups {
-    if seen.put((group.assumption.is_strong(), group.transitions)) { kept.push(group) }
+  for done, group in groups {
+    invariant every key in seen {
+      any other in kept { other.key() == key }
+    }
+
+    invariant every earlier in groups[..done] { seen.has(earlier.key()) }
+
+    if seen.put(group.key()) { kept.push(group) }
   }
 
   kept
 }
+
+fn Group.key(self) -> (Bool, List<Size>) { (@assumption.is_strong(), @transitions) }
 
 // The claims above are written in terms of these definitions.
 
@@ -157,7 +223,7 @@ pub spec fn Fairness.has_strong(self) -> Bool {
 }
 
 pub spec fn are_all_weak(groups: [Group]) -> Bool {
-  every group in groups { not group.assumption.is_strong() }
+  every group in groups { group.assumption is :weak(_) }
 }
 
 // There's a group for each assumption that was made, and for no other.
@@ -166,26 +232,41 @@ pub spec fn are_demands_of<State: Owned>(
   fairness: Fairness,
   demands: Demands,
 ) -> Bool {
-  (every group in demands.groups {
-    group.is_for(model, group.assumption)
-      and is_made(model, fairness.assumptions(), group.assumption)
-  })
-    and (every single: Assumption {
-      if is_made(model, fairness.assumptions(), single) {
-        any group in demands.groups { group.is_for(model, single) }
+  groups = demands.groups
+  demands.is_assumed
+      == (fairness is :strong or (fairness is :assuming(listed) and not listed.is_empty()))
+    and match fairness {
+      :unfair => groups.is_empty()
+      :weak => are_groups_for(model, [:weak(:each_machine)], groups)
+      :weak_for(names) => groups.size == names.size and every at, group in groups {
+        group.assumption == :weak(:machine(names[at])) and group.is_for(model, group.assumption)
       }
-    })
+      :strong => are_groups_for(model, [:strong(:each_machine)], groups)
+      :assuming(assumptions) => are_groups_for(model, assumptions, groups)
+    }
 }
 
-// One of the assumptions is this one, or has it among those that it makes for each.
-spec fn is_made<State: Owned>(
+spec fn are_groups_for<State: Owned>(
   model: Model<State>,
   assumptions: [Assumption],
-  single: Assumption,
+  groups: [Group],
 ) -> Bool {
-  any written in assumptions {
-    written.is_strong() == single.is_strong() and written.who().has_part(model, single.who())
-  }
+  (every group in groups {
+    group.is_for(model, group.assumption)
+      and any written in assumptions { written.makes(model, group.assumption) }
+  })
+    and every written in assumptions {
+      every single: Assumption {
+        if written.makes(model, single) {
+          any group in groups { group.is_for(model, single) }
+        }
+      }
+    }
+}
+
+// The single assumption is this one, or one of those that it stands for.
+spec fn Assumption.makes<State: Owned>(self, model: Model<State>, single: Assumption) -> Bool {
+  (self is :strong(_)) == (single is :strong(_)) and @who().has_part(model, single.who())
 }
 
 spec fn Who.has_part<State: Owned>(self, model: Model<State>, part: Who) -> Bool {
@@ -198,9 +279,10 @@ spec fn Who.has_part<State: Owned>(self, model: Model<State>, part: Who) -> Bool
 
 // The group has just the transitions that the assumption names, and is as strong.
 spec fn Group.is_for<State: Owned>(self, model: Model<State>, single: Assumption) -> Bool {
-  @assumption.is_strong() == single.is_strong() and every index, transition in model.transitions {
-    @transitions.has(index) == single.who().names(transition)
-  }
+  (@assumption is :strong(_)) == (single is :strong(_))
+    and every index, transition in model.transitions {
+      @transitions.has(index) == single.who().names(transition)
+    }
 }
 
 spec fn Who.names<State: Owned>(self, transition: Transition<State>) -> Bool {
@@ -208,6 +290,19 @@ spec fn Who.names<State: Owned>(self, transition: Transition<State>) -> Bool {
     :machine(name) => transition.machine == name
     :group(pairs) => any pair in pairs { is_named(transition, pair) }
     :each_machine | :each_transition => true
+  }
+}
+
+spec fn Group.is_like(self, other: Group) -> Bool {
+  (@assumption is :strong(_)) == (other.assumption is :strong(_))
+    and @transitions == other.transitions
+}
+
+pub spec fn Fairness.is_in<State: Owned>(self, model: Model<State>) -> Bool {
+  match self {
+    :unfair | :weak | :strong => true
+    :weak_for(names) => every name in names { has_machine(model, name) }
+    :assuming(assumptions) => every written in assumptions { written.who().is_in(model) }
   }
 }
 
@@ -230,4 +325,32 @@ spec fn has_pair<State: Owned>(model: Model<State>, pair: (Text, Text)) -> Bool 
 
 spec fn is_named<State: Owned>(transition: Transition<State>, pair: (Text, Text)) -> Bool {
   transition.machine == pair.0 and transition.name == pair.1
+}
+
+spec fn Directory.lists<State: Owned>(self, transitions: [Transition<State>]) -> Bool {
+  lists_machines(@by_machine, transitions) and lists_pairs(@by_pair, transitions)
+}
+
+spec fn lists_machines<State: Owned>(
+  by_machine: Map<Text, List<Size>>,
+  transitions: [Transition<State>],
+) -> Bool {
+  (every index, transition in transitions {
+    by_machine.get(transition.machine) is some(own) and own.has(index)
+  })
+    and every name, own in by_machine {
+      not own.is_empty() and every index in own {
+        index < transitions.size and transitions[index].machine == name
+      }
+    }
+}
+
+spec fn lists_pairs<State: Owned>(
+  by_pair: Map<(Text, Text), Size>,
+  transitions: [Transition<State>],
+) -> Bool {
+  (every transition in transitions { by_pair.has((transition.machine, transition.name)) })
+    and every pair, index in by_pair {
+      index < transitions.size and is_named(transitions[index], pair)
+    }
 }

@@ -84,7 +84,7 @@ pub spec fn Lasso.is_fair_run_of<State: Key + Owned>(
 // A lasso doesn't say which transition takes a step, so it's enough that the group can. If several
 // groups need the one step, they can take it on different laps.
 pub spec fn Lasso.is_fair_to<State: Key + Owned>(self, model: Model<State>, group: Group) -> Bool {
-  if group.assumption.is_strong() {
+  if group.assumption is :strong(_) {
     (any at in @loop_start..@states.size { @can_take(model, group, at) })
       or every at in @loop_start..@states.size { group.is_disabled(model, @states[at]) }
   } else {

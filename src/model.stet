@@ -220,7 +220,7 @@ pub spec fn is_well_formed<State: Owned>(model: Model<State>) -> Bool {
     }
 }
 
-spec fn are_distinct<State: Owned>(transitions: [Transition<State>]) -> Bool {
+pub spec fn are_distinct<State: Owned>(transitions: [Transition<State>]) -> Bool {
   every at, transition in transitions {
     every earlier in 0..at {
       transitions[earlier].machine != transition.machine

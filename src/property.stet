@@ -69,6 +69,10 @@ pub fn resolve<State: Owned>(model: Model<State>, property: Property) -> Goal fa
     models.is_well_formed(model) and is_goal_of(model, property, result)
   }
 
+  claim if succeeds and property is :temporal(_, asked) and result is :temporal(_, fair_to) {
+    asked.is_in(model) and (asked.has_strong() or fairness.are_all_weak(fair_to.groups))
+  }
+
   models.validate(model)
   match property {
     :no_deadlock => :safety(:in_stuck_states(:any([])))

@@ -160,6 +160,8 @@ fn is_stuck<State: Owned>(model: Model<State>, state: State) -> Bool {
 }
 
 fn is_neglected<State: Owned>(model: Model<State>, group: Group, cycle: [Step<State>]) -> Bool {
+  claim result == not has_its_turn(model, group, cycle)
+
   match group.assumption {
     :weak(_) =>
       cycle.all(step => not moves_in(model, group, step) and can_move(model, group, step.state))
@@ -169,6 +171,8 @@ fn is_neglected<State: Owned>(model: Model<State>, group: Group, cycle: [Step<St
 }
 
 fn moves_in<State: Owned>(model: Model<State>, group: Group, step: Step<State>) -> Bool {
+  claim result == is_step_of(model, group, step)
+
   group.transitions.any(index => {
     transition = model.transitions[index]
     transition.machine == step.machine and transition.name == step.transition
@@ -176,6 +180,8 @@ fn moves_in<State: Owned>(model: Model<State>, group: Group, step: Step<State>) 
 }
 
 fn can_move<State: Owned>(model: Model<State>, group: Group, state: State) -> Bool {
+  claim result == not group.is_disabled(model, state)
+
   group.transitions.any(index => not model.transitions[index].outcomes(state).is_empty())
 }
 

@@ -78,3 +78,11 @@ test "fairness reaches the last of 300 machines" {
   expect reaches_3(model, each(Fairness.weak, :weak_for(names + ["worker"]))) is :holds
   expect reaches_3(model, :weak_for(names)) is :violated(_)
 }
+
+test "replay reports the first starved machine in the order that they were named" {
+  model = jumps([("a", 0, 0), ("b", 0, 3), ("c", 0, 3)])
+  idling = Step { machine: "a", transition: "0 to 0", state: 0 }
+  run = Counterexample { start: 0, path: [], ending: :repeats([idling]) }
+  expect replay(model, :temporal("false", :weak_for(["c", "b"])), run) fails :unfair_to("c")
+  expect replay(model, :temporal("false", :weak), run) fails :unfair_to("b")
+}
