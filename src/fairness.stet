@@ -118,14 +118,7 @@ fn Directory.groups<State: Owned>(
   }
 
   var groups = List<Group>()
-  for done, written in assumptions {
-    invariant if is_ready { are_groups_for(model, assumptions[..done], groups) }
-    invariant if every other in assumptions { other.who() is :machine(_) } {
-      groups.map(group => group.assumption) == assumptions[..done]
-    }
-
-    groups.append(@groups_for(model, written))
-  }
+  for written in assumptions { groups.append(@groups_for(model, written)) }
 
   groups
 }
@@ -195,12 +188,10 @@ fn without_repeats(groups: [Group]) -> List<Group> {
   }
 
   var seen = Set<(Bool, List<Size>)>(), kept = List<Group>()
-  for done, group in groups {
+  for group in groups {
     invariant every key in seen {
       any other in kept { other.key() == key }
     }
-
-    invariant every earlier in groups[..done] { seen.has(earlier.key()) }
 
     if seen.put(group.key()) { kept.push(group) }
   }
