@@ -73,9 +73,72 @@ A formula is made of `true`, `false`, the model's propositions, parentheses and 
 4. `or`
 5. `implies`, which groups to the right
 
-Fairness is `:unfair`, `:weak`, or `:weak_for(["server"])` for just some machines. Weak fairness leaves out the runs in which, from some point on, a machine can always move and never does.
-
 A `Counterexample` has a `start`, a `path` of steps, and an `ending`: `:bad_state` for the first three properties, and `:repeats(steps)` or `:stuck` for a temporal one. `replay(model, property, counterexample)` fails with a `Flaw` unless it still breaks the property, so you can try it on a model that you've mended. For an invariant, any of the run's states may be the bad one, including its start, but every step still has to be possible and the ending has to be `:bad_state`.
+
+## Fairness
+Most systems have runs in which some machine simply never gets to move. Fairness says which runs a temporal property needn't be true of. Assume as little as you can, and only what the real system guarantees, since a `holds` says nothing of the runs that you left out.
+
+| Fairness | Choose it when |
+|-|-|
+| `:unfair` | The property should hold however the machines are scheduled. The others turn reduction off. |
+| `:weak` | No machine that stays able to move waits forever, as under any ordinary scheduler. |
+| `:weak_for(["server"])` | That's so of just some machines. A user, say, may never act. |
+| `:strong` | A machine also moves if it only gets a chance again and again, as when it competes for a fair lock. |
+| `:assuming(list)` | Machines differ, or it matters which of a machine's transitions is taken, as on a lossy link. |
+
+Here a sender tries until its message arrives, and a link may lose any message:
+
+```stet
+import local/interleave { Assumption, Condition, Fairness, Model, Transition }
+
+type Message = unsent | in_flight | arrived
+
+fn goes(now: Message, from: Message, to: Message) -> List<Message> {
+  if now == from { [to] } else { [] }
+}
+
+fn has_arrived(now: Message) -> Bool { now is :arrived }
+
+fn main() {
+  var model = Model<Message> { initial: [:unsent] }
+  model.transitions = [
+    Transition { machine: "sender", name: "sends", next: goes(_, :unsent, :in_flight) },
+    Transition { machine: "link", name: "delivers", next: goes(_, :in_flight, :arrived) },
+    Transition { machine: "link", name: "loses", next: goes(_, :in_flight, :unsent) },
+  ]
+
+  model.propositions["arrived"] = Condition { holds: has_arrived }
+  delivery = Assumption.strong(:group([("link", "delivers")]))
+  for fairness in [Fairness.strong, :assuming([delivery])] {
+    report = interleave.check(model, :temporal("eventually arrived", fairness), 1_000_000)
+    Console.print("{report}")
+  }
+}
+```
+```text
+violated (3 states, without reduction, because of fairness)
+  start: unsent
+  and then again and again:
+  sender sends: in_flight
+  link loses: unsent
+holds (3 states, without reduction, because of fairness)
+```
+
+`:weak` and `:strong` aren't enough, since a link that loses every message is still moving. Nor is a weak assumption on `delivers`, which is disabled after each loss. It takes a strong one, on `delivers` alone. **Nothing is assumed of which outcome a transition chooses,** so delivery and loss have to be separate transitions.
+
+`:assuming(list)` judges only the runs that keep every assumption in the list. An `Assumption` is `:weak(who)` or `:strong(who)`, and `:strong` by itself is short for `:assuming([:strong(:each_machine)])`.
+
+| `Who` | Its group of transitions |
+|-|-|
+| `:machine("link")` | All of that machine's |
+| `:group([("a", "left"), ("b", "right")])` | These (machine, transition) pairs, as one group |
+| `:each_machine`, `:each_transition` | A separate assumption for each, in the order of the model's transitions |
+
+A group is enabled in a state where any of its transitions can move, and it moves in a step that names one of them. A run neglects a weak assumption if, from some point on, the group is always enabled and never moves. It neglects a strong one if the group is enabled again and again, and from some point on never moves. A run that stops keeps every assumption. Groups may overlap, repeats change nothing, and `:assuming([])` is the same as `:unfair`.
+
+A counterexample's loop keeps every assumption, so it may visit a state twice. `replay` holds a saved run to the same rules, so you can try a starvation that you found under `:weak` against stronger assumptions. It refuses an unfair loop with `:neglects(assumption)`, which is the first neglected one in your list. There `:each_machine` becomes the `:machine`, and `:each_transition` a `:group` of one. Under `:weak` and `:weak_for`, the flaw is `:unfair_to(machine)`.
+
+Both `check` and `replay` refuse the first `:unknown_machine`, `:unknown_transition` or `:empty_group` in the list, after any mistake in the model or the formula.
 
 ## Reduction
 Partial-order reduction skips orders that can't matter. In the demo's election, it stores 37 states in place of 2,861. It needs you to name the parts of the state in `model.variables`, with no two overlapping, and to say what touches them, as demo/election.stet does:
@@ -91,9 +154,11 @@ Whatever has no declaration is taken to touch everything, which is always safe. 
 Reduction has costs that the budget doesn't count. It keeps two bits or more for each pair of transitions, which is 100 MB for 20,000. And with thousands of transitions, each state can take several times as long. So pass `reduce: false` for such a model if it saves no states.
 
 ## The budget
-The budget is the most states that a search may store, from 0 to 2^32 - 1. A temporal search pairs each state with a formula's automaton, and may store that many pairs, and that many of the automaton's edges, too. The edges that it's still working out have to fit as well. So it can need a budget of several times the model's states, especially under fairness.
+The budget is the most states that a search may store, from 0 to 2^32 - 1. A temporal search pairs each state with a formula's automaton, and may store that many pairs, and that many of the automaton's edges, too. The edges that it's still working out have to fit as well. So it can need a budget of several times the model's states, especially under weak fairness, where each group can add as many pairs again.
 
-Some formulas need far more. Each assumption like `eventually always a`, or `always eventually a implies always eventually b`, multiplies the automaton's size. Nine of the second kind took 12 seconds and 365 MB on a model of 18 states.
+A check with a strong assumption explores everything before it answers, so it may give `out_of_budget` where a larger budget finds a violation. The budget that it needs is the same however many assumptions there are. Twelve machines that share a lock, with 28,672 states, took 0.1 seconds under 36 strong assumptions. Seventeen, with 1.2 million states, took 7 seconds and 900 MB. It also keeps every move between pairs, which the budget doesn't count, and it panics if there are more than 2^30 of those, which would take over 16 GB.
+
+Some formulas need far more. Each premise like `eventually always a`, or `always eventually a implies always eventually b`, multiplies the automaton's size. Nine of the second kind took 12 seconds and 365 MB on a model of 18 states. So state fairness with `:assuming`, and not in the formula.
 
 A temporal counterexample has to loop or stop, so on a model with endless states `:temporal("always a", :unfair)` may run out of budget where `:invariant("a")` finds the fault.
 
@@ -104,15 +169,15 @@ The proofs are checked for the state types and functions of the demo, and cover 
 
 **Proved**
 - If one of the first three properties `holds`, then no run of any length reaches a state that breaks it.
-- If a temporal formula `holds`, then it's true of every fair run that ends in a loop or stops, however long. In a model with finitely many states, that makes it true of all fair runs, but that last step is the textbook's and isn't proved here. In a model with endless states, nothing is proved of the runs that never repeat.
-- Both are so with reduction too, if the declarations are honest. So a search with reduction and one without can't contradict each other, whatever their budgets.
+- If a temporal formula `holds` with no strong assumption, then it's true of every fair run that ends in a loop or stops, however long. In a model with finitely many states, that makes it true of all fair runs, but that last step is the textbook's and isn't proved here. In a model with endless states, nothing is proved of the runs that never repeat.
+- Both are so with reduction too, if the declarations are honest. So with no strong assumption, a search with reduction and one without can't contradict each other, whatever their budgets.
 - A transition that receives from several channels has to do no more to be honest than if it listed all its channels under `writes`: it may conflict with, enable and change just the same things. That the two get the very same report is only tested.
 - Reduction is off under fairness, for a formula that uses `next`, and with `reduce: false`.
-- `replay` accepts a run exactly if it's a true counterexample: it starts in an initial state, takes only steps that your functions list, and breaks the property. For an invariant, that means that one of its states is bad, and for `:no_deadlock` and `:stops_only_when`, that its last state is. Its loop closes and is fair to each machine that you asked for, and a `:stuck` run is stuck. If there is such a run, the property is false.
+- `replay` accepts a run exactly if it's a true counterexample: it starts in an initial state, takes only steps that your functions list, and breaks the property. For an invariant, that means that one of its states is bad, and for `:no_deadlock` and `:stops_only_when`, that its last state is. Its loop closes and keeps all the fairness that you asked for, weak or strong, and a `:stuck` run is stuck. If there is such a run, the property is false.
 - `replay` never says that a run doesn't break an invariant when one of its states does.
 - A counterexample that `check` gives for one of the first three properties ends in a bad state.
 - The number of states that a report gives is within the budget. So are the stored pairs of a temporal search, and its automaton's stored edges. The moves that it keeps, and the memory that it needs while it builds edges, aren't covered.
-- A question is refused if its model has no initial state, a machine has two transitions of one name, a proposition's name isn't usable, or a declaration or `:weak_for` names something that the model doesn't have.
+- A question is refused if its model has no initial state, a machine has two transitions of one name, a proposition's name isn't usable, a declaration, `:weak_for` or an assumption names something that the model doesn't have, or a group is empty.
 - A channel keeps its messages in order and within its capacity, and a send and a receive that can both go give the same result in either order.
 
 **Supposed:** that your declarations are honest, as src/honesty.stet defines it. In each reachable state, a step changes no guard or proposition, and enables no transition, unless it's declared to change something that they touch. And two enabled transitions that don't conflict by their declarations can go in either order, with the same results. A model that declares nothing is proved to be honest. That a truthful `Footprint` is enough is only tested, on the random systems and the demo's election.
@@ -120,8 +185,10 @@ The proofs are checked for the state types and functions of the demo, and cover 
 **Checked on every call:** `check` replays each counterexample before it returns it, with no use of the automaton, and panics if that fails. So a `violated` is always right, but that it never comes to that panic is only tested.
 
 **Only tested**
-- That a formula's text is parsed as described above, that a mistaken one is refused, and which names are usable. Random formulas with few parentheses are compared with a separate, slow checker (tests/reference.tests).
+- **That a `holds` is true under a strong assumption,** including `:strong`. Thousands of random systems with random assumptions are compared with a separate, slow checker, which tries every set of strong groups that a run could stay away from (tests/assumed_agreement.tests).
+- That dozens of strong assumptions stay quick, and that repeating an assumption takes nothing from the budget.
+- That a formula's text is parsed as described above, that a mistaken one is refused, and which names are usable. Random formulas with few parentheses are compared with the slow checker (tests/reference.tests).
 - That a search ends, and gives a verdict whenever its budget is enough. The proofs would let it always answer `out_of_budget`. Thousands of random systems are compared with that checker, with reduction on and off, and with budgets that are too small. Some relay messages between two channels, some choose between two inboxes, and some have over a hundred transitions and variables.
 - That a search stays quick on a state with 100,000 moves, and that reduction is quick to prepare for 20,000 transitions.
-- Which `Flaw` a run is refused with, apart from what's proved above.
+- Which mistake a question is refused with, and which `Flaw` a run is, apart from what's proved above.
 - That a sound question is accepted, that reduction saves states, and that without it a safety counterexample is as short as can be.
