@@ -1,7 +1,8 @@
 # Notes
 
 ## Open questions about the spec
-There are none.
+- What's the verdict when `within` stops a search somewhere, and no counterexample is found? The ticket doesn't say. `holds` would break rule 1, and `out_of_budget` would ask for a larger budget that can't help. So it's a fourth verdict, `cut_short`, and a caller's exhaustive `match` needs an arm for it.
+- Can a state where `within` is false be a deadlock? The ticket only says that it can break an invariant. Here it can, if no machine could move there, so `:no_deadlock` and `:stops_only_when` call its transitions to find out. No other search does.
 
 ## Rules that must always hold
 1. If I'm told that a property holds, no run of my system breaks it. If I'm told that it holds under my assumptions, no run that keeps them all breaks it.
@@ -13,6 +14,8 @@ There are none.
 7. A transition that receives from several channels never gets me a `holds` that I wouldn't get by declaring all its channels as `writes`.
 8. Replay never tells me that a possible run doesn't break an invariant when one of its states does.
 9. No counterexample neglects an assumption that I made, and replay accepts none that does.
+10. If my budget is enough and my declarations are honest, I get `violated` whenever a counterexample stays within my formula.
+11. With no `within`, I get the same reports as before there was one, as quickly.
 
 ## Other rules that a user would notice
 - `:weak`, `:weak_for` and `:strong` are fair to machines, and not to transitions. A transition that needs fairness of its own gets it from `:assuming`.
@@ -26,6 +29,9 @@ There are none.
 - When a safety search's store is full, it still examines the states that it has, and may find a violation. A temporal search stops at once.
 - A check whose assumptions are all weak stops at the first violation that it finds, as `:weak` does. One with a strong assumption explores everything first.
 - A temporal search doesn't go past a point where the formula is settled as true, so it can succeed on a model with endless states.
+- A search that finds no counterexample is `cut_short` if it reached a state where `within` is false, even one where no machine could move. That doesn't count where a temporal formula is already settled as true. If the budget ran out too, it's `out_of_budget`.
+- A temporal counterexample has `within` true in all of its states, including one that it stops in.
+- `within` leaves reduction on, but it may save fewer states, as it keeps the changes to that formula's propositions in order.
 - Reduction can change which counterexample is found, and which searches finish within a budget.
 - A proposition's name has only ASCII letters, digits, `_` and `.`, and isn't one of the formulas' keywords.
 - No two transitions of one machine may have the same name.
