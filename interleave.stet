@@ -37,12 +37,14 @@ pub type Flaw = replays.Flaw
 
 // Searches the model for a run that breaks the property, storing at most `budget` states.
 // With `reduce`, it trusts the model's declarations and skips orders that can't matter,
-// unless that would be unsound for this property.
+// unless that would be unsound for this property. It takes no step from a state where the formula
+// `within` is false.
 pub fn check<State: Key + Copy + Owned>(
   model: Model<State>,
   property: Property,
   budget: Budget,
   reduce: Bool = true,
+  within: Str? = none,
 ) -> Report<State> fails ModelError {
   claim if succeeds { result.states <= budget }
 
@@ -63,7 +65,9 @@ pub fn check<State: Key + Copy + Owned>(
       }
   }
 
-  claim succeeds == (properties.resolve(model, property) succeeds)
+  claim succeeds
+    == (properties.resolve(model, property) succeeds
+      and properties.resolve_within(model, within) succeeds)
 
   // A counterexample is a true one, and so the property is false. That's checked below, on every
   // call, by a replay that's proved to tell.
@@ -80,12 +84,16 @@ pub fn check<State: Key + Copy + Owned>(
   }
 
   goal = properties.resolve(model, property)
+  bound = properties.resolve_within(model, within)
   reduction = goal.reduction(reduce)
-  reducer = if reduction is :on { some(Reducer.new(model, goal.observed())) } else { none }
+
+  // The bound is watched too, or the order that's kept might leave it where a skipped one doesn't.
+  observed = goal.observed() + bound.propositions()
+  reducer = if reduction is :on { some(Reducer.new(model, observed)) } else { none }
   found = match goal {
-    :safety(required) => safety.search(model, required, reducer, budget)
+    :safety(required) => safety.search(model, required, bound, reducer, budget)
     :temporal(required, fair_to) =>
-      liveness.search(model, required, fair_to.groups, reducer, budget)
+      liveness.search(model, required, fair_to.groups, bound, reducer, budget)
   }
 
   if found.verdict is :violated(run) and replays.find_flaw(model, goal, run) is some(flaw) {
@@ -93,7 +101,7 @@ pub fn check<State: Key + Copy + Owned>(
   }
 
   proof if found.verdict is :violated(run) { replays.counterexample_refutes(model, goal, run) }
-  Report { verdict: found.verdict, states: found.states, reduction }
+  Report { verdict: found.verdict, states: found.states, reduction, within }
 }
 
 // Runs a counterexample through the model's functions, and fails unless it breaks the property.

@@ -22,6 +22,7 @@ pub fn search<State: Key + Copy + Owned>(
   model: Model<State>,
   required: Formula,
   fair_to: [Group],
+  within: Formula,
   take reducer: Reducer?,
   budget: Budget,
 ) -> Finding<State> {
@@ -37,10 +38,10 @@ pub fn search<State: Key + Copy + Owned>(
   }
 
   if fair_to.any(group => group.assumption.is_strong()) {
-    return search_in_full(model, required, fair_to, budget)
+    return search_in_full(model, required, fair_to, within, budget)
   }
 
-  var runs = Product.new(model, :negation(required), fair_to, reducer, budget)
+  var runs = Product.new(model, :negation(required), fair_to, within, reducer, budget)
   outcome = decide(model, edit runs) catch OutOfBudget(_) { :out_of_budget }
   proof if outcome is :holds and is_sound { exhaustion_is_proof(runs, model, required, fair_to) }
 
@@ -67,7 +68,7 @@ fn decide<State: Key + Copy + Owned>(
       }
     }
 
-    return :holds
+    return without_cycle(runs)
   }
 
   // The search's own path wanders, so shorter ones are found among the nodes that it explored.
@@ -82,11 +83,12 @@ fn search_in_full<State: Key + Copy + Owned>(
   model: Model<State>,
   required: Formula,
   fair_to: [Group],
+  within: Formula,
   budget: Budget,
 ) -> Finding<State> {
   claim result.states <= budget
 
-  var runs = Product.new(model, :negation(required), [], none, budget)
+  var runs = Product.new(model, :negation(required), [], within, none, budget)
   outcome = decide_in_full(model, edit runs, fair_to) catch OutOfBudget(_) { :out_of_budget }
   Finding { verdict: outcome, states: runs.state_count() }
 }
@@ -103,9 +105,15 @@ fn decide_in_full<State: Key + Copy + Owned>(
   while arcs.size < runs.size() { arcs.push(runs.arcs(runs.vertex(arcs.size))) }
 
   vertices = List.filled_by(runs.size(), id => runs.vertex(id))
-  route = fair_cycle.find(vertices, arcs, roots, fair_to, model.transitions.size) else return :holds
+  route = fair_cycle.find(vertices, arcs, roots, fair_to, model.transitions.size)
+    else return without_cycle(runs)
   (path, cycle) = (steps_of(model, runs, route.path), steps_of(model, runs, route.cycle))
   :violated(run_of(runs.state_at(route.root), path, cycle))
+}
+
+// The verdict on a product that's been explored, and has no fair accepting cycle.
+fn without_cycle<State: Key + Copy + Owned>(runs: Product<State>) -> Verdict<State> {
+  if runs.is_cut { :cut_short } else { :holds }
 }
 
 // The automaton may need a lap or two of the model's loop before it repeats too. So for as long as

@@ -32,6 +32,8 @@ pub type Product<State: Key + Copy + Owned> {
   groups: ProofOnly<List<Group>>,
   // The note says whether the node's arcs have been asked for.
   nodes: Store<Node, Bool>,
+  // Whether some node was given no arcs because `within` is false of its state.
+  pub readonly is_cut: Bool = false,
 }
   // The states, the pairs and the automaton's edges are each held to the one budget.
   claim @graph.budget() == @nodes.budget and @automaton.budget == @nodes.budget
@@ -40,6 +42,7 @@ pub fn Product.new(
   model: Model<State>,
   accepted: Formula,
   fair_to: [Group],
+  within: Formula,
   take reducer: Reducer?,
   budget: Budget,
 ) -> Product<State> {
@@ -52,7 +55,7 @@ pub fn Product.new(
 
   Product {
     model,
-    graph: StateGraph.new(model, reducer, budget),
+    graph: StateGraph.new(model, within, reducer, budget),
     automaton: Automaton.new(accepted, budget),
     fair_to: fair_to.map(group => BitSet.of(group.transitions)),
     groups: proof_only(fair_to),
@@ -129,6 +132,13 @@ pub fn Product.arcs(edit self, from: Vertex) -> List<Arc> fails OutOfBudget {
   }
 
   if @automaton.edges_in(row).is_empty() { return [] }
+
+  // This is a dead end, and not a stop that repeats. The arcs that lead here are kept, so fairness
+  // still sees that their transitions are enabled.
+  if not @graph.is_within(@graph.state(node.state)) {
+    @is_cut = true
+    return []
+  }
 
   @graph.expand(node.state)
   prove if was_consistent { @is_consistent() and @has_row(node, row) }

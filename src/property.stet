@@ -23,7 +23,9 @@ pub fn Safety.is_broken<State: Owned>(
   state: State,
   is_stuck: Bool,
 ) -> Bool {
-  claim if is_stuck == model.is_stuck(state) { result == @is_bad(model, state) }
+  claim if self is :in_every_state(_) or is_stuck == model.is_stuck(state) {
+    result == @is_bad(model, state)
+  }
 
   match self {
     :in_every_state(required) => not models.is_true_in(model, state, required)
@@ -80,6 +82,11 @@ pub fn resolve<State: Owned>(model: Model<State>, property: Property) -> Goal fa
     :invariant(text) => :safety(:in_every_state(parse(model, text, :state)))
     :temporal(text, asked) => :temporal(parse(model, text, :run), fairness.resolve(model, asked))
   }
+}
+
+// Looks up the names in the formula that says how far a search goes. With none, that's `true`.
+pub fn resolve_within<State: Owned>(model: Model<State>, within: Str?) -> Formula fails ModelError {
+  if within is some(text) { parse(model, text, :state) } else { :all([]) }
 }
 
 fn parse<State: Owned>(model: Model<State>, text: Str, subject: Subject) -> Formula

@@ -3,7 +3,7 @@
 import ./formula { Formula }
 import ./honesty { is_honest }
 import ./meaning { Count, is_reachable, is_reached_in, is_safe }
-import ./model { Model }
+import ./model as models { Model }
 import ./property { Safety }
 import ./reduction { Reducer, is_ample }
 import ./store { Budget, Store, begins_with, has_all }
@@ -17,6 +17,7 @@ data Arrival { from: u32, transition: u32 }
 pub fn search<State: Key + Copy + Owned>(
   model: Model<State>,
   safety: Safety,
+  within: Formula,
   reducer: Reducer?,
   budget: Budget,
 ) -> Finding<State> {
@@ -33,7 +34,8 @@ pub fn search<State: Key + Copy + Owned>(
   claim if result.verdict is :violated(run) { safety.is_bad(model, end_of(run)) }
 
   var seen = Store<State, Arrival?>.new(budget)
-  var is_complete = seen.add_all(model.initial, none)
+  var is_complete = seen.add_all(model.initial, none), is_cut = false
+  only_seeks_stops = safety is :in_stuck_states(_) and within.propositions().is_empty()
 
   // States are numbered as they're met, so the store is also the queue. When it's full, the states
   // that it has are still examined.
@@ -45,16 +47,26 @@ pub fn search<State: Key + Copy + Owned>(
       }
     }
 
-    outcomes = model.outcomes(seen.state(id))
-    is_stuck = outcomes.all(states => states.is_empty())
+    // A state that won't be left is only asked for its moves to tell whether it's a deadlock.
+    is_within = models.is_true_in(model, seen.state(id), within)
+    needs_moves = is_within or safety is :in_stuck_states(_)
+    outcomes = if needs_moves { model.outcomes(seen.state(id)) } else { [] }
+    is_stuck = needs_moves and outcomes.all(states => states.is_empty())
     if safety.is_broken(model, seen.state(id), is_stuck) {
       return Finding { verdict: :violated(path_to(model, seen, id)), states: seen.size() }
     }
 
-    // Stuck states are all found whatever is put off. For an invariant, some successor has to be
-    // still in the queue, so that following those ends in a state that puts nothing off.
+    if not is_within {
+      is_cut = true
+      id += 1
+      continue
+    }
+
+    // Stuck states are all found whatever is put off. To find where an invariant or `within` is
+    // false, some successor has to be still in the queue, so that following those ends in a state
+    // that puts nothing off.
     chosen = reducer?.choose(model, seen.state(id), outcomes, transitions => {
-      safety is :in_stuck_states(_) or leads_onward(seen, id, outcomes, transitions)
+      only_seeks_stops or leads_onward(seen, id, outcomes, transitions)
     })
 
     spec before = seen.states()
@@ -82,7 +94,11 @@ pub fn search<State: Key + Copy + Owned>(
     exhaustion_is_proof(model, safety, observed, is_reduced, seen.states())
   }
 
-  Finding { verdict: if is_complete { :holds } else { :out_of_budget }, states: seen.size() }
+  if not is_complete {
+    return Finding { verdict: :out_of_budget, states: seen.size() }
+  }
+
+  Finding { verdict: if is_cut { :cut_short } else { :holds }, states: seen.size() }
 }
 
 // Whether one of these transitions leads to a state that isn't among the first `id + 1`.

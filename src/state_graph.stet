@@ -4,7 +4,8 @@
 // Keeping them also makes the reduced graph the same whatever state the automaton is in, and in the
 // inner search as in the outer. Reducing the product instead can lose runs (Siegel, "What's Wrong
 // with On-the-Fly Partial Order Reduction", 2019).
-import ./model { Model }
+import ./formula { Formula }
+import ./model as models { Model }
 import ./ledger { Ledger }
 import ./reduction { Reducer, is_ample }
 import ./store { Budget, OutOfBudget, Store }
@@ -20,6 +21,7 @@ type Task = enter(u32) | leave(u32)
 
 pub type StateGraph<State: Key + Copy + Owned> {
   pub readonly model: read Model<State>,
+  pub readonly within: read Formula,
   pub readonly reducer: Reducer?,
   states: Store<State, Span?>,
   moves: List<Move> = [],
@@ -28,6 +30,7 @@ pub type StateGraph<State: Key + Copy + Owned> {
 
 pub fn StateGraph.new(
   model: Model<State>,
+  within: Formula,
   take reducer: Reducer?,
   budget: Budget,
 ) -> StateGraph<State> {
@@ -37,6 +40,7 @@ pub fn StateGraph.new(
 
   StateGraph {
     model,
+    within,
     reducer,
     states: Store.new(budget),
     ledger: proof_only(Ledger<State> { entries: [] }),
@@ -49,6 +53,11 @@ pub fn StateGraph.state(self, id: u32) -> read State {
   claim id < @stored().size and identical(result, @stored()[id])
 
   @states.state(id)
+}
+
+// Whether the search may take a step from this state.
+pub fn StateGraph.is_within(self, state: State) -> Bool {
+  models.is_true_in(@model, state, @within)
 }
 
 pub fn StateGraph.add(edit self, state: State) -> u32 fails OutOfBudget {
@@ -135,7 +144,7 @@ fn StateGraph.add_moves(edit self, id: u32) -> Extent fails OutOfBudget {
     @model,
     @state(id),
     outcomes,
-    transitions => @avoid_path(id, outcomes, transitions),
+    transitions => @can_follow(id, outcomes, transitions),
   )
 
   start = @moves.size
@@ -200,8 +209,9 @@ fn StateGraph.finish(edit self, id: u32) {
   proof if was_ready { finish_is_consistent(before, self, id) }
 }
 
-// Whether none of these transitions leads to this state, or to one on the path.
-fn StateGraph.avoid_path(self, from: u32, outcomes: [List<State>], transitions: [Size]) -> Bool {
+// Whether none of these transitions leads to this state, to one on the path, or to one that the
+// search may not leave. Only a dishonest declaration would let a reduced state do the last.
+fn StateGraph.can_follow(self, from: u32, outcomes: [List<State>], transitions: [Size]) -> Bool {
   claim if result {
     every transition in transitions {
       transition < outcomes.size
@@ -211,7 +221,7 @@ fn StateGraph.avoid_path(self, from: u32, outcomes: [List<State>], transitions: 
 
   for transition in transitions {
     for state in outcomes[transition] {
-      if @closes_cycle(from, state) { return false }
+      if @closes_cycle(from, state) or not @is_within(state) { return false }
     }
   }
 

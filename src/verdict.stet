@@ -23,7 +23,8 @@ pub spec fn end_of<State>(run: Counterexample<State>) -> State {
 }
 
 // `holds` is only given after a complete search. `out_of_budget` says nothing about the property.
-pub type Verdict<State> = holds | violated(Counterexample<State>) | out_of_budget
+// `cut_short` says that no counterexample stays `within` the formula, and nothing of other runs.
+pub type Verdict<State> = holds | violated(Counterexample<State>) | out_of_budget | cut_short
 
 // What a search found, and how many of the model's states it stored.
 pub data Finding<State> { verdict: Verdict<State>, states: Size }
@@ -36,16 +37,23 @@ pub table Reduction | description: Str {
   off_for_fairness  | "without reduction, because of fairness"
 }
 
-// `states` is how many of the model's states were stored.
-pub data Report<State> { verdict: Verdict<State>, states: Size, reduction: Reduction }
+// `states` is how many of the model's states were stored. `within` is as the caller wrote it.
+pub data Report<State> {
+  verdict: Verdict<State>,
+  states: Size,
+  reduction: Reduction,
+  within: Text? = none,
+}
 
 Report<State: Shown> is Shown {
   fn text(self) -> Text {
-    extent = "{@states.with_noun("state", "states")}, {@reduction.description}"
+    var extent = "{@states.with_noun("state", "states")}, {@reduction.description}"
+    if @within is some(formula) { extent += ", within {formula}" }
     match @verdict {
       :holds => "holds ({extent})"
       :violated(run) => "violated ({extent})\n{run}"
       :out_of_budget => "unknown, as the budget ran out ({extent})"
+      :cut_short => "unknown, as the search was cut short ({extent})"
     }
   }
 }

@@ -37,6 +37,7 @@ fn run(model: Model<Dials>, property: Property, budget: interleave.Budget, expec
   found = match report.verdict {
     :holds => "holds in {report.states}"
     :out_of_budget => "gave up at {report.states}"
+    :cut_short => "cut short at {report.states}"
     :violated(counterexample) => match counterexample.ending {
       :repeats(cycle) => "{counterexample.path.size} steps into a loop of {cycle.size}"
       :bad_state | :stuck => "{counterexample.path.size} steps"
