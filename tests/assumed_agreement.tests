@@ -12,7 +12,7 @@ fn is_among(at: Int, bits: Int) -> Bool { (bits >> at) & 1 == 1 }
 
 // A tangle of up to six states. Its cycles overlap far more than those of a world do, and its
 // transitions often share a step or a name.
-fn random_tangle(edit rng: Rng) -> Model<Int> {
+pub fn random_tangle(edit rng: Rng) -> Model<Int> {
   size = 2 + rng.below(5)
   var edges = List.filled(3 + rng.below(4), List<(Int, Int)>())
   for from in 0..size {
@@ -41,7 +41,7 @@ fn random_tangle(edit rng: Rng) -> Model<Int> {
 
 // The reference's time doubles with each strong group, so `each_transition` is only strong in a
 // model of at most six transitions.
-fn random_assumptions<State: Owned>(edit rng: Rng, model: Model<State>) -> List<Assumption> {
+pub fn random_assumptions<State: Owned>(edit rng: Rng, model: Model<State>) -> List<Assumption> {
   pairs = model.transitions.map(transition => (copy transition.machine, copy transition.name))
   List.filled_by(1 + rng.below(4), _ => {
     who: Who = match rng.below(8) {
@@ -56,7 +56,7 @@ fn random_assumptions<State: Owned>(edit rng: Rng, model: Model<State>) -> List<
   })
 }
 
-fn random_liveness(edit rng: Rng) -> reference.Ltl {
+pub fn random_liveness(edit rng: Rng) -> reference.Ltl {
   (p, q) = (reference.Ltl.name("p"), reference.Ltl.name("q"))
   match rng.below(6) {
     0 => :eventually(p)

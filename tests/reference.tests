@@ -171,12 +171,14 @@ fn Reading.value(edit self, formula: Ltl, holds: fn(Str) -> Bool) -> Bool {
   value
 }
 
-// Whether the formula is true of every run that keeps these duties.
+// Whether the formula is true of every run that keeps these duties, and has none of the states
+// that are `outside`.
 pub fn is_true_of_runs<State: Key + Copy + Owned>(
   model: Model<State>,
   space: Space<State>,
   formula: Ltl,
   fair_to: [Duty],
+  outside: [Int] = [],
 ) -> Bool {
   var counted = Reading { guess: 0 }
   _ = counted.value(formula, _ => false)
@@ -195,6 +197,7 @@ pub fn is_true_of_runs<State: Key + Copy + Owned>(
 
   var arcs = List.filled(readings.size, List<(Pair, Int)>())
   for id, moves in space.moves {
+    if outside.has(id) { continue }
     for (pair, target) in if moves.is_empty() { [(("", ""), id)] } else { copy moves } {
       for node in target * guesses..(target + 1) * guesses {
         arcs[id * guesses + readings[node].facts].push((pair, node))

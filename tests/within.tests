@@ -1,5 +1,6 @@
 import interleave {
-  Condition, Counterexample, Fairness, Model, Property, Report, Transition, check, replay,
+  Condition, Counterexample, Fairness, Footprint, Model, Property, Report, Transition, check,
+  replay,
 }
 import ./counters { endless, jumps, named_jumps }
 import ./semaphore { Semaphore, p0_gets_in, semaphore_of }
@@ -145,4 +146,60 @@ test "a formula that's settled where the search stops still holds" {
   property = Property.temporal("eventually at3", each(Fairness.unfair, :weak, :strong))
   expect check(endless(), property, budget, within: "not at3").verdict is :holds
   expect check(endless(), property, budget, within: "not at2").verdict is :cut_short
+}
+
+type Pair = [Int; 2]
+
+fn raise(now: Pair, me: Int, limit: Int) -> List<Pair> {
+  if now[me] == limit { return [] }
+  var after = copy now
+  after[me] += 1
+  [after]
+}
+
+fn is_raised(now: Pair, me: Int) -> Bool { now[me] > 0 }
+
+// Machines a and b each count up to the limit. Each has a proposition that says that it's begun.
+fn independent(limit: Int) -> Model<Pair> {
+  var model = Model<Pair> { initial: [[0, 0]], variables: ["a", "b"] }
+  for me, name in ["a", "b"] {
+    model.propositions[name] = Condition { holds: is_raised(_, me), reads: [name] }
+    model.transitions.push(Transition {
+      machine: name,
+      name: "raises",
+      next: raise(_, me, limit),
+      touches: Footprint { writes: [name] },
+    })
+  }
+
+  model
+}
+
+test "reduction keeps the one order that stays within the formula" {
+  property = each(Property.no_deadlock, :temporal("eventually false", :unfair))
+  report = check(independent(1), property, budget, within: each("a implies b", "b implies a"))
+  expect report.verdict is :violated(_) and report.reduction is :on
+}
+
+test "a dishonest declaration doesn't take the search any further outside" {
+  var model = independent(1_000_000)
+  model.propositions["a"] = Condition { holds: is_raised(_, 0), reads: [] }
+  property = each(Property.no_deadlock, :temporal("eventually false", :unfair))
+  expect check(model, property, 3, within: "not a and not b").verdict is :cut_short
+}
+
+fn leaves_only_0(at: Int) -> List<Int> {
+  if at == 0 { [1] } else { panic("this state was asked for its moves") }
+}
+
+test "only a search for deadlocks asks a state outside for its moves" {
+  var model = endless()
+  model.transitions[0].next = leaves_only_0
+  property = each(
+    Property.invariant("true"),
+    :temporal("eventually at2", :unfair),
+    :temporal("eventually at2", :strong),
+  )
+
+  expect check(model, property, budget, within: "at0").verdict is :cut_short
 }
