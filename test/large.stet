@@ -32,8 +32,14 @@ fn dials(count: Int, period: Int) -> Model<Dials> {
 
 data Mismatch { property: Property, expected: Text, found: Text }
 
-fn run(model: Model<Dials>, property: Property, budget: interleave.Budget, expected: Str) {
-  report = interleave.check(model, property, budget)
+fn run(
+  model: Model<Dials>,
+  property: Property,
+  budget: interleave.Budget,
+  expected: Str,
+  within: Str? = none,
+) {
+  report = interleave.check(model, property, budget, within: within)
   found = match report.verdict {
     :holds => "holds in {report.states}"
     :out_of_budget => "gave up at {report.states}"
@@ -73,4 +79,11 @@ fn main() {
   )
   run(long, :temporal("eventually false", :unfair), 2_000_000, "0 steps into a loop of 500000")
   run(long, :temporal("eventually false", :strong), 2_000_000, "0 steps into a loop of 500000")
+
+  // The loop's last step is the only one that these may not take.
+  run(long, :no_deadlock, 500_000, "cut short at 500000", "not last0")
+  for fairness in [interleave.Fairness.unfair, :weak, :strong] {
+    never_true = Property.temporal("eventually false", fairness)
+    run(long, never_true, 0xffff_ffff, "cut short at 500000", "not last0")
+  }
 }
