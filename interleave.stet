@@ -57,6 +57,19 @@ pub fn check<State: Key + Copy + Owned>(
     meaning.is_met(model, properties.resolve(model, property))
   }
 
+  // A search that's cut short has missed no counterexample that stays within the formula. So if
+  // there is one, the verdict is `violated` or `out_of_budget`.
+  claim if succeeds
+      and result.verdict is :cut_short
+      and not property.assumes_strong()
+      and (result.reduction is not :on or honesty.is_honest(model)) {
+    meaning.is_met_within(
+      model,
+      properties.resolve(model, property),
+      properties.resolve_within(model, within),
+    )
+  }
+
   // Reduction is off if it isn't wanted, under fairness, and for a formula that uses `next`.
   claim if succeeds and result.reduction is :on {
     reduce

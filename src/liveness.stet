@@ -4,13 +4,14 @@ import ./fair_cycle
 import ./fairness { Group, are_all_weak }
 import ./formula { Formula }
 import ./honesty { is_honest }
-import ./meaning { Lasso, is_reachable, is_true_of_runs }
+import ./meaning { Lasso, is_reachable, is_true_of_runs, is_true_of_runs_within }
 import ./model { Model }
 import ./nested_search { Ranking, Vertex }
 import ./paths
 import ./product { Arc, Product }
 import ./question { Question, Turn }
 import ./reduction { Reducer }
+import ./safety
 import ./store { Budget, OutOfBudget }
 import ./terms
 import ./verdict { Counterexample, Finding, Step, Verdict }
@@ -27,7 +28,7 @@ pub fn search<State: Key + Copy + Owned>(
   budget: Budget,
 ) -> Finding<State> {
   spec is_sound = if (old reducer) is some(own) {
-    own.is_for(model) and may_reduce(model, required, fair_to, own.observed)
+    own.is_for(model) and may_reduce(model, required, fair_to, within, own.observed)
   } else {
     true
   }
@@ -37,13 +38,19 @@ pub fn search<State: Key + Copy + Owned>(
     is_true_of_runs(model, required, fair_to)
   }
 
+  claim if result.verdict is :cut_short and is_sound and are_all_weak(fair_to) {
+    is_true_of_runs_within(model, required, fair_to, within)
+  }
+
   if fair_to.any(group => group.assumption.is_strong()) {
     return search_in_full(model, required, fair_to, within, budget)
   }
 
   var runs = Product.new(model, :negation(required), fair_to, within, reducer, budget)
   outcome = decide(model, edit runs) catch OutOfBudget(_) { :out_of_budget }
-  proof if outcome is :holds and is_sound { exhaustion_is_proof(runs, model, required, fair_to) }
+  proof if outcome is :holds | :cut_short and is_sound {
+    exhaustion_is_proof(runs, model, required, fair_to)
+  }
 
   Finding { verdict: outcome, states: runs.state_count() }
 }
@@ -53,7 +60,8 @@ fn decide<State: Key + Copy + Owned>(
   edit runs: Product<State>,
 ) -> Verdict<State> fails OutOfBudget {
   claim runs.budget() == (old runs).budget()
-  claim if succeeds and result is :holds and (old runs).is_consistent() {
+  claim if succeeds and result is :holds { not runs.is_cut }
+  claim if succeeds and result is :holds | :cut_short and (old runs).is_consistent() {
     runs.extends(old runs)
       and runs.is_consistent()
       and any ranking: Ranking { is_exhausted(runs, ranking) }
@@ -174,12 +182,14 @@ pub spec fn may_reduce<State: Key + Owned>(
   model: Model<State>,
   required: Formula,
   fair_to: [Group],
+  within: Formula,
   observed: [Size],
 ) -> Bool {
   is_honest(model)
     and fair_to.is_empty()
     and required.is_free_of_next()
     and required.mentions_only(observed)
+    and within.mentions_only(observed)
 }
 
 // The ranking rules out accepting cycles, and has a node for each initial state.

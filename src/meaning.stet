@@ -20,6 +20,56 @@ pub spec fn is_safe<State: Key + Owned>(model: Model<State>, safety: Safety) -> 
   }
 }
 
+// The same as `is_met`, of just the runs that take no step from a state where `within` is false. A
+// temporal run never ends, so that's so of all its states.
+pub spec fn is_met_within<State: Key + Owned>(
+  model: Model<State>,
+  goal: Goal,
+  within: Formula,
+) -> Bool {
+  match goal {
+    :safety(safety) => is_safe_within(model, safety, within)
+    :temporal(required, fair_to) => is_true_of_runs_within(model, required, fair_to.groups, within)
+  }
+}
+
+pub spec fn is_safe_within<State: Key + Owned>(
+  model: Model<State>,
+  safety: Safety,
+  within: Formula,
+) -> Bool {
+  every state in model.initial {
+    every steps: Count { not can_fail(model, safety, within, state, steps.value) }
+  }
+}
+
+// A bad state is at most this many steps away, each from a state where `within` is true.
+pub spec fn can_fail<State: Key + Owned>(
+  model: Model<State>,
+  safety: Safety,
+  within: Formula,
+  state: State,
+  steps: Int,
+) -> Bool {
+  safety.is_bad(model, state)
+    or (steps > 0 and model.satisfies(within, state) and any transition in model.transitions {
+      any next in transition.successors(state) { can_fail(model, safety, within, next, steps - 1) }
+    })
+}
+
+pub spec fn is_true_of_runs_within<State: Key + Owned>(
+  model: Model<State>,
+  required: Formula,
+  fair_to: [Group],
+  within: Formula,
+) -> Bool {
+  every run: Lasso<State> {
+    if run.is_fair_run_of(model, fair_to) and run.stays_within(model, within) {
+      run.word(model).satisfies(required, 0)
+    }
+  }
+}
+
 // A number with no upper limit.
 pub spec data Count { value: Int }
 
@@ -79,6 +129,10 @@ pub spec fn Lasso.is_fair_run_of<State: Key + Owned>(
   model.initial.has(@states[0])
     and (every at in 0..@states.size { @goes_on(model, at) })
     and every group in fair_to { @is_fair_to(model, group) }
+}
+
+pub spec fn Lasso.stays_within<State: Owned>(self, model: Model<State>, within: Formula) -> Bool {
+  every state in @states { model.satisfies(within, state) }
 }
 
 // A lasso doesn't say which transition takes a step, so it's enough that the group can. If several

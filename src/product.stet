@@ -47,6 +47,7 @@ pub fn Product.new(
   budget: Budget,
 ) -> Product<State> {
   claim result.budget() == budget and result.is_about(model, accepted, fair_to)
+  claim identical(result.bound(), within)
   claim if reducer is none or (reducer is some(own) and own.is_for(model)) {
     result.is_consistent()
   }
@@ -260,6 +261,13 @@ pub spec fn Product.question(self) -> Question<State> {
   Question { model: @model, terms: @automaton.terms, untils: @automaton.untils, fair_to: @groups }
 }
 
+pub spec fn Product.bound(self) -> Formula { @graph.within }
+
+// A node with this state may have been left without arcs.
+pub spec fn Product.stops_at(self, state: State) -> Bool {
+  @is_cut and not @model.satisfies(@bound(), state)
+}
+
 pub spec fn Product.ledger(self) -> Ledger<State> { @graph.ledger }
 
 // The propositions that the reduction watches, or none if there's no reduction.
@@ -302,7 +310,8 @@ pub spec fn Product.are_roots(self, roots: [Vertex], states: [State]) -> Bool {
   }
 }
 
-// Whatever the word and the model do next, one of the targets keeps up with both.
+// Whatever the word and the model do next, one of the targets keeps up with both, unless the
+// search stops here.
 pub spec fn Product.is_complete(self, from: u32, targets: [Vertex]) -> Bool {
   opaque
 
@@ -311,7 +320,7 @@ pub spec fn Product.is_complete(self, from: u32, targets: [Vertex]) -> Bool {
   }
 
   @has_place(from) and (every target in targets { @has(target) }) and every stride: Stride {
-    if @question().fits(@place(from), stride) {
+    if @question().fits(@place(from), stride) and not @stops_at(@place(from).state) {
       @ledger().depth_of(@place(from).state) is some(depth) and every turn: Turn<State> {
         if @question().offers(@place(from).state, @ledger().entries[depth].chosen, turn) {
           any target in targets {
@@ -327,6 +336,7 @@ pub spec fn Product.extends(self, earlier: Product<State>) -> Bool {
   identical(@model, earlier.model)
     and identical(@groups, earlier.groups)
     and identical(@fair_to, earlier.fair_to)
+    and (@is_cut or not earlier.is_cut)
     and @graph.grew_from(earlier.graph)
     and @automaton.grew_from(earlier.automaton)
     and @budget() == earlier.budget()

@@ -2,7 +2,7 @@
 // be.
 import ./formula { Formula }
 import ./honesty { is_honest }
-import ./meaning { Count, is_reachable, is_reached_in, is_safe }
+import ./meaning { Count, can_fail, is_reachable, is_reached_in, is_safe, is_safe_within }
 import ./model as models { Model }
 import ./property { Safety }
 import ./reduction { Reducer, is_ample }
@@ -24,13 +24,17 @@ pub fn search<State: Key + Copy + Owned>(
   spec observed = if reducer is some(own) { own.observed[..] } else { [] }
   spec is_reduced = reducer is not none
   spec is_sound = if reducer is some(own) {
-    own.is_for(model) and safety.is_watched_by(observed) and is_honest(model)
+    own.is_for(model)
+      and safety.is_watched_by(observed)
+      and within.mentions_only(observed)
+      and is_honest(model)
   } else {
     true
   }
 
   claim result.states <= budget
   claim if result.verdict is :holds and is_sound { is_safe(model, safety) }
+  claim if result.verdict is :cut_short and is_sound { is_safe_within(model, safety, within) }
   claim if result.verdict is :violated(run) { safety.is_bad(model, end_of(run)) }
 
   var seen = Store<State, Arrival?>.new(budget)
@@ -43,7 +47,7 @@ pub fn search<State: Key + Copy + Owned>(
   while id < seen.size() {
     invariant if is_complete and is_sound {
       has_all(seen.states(), model.initial) and every at in 0..id {
-        is_covered(model, safety, observed, is_reduced, seen.states(), at)
+        is_covered(model, safety, extent(within, is_cut), observed, is_reduced, seen.states(), at)
       }
     }
 
@@ -57,6 +61,23 @@ pub fn search<State: Key + Copy + Owned>(
     }
 
     if not is_within {
+      proof if is_complete and is_sound {
+        prove every at in 0..id {
+          is_covered(model, safety, within, observed, is_reduced, seen.states(), at)
+        } by {
+          covered_within(
+            model,
+            safety,
+            extent(within, is_cut),
+            within,
+            observed,
+            is_reduced,
+            seen.states(),
+            at,
+          )
+        }
+      }
+
       is_cut = true
       id += 1
       continue
@@ -73,17 +94,35 @@ pub fn search<State: Key + Copy + Owned>(
     if not add_successors(edit seen, id, outcomes, chosen) { is_complete = false }
     prove if is_complete and is_sound {
       every at in 0..=id {
-        is_covered(model, safety, observed, is_reduced, seen.states(), at)
+        is_covered(model, safety, extent(within, is_cut), observed, is_reduced, seen.states(), at)
       }
     } by {
       prove every at in 0..id {
-        is_covered(model, safety, observed, is_reduced, seen.states(), at)
+        is_covered(model, safety, extent(within, is_cut), observed, is_reduced, seen.states(), at)
       } by {
-        stays_covered(model, safety, observed, is_reduced, before, seen.states(), at)
+        stays_covered(
+          model,
+          safety,
+          extent(within, is_cut),
+          observed,
+          is_reduced,
+          before,
+          seen.states(),
+          at,
+        )
       }
 
       if chosen is some(transitions) {
-        covered_by_some(model, safety, observed, before, seen.states(), id, transitions)
+        covered_by_some(
+          model,
+          safety,
+          extent(within, is_cut),
+          observed,
+          before,
+          seen.states(),
+          id,
+          transitions,
+        )
       }
     }
 
@@ -91,7 +130,8 @@ pub fn search<State: Key + Copy + Owned>(
   }
 
   proof if is_complete and is_sound {
-    exhaustion_is_proof(model, safety, observed, is_reduced, seen.states())
+    exhaustion_is_proof(model, safety, extent(within, is_cut), observed, is_reduced, seen.states())
+    if not is_cut { safe_everywhere(model, safety, extent(within, is_cut)) }
   }
 
   if not is_complete {
@@ -180,6 +220,11 @@ fn path_to<State: Key + Copy + Owned>(
 }
 
 // The claims above are written in terms of this definition.
+
+// Until a search meets a state outside `within`, it's the same as one that has no bound.
+spec fn extent(within: Formula, is_cut: Bool) -> Formula {
+  if is_cut { within } else { :all([]) }
+}
 
 // The state isn't stored at `id` or before it.
 spec fn is_later<State: Key>(states: [State], id: Int, state: State) -> Bool {

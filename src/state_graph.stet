@@ -36,6 +36,7 @@ pub fn StateGraph.new(
 ) -> StateGraph<State> {
   claim result.budget() == budget and result.stored().is_empty()
   claim identical(result.model, model) and identical(result.reducer, reducer)
+  claim identical(result.within, within)
   claim if reducer is none or (reducer is some(own) and own.is_for(model)) { result.is_valid() }
 
   StateGraph {
@@ -261,6 +262,7 @@ pub spec fn StateGraph.moves_of(self, id: Int) -> [Move] {
 
 pub spec fn StateGraph.grew_from(self, earlier: StateGraph<State>) -> Bool {
   identical(@model, earlier.model)
+    and identical(@within, earlier.within)
     and identical(@reducer, earlier.reducer)
     and @budget() == earlier.budget()
     and earlier.stored().is_prefix_of(@stored())

@@ -24,6 +24,7 @@ spec fn Chase.is_sound(self) -> Bool {
     and @runs.ledger().is_sound(@model(), @runs.observed())
     and (every id: u32 { @ranking.descends_from(@runs, id) })
     and @run.is_fair_run_of(@model(), @question().fair_to)
+    and every state in @run.states { not @runs.stops_at(state) }
 }
 
 // The node has this state, and all that it owes is true of the run from this position on.
@@ -190,7 +191,7 @@ proof fn keeps_up<State: Key + Copy + Owned>(
   spec goal = chase.runs.place(id).goals_met
 
   require chase.is_sound(), chase.is_at(id, state, at), asked.shows(chase.word(), at, state)
-  require asked.offers(state, chase.chosen(state), turn)
+  require asked.offers(state, chase.chosen(state), turn), not chase.runs.stops_at(state)
   require (then == chase.after(at)
       and if 0 <= goal < asked.goal_count() and chase.is_clear(goal, at) {
         asked.is_met(goal, state, stride, turn)
@@ -287,12 +288,18 @@ proof fn exhaustion_is_proof<State: Key + Copy + Owned>(
   require runs.is_consistent(),
     runs.is_about(model, :negation(required), fair_to),
     any ranking: Ranking { is_exhausted(runs, ranking) }
-  require if runs.observed() is some(observed) { may_reduce(model, required, fair_to, observed) }
-  claim is_true_of_runs(model, required, fair_to)
+  require if runs.observed() is some(observed) {
+    may_reduce(model, required, fair_to, runs.bound(), observed)
+  }
+
+  claim runs.is_cut or is_true_of_runs(model, required, fair_to)
+  claim is_true_of_runs_within(model, required, fair_to, runs.bound())
 
   prove every ranking: Ranking {
     every run: Lasso<State> {
-      if is_exhausted(runs, ranking) and run.is_fair_run_of(model, fair_to) {
+      if is_exhausted(runs, ranking)
+          and run.is_fair_run_of(model, fair_to)
+          and (not runs.is_cut or run.stays_within(model, runs.bound())) {
         run.word(model).satisfies(required, 0)
       }
     }

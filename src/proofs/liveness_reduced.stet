@@ -5,15 +5,17 @@ part of liveness
 spec fn Chase.may_reduce(self) -> Bool {
   @is_sound()
     and @runs.observed() is some(observed)
-    and may_reduce(@model(), @question().terms.source, @question().fair_to, observed)
+    and may_reduce(@model(), @question().terms.source, @question().fair_to, @runs.bound(), observed)
 }
 
 // From this state, the model can take `steps` steps that show what the run does from this position
-// on. At most `skips` times, the run goes on while the model stays where it is.
+// on. At most `skips` times, the run goes on while the model stays where it is. The search stops
+// at none of those states.
 spec fn Chase.mimics(self, state: State, at: Int, steps: Int, skips: Int) -> Bool {
   decreases (steps, skips)
 
   @question().shows(@word(), at, state)
+    and not @runs.stops_at(state)
     and (steps <= 0
       or (skips > 0 and @mimics(state, @after(at), steps, skips - 1))
       or any turn: Turn<State> {
@@ -179,7 +181,9 @@ proof fn chosen_mimics<State: Key + Copy + Owned>(
   asked = chase.question()
   then = chase.after(at)
   prove every turn: Turn<State> {
-    if asked.offers(state, chosen, turn) { asked.shows(chase.word(), at, turn.to) }
+    if asked.offers(state, chosen, turn) {
+      asked.shows(chase.word(), at, turn.to) and not chase.runs.stops_at(turn.to)
+    }
   } by {
     chosen_shows_the_same(chase, state, chosen, at, turn)
   }
@@ -238,13 +242,17 @@ proof fn chosen_shows_the_same<State: Key + Copy + Owned>(
     is_reachable(chase.model(), state),
     reduction.is_ample(chase.model(), observed, state, chosen)
   require asked.shows(chase.word(), at, state), asked.offers(state, chosen, turn)
+  require not chase.runs.stops_at(state)
 
-  claim asked.shows(chase.word(), at, turn.to)
+  claim asked.shows(chase.word(), at, turn.to) and not chase.runs.stops_at(turn.to)
 
   prove every index in chosen {
-    if turn.transition == Int(index) { asked.shows(chase.word(), at, turn.to) }
+    if turn.transition == Int(index) {
+      asked.shows(chase.word(), at, turn.to) and not chase.runs.stops_at(turn.to)
+    }
   } by {
     reduction.chosen_is_unseen(chase.model(), observed, state, chosen, index, turn.to)
+    safety.same_propositions_same_truth(chase.model(), chase.runs.bound(), state, turn.to)
   }
 }
 
@@ -269,7 +277,9 @@ proof fn swap_back<State: Key + Copy + Owned>(
 
   require any member in chosen { not transitions[member].successors(next).is_empty() }
   require every turn: Turn<State> {
-    if asked.offers(state, chosen, turn) { asked.shows(chase.word(), at, turn.to) }
+    if asked.offers(state, chosen, turn) {
+      asked.shows(chase.word(), at, turn.to) and not chase.runs.stops_at(turn.to)
+    }
   }
 
   require chase.has_chosen_mimic(next, chosen, chase.after(at), steps - 1, skips)

@@ -36,6 +36,7 @@ spec fn Product.only_added(self, earlier: Product<State>) -> Bool {
   identical(@model, earlier.model)
     and identical(@groups, earlier.groups)
     and identical(@fair_to, earlier.fair_to)
+    and @is_cut == earlier.is_cut
     and identical(@graph, earlier.graph)
     and identical(@automaton, earlier.automaton)
     and @budget() == earlier.budget()

@@ -4,10 +4,11 @@ part of safety
 spec data Chosen { transitions: [Size] }
 
 // The state at this position is good, and its successors are stored: all of them, or those of an
-// ample set.
+// ample set. It needs none if it's outside `within`.
 spec fn is_covered<State: Key + Owned>(
   model: Model<State>,
   safety: Safety,
+  within: Formula,
   observed: [Size],
   is_reduced: Bool,
   states: [State],
@@ -16,9 +17,10 @@ spec fn is_covered<State: Key + Owned>(
   opaque
   0 <= at < states.size
     and not safety.is_bad(model, states[at])
-    and ((every transition in model.transitions {
-      has_all(states, transition.successors(states[at]))
-    })
+    and (not model.satisfies(within, states[at])
+      or (every transition in model.transitions {
+        has_all(states, transition.successors(states[at]))
+      })
       or (is_reduced
         and any chosen: Chosen { is_covered_by(model, safety, observed, states, at, chosen) }))
 }
@@ -60,6 +62,7 @@ spec fn has_later_successor<State: Key + Owned>(
 proof fn covered_by_some<State: Key + Owned>(
   model: Model<State>,
   safety: Safety,
+  within: Formula,
   observed: [Size],
   before: [State],
   states: [State],
@@ -73,22 +76,40 @@ proof fn covered_by_some<State: Key + Owned>(
   }
 
   require safety is :in_stuck_states(_) or has_later_successor(model, before, at, chosen)
-  claim is_covered(model, safety, observed, true, states, at)
+  claim is_covered(model, safety, within, observed, true, states, at)
 
   prove is_covered_by(model, safety, observed, states, at, Chosen { transitions: chosen })
+}
+
+// A state that's covered with no bound is covered within any.
+proof fn covered_within<State: Key + Owned>(
+  model: Model<State>,
+  safety: Safety,
+  wider: Formula,
+  within: Formula,
+  observed: [Size],
+  is_reduced: Bool,
+  states: [State],
+  at: Int,
+) {
+  require wider is :all([]) or identical(wider, within)
+  require is_covered(model, safety, wider, observed, is_reduced, states, at)
+  claim is_covered(model, safety, within, observed, is_reduced, states, at)
 }
 
 proof fn stays_covered<State: Key + Owned>(
   model: Model<State>,
   safety: Safety,
+  within: Formula,
   observed: [Size],
   is_reduced: Bool,
   before: [State],
   states: [State],
   at: Int,
 ) {
-  require begins_with(states, before), is_covered(model, safety, observed, is_reduced, before, at)
-  claim is_covered(model, safety, observed, is_reduced, states, at)
+  require begins_with(states, before),
+    is_covered(model, safety, within, observed, is_reduced, before, at)
+  claim is_covered(model, safety, within, observed, is_reduced, states, at)
 
   prove every chosen: Chosen {
     if is_covered_by(model, safety, observed, before, at, chosen) {
@@ -97,49 +118,65 @@ proof fn stays_covered<State: Key + Owned>(
   }
 }
 
-// A bad state is at most this many steps away.
-spec fn can_fail<State: Key + Owned>(
-  model: Model<State>,
-  safety: Safety,
-  state: State,
-  steps: Int,
-) -> Bool {
-  safety.is_bad(model, state)
-    or (steps > 0 and any transition in model.transitions {
-      any next in transition.successors(state) { can_fail(model, safety, next, steps - 1) }
-    })
-}
-
 // What a complete search leaves behind.
 spec fn is_exhausted<State: Key + Owned>(
   model: Model<State>,
   safety: Safety,
+  within: Formula,
   observed: [Size],
   is_reduced: Bool,
   states: [State],
 ) -> Bool {
   has_all(states, model.initial)
-    and (not is_reduced or (is_honest(model) and safety.is_watched_by(observed)))
-    and every at in 0..states.size { is_covered(model, safety, observed, is_reduced, states, at) }
+    and (not is_reduced
+      or (is_honest(model) and safety.is_watched_by(observed) and within.mentions_only(observed)))
+    and every at in 0..states.size {
+      is_covered(model, safety, within, observed, is_reduced, states, at)
+    }
 }
 
 proof fn exhaustion_is_proof<State: Key + Owned>(
   model: Model<State>,
   safety: Safety,
+  within: Formula,
   observed: [Size],
   is_reduced: Bool,
   states: [State],
 ) {
-  require is_exhausted(model, safety, observed, is_reduced, states)
+  require is_exhausted(model, safety, within, observed, is_reduced, states)
+  claim is_safe_within(model, safety, within)
+
+  prove every state in model.initial {
+    every steps: Count { not can_fail(model, safety, within, state, steps.value) }
+  } by {
+    if states.find(state) is some(at) {
+      meaning.start_is_reachable(model, state)
+      stored_cannot_fail(
+        model,
+        safety,
+        within,
+        observed,
+        is_reduced,
+        states,
+        at,
+        max(steps.value, 0),
+      )
+    }
+  }
+}
+
+// Every run stays within `true`.
+proof fn safe_everywhere<State: Key + Owned>(model: Model<State>, safety: Safety, within: Formula) {
+  require within is :all([]), is_safe_within(model, safety, within)
   claim is_safe(model, safety)
 
   prove every state: State {
     if is_reachable(model, state) { not safety.is_bad(model, state) }
   } by {
     prove every steps: Count {
-      if is_reached_in(model, state, steps.value) { not can_fail(model, safety, state, 0) }
+      if is_reached_in(model, state, steps.value) { not can_fail(model, safety, within, state, 0) }
     } by {
-      reached_cannot_fail(model, safety, observed, is_reduced, states, state, steps.value, 0)
+      reached_cannot_fail(model, safety, within, state, steps.value, 0)
     }
   }
 }
@@ -147,28 +184,28 @@ proof fn exhaustion_is_proof<State: Key + Owned>(
 proof fn reached_cannot_fail<State: Key + Owned>(
   model: Model<State>,
   safety: Safety,
-  observed: [Size],
-  is_reduced: Bool,
-  states: [State],
+  within: Formula,
   state: State,
   behind: Int,
   ahead: Int,
 ) {
-  require is_exhausted(model, safety, observed, is_reduced, states),
+  require within is :all([]),
+    is_safe_within(model, safety, within),
     is_reached_in(model, state, behind),
     ahead >= 0
   decreases behind
-  claim not can_fail(model, safety, state, ahead)
+  claim not can_fail(model, safety, within, state, ahead)
 
   if behind <= 0 {
-    if states.find(state) is some(at) {
-      stored_cannot_fail(model, safety, observed, is_reduced, states, at, ahead)
-    }
+    steps = Count { value: ahead }
+    prove not can_fail(model, safety, within, state, steps.value)
   } else {
     prove every from: State {
-      if is_reached_in(model, from, behind - 1) { not can_fail(model, safety, from, ahead + 1) }
+      if is_reached_in(model, from, behind - 1) {
+        not can_fail(model, safety, within, from, ahead + 1)
+      }
     } by {
-      reached_cannot_fail(model, safety, observed, is_reduced, states, from, behind - 1, ahead + 1)
+      reached_cannot_fail(model, safety, within, from, behind - 1, ahead + 1)
     }
   }
 }
@@ -177,41 +214,44 @@ proof fn reached_cannot_fail<State: Key + Owned>(
 proof fn stored_cannot_fail<State: Key + Owned>(
   model: Model<State>,
   safety: Safety,
+  within: Formula,
   observed: [Size],
   is_reduced: Bool,
   states: [State],
   at: Int,
   steps: Int,
 ) {
-  require is_exhausted(model, safety, observed, is_reduced, states)
+  require is_exhausted(model, safety, within, observed, is_reduced, states)
   require 0 <= at < states.size, is_reachable(model, states[at]), steps >= 0
   decreases (steps, states.size - at)
-  claim not can_fail(model, safety, states[at], steps)
+  claim not can_fail(model, safety, within, states[at], steps)
 
   if steps > 0 {
     prove every to, state in states {
-      if model.has_step(states[at], state) { not can_fail(model, safety, state, steps - 1) }
+      if model.has_step(states[at], state) { not can_fail(model, safety, within, state, steps - 1) }
     } by {
       meaning.step_is_reachable(model, states[at], state)
-      stored_cannot_fail(model, safety, observed, is_reduced, states, to, steps - 1)
+      stored_cannot_fail(model, safety, within, observed, is_reduced, states, to, steps - 1)
     }
 
     prove every to, state in states {
-      if to > at and model.has_step(states[at], state) { not can_fail(model, safety, state, steps) }
+      if to > at and model.has_step(states[at], state) {
+        not can_fail(model, safety, within, state, steps)
+      }
     } by {
-      stored_cannot_fail(model, safety, observed, is_reduced, states, to, steps)
+      stored_cannot_fail(model, safety, within, observed, is_reduced, states, to, steps)
     }
 
     prove every chosen: Chosen {
       if is_reduced and is_covered_by(model, safety, observed, states, at, chosen) {
-        not can_fail(model, safety, states[at], steps)
+        not can_fail(model, safety, within, states[at], steps)
       }
     } by {
       // Each chosen successor is stored, so none is closer. And one is later, so it isn't as close.
-      prove not some_get_closer(model, safety, states[at], chosen.transitions, steps)
-        and not all_stay_as_close(model, safety, states[at], chosen.transitions, steps)
-      if can_fail(model, safety, states[at], steps) {
-        chosen_can_fail(model, safety, observed, states[at], chosen.transitions, steps)
+      prove not some_get_closer(model, safety, within, states[at], chosen.transitions, steps)
+        and not all_stay_as_close(model, safety, within, states[at], chosen.transitions, steps)
+      if can_fail(model, safety, within, states[at], steps) {
+        chosen_can_fail(model, safety, within, observed, states[at], chosen.transitions, steps)
       }
     }
   }
@@ -220,13 +260,14 @@ proof fn stored_cannot_fail<State: Key + Owned>(
 spec fn some_get_closer<State: Key + Owned>(
   model: Model<State>,
   safety: Safety,
+  within: Formula,
   state: State,
   chosen: [Size],
   steps: Int,
 ) -> Bool {
   steps > 0 and any index in chosen {
     index < model.transitions.size and any next in model.transitions[index].successors(state) {
-      can_fail(model, safety, next, steps - 1)
+      can_fail(model, safety, within, next, steps - 1)
     }
   }
 }
@@ -234,14 +275,27 @@ spec fn some_get_closer<State: Key + Owned>(
 spec fn all_stay_as_close<State: Key + Owned>(
   model: Model<State>,
   safety: Safety,
+  within: Formula,
   state: State,
   chosen: [Size],
   steps: Int,
 ) -> Bool {
   safety is :in_every_state(_) and every index in chosen {
     index < model.transitions.size and every next in model.transitions[index].successors(state) {
-      can_fail(model, safety, next, steps)
+      can_fail(model, safety, within, next, steps)
     }
+  }
+}
+
+spec fn stay_within<State: Owned>(
+  model: Model<State>,
+  within: Formula,
+  state: State,
+  chosen: [Size],
+) -> Bool {
+  every index in chosen {
+    index < model.transitions.size
+      and every next in model.transitions[index].successors(state) { model.satisfies(within, next) }
   }
 }
 
@@ -250,18 +304,22 @@ spec fn all_stay_as_close<State: Key + Owned>(
 proof fn chosen_can_fail<State: Key + Owned>(
   model: Model<State>,
   safety: Safety,
+  within: Formula,
   observed: [Size],
   state: State,
   chosen: [Size],
   steps: Int,
 ) {
-  require is_honest(model), safety.is_watched_by(observed), is_reachable(model, state)
+  require is_honest(model),
+    safety.is_watched_by(observed),
+    within.mentions_only(observed),
+    is_reachable(model, state)
   require is_ample(model, observed, state, chosen),
-    can_fail(model, safety, state, steps),
+    can_fail(model, safety, within, state, steps),
     steps >= 0
   decreases steps
-  claim some_get_closer(model, safety, state, chosen, steps)
-    or all_stay_as_close(model, safety, state, chosen, steps)
+  claim some_get_closer(model, safety, within, state, chosen, steps)
+    or all_stay_as_close(model, safety, within, state, chosen, steps)
 
   if safety.is_bad(model, state) {
     if safety is :in_every_state(required) {
@@ -272,19 +330,28 @@ proof fn chosen_can_fail<State: Key + Owned>(
       }
     }
   } else {
+    prove stay_within(model, within, state, chosen) by {
+      prove every index in chosen {
+        every next in model.transitions[index].successors(state) { model.satisfies(within, next) }
+      } by {
+        reduction.chosen_is_unseen(model, observed, state, chosen, index, next)
+        same_propositions_same_truth(model, within, state, next)
+      }
+    }
+
     prove every index, transition in model.transitions {
       every next in transition.successors(state) {
-        if can_fail(model, safety, next, steps - 1) {
-          some_get_closer(model, safety, state, chosen, steps)
-            or all_stay_as_close(model, safety, state, chosen, steps)
+        if can_fail(model, safety, within, next, steps - 1) {
+          some_get_closer(model, safety, within, state, chosen, steps)
+            or all_stay_as_close(model, safety, within, state, chosen, steps)
         }
       }
     } by {
       if not chosen.has(index) {
         meaning.step_is_reachable(model, state, next)
         reduction.others_can_wait(model, observed, state, chosen, index, next)
-        chosen_can_fail(model, safety, observed, next, chosen, steps - 1)
-        swap_back(model, safety, state, chosen, index, next, steps)
+        chosen_can_fail(model, safety, within, observed, next, chosen, steps - 1)
+        swap_back(model, safety, within, state, chosen, index, next, steps)
       }
     }
   }
@@ -293,28 +360,29 @@ proof fn chosen_can_fail<State: Key + Owned>(
 proof fn swap_back<State: Key + Owned>(
   model: Model<State>,
   safety: Safety,
+  within: Formula,
   state: State,
   chosen: [Size],
   index: Int,
   next: State,
   steps: Int,
 ) {
-  require 0 <= index < model.transitions.size, steps > 0
+  require 0 <= index < model.transitions.size, steps > 0, stay_within(model, within, state, chosen)
   require every member in chosen {
     member < model.transitions.size
       and honesty.commutes(model.transitions[index], model.transitions[member], state, next)
   }
 
-  claim if some_get_closer(model, safety, next, chosen, steps - 1) {
-    some_get_closer(model, safety, state, chosen, steps)
+  claim if some_get_closer(model, safety, within, next, chosen, steps - 1) {
+    some_get_closer(model, safety, within, state, chosen, steps)
   }
 
-  claim if all_stay_as_close(model, safety, next, chosen, steps - 1) {
-    all_stay_as_close(model, safety, state, chosen, steps)
+  claim if all_stay_as_close(model, safety, within, next, chosen, steps - 1) {
+    all_stay_as_close(model, safety, within, state, chosen, steps)
   }
 }
 
-proof fn same_propositions_same_truth<State: Owned>(
+pub proof fn same_propositions_same_truth<State: Owned>(
   model: Model<State>,
   asked: Formula,
   first: State,
