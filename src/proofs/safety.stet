@@ -196,10 +196,7 @@ proof fn reached_cannot_fail<State: Key + Owned>(
   decreases behind
   claim not can_fail(model, safety, within, state, ahead)
 
-  if behind <= 0 {
-    steps = Count { value: ahead }
-    prove not can_fail(model, safety, within, state, steps.value)
-  } else {
+  if behind > 0 {
     prove every from: State {
       if is_reached_in(model, from, behind - 1) {
         not can_fail(model, safety, within, from, ahead + 1)
