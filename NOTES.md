@@ -25,7 +25,7 @@
 - A run that stops repeats its last state forever, so `eventually done` fails if the system can stop without being done.
 - A temporal counterexample loops or stops. So on a model with endless states, a formula that's already false may give `out_of_budget`.
 - The budget limits neither time nor memory, so a verdict is the same on every computer.
-- Without reduction, a safety counterexample is as short as can be. A temporal one is shortened, but may not be the shortest.
+- Without reduction, a safety counterexample is as short as any that the search may follow. A temporal one is shortened, but may not be the shortest.
 - When a safety search's store is full, it still examines the states that it has, and may find a violation. A temporal search stops at once.
 - A check whose assumptions are all weak stops at the first violation that it finds, as `:weak` does. One with a strong assumption explores everything first.
 - A temporal search doesn't go past a point where the formula is settled as true, so it can succeed on a model with endless states.

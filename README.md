@@ -1,9 +1,10 @@
 # interleave
-A model checker for machines that exchange messages or share variables. You describe a system with your own state type and functions, and it explores every order in which the machines can move. It looks for broken invariants, deadlocks and failures of liveness, and gives one of three verdicts:
+A model checker for machines that exchange messages or share variables. You describe a system with your own state type and functions, and it explores every order in which the machines can move. It looks for broken invariants, deadlocks and failures of liveness, and gives one of these verdicts:
 
 - `holds`, only after a complete search
 - `violated`, with a counterexample that replays through your functions
 - `out_of_budget`, which says nothing about the property
+- `cut_short`, only if you kept the search `within` a formula, and no counterexample stays within it
 
 Add it to a program with `stet add DIR local/interleave`, where DIR is this folder.
 
@@ -56,7 +57,7 @@ violated (12 states, with reduction)
 A state can be any type that could be a Map's key. For messages, keep a `Channel<Message>` in it, which is a bounded queue with `send` and `receive`. demo/main.stet is a longer program, which checks a railway interlocking and a leader election.
 
 ## Properties
-`check(model, property, budget, reduce = true)` returns a `Report`, with the `verdict`, the number of `states` stored, and whether `reduction` was used. It fails with a `ModelError` for a mistake such as a misspelled name.
+`check(model, property, budget, reduce = true, within = none)` returns a `Report`, with the `verdict`, the number of `states` stored, whether `reduction` was used, and your `within`. It fails with a `ModelError` for a mistake such as a misspelled name.
 
 | Property | It holds if |
 |-|-|
@@ -164,6 +165,62 @@ A temporal counterexample has to loop or stop, so on a model with endless states
 
 Whole states are kept, and not just hashes. Ten million states of 8 bytes, with 7 moves each, took 6 seconds and 370 MB for a deadlock search, and 13 seconds and 1.8 GB for a temporal one, which also keeps the moves. The budget doesn't count those, so 10,000 states with 10,000 moves each took 1 GB.
 
+## Keeping a search to the small cases
+A temporal search can follow an endless counter until its budget is gone, and miss a fault that's one step from the start. `within` says how far to go. It's a formula with no temporal operators, like an invariant's, and the search takes no step from a state where it's false. Here a client may retry forever:
+
+```stet
+import local/interleave { Condition, Model, Property, Transition }
+
+type Status = trying | done | hung
+data Client { status: Status = :trying, retries: Int = 0 }
+
+fn attempt(now: Client, status: Status, added: Int) -> List<Client> {
+  if now.status is :trying { [Client { status, retries: now.retries + added }] } else { [] }
+}
+
+fn is_done(now: Client) -> Bool { now.status is :done }
+
+fn has_few(now: Client) -> Bool { now.retries < 3 }
+
+fn has_many(now: Client) -> Bool { now.retries > 100 }
+
+fn main() {
+  var model = Model<Client> { initial: [Client {}] }
+  model.transitions = [
+    Transition { machine: "client", name: "retries", next: attempt(_, :trying, 1) },
+    Transition { machine: "client", name: "succeeds", next: attempt(_, :done, 0) },
+    Transition { machine: "client", name: "hangs", next: attempt(_, :hung, 0) },
+  ]
+
+  model.propositions["done"] = Condition { holds: is_done }
+  model.propositions["few"] = Condition { holds: has_few }
+  model.propositions["many"] = Condition { holds: has_many }
+  finishes = Property.temporal("eventually done", :unfair)
+  Console.print("{interleave.check(model, finishes, 1_000_000)}")
+  for property in [finishes, :invariant("not many")] {
+    report = interleave.check(model, property, 1_000_000, within: "few")
+    Console.print("{report}")
+  }
+}
+```
+```text
+unknown, as the budget ran out (1,000,000 states, with reduction)
+violated (10 states, with reduction, within few)
+  start: Client { status: trying, retries: 0 }
+  client retries: Client { status: trying, retries: 1 }
+  client retries: Client { status: trying, retries: 2 }
+  client hangs: Client { status: hung, retries: 2 }
+  and then no machine can move
+unknown, as the search was cut short (10 states, with reduction, within few)
+```
+
+It works with every property and fairness. With enough budget, you get `violated` whenever some counterexample has `within` true in all of its states. **`cut_short` isn't a success.** It says that there's no such counterexample, but that the search stopped somewhere, so the property may still be false, as `not many` is here. A larger budget won't change it. You only get `holds` if `within` never stopped the search, and then it means as much as ever.
+
+- A state where `within` is false is still stored, and counts toward the budget. It can break an invariant, and it's a deadlock if no machine could really move there, but never just because the search stopped.
+- Fairness is judged on the whole model, so a transition that leads outside still counts as enabled. Every counterexample is a true one, and `replay` takes no `within`.
+- Reduction stays on, and keeps the changes to the formula's propositions in order. So give those their `reads`, or it will save little.
+- A mistake in the formula, including empty text, is refused with `:bad_formula`, after any other mistake.
+
 ## What's proved, and what isn't
 The proofs are checked for the state types and functions of the demo, and cover calls that return. They begin once a formula has been parsed. src/meaning.stet says what it means for a property to be true, and src/word.stet what a temporal formula means.
 
@@ -171,6 +228,7 @@ The proofs are checked for the state types and functions of the demo, and cover 
 - If one of the first three properties `holds`, then no run of any length reaches a state that breaks it.
 - If a temporal formula `holds` with no strong assumption, then it's true of every fair run that ends in a loop or stops, however long. In a model with finitely many states, that makes it true of all fair runs, but that last step is the textbook's and isn't proved here. In a model with endless states, nothing is proved of the runs that never repeat.
 - Both are so with reduction too, if the declarations are honest. So with no strong assumption, a search with reduction and one without can't contradict each other, whatever their budgets.
+- Those are so with any `within`. And if a check with no strong assumption is `cut_short`, they're so of the runs that take no step from a state where `within` is false. With reduction, that takes honest declarations too.
 - A transition that receives from several channels has to do no more to be honest than if it listed all its channels under `writes`: it may conflict with, enable and change just the same things. That the two get the very same report is only tested.
 - Reduction is off under fairness, for a formula that uses `next`, and with `reduce: false`.
 - `replay` accepts a run exactly if it's a true counterexample: it starts in an initial state, takes only steps that your functions list, and breaks the property. For an invariant, that means that one of its states is bad, and for `:no_deadlock` and `:stops_only_when`, that its last state is. Its loop closes and keeps all the fairness that you asked for, weak or strong, and a `:stuck` run is stuck. If there is such a run, the property is false.
@@ -186,6 +244,7 @@ The proofs are checked for the state types and functions of the demo, and cover 
 
 **Only tested**
 - **That a `holds` is true under a strong assumption,** including `:strong`. Thousands of random systems with random assumptions are compared with a separate, slow checker, which tries every set of strong groups that a run could stay away from (tests/assumed_agreement.tests).
+- That a `cut_short` under a strong assumption has missed no counterexample that stays within the formula. So is the rest of what's said of `within`: that a search takes no step from a state where it's false, and is only `cut_short` if it reached one. Thousands of random systems are compared with the slow checker, with reduction on and off (tests/within_agreement.tests).
 - That dozens of strong assumptions stay quick, and that repeating an assumption takes nothing from the budget.
 - That a formula's text is parsed as described above, that a mistaken one is refused, and which names are usable. Random formulas with few parentheses are compared with the slow checker (tests/reference.tests).
 - That a search ends, and gives a verdict whenever its budget is enough. The proofs would let it always answer `out_of_budget`. Thousands of random systems are compared with that checker, with reduction on and off, and with budgets that are too small. Some relay messages between two channels, some choose between two inboxes, and some have over a hundred transitions and variables.
