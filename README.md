@@ -222,19 +222,22 @@ It works with every property and fairness. With enough budget, you get `violated
 - A mistake in the formula, including empty text, is refused with `:bad_formula`, after any other mistake.
 
 ## What's proved, and what isn't
-The proofs are checked for the state types and functions of the demo, and cover calls that return. They begin once a formula has been parsed. src/meaning.stet says what it means for a property to be true, and src/word.stet what a temporal formula means.
+The proofs are checked for the state types and functions of the demo, and cover calls that return. They begin once a property's formula and `within` have been parsed. src/meaning.stet says what it means for a property to be true, and src/word.stet what a temporal formula means.
+
+**With reduction, which is on by default, a `holds` or a `cut_short` is only proved right if your declarations are honest.** Under a strong assumption, both are only tested.
 
 **Proved**
-- If one of the first three properties `holds`, then no run of any length reaches a state that breaks it.
-- If a temporal formula `holds` with no strong assumption, then it's true of every fair run that ends in a loop or stops, however long. In a model with finitely many states, that makes it true of all fair runs, but that last step is the textbook's and isn't proved here. In a model with endless states, nothing is proved of the runs that never repeat.
-- Both are so with reduction too, if the declarations are honest. So with no strong assumption, a search with reduction and one without can't contradict each other, whatever their budgets.
-- Those are so with any `within`. And if a check with no strong assumption is `cut_short`, they're so of the runs that take no step from a state where `within` is false. With reduction, that takes honest declarations too.
-- A transition that receives from several channels has to do no more to be honest than if it listed all its channels under `writes`: it may conflict with, enable and change just the same things. That the two get the very same report is only tested.
-- Reduction is off under fairness, for a formula that uses `next`, and with `reduce: false`.
+- If an invariant, `:no_deadlock` or `:stops_only_when` `holds`, then no run of any length reaches a state that breaks it, with or without `within`.
+- If a temporal formula `holds`, then it's true of every fair run that ends in a loop or stops, however long, with or without `within`. In a model with finitely many states, that makes it true of all fair runs, but that last step is the textbook's and isn't proved here. In a model with endless states, nothing is proved of the runs that never repeat.
+- One search never says `holds` where another says `violated`, whatever their budgets, and whether or not either is reduced.
+- If an invariant or a deadlock check is `cut_short`, then every path to a bad state takes a step from a state where `within` is false.
+- If a temporal check is `cut_short`, then the formula is true of every fair run that loops or stops with `within` true throughout. There may be no such run, as when a clock has to keep ticking. Then even `always a` is `cut_short` though `a` is false inside, so check that as an invariant.
+- Declaring `receives` for several channels promises just what listing all the transition's channels under `writes` does. That the two get the very same report is only tested.
+- Reduction is off if runs have to be fair to anything, for a formula that uses `next`, and with `reduce: false`.
 - `replay` accepts a run exactly if it's a true counterexample: it starts in an initial state, takes only steps that your functions list, and breaks the property. For an invariant, that means that one of its states is bad, and for `:no_deadlock` and `:stops_only_when`, that its last state is. Its loop closes and keeps all the fairness that you asked for, weak or strong, and a `:stuck` run is stuck. If there is such a run, the property is false.
 - `replay` never says that a run doesn't break an invariant when one of its states does.
-- A counterexample that `check` gives for one of the first three properties ends in a bad state.
-- The number of states that a report gives is within the budget. So are the stored pairs of a temporal search, and its automaton's stored edges. The moves that it keeps, and the memory that it needs while it builds edges, aren't covered.
+- A counterexample that `check` gives for an invariant or a deadlock ends in a bad state.
+- The number of states that a report gives is within the budget. So are the stored pairs of a temporal search, and its automaton's stored edges. That the report's number is the true count is only tested. The moves that a temporal search keeps, and the memory that it needs while it builds edges, aren't covered.
 - A question is refused if its model has no initial state, a machine has two transitions of one name, a proposition's name isn't usable, a declaration, `:weak_for` or an assumption names something that the model doesn't have, or a group is empty.
 - A channel keeps its messages in order and within its capacity, and a send and a receive that can both go give the same result in either order.
 
@@ -244,10 +247,10 @@ The proofs are checked for the state types and functions of the demo, and cover 
 
 **Only tested**
 - **That a `holds` is true under a strong assumption,** including `:strong`. Thousands of random systems with random assumptions are compared with a separate, slow checker, which tries every set of strong groups that a run could stay away from (tests/assumed_agreement.tests).
-- That a `cut_short` under a strong assumption has missed no counterexample that stays within the formula. So is the rest of what's said of `within`: that a search takes no step from a state where it's false, and is only `cut_short` if it reached one. Thousands of random systems are compared with the slow checker, with reduction on and off (tests/within_agreement.tests).
-- That dozens of strong assumptions stay quick, and that repeating an assumption takes nothing from the budget.
-- That a formula's text is parsed as described above, that a mistaken one is refused, and which names are usable. Random formulas with few parentheses are compared with the slow checker (tests/reference.tests).
-- That a search ends, and gives a verdict whenever its budget is enough. The proofs would let it always answer `out_of_budget`. Thousands of random systems are compared with that checker, with reduction on and off, and with budgets that are too small. Some relay messages between two channels, some choose between two inboxes, and some have over a hundred transitions and variables.
+- That a search takes no step from a state where `within` is false, and is only `cut_short` if it reached one. Also, that a `cut_short` under a strong assumption has missed no counterexample that stays within the formula. Thousands of random systems are compared with the slow checker, with reduction on and off (tests/within_agreement.tests).
+- That dozens of strong assumptions stay quick, and that repeating one in `:assuming` takes nothing from the budget.
+- That a formula's text, including `within`'s, is parsed as described above, that a mistaken one is refused, and which names are usable. Parsing includes rewriting `always`, `eventually`, `release` and `implies` in terms of the other operators. Random formulas with few parentheses are compared with the slow checker (tests/reference.tests).
+- That a search ends, and gives a verdict whenever its budget is enough. The proofs would let it always answer `out_of_budget`. Thousands of random systems are compared with that checker, with reduction on and off, and with budgets that are too small. Some relay messages between two channels, some choose between two inboxes, and some have over a hundred transitions and variables. All of them are finite. **A search can follow an endless counter past any budget,** and miss a fault that's one step from the start. That can happen to any temporal search, and to any search with reduction. So bound every counter with `within`, or check an invariant with `reduce: false`.
 - That a search stays quick on a state with 100,000 moves, and that reduction is quick to prepare for 20,000 transitions.
 - Which mistake a question is refused with, and which `Flaw` a run is, apart from what's proved above.
 - That a sound question is accepted, that reduction saves states, and that without it a safety counterexample is as short as can be.
