@@ -107,6 +107,11 @@ pub spec fn Safety.is_bad<State: Owned>(self, model: Model<State>, state: State)
   }
 }
 
+// The state breaks an invariant.
+pub spec fn Safety.forbids<State: Owned>(self, model: Model<State>, state: State) -> Bool {
+  self is :in_every_state(_) and @is_bad(model, state)
+}
+
 pub spec fn Safety.is_watched_by(self, observed: [Size]) -> Bool {
   if self is :in_every_state(required) { required.mentions_only(observed) } else { true }
 }

@@ -3,7 +3,7 @@
 import ./formula { Formula }
 import ./honesty { is_honest }
 import ./meaning { Count, can_fail, is_reachable, is_reached_in, is_safe, is_safe_within }
-import ./model as models { Model }
+import ./model as models { Model, Transition }
 import ./property { Safety }
 import ./reduction { Reducer, is_ample }
 import ./store { Budget, Store, begins_with, has_all }
@@ -36,6 +36,10 @@ pub fn search<State: Key + Copy + Owned>(
   claim if result.verdict is :holds and is_sound { is_safe(model, safety) }
   claim if result.verdict is :cut_short and is_sound { is_safe_within(model, safety, within) }
   claim if result.verdict is :violated(run) { safety.is_bad(model, end_of(run)) }
+
+  // A transition and its guards needn't work in a state that breaks the invariant.
+  claim before Transition<State>.outcomes(_, state) { not safety.forbids(model, state) }
+  claim before Transition<State>.false_guard(_, state) { not safety.forbids(model, state) }
 
   var seen = Store<State, Arrival?>.new(budget)
   var is_complete = seen.add_all(model.initial, none), is_cut = false

@@ -1,5 +1,7 @@
 // Models whose functions only work in some states, and panic in the others.
 import interleave { Condition, Model, Property, Transition, check, replay }
+import random
+import ./worlds { Style, World }
 
 const budget = 1000
 
@@ -62,4 +64,44 @@ test "so does a byte that's about to overflow" {
   model.propositions["has_room"] = Condition { holds: has_room }
   report = check(model, :invariant("has_room"), budget, each(false, true))
   expect report.states == 256 and report.verdict is :violated(run) and run.path.size == 255
+}
+
+fn move_unless(world: World, is_bad: Condition<World>, own: Transition<World>) -> List<World> {
+  if is_bad.holds(world) { panic("a transition was called in a bad state") }
+  own.next(world)
+}
+
+fn test_unless(world: World, is_bad: Condition<World>, own: Condition<World>) -> Bool {
+  if is_bad.holds(world) { panic("a condition was called in a bad state") }
+  own.holds(world)
+}
+
+// The same system, but nothing except p itself works where p is true.
+fn failing_where_p(take model: Model<World>) -> Model<World> {
+  p = copy model.propositions["p"]
+  for edit transition in model.transitions {
+    transition.next = move_unless(_, p, transition)
+    for edit guard in transition.guards { guard.holds = test_unless(_, p, guard) }
+  }
+
+  model.propositions["q"].holds = test_unless(_, p, model.propositions["q"])
+  model
+}
+
+test "an invariant check needs nothing else to work in a state that breaks it" {
+  set_time_limit(120s)
+  (property, style) = (Property.invariant("not p"), each(Style.all))
+  (reduce, within) = (each(false, true), each("true", "not q"))
+  var violated = 0
+  for seed in 0..500 {
+    var rng = random.new(seed)
+    model = worlds.random_model(edit rng, style)
+    for room in [1 + rng.below(20), 1_000_000] {
+      report = check(failing_where_p(model), property, room, reduce, within)
+      expect report == check(model, property, room, reduce, within)
+      violated += Int(report.verdict is :violated(run) and not run.path.is_empty())
+    }
+  }
+
+  expect violated > 100
 }
