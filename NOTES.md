@@ -1,8 +1,7 @@
 # Notes
 
 ## Open questions about the spec
-- What's the verdict when `within` stops a search somewhere, and no counterexample is found? The ticket doesn't say. `holds` would break rule 1, and `out_of_budget` would ask for a larger budget that can't help. So it's a fourth verdict, `cut_short`, and a caller's exhaustive `match` needs an arm for it.
-- Can a state where `within` is false be a deadlock? The ticket only says that it can break an invariant. Here it can, if no machine could move there, so `:no_deadlock` and `:stops_only_when` call its transitions to find out. No other search does.
+None.
 
 ## Rules that must always hold
 1. If I'm told that a property holds, no run of my system breaks it. If I'm told that it holds under my assumptions, no run that keeps them all breaks it.
@@ -16,6 +15,7 @@
 9. No counterexample neglects an assumption that I made, and replay accepts none that does.
 10. If my budget is enough and my declarations are honest, I get `violated` whenever a counterexample stays within my formula.
 11. With no `within`, I get the same reports as before there was one, as quickly.
+12. If my transitions and guards work in every state that keeps my invariant, none of them panics when I check it.
 
 ## Other rules that a user would notice
 - `:weak`, `:weak_for` and `:strong` are fair to machines, and not to transitions. A transition that needs fairness of its own gets it from `:assuming`.

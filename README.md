@@ -76,6 +76,12 @@ A formula is made of `true`, `false`, the model's propositions, parentheses and 
 
 A `Counterexample` has a `start`, a `path` of steps, and an `ending`: `:bad_state` for the first three properties, and `:repeats(steps)` or `:stuck` for a temporal one. `replay(model, property, counterexample)` fails with a `Flaw` unless it still breaks the property, so you can try it on a model that you've mended. For an invariant, any of the run's states may be the bad one, including its start, but every step still has to be possible and the ending has to be `:bad_state`.
 
+### Where your functions have to work
+A panic in one of your functions stops the check, with no report.
+
+- An invariant check tests the invariant first, and calls no transition or guard in a state that breaks it. So if your invariant says that an index is in range, a transition may simply use that index. `replay` still tries every step of the run that you give it, even one from a bad state.
+- A deadlock check calls your transitions and guards in the states that it stores, **so they have to work in a state where `within` is false.** That's how it tells whether the state is really stuck.
+
 ## Fairness
 Most systems have runs in which some machine simply never gets to move. Fairness says which runs a temporal property needn't be true of. Assume as little as you can, and only what the real system guarantees, since a `holds` says nothing of the runs that you left out.
 
@@ -216,7 +222,7 @@ unknown, as the search was cut short (10 states, with reduction, within few)
 
 It works with every property and fairness. With enough budget, you get `violated` whenever some counterexample has `within` true in all of its states. **`cut_short` isn't a success.** It says that there's no such counterexample, but that the search stopped somewhere, so the property may still be false, as `not many` is here. A larger budget won't change it. You only get `holds` if `within` never stopped the search, and then it means as much as ever.
 
-- A state where `within` is false is still stored, and counts toward the budget. It can break an invariant, and it's a deadlock if no machine could really move there, but never just because the search stopped.
+- A state where `within` is false is still stored, and counts toward the budget. It can break an invariant, and it's a deadlock if no machine could really move there, but never just because the search stopped. So a deadlock check calls your transitions there.
 - Fairness is judged on the whole model, so a transition that leads outside still counts as enabled. Every counterexample is a true one, and `replay` takes no `within`.
 - Reduction stays on, and keeps the changes to the formula's propositions in order. So give those their `reads`, or it will save little.
 - A mistake in the formula, including empty text, is refused with `:bad_formula`, after any other mistake.

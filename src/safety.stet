@@ -55,13 +55,18 @@ pub fn search<State: Key + Copy + Owned>(
       }
     }
 
+    // An invariant comes first, since nothing else has to work in a state that breaks it.
+    if safety is :in_every_state(_) and safety.is_broken(model, seen.state(id), false) {
+      return violation(model, seen, id)
+    }
+
     // A state that won't be left is only asked for its moves to tell whether it's a deadlock.
     is_within = models.is_true_in(model, seen.state(id), within)
     needs_moves = is_within or safety is :in_stuck_states(_)
     outcomes = if needs_moves { model.outcomes(seen.state(id)) } else { [] }
-    is_stuck = needs_moves and outcomes.all(states => states.is_empty())
-    if safety.is_broken(model, seen.state(id), is_stuck) {
-      return Finding { verdict: :violated(path_to(model, seen, id)), states: seen.size() }
+    if safety is :in_stuck_states(_) {
+      is_stuck = outcomes.all(states => states.is_empty())
+      if safety.is_broken(model, seen.state(id), is_stuck) { return violation(model, seen, id) }
     }
 
     if not is_within {
@@ -194,12 +199,14 @@ fn add_successors<State: Key + Copy + Owned>(
   is_complete
 }
 
-fn path_to<State: Key + Copy + Owned>(
+// Gives the path by which the search reached this bad state.
+fn violation<State: Key + Copy + Owned>(
   model: Model<State>,
   seen: Store<State, Arrival?>,
   end: Int,
-) -> Counterexample<State> {
-  claim identical(end_of(result), seen.states()[end])
+) -> Finding<State> {
+  claim result.verdict is :violated(run) and identical(end_of(run), seen.states()[end])
+  claim result.states == seen.size()
 
   var path = List<Step<State>>(), id = end
   while seen.note(id) is some(arrival) {
@@ -220,7 +227,10 @@ fn path_to<State: Key + Copy + Owned>(
   }
 
   path.reverse()
-  Counterexample { start: seen.state(id), path }
+  Finding {
+    verdict: :violated(Counterexample { start: seen.state(id), path }),
+    states: seen.size(),
+  }
 }
 
 // The claims above are written in terms of this definition.
