@@ -1,5 +1,5 @@
 // Models whose functions only work in some states, and panic in the others.
-import interleave { Condition, Model, Property, Transition, check, replay }
+import interleave { Channel, Condition, Fairness, Model, Property, Transition, check, replay }
 import random
 import ./worlds { Style, World }
 
@@ -104,4 +104,42 @@ test "an invariant check needs nothing else to work in a state that breaks it" {
   }
 
   expect violated > 100
+}
+
+fn send_seven(now: Channel<Int>) -> List<Channel<Int>> {
+  var after = copy now
+  if after.send(7) { [after] } else { [] }
+}
+
+fn is_nonempty(now: Channel<Int>) -> Bool { not now.messages.is_empty() }
+
+fn is_head_ok(now: Channel<Int>) -> Bool { now.messages[0] == 7 }
+
+fn sevens() -> Model<Channel<Int>> {
+  var model = Model<Channel<Int>> { initial: [Channel.new(2)] }
+  model.transitions.push(Transition { machine: "sender", name: "sends", next: send_seven })
+  model.propositions["nonempty"] = Condition { holds: is_nonempty }
+  model.propositions["head_ok"] = Condition { holds: is_head_ok }
+  model
+}
+
+test "one proposition can guard another in a temporal formula" {
+  text = each(
+    "always (nonempty implies head_ok)",
+    "always (not nonempty or head_ok)",
+    "eventually (nonempty and head_ok)",
+    "always (not nonempty or head_ok or eventually false)",
+    "eventually (always nonempty and nonempty and head_ok)",
+  )
+
+  property = Property.temporal(text, each(Fairness.unfair, :weak, :strong))
+  expect check(sevens(), property, budget).verdict is :holds
+}
+
+test "and so it can in a counterexample, and in replay" {
+  fairness = each(Fairness.unfair, :weak, :strong)
+  property = Property.temporal("always not (nonempty and head_ok)", fairness)
+  :violated(run) = check(sevens(), property, budget).verdict else panic("a 7 can be sent")
+  expect run.path.map(step => step.transition) == ["sends", "sends"] and run.ending is :stuck
+  expect replay(sevens(), property, run) succeeds
 }
