@@ -1,6 +1,6 @@
 // The proofs begin with a formula that's been parsed, so this checks that a text means what the
 // README says. It writes formulas with as few parentheses as the README allows.
-import interleave { Condition, Model, Transition, check }
+import interleave { Condition, Fairness, Model, Property, Transition, check }
 import random { Rng }
 import ./reference { Ltl }
 
@@ -99,3 +99,90 @@ test "a formula with few parentheses means what the README says" {
 }
 
 test "it does from any seed" (seed: Int, is_temporal: Bool) { _ = compare(seed, is_temporal) }
+
+fn has_temporal(formula: Ltl) -> Bool {
+  match formula {
+    :name(_) | :constant(_) => false
+    :negated(a) => has_temporal(a)
+    :both(a, b) | :either(a, b) | :implies(a, b) => has_temporal(a) or has_temporal(b)
+    :next(_) | :always(_) | :eventually(_) | :until(_, _) | :release(_, _) => true
+  }
+}
+
+// Adds the names that may be called in a state. Each part that has no temporal operator is worked
+// out as Stet itself would, and the result is only of use for such a part.
+fn note_calls(model: Model<Int>, at: Int, formula: Ltl, edit called: Set<Text>) -> Bool {
+  match formula {
+    :name(name) => {
+      called.add(name)
+      model.propositions[name].holds(at)
+    }
+    :constant(value) => value
+    :negated(a) | :next(a) | :always(a) | :eventually(a) =>
+      not note_calls(model, at, a, edit called)
+    :both(a, b) if not has_temporal(formula) =>
+      note_calls(model, at, a, edit called) and note_calls(model, at, b, edit called)
+    :either(a, b) if not has_temporal(formula) =>
+      note_calls(model, at, a, edit called) or note_calls(model, at, b, edit called)
+    :implies(a, b) if not has_temporal(formula) =>
+      not note_calls(model, at, a, edit called) or note_calls(model, at, b, edit called)
+    :both(a, b) | :either(a, b) | :implies(a, b) | :until(a, b) | :release(a, b) => {
+      _ = note_calls(model, at, a, edit called)
+      note_calls(model, at, b, edit called)
+    }
+  }
+}
+
+fn answer_if_allowed(at: Int, answers: List<Bool?>) -> Bool {
+  answers[at] else panic("a proposition was called though the answer was known")
+}
+
+// Temporal operators go above parts that have none.
+fn random_mixture(edit rng: Rng, depth: Int) -> Ltl {
+  if depth == 0 { return random_formula(edit rng, rng.below(4), false) }
+  a = random_mixture(edit rng, depth - 1)
+  b = random_mixture(edit rng, rng.below(depth))
+  choices: List<Ltl> = [
+    :both(b, a),
+    :either(a, b),
+    :implies(b, a),
+    :negated(a),
+    :next(a),
+    :always(a),
+    :eventually(a),
+    :until(a, b),
+    :release(b, a),
+  ]
+
+  choices[rng.below(choices.size)]
+}
+
+test "a part with no temporal operator goes from left to right, and stops once it's known" {
+  set_time_limit(120s)
+  fairness = each(Fairness.unfair, :weak, :strong)
+  var held = 0, guarded = 0
+  for seed in 0..3000 {
+    var rng = random.new(seed)
+    (formula, size) = (random_mixture(edit rng, rng.below(4)), 1 + rng.below(5))
+    model = random_run(edit rng, size)
+    var partial = copy model
+    for name in names {
+      answers = List.filled_by(size, at => {
+        var called = Set<Text>()
+        _ = note_calls(model, at, formula, edit called)
+        if called.has(name) { some(model.propositions[name].holds(at)) } else { none }
+      })
+
+      partial.propositions[name].holds = answer_if_allowed(_, answers)
+      guarded += Int(answers.has(none) and answers.any(answer => answer is not none))
+    }
+
+    // A counterexample is replayed before it's given.
+    should_hold = reference.is_true_of_runs(model, reference.explore(model), formula, [])
+    verdict = check(partial, Property.temporal(terse(formula), fairness), 100_000).verdict
+    expect if should_hold { verdict is :holds } else { verdict is :violated(_) }
+    held += Int(should_hold)
+  }
+
+  expect 1000 < held < 2000 and guarded > 1000
+}
