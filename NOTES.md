@@ -16,6 +16,7 @@ None.
 10. If my budget is enough and my declarations are honest, I get `violated` whenever a counterexample stays within my formula.
 11. With no `within`, I get the same reports as before there was one, as quickly.
 12. If my transitions and guards work in every state that keeps my invariant, none of them panics when I check it.
+13. If I use a proposition b only in `a implies b`, where a has no temporal operator, b is never called in a state where a is false.
 
 ## Other rules that a user would notice
 - `:weak`, `:weak_for` and `:strong` are fair to machines, and not to transitions. A transition that needs fairness of its own gets it from `:assuming`.

@@ -81,6 +81,8 @@ A panic in one of your functions stops the check, with no report.
 
 - An invariant check tests the invariant first, and calls no transition or guard in a state that breaks it. So if your invariant says that an index is in range, a transition may simply use that index. `replay` still tries every step of the run that you give it, even one from a bad state.
 - A deadlock check calls your transitions and guards in the states that it stores, **so they have to work in a state where `within` is false.** That's how it tells whether the state is really stuck.
+- In any part of a formula that has no temporal operator, `and`, `or` and `implies` go from left to right and stop once the answer is known, in `check` and in `replay`. So `always (nonempty implies head_ok)` never calls `head_ok` on an empty channel.
+- **Across a temporal operator, nothing is promised.** `always (nonempty implies eventually head_ok)` may call `head_ok` in any state, so guard it inside, as in `eventually (nonempty and head_ok)`.
 
 ## Fairness
 Most systems have runs in which some machine simply never gets to move. Fairness says which runs a temporal property needn't be true of. Assume as little as you can, and only what the real system guarantees, since a `holds` says nothing of the runs that you left out.

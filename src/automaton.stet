@@ -7,6 +7,7 @@
 // propositions that might be true.
 import ./formula { Formula }
 import ./model { Model }
+import ./reading { Answer, Reader }
 import ./store { Budget, OutOfBudget }
 import ./terms as term_tables { Term, Terms, has_term }
 import ./word as words { Word }
@@ -25,9 +26,9 @@ pub type Automaton {
   states: Set<List<Size>>,
   // Keyed by a state and a letter.
   edges: Map<(u32, u32), List<Edge>>,
-  // A letter lists the propositions that are true, among those that the formula mentions.
-  letters: Set<List<Size>>,
-  mentioned: List<Size>,
+  // A letter has a state's answer for each proposition that the formula needs there.
+  letters: Set<List<Answer>>,
+  reader: Reader,
   // How many more edges may be built.
   room: Size,
   pub readonly budget: ProofOnly<Budget>,
@@ -35,7 +36,6 @@ pub type Automaton {
   // So it never has more edges than its budget.
   claim @edges.values().sum(row => row.size) + @room == @budget
   claim @terms.is_valid()
-  claim every index: Size { @mentioned.has(index) == @terms.source.mentions(index) }
   claim every key, row in @edges {
     key.0 < @states.size
       and key.1 < @letters.size
@@ -60,14 +60,14 @@ pub fn Automaton.new(formula: Formula, budget: Budget) -> Automaton {
 
   var states = Set<List<Size>>()
   states.put([root])
-  mentioned = Set.of(formula.propositions()).into_list()
+  reader = Reader.new(formula, terms.propositions)
   Automaton {
     terms,
     untils,
     states,
     edges: Map(),
     letters: Set(),
-    mentioned,
+    reader,
     room: budget,
     budget: proof_only(budget),
   }
@@ -94,24 +94,10 @@ pub fn Automaton.meets(self, edge: Edge, goal: Size) -> Bool {
 
 // Returns the letter for a state of the model.
 pub fn Automaton.letter<State: Owned>(edit self, model: Model<State>, state: State) -> u32 {
-  claim result < @alphabet().size and every index: Size {
-    if @terms.source.mentions(index) {
-      @alphabet()[result].has(index) == model.is_true_of(index, state)
-    }
-  }
-
+  claim result < @alphabet().size and is_letter_of(@terms, @alphabet()[result], model, state)
   claim @grew_from(old self)
 
-  var letter = List<Size>()
-  for done, mentioned in @mentioned {
-    invariant every index: Size {
-      letter.has(index) == (@mentioned[..done].has(index) and model.is_true_of(index, state))
-    }
-
-    if model.evaluate(mentioned, state) { letter.push(mentioned) }
-  }
-
-  u32(number(edit @letters, letter))
+  u32(number(edit @letters, @reader.letter(@terms.propositions, model, state)))
 }
 
 // Builds the edges that leave a state on a letter, if that's not been done, and returns their row.
@@ -171,7 +157,7 @@ fn without_implied(terms: Terms, owed: [Size]) -> List<Size> {
 }
 
 // allow(may-not-terminate): A term's parts come before it, and the parser limits their depth.
-fn Automaton.choices(self, id: Size, letter: [Size]) -> List<Choice> fails OutOfBudget {
+fn Automaton.choices(self, id: Size, letter: [Answer]) -> List<Choice> fails OutOfBudget {
   claim if succeeds {
     every stride: Stride {
       if stride.reads(@terms, letter) and stride.is_true(@terms, id) {
@@ -190,7 +176,12 @@ fn Automaton.choices(self, id: Size, letter: [Size]) -> List<Choice> fails OutOf
   }
 
   match term {
-    :literal(index, wanted) => if letter.has(index) == wanted { only(@terms, [], []) } else { [] }
+    // A proposition is only left unasked where the answer can't matter, so it rules nothing out.
+    :literal(index, wanted) => if @terms.allows(letter, index, wanted) {
+      only(@terms, [], [])
+    } else {
+      []
+    }
     :all(parts) => @choices_for_all(parts, letter)
     :any(parts) => @choices_for_any(parts, letter)
     :next(inner) => only(@terms, [inner], [])
@@ -203,7 +194,8 @@ fn Automaton.choices(self, id: Size, letter: [Size]) -> List<Choice> fails OutOf
   }
 }
 
-fn Automaton.choices_for_all(self, ids: [Size], letter: [Size]) -> List<Choice> fails OutOfBudget {
+fn Automaton.choices_for_all(self, ids: [Size], letter: [Answer]) -> List<Choice>
+    fails OutOfBudget {
   claim if succeeds {
     every stride: Stride {
       if stride.reads(@terms, letter) and stride.are_true(@terms, ids) {
@@ -221,7 +213,8 @@ fn Automaton.choices_for_all(self, ids: [Size], letter: [Size]) -> List<Choice> 
   choices
 }
 
-fn Automaton.choices_for_any(self, ids: [Size], letter: [Size]) -> List<Choice> fails OutOfBudget {
+fn Automaton.choices_for_any(self, ids: [Size], letter: [Answer]) -> List<Choice>
+    fails OutOfBudget {
   claim if succeeds {
     every stride: Stride {
       if stride.reads(@terms, letter) and any id in ids { stride.is_true(@terms, id) } {
@@ -331,7 +324,17 @@ fn Choice.asks_for_more_than(self, other: Choice) -> Bool {
 // For each state, the terms that the rest of the run has to satisfy.
 pub spec fn Automaton.owed(self) -> [List<Size>] { @states.keys() }
 
-pub spec fn Automaton.alphabet(self) -> [List<Size>] { @letters.keys() }
+pub spec fn Automaton.alphabet(self) -> [List<Answer>] { @letters.keys() }
+
+// Each answer that the letter has is right for the state.
+pub spec fn is_letter_of<State: Owned>(
+  terms: Terms,
+  letter: [Answer],
+  model: Model<State>,
+  state: State,
+) -> Bool {
+  every index: Size { terms.allows(letter, index, model.is_true_of(index, state)) }
+}
 
 pub spec fn Automaton.row(self, row: Int) -> [Edge] {
   if 0 <= row < @edges.size { @edges.value_at(row) } else { [] }
@@ -350,7 +353,7 @@ pub spec fn is_row(
   terms: Terms,
   states: [List<Size>],
   owed: [Size],
-  letter: [Size],
+  letter: [Answer],
   edges: [Edge],
 ) -> Bool {
   opaque
@@ -370,10 +373,10 @@ pub spec fn Stride.is_step(self, source: Formula) -> Bool {
     and (@then == @word.track.after(@at) or (@then == @at and source.is_free_of_next()))
 }
 
-pub spec fn Stride.reads(self, terms: Terms, letter: [Size]) -> Bool {
+pub spec fn Stride.reads(self, terms: Terms, letter: [Answer]) -> Bool {
   opaque
   @is_step(terms.source) and every index: Size {
-    if terms.source.mentions(index) { letter.has(index) == @word.has(@at, index) }
+    if terms.source.mentions(index) { terms.allows(letter, index, @word.has(@at, index)) }
   }
 }
 

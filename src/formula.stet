@@ -23,6 +23,18 @@ pub fn Formula.uses_next(self) -> Bool {
   }
 }
 
+// Whether the formula has a temporal operator, and so is about more than one state.
+pub fn Formula.is_temporal(self) -> Bool {
+  claim result == not @is_plain()
+
+  match self {
+    :proposition(_) => false
+    :negation(inner) => inner.is_temporal()
+    :all(parts) | :any(parts) => parts.any(part => part.is_temporal())
+    :next(_) | :until(_, _) => true
+  }
+}
+
 // Lists the propositions that the formula mentions, perhaps more than once.
 pub fn Formula.propositions(self) -> List<Size> {
   claim every index: Size { result.has(index) == @mentions(index) }
@@ -42,6 +54,15 @@ pub spec fn Formula.is_free_of_next(self) -> Bool {
     :all(parts) | :any(parts) => every part in parts { part.is_free_of_next() }
     :next(_) => false
     :until(left, right) => left.is_free_of_next() and right.is_free_of_next()
+  }
+}
+
+pub spec fn Formula.is_plain(self) -> Bool {
+  match self {
+    :proposition(_) => true
+    :negation(inner) => inner.is_plain()
+    :all(parts) | :any(parts) => every part in parts { part.is_plain() }
+    :next(_) | :until(_, _) => false
   }
 }
 

@@ -1,7 +1,7 @@
 // Works out a formula on a run that ends in a loop, with no automaton.
 import ./formula { Formula }
 import ./meaning { Lasso }
-import ./model { Model }
+import ./model { Model, is_true_in }
 import ./word { Track, Word }
 
 // Says for each position whether the formula is true of the run from there on. The run goes through
@@ -21,15 +21,20 @@ pub fn truths<State: Owned>(
   match formula {
     :proposition(index) => states.map(state => model.evaluate(index, state))
     :negation(inner) => truths(model, states, loop_start, inner).map(truth => not truth)
-    :all(parts) => {
-      rows = parts.map(part => truths(model, states, loop_start, part))
-      prove every k, part in parts { is_row(rows[k], word, part) }
-      List.filled_by(size, at => rows.all(row => row[at]))
-    }
-    :any(parts) => {
-      rows = parts.map(part => truths(model, states, loop_start, part))
-      prove every k, part in parts { is_row(rows[k], word, part) }
-      List.filled_by(size, at => rows.any(row => row[at]))
+    :all(parts) | :any(parts) => {
+      // A part with no temporal operator gets no row, so that it's only asked where it's needed.
+      rows = parts.map(part => if part.is_temporal() {
+        some(truths(model, states, loop_start, part))
+      } else {
+        none
+      })
+
+      prove are_rows(rows, word, parts)
+      if formula is :all(_) {
+        List.filled_by(size, at => not has_part(model, states, loop_start, parts, rows, at, false))
+      } else {
+        List.filled_by(size, at => has_part(model, states, loop_start, parts, rows, at, true))
+      }
     }
     :next(inner) => {
       row = truths(model, states, loop_start, inner)
@@ -42,6 +47,35 @@ pub fn truths<State: Owned>(
       until(lefts, rights, loop_start)
     }
   }
+}
+
+// Whether some part has the wanted value at this position. It stops at the first that does.
+fn has_part<State: Owned>(
+  model: Model<State>,
+  states: [State],
+  loop_start: Size,
+  parts: [Formula],
+  rows: [List<Bool>?],
+  at: Size,
+  wanted: Bool,
+) -> Bool {
+  spec word = Lasso { states, loop_start }.word(model)
+
+  require loop_start < states.size, at < states.size
+  claim if are_rows(rows, word, parts) {
+    result == any part in parts { word.satisfies(part, at) == wanted }
+  }
+
+  for k, part in parts {
+    truth = if rows[k] is some(row) { row[at] } else { is_true_in(model, states[at], part) }
+    proof if part.is_plain() {
+      plain_needs_one_state(model, Lasso { states, loop_start }, part, at)
+    }
+
+    if truth == wanted { return true }
+  }
+
+  false
 }
 
 fn after(position: Size, size: Size, loop_start: Size) -> Size {
@@ -72,6 +106,34 @@ fn until(left: [Bool], right: [Bool], loop_start: Size) -> List<Bool> {
 
 pub spec fn is_row(row: [Bool], word: Word, formula: Formula) -> Bool {
   row.size == word.track.size and every at, truth in row { truth == word.satisfies(formula, at) }
+}
+
+spec fn are_rows(rows: [List<Bool>?], word: Word, parts: [Formula]) -> Bool {
+  rows.size == parts.size and every k, part in parts {
+    if rows[k] is some(row) { is_row(row, word, part) } else { part.is_plain() }
+  }
+}
+
+proof fn plain_needs_one_state<State: Owned>(
+  model: Model<State>,
+  run: Lasso<State>,
+  formula: Formula,
+  at: Int,
+) {
+  spec word = run.word(model)
+
+  require formula.is_plain(), 0 <= at < run.states.size
+
+  claim word.satisfies(formula, at) == model.satisfies(formula, run.states[at])
+
+  if formula is :negation(inner) { plain_needs_one_state(model, run, inner, at) }
+  if formula is :all(parts) | :any(parts) {
+    prove every part in parts {
+      word.satisfies(part, at) == model.satisfies(part, run.states[at])
+    } by {
+      plain_needs_one_state(model, run, part, at)
+    }
+  }
 }
 
 spec fn is_until(left: [Bool], right: [Bool], loop_start: Int, at: Int) -> Bool {

@@ -8,6 +8,7 @@ import ./ledger { Ledger }
 import ./model { Model }
 import ./nested_search { Answer, Explorable, Vertex }
 import ./question { Place, Question, Turn }
+import ./reading
 import ./reduction { Reducer }
 import ./state_graph { Move, StateGraph }
 import ./store { Budget, OutOfBudget, Store }

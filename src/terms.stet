@@ -1,5 +1,6 @@
 // A formula whose negations have been pushed down to the propositions, as a table of its parts.
 import ./formula { Formula }
+import ./reading { Answer }
 import ./word { Word }
 
 part proofs/terms
@@ -15,6 +16,8 @@ pub type Term =
 
 pub type Terms {
   set: Set<Term>,
+  // Those that the formula mentions, in the order of a letter's slots.
+  pub readonly propositions: Set<Size>,
   // The formula that the terms come from, and each term written out as a formula.
   pub readonly source: ProofOnly<Formula>,
   pub readonly meanings: ProofOnly<List<Formula>>,
@@ -26,7 +29,13 @@ pub fn Terms.of(formula: Formula) -> (Terms, Size) {
     and identical(result.0.source, formula)
     and has_term(result.0.meanings, result.1, formula, true)
 
-  var terms = Terms { set: Set(), source: proof_only(formula), meanings: proof_only([]) }
+  var terms = Terms {
+    set: Set(),
+    propositions: Set.of(formula.propositions()),
+    source: proof_only(formula),
+    meanings: proof_only([]),
+  }
+
   root = terms.add(formula, true)
   (terms, root)
 }
@@ -39,6 +48,12 @@ pub fn Terms.term(self, id: Size) -> read Term {
   }
 
   @set.key_at(id)
+}
+
+// Whether a letter leaves it possible that a proposition has this value.
+pub fn Terms.allows(self, letter: [Answer], proposition: Size, value: Bool) -> Bool {
+  slot = @propositions.position(proposition) else return true
+  letter.get(slot)?.allows(value) else true
 }
 
 // Adds the term which says that the formula's value is `wanted`.

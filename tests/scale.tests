@@ -170,3 +170,35 @@ test "an assumption for each of 20,000 transitions is quick to look up and to ch
 
   expect check(model, :temporal("eventually done", fairness), 100).verdict is :violated(_)
 }
+
+fn count_up_to(at: Int, last: Int) -> List<Int> {
+  if at < last { [at + 1] } else { [] }
+}
+
+fn is_in_turn(at: Int, me: Int, count: Int) -> Bool { at % count == me }
+
+// In each state, just one of the propositions `in{me}` is true.
+fn turns(count: Size, states: Size) -> Model<Int> {
+  var model = Model<Int> { initial: [0] }
+  model.transitions.push(Transition { machine: "m", name: "t", next: count_up_to(_, states - 1) })
+  for me in 0..count {
+    model.propositions["in{me}"] = Condition { holds: is_in_turn(_, me, count) }
+  }
+
+  model
+}
+
+test "a temporal formula that rules out every pair isn't worked out again for each state" {
+  pairs = List
+    .filled_by(100, me => List.filled_by(me, other => "not (in{other} and in{me})"))
+    .flat_map(row => row)
+  property = Property.temporal("always ({pairs.join(" and ")})", :unfair)
+  expect check(turns(100, 100_000), property, 1_000_000).verdict is :holds
+}
+
+test "a temporal formula is right when there are too many answers to remember" {
+  (named, should_hold) = each((1000, true), (999, false))
+  someone = List.filled_by(named, me => "in{me}").join(" or ")
+  verdict = check(turns(1000, 2000), :temporal("always ({someone})", :unfair), 10_000).verdict
+  expect if should_hold { verdict is :holds } else { verdict is :violated(_) }
+}

@@ -2,9 +2,9 @@
 part of automaton
 
 // What has to be so, now and after the stride, for the term to be true now.
-spec fn unrolls(terms: Terms, id: Size, term: Term, letter: [Size], stride: Stride) -> Bool {
+spec fn unrolls(terms: Terms, id: Size, term: Term, letter: [Answer], stride: Stride) -> Bool {
   match term {
-    :literal(index, wanted) => letter.has(index) == wanted
+    :literal(index, wanted) => terms.allows(letter, index, wanted)
     :all(parts) => stride.are_true(terms, parts)
     :any(parts) => any part in parts { stride.is_true(terms, part) }
     :next(inner) => is_true_at(terms, inner, stride.word, stride.then)
@@ -17,7 +17,7 @@ spec fn unrolls(terms: Terms, id: Size, term: Term, letter: [Size], stride: Stri
   }
 }
 
-proof fn term_unrolls(terms: Terms, id: Size, term: Term, letter: [Size], stride: Stride) {
+proof fn term_unrolls(terms: Terms, id: Size, term: Term, letter: [Answer], stride: Stride) {
   require id < terms.meanings.size, term_tables.spells(terms.meanings, term, terms.meanings[id])
   require term_tables.is_within(terms.meanings[id], terms.source)
   require stride.reads(terms, letter), stride.is_true(terms, id)

@@ -113,7 +113,7 @@ proof fn row_is_complete<State: Key + Copy + Owned>(
   runs: Product<State>,
   node: Node,
   row: Int,
-  letter: [Size],
+  letter: [reading.Answer],
 ) {
   require runs.has_node(node)
   require automata.is_row(
@@ -123,11 +123,7 @@ proof fn row_is_complete<State: Key + Copy + Owned>(
     letter,
     runs.automaton.row(row),
   )
-  require every index: Size {
-    if runs.automaton.terms.source.mentions(index) {
-      letter.has(index) == runs.model.is_true_of(index, runs.place_of(node).state)
-    }
-  }
+  require automata.is_letter_of(runs.automaton.terms, letter, runs.model, runs.place_of(node).state)
 
   claim runs.has_row(node, row)
 }
