@@ -1,0 +1,42 @@
+// What an invariant check can still find when its budget runs out.
+import interleave { Condition, Footprint, Model, Property, Transition, check, replay }
+
+// A clock, a count of retries, and a flag.
+type Counts = [Int; 3]
+
+fn add_one(now: Counts, me: Int) -> List<Counts> {
+  var after = copy now
+  after[me] += 1
+  [after]
+}
+
+fn set_flag(now: Counts) -> List<Counts> { [[now[0], now[1], 1]] }
+
+fn is_broken(now: Counts) -> Bool { now[2] == 1 }
+
+fn has_few(now: Counts) -> Bool { now[1] < 3 }
+
+fn writing(variable: Str) -> Footprint { Footprint { writes: [variable] } }
+
+fn clocked() -> Model<Counts> {
+  var model = Model<Counts> { initial: [[0, 0, 0]], variables: ["clock", "count", "flag"] }
+  model.transitions = [
+    Transition { machine: "a", name: "ticks", next: add_one(_, 0), touches: writing("clock") },
+    Transition { machine: "b", name: "retries", next: add_one(_, 1), touches: writing("count") },
+    Transition { machine: "c", name: "breaks", next: set_flag, touches: writing("flag") },
+  ]
+
+  model.propositions["broken"] = Condition { holds: is_broken, reads: ["flag"] }
+  model.propositions["few"] = Condition { holds: has_few, reads: ["count"] }
+  model
+}
+
+test "an endless clock doesn't hide a fault that's one step from the start" {
+  property = Property.invariant("not broken")
+  within: Str? = if each(false, true) { "few" } else { none }
+  report = check(clocked(), property, each(4, 1000), within: within)
+  expect report.verdict is :violated(run) and replay(clocked(), property, run) succeeds
+
+  tight = check(clocked(), property, 1, within: within)
+  expect tight.verdict is :out_of_budget and tight.states == 1 and tight.reduction is :on
+}
