@@ -30,3 +30,18 @@ pub fn verdicts_contradict(
   check(model, property, budgets[0], reduce[0]).verdict is :holds
     and check(model, property, budgets[1], reduce[1]).verdict is :violated(_)
 }
+
+// If the declarations are honest, a broken invariant that's found without reduction is found with
+// it too, on the same budget.
+pub fn reduction_costs_a_fault(
+  model: Model<Int>,
+  required: Text,
+  budget: Budget,
+  within: Str?,
+) -> Bool {
+  claim if succeeds and is_honest(model) { not result }
+
+  property = Property.invariant(required)
+  check(model, property, budget, false, within).verdict is :violated(_)
+    and check(model, property, budget, true, within).verdict is not :violated(_)
+}

@@ -1,5 +1,7 @@
 // What an invariant check can still find when its budget runs out.
 import interleave { Condition, Footprint, Model, Property, Transition, check, replay }
+import random
+import ./worlds { Style }
 
 // A clock, a count of retries, and a flag.
 type Counts = [Int; 3]
@@ -39,4 +41,23 @@ test "an endless clock doesn't hide a fault that's one step from the start" {
 
   tight = check(clocked(), property, 1, within: within)
   expect tight.verdict is :out_of_budget and tight.states == 1 and tight.reduction is :on
+}
+
+test "on every budget, reduction finds each broken invariant that's found without it" {
+  set_time_limit(120s)
+  (style, within) = (each(Style.all), each("true", "not q"))
+  property = Property.invariant("not p")
+  var found = 0
+  for seed in 0..500 {
+    var rng = random.new(seed)
+    model = worlds.random_model(edit rng, style)
+    for budget in 0..20 {
+      if check(model, property, budget, false, within).verdict is not :violated(_) { continue }
+      report = check(model, property, budget, true, within)
+      expect report.verdict is :violated(_) and report.states <= budget
+      found += 1
+    }
+  }
+
+  expect found > 1000
 }
