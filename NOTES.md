@@ -17,6 +17,7 @@ None.
 11. With no `within`, I get the same reports as before there was one, as quickly.
 12. If my transitions and guards work in every state that keeps my invariant, none of them panics when I check it.
 13. If I use a proposition b only in `a implies b`, where a has no temporal operator, b is never called in a state where a is false.
+14. With honest declarations, reduction never costs me a broken invariant that I'd have found on the same budget without it.
 
 ## Other rules that a user would notice
 - `:weak`, `:weak_for` and `:strong` are fair to machines, and not to transitions. A transition that needs fairness of its own gets it from `:assuming`.
@@ -33,7 +34,7 @@ None.
 - A search that finds no counterexample is `cut_short` if it reached a state where `within` is false, even one where no machine could move. That doesn't count where a temporal formula is already settled as true. If the budget ran out too, it's `out_of_budget`.
 - A temporal counterexample has `within` true in all of its states, including one that it stops in.
 - `within` leaves reduction on, but it may save fewer states, as it keeps the changes to that formula's propositions in order.
-- Reduction can change which counterexample is found, and which searches finish within a budget.
+- Reduction can change which counterexample is found, and which searches finish within a budget. Only an invariant's search is tried again without it.
 - A proposition's name has only ASCII letters, digits, `_` and `.`, and isn't one of the formulas' keywords.
 - No two transitions of one machine may have the same name.
 - A formula may be nested about 500 levels deep, and a deeper one is refused. A chain of `and` or `or` may be any length.

@@ -160,6 +160,8 @@ Partial-order reduction skips orders that can't matter. In the demo's election, 
 
 Whatever has no declaration is taken to touch everything, which is always safe. **A declaration that leaves something out can give a false `holds`,** and nothing detects that, so compare with `reduce: false` on a small instance. Reduction turns itself off under fairness and for a formula that uses `next`.
 
+A reduced search can spend its whole budget on one machine, such as an endless clock, and put off a fault that's one step from the start. So if an invariant's search runs out of budget, `check` searches again without reduction, on the same budget. If that finds a fault, you get its report, which says "without reduction" and whose `reduction` is `:off_for_budget`. Otherwise you get the first `out_of_budget`, after the time of both searches.
+
 Reduction has costs that the budget doesn't count. It keeps two bits or more for each pair of transitions, which is 100 MB for 20,000. And with thousands of transitions, each state can take several times as long. So pass `reduce: false` for such a model if it saves no states.
 
 ## The budget
@@ -238,6 +240,7 @@ The proofs are checked for the state types and functions of the demo, and cover 
 - If an invariant, `:no_deadlock` or `:stops_only_when` `holds`, then no run of any length reaches a state that breaks it, with or without `within`.
 - If a temporal formula `holds`, then it's true of every fair run that ends in a loop or stops, however long, with or without `within`. In a model with finitely many states, that makes it true of all fair runs, but that last step is the textbook's and isn't proved here. In a model with endless states, nothing is proved of the runs that never repeat.
 - One search never says `holds` where another says `violated`, whatever their budgets, and whether or not either is reduced.
+- If an invariant check is `violated` with `reduce: false`, then with honest declarations it's `violated` with reduction too, on the same budget.
 - If an invariant or a deadlock check is `cut_short`, then every path to a bad state takes a step from a state where `within` is false.
 - If a temporal check is `cut_short`, then the formula is true of every fair run that loops or stops with `within` true throughout. There may be no such run, as when a clock has to keep ticking. Then even `always a` is `cut_short` though `a` is false inside, so check that as an invariant.
 - Declaring `receives` for several channels promises just what listing all the transition's channels under `writes` does. That the two get the very same report is only tested.
@@ -258,7 +261,7 @@ The proofs are checked for the state types and functions of the demo, and cover 
 - That a search takes no step from a state where `within` is false, and is only `cut_short` if it reached one. Also, that a `cut_short` under a strong assumption has missed no counterexample that stays within the formula. Thousands of random systems are compared with the slow checker, with reduction on and off (tests/within_agreement.tests).
 - That dozens of strong assumptions stay quick, and that repeating one in `:assuming` takes nothing from the budget.
 - That a formula's text, including `within`'s, is parsed as described above, that a mistaken one is refused, and which names are usable. Parsing includes rewriting `always`, `eventually`, `release` and `implies` in terms of the other operators. Random formulas with few parentheses are compared with the slow checker (tests/reference.tests).
-- That a search ends, and gives a verdict whenever its budget is enough. The proofs would let it always answer `out_of_budget`. Thousands of random systems are compared with that checker, with reduction on and off, and with budgets that are too small. Some relay messages between two channels, some choose between two inboxes, and some have over a hundred transitions and variables. All of them are finite. **A search can follow an endless counter past any budget,** and miss a fault that's one step from the start. That can happen to any temporal search, and to any search with reduction. So bound every counter with `within`, or check an invariant with `reduce: false`.
+- That a search ends, and gives a verdict whenever its budget is enough. The proofs would let it always answer `out_of_budget`. Thousands of random systems are compared with that checker, with reduction on and off, and with budgets that are too small. Some relay messages between two channels, some choose between two inboxes, and some have over a hundred transitions and variables. All of them are finite. **A search can follow an endless counter past any budget,** and miss a fault that's one step from the start. That can happen to any temporal search, and to a deadlock search with reduction. So bound every counter with `within`, or check an invariant.
 - That a search stays quick on a state with 100,000 moves, and that reduction is quick to prepare for 20,000 transitions.
 - Which mistake a question is refused with, and which `Flaw` a run is, apart from what's proved above.
 - That a sound question is accepted, that reduction saves states, and that without it a safety counterexample is as short as can be.

@@ -38,7 +38,8 @@ pub type Flaw = replays.Flaw
 // Searches the model for a run that breaks the property, storing at most `budget` states.
 // With `reduce`, it trusts the model's declarations and skips orders that can't matter,
 // unless that would be unsound for this property. It takes no step from a state where the formula
-// `within` is false.
+// `within` is false. If a reduced search for a broken invariant runs out of budget, it searches
+// again without reduction.
 pub fn check<State: Key + Copy + Owned>(
   model: Model<State>,
   property: Property,
@@ -96,17 +97,38 @@ pub fn check<State: Key + Copy + Owned>(
     required.is_bad(model, verdict.end_of(run))
   }
 
+  // It only runs out of budget on an invariant where a search without reduction finds no fault.
+  claim if succeeds
+      and properties.resolve(model, property) is :safety(required)
+      and required is :in_every_state(_) {
+    plain = safety.search(model, required, properties.resolve_within(model, within), none, budget)
+    (reduce or result.verdict == plain.verdict)
+      and (result.verdict is not :out_of_budget or plain.verdict is not :violated(_))
+  }
+
   goal = properties.resolve(model, property)
   bound = properties.resolve_within(model, within)
-  reduction = goal.reduction(reduce)
+  var reduction = goal.reduction(reduce)
 
   // The bound is watched too, or the order that's kept might leave it where a skipped one doesn't.
   observed = goal.observed() + bound.propositions()
   reducer = if reduction is :on { some(Reducer.new(model, observed)) } else { none }
-  found = match goal {
+  var found = match goal {
     :safety(required) => safety.search(model, required, bound, reducer, budget)
     :temporal(required, fair_to) =>
       liveness.search(model, required, fair_to.groups, bound, reducer, budget)
+  }
+
+  // Reduction can spend the whole budget on one machine, and put off a fault that's close by.
+  if reduction is :on
+      and found.verdict is :out_of_budget
+      and goal is :safety(required)
+      and required is :in_every_state(_) {
+    unreduced = safety.search(model, required, bound, none, budget)
+    if unreduced.verdict is :violated(_) {
+      found = unreduced
+      reduction = :off_for_budget
+    }
   }
 
   if found.verdict is :violated(run) and replays.find_flaw(model, goal, run) is some(flaw) {

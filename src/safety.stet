@@ -36,6 +36,7 @@ pub fn search<State: Key + Copy + Owned>(
   claim if result.verdict is :holds and is_sound { is_safe(model, safety) }
   claim if result.verdict is :cut_short and is_sound { is_safe_within(model, safety, within) }
   claim if result.verdict is :violated(run) { safety.is_bad(model, end_of(run)) }
+  claim if result.verdict is :violated(_) { not is_safe_within(model, safety, within) }
 
   // A transition and its guards needn't work in a state that breaks the invariant.
   claim before Transition<State>.outcomes(_, state) { not safety.forbids(model, state) }
@@ -53,6 +54,10 @@ pub fn search<State: Key + Copy + Owned>(
       has_all(seen.states(), model.initial) and every at in 0..id {
         is_covered(model, safety, extent(within, is_cut), observed, is_reduced, seen.states(), at)
       }
+    }
+
+    invariant if is_safe_within(model, safety, within) {
+      every state in seen.states() { never_fails(model, safety, within, state) }
     }
 
     // An invariant comes first, since nothing else has to work in a state that breaks it.
@@ -100,6 +105,10 @@ pub fn search<State: Key + Copy + Owned>(
     })
 
     spec before = seen.states()
+    proof if is_safe_within(model, safety, within) {
+      successors_never_fail(model, safety, within, before[id])
+    }
+
     if not add_successors(edit seen, id, outcomes, chosen) { is_complete = false }
     prove if is_complete and is_sound {
       every at in 0..=id {
@@ -185,6 +194,10 @@ fn add_successors<State: Key + Copy + Owned>(
       (chosen is some(transitions) and not transitions.has(transition))
         or has_all(seen.states(), states)
     }
+  }
+
+  claim every state in seen.states() {
+    (old seen).states().has(state) or any states in outcomes { states.has(state) }
   }
 
   claim begins_with(seen.states(), (old seen).states()) and seen.budget == old seen.budget

@@ -68,6 +68,7 @@ pub fn Store.add_all<State: Key + Copy + Owned, Note: Owned + Copy>(
   note: Note,
 ) -> Bool {
   claim if result { has_all(@states(), states) }
+  claim every state in @states() { (old self).states().has(state) or states.has(state) }
   claim begins_with(@states(), (old self).states()) and @budget == old @budget
 
   var is_complete = true

@@ -29,12 +29,14 @@ pub type Verdict<State> = holds | violated(Counterexample<State>) | out_of_budge
 // What a search found, and how many of the model's states it stored.
 pub data Finding<State> { verdict: Verdict<State>, states: Size }
 
-// Whether a search used partial-order reduction, or else why not.
+// Whether a search used partial-order reduction, or else why not. `off_for_budget` is for a broken
+// invariant that was found without it, after a search with it had run out of budget.
 pub table Reduction | description: Str {
   on                | "with reduction"
   off_by_request    | "without reduction"
   off_for_next      | "without reduction, because the formula uses next"
   off_for_fairness  | "without reduction, because of fairness"
+  off_for_budget    | "without reduction"
 }
 
 // `states` is how many of the model's states were stored. `within` is as the caller wrote it.

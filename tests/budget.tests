@@ -38,9 +38,17 @@ test "an endless clock doesn't hide a fault that's one step from the start" {
   within: Str? = if each(false, true) { "few" } else { none }
   report = check(clocked(), property, each(4, 1000), within: within)
   expect report.verdict is :violated(run) and replay(clocked(), property, run) succeeds
+  expect report.reduction is :off_for_budget
 
   tight = check(clocked(), property, 1, within: within)
   expect tight.verdict is :out_of_budget and tight.states == 1 and tight.reduction is :on
+}
+
+test "its report is the one that a check without reduction gives" {
+  property = Property.invariant("not broken")
+  text = "{check(clocked(), property, 1000, within: "few")}"
+  expect text.lines()[0] == "violated (9 states, without reduction, within few)"
+  expect text == "{check(clocked(), property, 1000, false, "few")}"
 }
 
 test "on every budget, reduction finds each broken invariant that's found without it" {

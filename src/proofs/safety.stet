@@ -118,6 +118,45 @@ proof fn stays_covered<State: Key + Owned>(
   }
 }
 
+// No path from this state that stays within the formula reaches a bad one.
+spec fn never_fails<State: Key + Owned>(
+  model: Model<State>,
+  safety: Safety,
+  within: Formula,
+  state: State,
+) -> Bool {
+  opaque
+
+  claim if result { not safety.is_bad(model, state) }
+  claim if is_safe_within(model, safety, within) and model.initial.has(state) { result }
+
+  not safety.is_bad(model, state)
+    and every steps: Count { not can_fail(model, safety, within, state, steps.value) }
+}
+
+proof fn successors_never_fail<State: Key + Owned>(
+  model: Model<State>,
+  safety: Safety,
+  within: Formula,
+  state: State,
+) {
+  require never_fails(model, safety, within, state), model.satisfies(within, state)
+  claim every transition in model.transitions {
+    every next in transition.successors(state) { never_fails(model, safety, within, next) }
+  }
+
+  prove every steps: Count {
+    every transition in model.transitions {
+      every next in transition.successors(state) {
+        not can_fail(model, safety, within, next, steps.value)
+      }
+    }
+  } by {
+    longer = Count { value: max(steps.value, 0) + 1 }
+    prove not can_fail(model, safety, within, state, longer.value)
+  }
+}
+
 // What a complete search leaves behind.
 spec fn is_exhausted<State: Key + Owned>(
   model: Model<State>,
