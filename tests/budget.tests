@@ -69,3 +69,39 @@ test "on every budget, reduction finds each broken invariant that's found withou
 
   expect found > 1000
 }
+
+type Pair = [Int; 2]
+
+fn set_any(now: Pair, me: Int, count: Size) -> List<Pair> {
+  List.filled_by(count, value => if me == 0 { [value, now[1]] } else { [now[0], value] })
+}
+
+fn is_top(now: Pair, count: Size) -> Bool { now[0] == count - 1 }
+
+// Each machine sets its own number to any value below the count.
+fn grid(count: Size) -> Model<Pair> {
+  var model = Model<Pair> { initial: [[0, 0]] }
+  for me, machine in ["a", "b"] {
+    model.transitions.push(Transition { machine, name: "sets", next: set_any(_, me, count) })
+  }
+
+  model.propositions["top"] = Condition { holds: is_top(_, count) }
+  model
+}
+
+test "a fault among a million stored states is found quickly, though each has 131,072 moves" {
+  report = check(grid(65_536), :invariant("not top"), 1_000_000, each(false, true))
+  expect report.states == 1_000_000 and report.verdict is :violated(run) and run.path.size == 1
+}
+
+test "a check whose budget is full gives up quickly" {
+  report = check(grid(4096), :invariant("top or not top"), 1_000_000, each(false, true))
+  expect report.states == 1_000_000 and report.verdict is :out_of_budget
+}
+
+test "a budget that's just enough is still enough" {
+  reduce = each(false, true)
+  expect check(grid(10), :invariant("top or not top"), 100, reduce).verdict is :holds
+  expect check(grid(10), :invariant("top or not top"), 99, reduce).verdict is :out_of_budget
+  expect check(grid(10), :invariant("not top"), 10, reduce).verdict is :violated(_)
+}
