@@ -1,7 +1,8 @@
 // What an invariant check can still find when its budget runs out.
 import interleave { Condition, Footprint, Model, Property, Transition, check, replay }
 import random
-import ./worlds { Style }
+import ./reference
+import ./worlds { Style, World }
 
 // A clock, a count of retries, and a flag.
 type Counts = [Int; 3]
@@ -104,4 +105,53 @@ test "a budget that's just enough is still enough" {
   expect check(grid(10), :invariant("top or not top"), 100, reduce).verdict is :holds
   expect check(grid(10), :invariant("top or not top"), 99, reduce).verdict is :out_of_budget
   expect check(grid(10), :invariant("not top"), 10, reduce).verdict is :violated(_)
+}
+
+fn move_unless(world: World, needless: List<World>, own: Transition<World>) -> List<World> {
+  if needless.has(world) {
+    panic("a transition was called for moves that couldn't be stored")
+  }
+
+  own.next(world)
+}
+
+// Only the moves that can still be stored are needed, and one to tell that a state isn't stuck.
+test "once a state hasn't fitted, the rest are all examined, and no needless move is worked out" {
+  set_time_limit(120s)
+  (style, seeks_stops) = (each(Style.all), each(false, true))
+  property: Property = if seeks_stops { :no_deadlock } else { :invariant("not p") }
+  var found_late = 0
+  for seed in 0..1000 {
+    var rng = random.new(seed)
+    var model = worlds.random_model(edit rng, style)
+    (space, budget) = (reference.explore(model), 2 + rng.below(12))
+    last = space.moves.find_where(moves => moves.any(move => move.1 >= budget)) else continue
+    late = List.filled_by(budget - last - 1, k => last + 1 + k)
+    var has_moved = List<Int>()
+    for edit transition in model.transitions {
+      needless = if seeks_stops { has_moved } else { late }
+      transition.next = move_unless(_, needless.map(id => copy space.states[id]), transition)
+      pair = (copy transition.machine, copy transition.name)
+      has_moved += late.filter(id => space.moves[id].any(move => move.0 == pair))
+    }
+
+    bad = List.filled_by(budget, id => id).first_where(id => {
+      if seeks_stops {
+        space.moves[id].is_empty()
+      } else {
+        model.propositions["p"].holds(space.states[id])
+      }
+    })
+
+    verdict = check(model, property, budget, reduce: false).verdict
+    if bad is some(id) {
+      expect verdict is :violated(run)
+        and (run.path.last()?.state else run.start) == space.states[id]
+      found_late += Int(id > last)
+    } else {
+      expect verdict is :out_of_budget
+    }
+  }
+
+  expect found_late > 0
 }
