@@ -28,7 +28,7 @@ None.
 - A temporal counterexample loops or stops. So on a model with endless states, a formula that's already false may give `out_of_budget`.
 - The budget limits neither time nor memory, so a verdict is the same on every computer.
 - Without reduction, a safety counterexample is as short as any that the search may follow. A temporal one is shortened, but may not be the shortest.
-- When a safety search's store is full, it still examines the states that it has, and may find a violation. A temporal search stops at once.
+- When a safety search's store is full, it still examines the states that it has, and may find a violation. Once a state hasn't fitted, an invariant's search calls no more transitions, and a deadlock search only calls them until one can move. A temporal search stops at once.
 - A check whose assumptions are all weak stops at the first violation that it finds, as `:weak` does. One with a strong assumption explores everything first.
 - A temporal search doesn't go past a point where the formula is settled as true, so it can succeed on a model with endless states.
 - A search that finds no counterexample is `cut_short` if it reached a state where `within` is false, even one where no machine could move. That doesn't count where a temporal formula is already settled as true. If the budget ran out too, it's `out_of_budget`.

@@ -76,6 +76,13 @@ internal fn Model.outcomes(self, state: State) -> List<List<State>> {
   @transitions.map(transition => transition.outcomes(state))
 }
 
+// It stops at the first transition that's enabled.
+internal fn Model.has_no_move(self, state: State) -> Bool {
+  claim result == @is_stuck(state)
+
+  @transitions.all(transition => transition.outcomes(state).is_empty())
+}
+
 // A proposition is given by its position.
 internal fn Model.evaluate(self, proposition: Size, state: State) -> Bool {
   claim result == @is_true_of(proposition, state)

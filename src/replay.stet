@@ -74,8 +74,8 @@ pub fn find_flaw<State: Key + Copy + Owned>(
   end = state_after(run.start, steps, run.path.size)
   is_broken = match (goal, run.ending) {
     (:safety(:in_every_state(required)), :bad_state) => is_ever_false(model, run, required)
-    (:safety(safety), :bad_state) => safety.is_broken(model, end, is_stuck(model, end))
-    (:temporal(required, _), :stuck) if is_stuck(model, end) => {
+    (:safety(safety), :bad_state) => safety.is_broken(model, end, model.has_no_move(end))
+    (:temporal(required, _), :stuck) if model.has_no_move(end) => {
       not is_true_of(model, run, required)
     }
     (:temporal(required, fair_to), :repeats(cycle))
@@ -153,10 +153,6 @@ fn can_take<State: Key + Owned>(model: Model<State>, from: State, step: Step<Sta
       and transition.name == step.transition
       and transition.outcomes(from).has(step.state)
   })
-}
-
-fn is_stuck<State: Owned>(model: Model<State>, state: State) -> Bool {
-  model.transitions.all(transition => transition.outcomes(state).is_empty())
 }
 
 fn is_neglected<State: Owned>(model: Model<State>, group: Group, cycle: [Step<State>]) -> Bool {

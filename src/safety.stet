@@ -65,16 +65,21 @@ pub fn search<State: Key + Copy + Owned>(
       return violation(model, seen, id)
     }
 
-    // A state that won't be left is only asked for its moves to tell whether it's a deadlock.
-    is_within = models.is_true_in(model, seen.state(id), within)
-    needs_moves = is_within or safety is :in_stuck_states(_)
-    outcomes = if needs_moves { model.outcomes(seen.state(id)) } else { [] }
+    // A state isn't left if it's outside `within`, or once the budget has had no room for one. Then
+    // it's only asked for a move to tell whether it's a deadlock.
+    is_left = is_complete and models.is_true_in(model, seen.state(id), within)
+    outcomes = if is_left { model.outcomes(seen.state(id)) } else { [] }
     if safety is :in_stuck_states(_) {
-      is_stuck = outcomes.all(states => states.is_empty())
+      is_stuck = if is_left {
+        outcomes.all(states => states.is_empty())
+      } else {
+        model.has_no_move(seen.state(id))
+      }
+
       if safety.is_broken(model, seen.state(id), is_stuck) { return violation(model, seen, id) }
     }
 
-    if not is_within {
+    if not is_left {
       proof if is_complete and is_sound {
         prove every at in 0..id {
           is_covered(model, safety, within, observed, is_reduced, seen.states(), at)
