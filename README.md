@@ -162,7 +162,16 @@ Whatever has no declaration is taken to touch everything, which is always safe. 
 
 A reduced search can spend its whole budget on one machine, such as an endless clock, and put off a fault that's one step from the start. So if an invariant's search runs out of budget, `check` searches again without reduction, on the same budget. If that finds a fault, you get its report, which says "without reduction" and whose `reduction` is `:off_for_budget`. Otherwise you get the first `out_of_budget`, after the time of both searches.
 
-Reduction has costs that the budget doesn't count. It keeps two bits or more for each pair of transitions, which is 100 MB for 20,000. And with thousands of transitions, each state can take several times as long. So pass `reduce: false` for such a model if it saves no states.
+Reduction takes time in each state, which the budget doesn't count. These models have thousands of transitions, and it saves them no states:
+
+| Model | With reduction | With `reduce: false` |
+|-|-|-|
+| A table of 10,000 transitions, with 5,000 states | 2 s | 0.8 s |
+| A table of 20,000, with 10,000 states | 9 s | 3.7 s |
+| A counter beside 1,000 idle machines, with 20,000 states | 1.5 s | 0.6 s |
+| The same beside 2,000 | 3 s | 1.2 s |
+
+Other mixtures of 4,000 transitions, declared in many ways, took up to about seven times as long. It's far worse if many enabled transitions that are independent of each other all depend on many disabled ones. A thousand idle machines that read a variable, beside a thousand disabled transitions that write it, took 300 times as long. So pass `reduce: false` for such a model if it saves no states.
 
 ## The budget
 The budget is the most states that a search may store, from 0 to 2^32 - 1. A temporal search pairs each state with a formula's automaton, and may store that many pairs, and that many of the automaton's edges, too. The edges that it's still working out have to fit as well. So it can need a budget of several times the model's states, especially under weak fairness, where each group can add as many pairs again.
@@ -262,6 +271,6 @@ The proofs are checked for the state types and functions of the demo, and cover 
 - That dozens of strong assumptions stay quick, and that repeating one in `:assuming` takes nothing from the budget.
 - That a formula's text, including `within`'s, is parsed as described above, that a mistaken one is refused, and which names are usable. Parsing includes rewriting `always`, `eventually`, `release` and `implies` in terms of the other operators. Random formulas with few parentheses are compared with the slow checker (tests/reference.tests).
 - That a search ends, and gives a verdict whenever its budget is enough. The proofs would let it always answer `out_of_budget`. Thousands of random systems are compared with that checker, with reduction on and off, and with budgets that are too small. Some relay messages between two channels, some choose between two inboxes, and some have over a hundred transitions and variables. All of them are finite. **A search can follow an endless counter past any budget,** and miss a fault that's one step from the start. That can happen to any temporal search, and to a deadlock search with reduction. So bound every counter with `within`, or check an invariant.
-- That a search stays quick on a state with 100,000 moves, and that reduction is quick to prepare for 20,000 transitions.
+- That a search stays quick on a state with 100,000 moves, and that an invariant check does once its budget is full. Also that reduction is quick to prepare for 20,000 transitions, and takes under ten times as long as none on the models in test/many_transitions.stet.
 - Which mistake a question is refused with, and which `Flaw` a run is, apart from what's proved above.
 - That a sound question is accepted, that reduction saves states, and that without it a safety counterexample is as short as can be.

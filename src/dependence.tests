@@ -37,29 +37,37 @@ table commute_on_one_variable(a: Access, b: Access) -> Bool {
   _                 | _                 => false
 }
 
+fn Dependence.expand(self, relation: Batch) -> BitSet { members(@rosters, relation.numbers) }
+
+// The transitions that conflict with the first.
+fn conflicts(model: Model<Int>) -> BitSet {
+  found = analyze(model, [])
+  found.expand(found.relations[0].conflicts)
+}
+
 test "on one variable, only two reads commute, or a send and a receive" {
   (a, b) = (each(Access.all), each(Access.all))
-  relations = analyze(model_of([touching(a, "x"), touching(b, "x")]), []).relations
-  expect relations[0].conflicts.has(1) == not commute_on_one_variable(a, b)
+  model = model_of([touching(a, "x"), touching(b, "x")])
+  expect conflicts(model).has(1) == not commute_on_one_variable(a, b)
 }
 
 test "on different variables, only a transition that declares nothing conflicts" {
   (a, b) = (each(Access.all), each(Access.all))
-  relations = analyze(model_of([touching(a, "x"), touching(b, "y")]), []).relations
-  expect relations[0].conflicts.has(1) == (a is :anything or b is :anything)
+  model = model_of([touching(a, "x"), touching(b, "y")])
+  expect conflicts(model).has(1) == (a is :anything or b is :anything)
 }
 
 test "transitions that declare nothing conflict even if the model names no variables" {
   model = Model { initial: [0], transitions: List.filled(2, touching(:anything, "")) }
-  expect analyze(model, []).relations[0].conflicts.has(1)
+  expect conflicts(model).has(1)
 }
 
 test "a transition is enabled by changes to what it touches, and a guard to just what it reads" {
   var model = one_of_each()
   model.transitions.push(Transition { ..touching(:receives, "x"), guards: [reading("y")] })
-  relations = analyze(model, []).relations
-  expect relations[0].enablers.list() == [1, 2, 3, 5]
-  expect relations[5].guard_enablers[0].list() == [4]
+  found = analyze(model, [])
+  expect found.expand(found.relations[0].enablers).list() == [1, 2, 3, 5]
+  expect found.expand(found.relations[5].guard_enablers[0]).list() == [4]
 }
 
 test "a transition is visible if it changes what an observed proposition reads" {

@@ -4,8 +4,9 @@
 // and all that could enable its disabled ones. Nothing outside can then affect what's inside, so a
 // search need only take the enabled members now, and can leave the other transitions for later.
 import bitset { BitSet }
+import ./batch { Batch }
 import ./declarations { may_change, may_conflict, may_enable }
-import ./dependence as dependences { Dependence }
+import ./dependence as dependences { Dependence, includes }
 import ./honesty { commutes, is_honest }
 import ./meaning { is_reachable }
 import ./model { Model, Transition }
@@ -39,40 +40,18 @@ pub fn Reducer.choose<State: Owned>(
   }
 
   spec is_informed = @is_for(model) and model.has_outcomes(state, outcomes)
-  var enabled = BitSet.new()
-  for index, states in outcomes {
-    invariant every at: Size {
-      enabled.has(at) == (at < index and not outcomes[at].is_empty())
-    }
+  var best: List<Size>? = none, best_size = outcomes.count(states => not states.is_empty())
+  if best_size <= 1 { return none }
 
-    if not states.is_empty() { enabled.add(index) }
-  }
-
-  // A set that has an earlier seed also has all of that seed's set, so it's unlikely to be better.
-  seeds = enabled.list()
-  var best: List<Size>? = none, best_size = seeds.size, shunned = copy @dependence.visible
-  shunned.retain_all(enabled)
-  for seed in seeds {
-    invariant every at in seeds {
-      if @dependence.visible.has(at) { shunned.has(at) }
-    }
-
+  var growth = Growth {}
+  for seed, states in outcomes {
     // Whichever seed it came from, the best set so far could be returned.
     invariant if best is some(found) and is_informed { is_ample(model, @observed, state, found) }
 
     if best_size == 1 { break }
-    stubborn = @close(model, state, seed, enabled, shunned)
-
-    shunned.add(seed)
-    members = stubborn else continue
-    chosen = seeds.filter(index => members.has(index))
-    prove if is_informed { is_ample(model, @observed, state, chosen) } by {
-      prove chosen.has(seed)
-      prove are_enabled_members(model, state, members, chosen)
-      prove are_invisible(model, @observed, chosen)
-    }
-
-    if chosen.size < best_size and is_acceptable(chosen) {
+    if states.is_empty() or @dependence.visible.has(seed) { continue }
+    chosen = @close(model, state, outcomes, seed, best_size, edit growth) else continue
+    if is_acceptable(chosen) {
       best_size = chosen.size
       best = chosen
     }
@@ -81,62 +60,89 @@ pub fn Reducer.choose<State: Owned>(
   best
 }
 
-// Grows a stubborn set from one transition, and gives up if it needs one that's shunned.
+// Grows a stubborn set from one transition, and returns its enabled members. It gives up if they'd
+// be as many as `too_many`, or if one is visible or comes before the seed. A set that has an
+// earlier seed also has all of that seed's set, so it's unlikely to be better.
+//
+// It goes through each roster at most once, however many of the members need it.
 fn Reducer.close<State: Owned>(
   self,
   model: Model<State>,
   state: State,
+  outcomes: [List<State>],
   seed: Size,
-  enabled: BitSet,
-  shunned: BitSet,
-) -> BitSet? {
-  spec is_informed = @is_for(model) and are_enabled(model, state, enabled)
+  too_many: Size,
+  edit growth: Growth,
+) -> List<Size>? {
+  spec rosters = @dependence.rosters
+  spec is_informed = @is_for(model) and model.has_outcomes(state, outcomes)
 
-  claim if result is some(set) { set.has(seed) and not set.has_any(shunned) }
-  claim if result is some(set) and is_informed { is_stubborn(model, state, set) }
-
-  var members = BitSet.new(), pending = BitSet.new()
-  pending.add(seed)
-  while pending.first_from(0) is some(index) {
-    invariant members.has(seed) or pending.has(seed)
-
-    invariant if is_informed {
-      every member in 0..model.transitions.size {
-        every other in 0..model.transitions.size {
-          if members.has(member) and is_needed(model, state, member, other) {
-            members.has(other) or pending.has(other)
-          }
-        }
-      }
-    }
-
-    if pending.has_any(shunned) { return none }
-
-    pending.add_all(@needs(model, state, index, enabled))
-    members.add(index)
-    pending.remove_all(members)
+  claim if result is some(chosen)
+      and is_informed
+      and seed < outcomes.size
+      and not outcomes[seed].is_empty()
+      and not @dependence.visible.has(seed) {
+    is_ample(model, @observed, state, chosen)
   }
 
-  proof if is_informed { closed_is_stubborn(model, state, members) }
-  members
+  growth.clear()
+  growth.members.add(seed)
+  if not growth.add_needs(@needs(model, state, outcomes, seed), none) { return none }
+
+  var chosen: List<Size> = [seed], done = 0
+  while done < growth.needs.size {
+    invariant growth.is_valid() and growth.has_met(rosters, done)
+    invariant if is_informed { growth.has_needs(model, state, rosters) }
+    invariant @has_chosen(outcomes, seed, growth.members, chosen)
+
+    roster = @dependence.rosters[growth.needs[done].roster]
+    others: [Size] = if roster.is_surely_in(growth.members) { [] } else { roster.numbers }
+    spec before = growth
+    for met, other in others {
+      invariant growth.is_valid() and growth.has_met(rosters, done) and growth.grew_from(before)
+      invariant every earlier in others[..met] { growth.members.has(earlier) }
+      invariant if is_informed { growth.has_needs(model, state, rosters) }
+      invariant @has_chosen(outcomes, seed, growth.members, chosen)
+
+      if not growth.members.add(other) { continue }
+      if not outcomes[other].is_empty() {
+        if other < seed or @dependence.visible.has(other) {
+          growth.shun(done)
+          return none
+        }
+
+        chosen.push(other)
+        if chosen.size == too_many { return none }
+      }
+
+      if not growth.add_needs(@needs(model, state, outcomes, other), done) { return none }
+    }
+
+    done += 1
+  }
+
+  proof if is_informed { closed_is_stubborn(model, state, growth.members) }
+  chosen
 }
 
-// What a stubborn set has to have if it has this transition.
+// The rosters that a stubborn set has to have if it has this transition.
 fn Reducer.needs<State: Owned>(
   self,
   model: Model<State>,
   state: State,
+  outcomes: [List<State>],
   index: Size,
-  enabled: BitSet,
-) -> read BitSet {
-  claim if @is_for(model) and are_enabled(model, state, enabled) {
+) -> read Batch {
+  claim if @is_for(model) and model.has_outcomes(state, outcomes) {
     every other in 0..model.transitions.size {
-      if is_needed(model, state, index, other) { result.has(other) }
+      if is_needed(model, state, index, other) {
+        includes(@dependence.rosters, result.numbers, other)
+      }
     }
   }
 
   relations = @dependence.relations[index]
-  if enabled.has(index) { return relations.conflicts }
+  if not outcomes[index].is_empty() { return relations.conflicts }
   if model.transitions[index].false_guard(state) is some(guard) {
     relations.guard_enablers[guard]
   } else {
@@ -144,10 +150,114 @@ fn Reducer.needs<State: Owned>(
   }
 }
 
+// A set needs this roster. `cause` is the earlier need that brought that about, or none for the
+// seed.
+data Need { roster: Size, cause: Size? }
+
+// The set that's being grown. `needed` has the rosters in `needs`. One that's `shunned` has made an
+// earlier seed give up, as it would any later one in the same state.
+data Growth {
+  members: BitSet = BitSet.new(),
+  needs: List<Need> = [],
+  needed: BitSet = BitSet.new(),
+  shunned: BitSet = BitSet.new(),
+}
+
+fn Growth.clear(edit self) {
+  @members.clear()
+  @needs.clear()
+  @needed.clear()
+}
+
+// Returns false if one of the rosters is shunned.
+fn Growth.add_needs(edit self, rosters: Batch, cause: Size?) -> Bool {
+  claim identical(@members, old @members) and @grew_from(old self)
+  claim if result and (old self).is_valid() {
+    @is_valid() and every roster in rosters.numbers { @needed.has(roster) }
+  }
+
+  if rosters.is_surely_in(@needed) { return true }
+  for roster in rosters.numbers {
+    if not @needed.add(roster) { continue }
+    if @shunned.has(roster) {
+      @shun(cause)
+      return false
+    }
+
+    @needs.push(Need { roster, cause })
+  }
+
+  true
+}
+
+// Shuns a need's roster, and each one that led to it.
+fn Growth.shun(edit self, need: Size?) {
+  var at = need
+  while at is some(index) {
+    @shunned.add(@needs[index].roster)
+    at = @needs[index].cause
+  }
+}
+
 // The claims above are written in terms of these definitions.
 
 pub spec fn Reducer.is_for<State: Owned>(self, model: Model<State>) -> Bool {
   @dependence.misses_nothing(model, @observed)
+}
+
+// The chosen transitions are the seed and the other enabled members, none of which is visible.
+spec fn Reducer.has_chosen<State>(
+  self,
+  outcomes: [List<State>],
+  seed: Size,
+  members: BitSet,
+  chosen: [Size],
+) -> Bool {
+  chosen.has(seed) and every index: Size {
+    chosen.has(index)
+        == (members.has(index)
+          and (index == seed or (index < outcomes.size and not outcomes[index].is_empty())))
+      and if chosen.has(index) and index != seed { not @dependence.visible.has(index) }
+  }
+}
+
+spec fn Growth.is_valid(self) -> Bool {
+  every roster: Size {
+    if @needed.has(roster) {
+      any need in @needs { need.roster == roster }
+    }
+  }
+}
+
+spec fn Growth.grew_from(self, earlier: Growth) -> Bool {
+  earlier.needs.is_prefix_of(@needs) and every number: Size {
+    (if earlier.needed.has(number) { @needed.has(number) })
+      and (if earlier.members.has(number) { @members.has(number) })
+  }
+}
+
+// The rosters of the first `done` needs are all among the members.
+spec fn Growth.has_met(self, rosters: [Batch], done: Int) -> Bool {
+  0 <= done <= @needs.size and every at in 0..done {
+    @needs[at].roster < rosters.size
+      and every other in rosters[@needs[at].roster].numbers { @members.has(other) }
+  }
+}
+
+// Whatever a member needs is on a roster that's needed.
+spec fn Growth.has_needs<State: Owned>(
+  self,
+  model: Model<State>,
+  state: State,
+  rosters: [Batch],
+) -> Bool {
+  every member in 0..model.transitions.size {
+    every other in 0..model.transitions.size {
+      if @members.has(member) and is_needed(model, state, member, other) {
+        any id, roster in rosters { @needed.has(id) and roster.numbers.has(other) }
+      }
+    }
+  }
 }
 
 // The chosen transitions are the enabled members of a stubborn set. There's at least one, and none
@@ -194,14 +304,10 @@ spec fn is_shielded<State: Owned>(
     if may_enable(other, member) { members.has(at) }
   })
     or any guard in member.guards {
-      not guard.is_true_of(state) and dependences.has_changers(members, model.transitions, guard)
+      not guard.is_true_of(state) and every at, other in model.transitions {
+        if may_change(other, guard) { members.has(at) }
+      }
     }
-}
-
-spec fn are_enabled<State: Owned>(model: Model<State>, state: State, enabled: BitSet) -> Bool {
-  every index, transition in model.transitions {
-    enabled.has(index) == not transition.successors(state).is_empty()
-  }
 }
 
 spec fn are_enabled_members<State: Owned>(

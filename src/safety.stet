@@ -1,5 +1,6 @@
 // Searches breadth first for a bad state, so without reduction the path to one is as short as can
 // be.
+import bitset { BitSet }
 import ./formula { Formula }
 import ./honesty { is_honest }
 import ./meaning { Count, can_fail, is_reachable, is_reached_in, is_safe, is_safe_within }
@@ -207,9 +208,10 @@ fn add_successors<State: Key + Copy + Owned>(
 
   claim begins_with(seen.states(), (old seen).states()) and seen.budget == old seen.budget
 
+  followed = chosen.map(transitions => BitSet.of(transitions))
   var is_complete = true
   for transition, states in outcomes {
-    if chosen is some(transitions) and not transitions.has(transition) { continue }
+    if followed is some(transitions) and not transitions.has(transition) { continue }
     arrival = Arrival { from: u32(from), transition: u32(transition) }
     if not seen.add_all(states, arrival) { is_complete = false }
   }

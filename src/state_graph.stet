@@ -4,6 +4,7 @@
 // Keeping them also makes the reduced graph the same whatever state the automaton is in, and in the
 // inner search as in the outer. Reducing the product instead can lose runs (Siegel, "What's Wrong
 // with On-the-Fly Partial Order Reduction", 2019).
+import bitset { BitSet }
 import ./formula { Formula }
 import ./model as models { Model }
 import ./ledger { Ledger }
@@ -177,8 +178,9 @@ fn push_moves<State: Key + Copy + Owned>(
       }
   }
 
+  followed = chosen.map(transitions => BitSet.of(transitions))
   for transition, targets in outcomes {
-    if chosen is some(transitions) and not transitions.has(transition) { continue }
+    if followed is some(transitions) and not transitions.has(transition) { continue }
     for done, state in targets {
       invariant only_added(old states, states) and (old moves).is_prefix_of(moves)
       invariant every earlier in 0..transition {
