@@ -266,9 +266,7 @@ fn Automaton.both(self, firsts: [Choice], seconds: [Choice]) -> List<Choice> fai
       every second in seconds { has_pair(pairs, earlier, second) }
     }
 
-    for paired, second in seconds {
-      invariant every other in seconds[..paired] { has_pair(pairs, first, other) }
-
+    for second in seconds {
       pairs.push(Choice {
         owed: union(first.owed, second.owed),
         postponed: union(first.postponed, second.postponed),

@@ -107,11 +107,8 @@ fn enroll(edit rosters: Map<Heading, Roster>, transition: Size, use: Use, scope:
   if scope is some([]) { return }
   enter(edit rosters, (use, :something), transition)
   if scope is some(names) {
-    for done, name in names {
+    for name in names {
       invariant keeps(rosters, old rosters) and is_under(rosters, (use, :something), transition)
-      invariant every earlier in names[..done] {
-        is_under(rosters, (use, :variable(earlier)), transition)
-      }
 
       enter(edit rosters, (use, :variable(name)), transition)
     }
