@@ -257,6 +257,7 @@ The proofs are checked for the state types and functions of the demo, and cover 
 - `replay` accepts a run exactly if it's a true counterexample: it starts in an initial state, takes only steps that your functions list, and breaks the property. For an invariant, that means that one of its states is bad, and for `:no_deadlock` and `:stops_only_when`, that its last state is. Its loop closes and keeps all the fairness that you asked for, weak or strong, and a `:stuck` run is stuck. If there is such a run, the property is false.
 - `replay` never says that a run doesn't break an invariant when one of its states does.
 - A counterexample that `check` gives for an invariant or a deadlock ends in a bad state.
+- The search for a broken invariant calls no transition or guard in a state that breaks it. That the replay of its counterexample doesn't either is only tested.
 - The number of states that a report gives is within the budget. So are the stored pairs of a temporal search, and its automaton's stored edges. That the report's number is the true count is only tested. The moves that a temporal search keeps, and the memory that it needs while it builds edges, aren't covered.
 - A question is refused if its model has no initial state, a machine has two transitions of one name, a proposition's name isn't usable, a declaration, `:weak_for` or an assumption names something that the model doesn't have, or a group is empty.
 - A channel keeps its messages in order and within its capacity, and a send and a receive that can both go give the same result in either order.
@@ -270,6 +271,7 @@ The proofs are checked for the state types and functions of the demo, and cover 
 - That a search takes no step from a state where `within` is false, and is only `cut_short` if it reached one. Also, that a `cut_short` under a strong assumption has missed no counterexample that stays within the formula. Thousands of random systems are compared with the slow checker, with reduction on and off (tests/within_agreement.tests).
 - That dozens of strong assumptions stay quick, and that repeating one in `:assuming` takes nothing from the budget.
 - That a formula's text, including `within`'s, is parsed as described above, that a mistaken one is refused, and which names are usable. Parsing includes rewriting `always`, `eventually`, `release` and `implies` in terms of the other operators. Random formulas with few parentheses are compared with the slow checker (tests/reference.tests).
+- That a part of a formula with no temporal operator stops once its answer is known. Thousands of random formulas are checked and replayed with propositions that panic wherever they shouldn't be called (tests/formulas.tests).
 - That a search ends, and gives a verdict whenever its budget is enough. The proofs would let it always answer `out_of_budget`. Thousands of random systems are compared with that checker, with reduction on and off, and with budgets that are too small. Some relay messages between two channels, some choose between two inboxes, and some have over a hundred transitions and variables. All of them are finite. **A search can follow an endless counter past any budget,** and miss a fault that's one step from the start. That can happen to any temporal search, and to a deadlock search with reduction. So bound every counter with `within`, or check an invariant.
 - That a search stays quick on a state with 100,000 moves, and that an invariant check does once its budget is full. Also that reduction is quick to prepare for 20,000 transitions, and takes under ten times as long as none on the models in test/many_transitions.stet.
 - Which mistake a question is refused with, and which `Flaw` a run is, apart from what's proved above.
