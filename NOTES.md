@@ -4,38 +4,30 @@
 None.
 
 ## Rules that must always hold
-1. If I'm told that a property holds, no run of my system breaks it. If I'm told that it holds under my assumptions, no run that keeps them all breaks it.
+1. If I'm told that a property holds, no run of my system breaks it. If I asked for fairness, that's said of the runs that keep all of it.
 2. A search that ran out of budget says so, and never passes for a success. It stores no more states than I allowed, and a temporal search's stored pairs and its automaton's stored edges are each within the budget too.
-3. Every counterexample replays through my own functions, and really breaks the property.
-4. If I ask for weak fairness, no counterexample's loop ignores a machine that could move all along.
-5. If my declarations are honest, completed searches give the same verdict with reduction on or off.
+3. Every counterexample replays through my own functions, really breaks the property, and keeps all the fairness that I asked for, weak or strong.
+4. Replay accepts no run that neglects the fairness that I asked for. It never tells me that a possible run doesn't break an invariant when one of its states does.
+5. If my declarations are honest, completed searches give the same verdict with reduction on or off, and reduction never costs me a broken invariant that I'd have found on the same budget without it.
 6. A mistake in my question, such as a misspelled proposition or a model with no initial state, is refused and never passes for a success.
 7. A transition that receives from several channels never gets me a `holds` that I wouldn't get by declaring all its channels as `writes`.
-8. Replay never tells me that a possible run doesn't break an invariant when one of its states does.
-9. No counterexample neglects an assumption that I made, and replay accepts none that does.
-10. If my budget is enough and my declarations are honest, I get `violated` whenever a counterexample stays within my formula.
-11. With no `within`, I get the same reports as before there was one, as quickly.
-12. If my transitions and guards work in every state that keeps my invariant, none of them panics when I check it.
-13. If I use a proposition b only in `a implies b`, where a has no temporal operator, b is never called in a state where a is false.
-14. With honest declarations, reduction never costs me a broken invariant that I'd have found on the same budget without it.
+8. If my budget is enough and my declarations are honest, I get `violated` whenever a counterexample stays `within` my formula.
+9. If my transitions and guards work in every state that keeps my invariant, none of them panics when I check it.
+10. If I use a proposition b only in `a implies b`, where a has no temporal operator, b is never called in a state where a is false.
 
 ## Other rules that a user would notice
-- `:weak`, `:weak_for` and `:strong` are fair to machines, and not to transitions. A transition that needs fairness of its own gets it from `:assuming`.
-- Repeating an assumption, or a pair in a group, doesn't change the budget that a check needs.
-- Any assumption in the list turns reduction off, even `:each_machine` of a model that has no transitions. With `reduce: false`, the report gives that as the reason, whatever the fairness.
+- In `:assuming`, repeating an assumption, or a pair in a group, doesn't change the budget that a check needs.
+- `:strong`, or any assumption in `:assuming`, turns reduction off even in a model that has no transitions. `:weak` and `:weak_for` only do if there's a machine to be fair to.
+- If reduction is off for several reasons, the report gives the first of these: `reduce: false`, fairness, and `next`.
 - Of several mistakes in one group, the first pair's is reported.
-- A run that stops repeats its last state forever, so `eventually done` fails if the system can stop without being done.
-- A temporal counterexample loops or stops. So on a model with endless states, a formula that's already false may give `out_of_budget`.
 - The budget limits neither time nor memory, so a verdict is the same on every computer.
 - Without reduction, a safety counterexample is as short as any that the search may follow. A temporal one is shortened, but may not be the shortest.
 - When a safety search's store is full, it still examines the states that it has, and may find a violation. Once a state hasn't fitted, an invariant's search calls no more transitions, and a deadlock search only calls them until one can move. A temporal search stops at once.
-- A check whose assumptions are all weak stops at the first violation that it finds, as `:weak` does. One with a strong assumption explores everything first.
+- A check whose assumptions are all weak stops at the first violation that it finds, as `:weak` does.
 - A temporal search doesn't go past a point where the formula is settled as true, so it can succeed on a model with endless states.
 - A search that finds no counterexample is `cut_short` if it reached a state where `within` is false, even one where no machine could move. That doesn't count where a temporal formula is already settled as true. If the budget ran out too, it's `out_of_budget`.
 - A temporal counterexample has `within` true in all of its states, including one that it stops in.
-- `within` leaves reduction on, but it may save fewer states, as it keeps the changes to that formula's propositions in order.
-- Reduction can change which counterexample is found, and which searches finish within a budget. Only an invariant's search is tried again without it.
+- Reduction can change which counterexample is found, and which searches finish within a budget.
 - A proposition's name has only ASCII letters, digits, `_` and `.`, and isn't one of the formulas' keywords.
-- No two transitions of one machine may have the same name.
 - A formula may be nested about 500 levels deep, and a deeper one is refused. A chain of `and` or `or` may be any length.
 - A channel of capacity 0 is always full, and isn't a rendezvous.
