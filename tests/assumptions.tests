@@ -49,6 +49,21 @@ test "repeats take nothing from the budget" {
     == check(model, p0_gets_in(:weak), tight)
 }
 
+test "a name that's repeated in weak_for does cost budget" {
+  names: List<Text> = ["a", "b", "c"]
+  var model = named_jumps(names.map(name => (name[..], "idles", [(0, 0)].list())))
+  model.propositions["done"] = model.propositions["at1"]
+  for fairness in [
+    Fairness.weak_for(names),
+    :assuming(List.filled(2, Assumption.weak(:each_machine))),
+  ] {
+    expect check(model, :temporal("eventually done", fairness), 6).verdict is :violated(_)
+  }
+
+  expect check(model, :temporal("eventually done", :weak_for(names + names)), 6).verdict
+    is :out_of_budget
+}
+
 test "assuming nothing is the same as no fairness" {
   report = check(semaphore_of(2), p0_gets_in(:assuming([])), budget)
   expect report.verdict is :violated(_) and report.reduction is :on

@@ -1,5 +1,5 @@
 // What an invariant check can still find when its budget runs out.
-import interleave { Condition, Footprint, Model, Property, Transition, check, replay }
+import interleave { Condition, Fairness, Footprint, Model, Property, Transition, check, replay }
 import random
 import ./reference
 import ./worlds { Style, World }
@@ -50,6 +50,36 @@ test "its report is the one that a check without reduction gives" {
   text = "{check(clocked(), property, 1000, within: "few")}"
   expect text.lines()[0] == "violated (9 states, without reduction, within few)"
   expect text == "{check(clocked(), property, 1000, false, "few")}"
+}
+
+fn is_early(now: Counts) -> Bool { now[0] < 3 }
+
+// Only the clock and the flag ever change.
+fn without_retries() -> Model<Counts> {
+  var model = clocked()
+  model.transitions.retain(transition => transition.name != "retries")
+  model.propositions["early"] = Condition { holds: is_early, reads: ["clock"] }
+  model
+}
+
+test "within a few ticks, an invariant finds the fault, though no run can loop or stop there" {
+  report = check(without_retries(), :invariant("not broken"), 1000, within: "early")
+  expect report.verdict is :violated(run) and run.path.size == 1
+  expect report.states == 5 and report.reduction is :on
+
+  never_broken = Property.temporal("always not broken", each(Fairness.weak, :strong))
+  temporal = check(without_retries(), never_broken, 1000, within: "early")
+  expect temporal.verdict is :cut_short and temporal.states == 8
+}
+
+test "a second search only gives the report if it finds a broken invariant" {
+  report = check(without_retries(), :invariant("not broken"), 1000)
+  expect report.verdict is :violated(run) and run.path.size == 1
+  expect report.states == 5 and report.reduction is :off_for_budget
+
+  open = each(Property.invariant("broken or not broken"), :temporal("always not broken", :unfair))
+  expect "{check(without_retries(), open, 1000)}"
+    == "unknown, as the budget ran out (1,000 states, with reduction)"
 }
 
 test "on every budget, reduction finds each broken invariant that's found without it" {

@@ -6,6 +6,15 @@ test "messages come out in order, and a full channel takes no more" {
   expect channel.receive() == "a" and channel.receive() == "b" and channel.receive() is none
 }
 
+test "a channel of capacity 0 is both full and empty" {
+  var channel = Channel<Int>.new(0)
+  expect not channel.send(1) and channel.receive() is none and "{channel}" == "[]"
+}
+
+test "channels with the same messages differ if their capacities do" {
+  expect Channel<Int>.new(1) != Channel<Int>.new(2)
+}
+
 fn send(channel: Channel<Bool>, message: Bool) -> List<Channel<Bool>> {
   var after = copy channel
   if after.send(message) { [after] } else { [] }

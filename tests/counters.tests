@@ -49,3 +49,10 @@ pub fn up_to(limit: Int) -> Model<Int> {
 pub fn endless() -> Model<Int> {
   counter([Transition { machine: "a", name: "count", next: count_up }])
 }
+
+// Machine a can idle at 0, and b can go on to 1. The proposition `done` says that it has.
+pub fn idles_or_goes() -> Model<Int> {
+  var model = named_jumps([("a", "idles", [(0, 0)]), ("b", "goes", [(0, 1)])])
+  model.propositions["done"] = model.propositions["at1"]
+  model
+}

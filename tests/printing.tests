@@ -1,5 +1,7 @@
-import interleave { Assumption, Channel, Counterexample, Model, Property, Step, check, replay }
-import ./counters { endless, jumps }
+import interleave {
+  Assumption, Channel, Counterexample, Fairness, Model, Property, Step, check, replay,
+}
+import ./counters { endless, idles_or_goes, jumps }
 
 fn printed(model: Model<Int>, property: Property) -> Text { "{check(model, property, 1000)}" }
 
@@ -26,6 +28,19 @@ test "a counterexample has a line for each step, and says how it ends" {
     """
 }
 
+test "a report gives the first reason why reduction was off" {
+  (fairness, reduce, reason) = each(
+    (Fairness.weak, true, ", because of fairness"),
+    (Fairness.assuming([]), true, ", because the formula uses next"),
+    (Fairness.weak_for([]), true, ", because the formula uses next"),
+    (Fairness.weak, false, ""),
+  )
+
+  property = Property.temporal("always (done implies next done)", fairness)
+  expect "{check(idles_or_goes(), property, 1000, reduce)}"
+    == "holds (2 states, without reduction{reason})"
+}
+
 test "a channel prints as its messages" {
   var channel = Channel<Int>.new(3)
   expect channel.send(1) and channel.send(2)
@@ -42,6 +57,47 @@ test refusal {
   :invariant("at0")                  => "the run doesn't break the property"
   :invariant("at0 or at10")          => "1:8 of the formula: the model has no proposition named at10"
   :temporal("at0", :weak_for(["b"])) => "the model has no machine named b"
+}
+
+fn first_mistake(model: Model<Int>) -> Text {
+  _ = check(model, :invariant("dnoe"), 1000) catch e { return "{e}" }
+  "accepted"
+}
+
+test "five mistakes are refused one at a time, the model's before the question's" {
+  var model = idles_or_goes()
+  model.initial = []
+  model.transitions.push(model.transitions[0])
+  model.propositions["not"] = model.propositions["done"]
+  model.propositions["done"].reads = ["x"]
+
+  expect first_mistake(model) == "the model has no initial state"
+  model.initial = [0]
+  expect first_mistake(model) == "a has two transitions named idles"
+  _ = model.transitions.pop()
+  expect first_mistake(model) == "a formula couldn't refer to the proposition \"not\""
+  _ = model.propositions.swap_remove("not")
+  expect first_mistake(model) == "the model has no variable named x"
+  model.variables = ["x"]
+  expect first_mistake(model) == "1:1 of the formula: the model has no proposition named dnoe"
+}
+
+fn flaw_in(run: Counterexample<Int>) -> Text {
+  replay(idles_or_goes(), :temporal("eventually done", :weak), run) catch e { return "{e}" }
+  "accepted"
+}
+
+test "a flaw says what's wrong with the run" {
+  idles = Step { machine: "a", transition: "idles", state: 0 }
+  goes_nowhere = Step { machine: "b", transition: "goes", state: 0 }
+  expect flaw_in(Counterexample { start: 1, path: [], ending: :stuck })
+    == "the run doesn't start in an initial state"
+  expect flaw_in(Counterexample { start: 0, path: [idles], ending: :repeats([goes_nowhere]) })
+    == "the model can't take the step at index 1"
+  expect flaw_in(Counterexample { start: 0, path: [], ending: :stuck })
+    == "the run doesn't end as it says, or as this kind of property needs"
+  expect flaw_in(Counterexample { start: 0, path: [], ending: :repeats([idles]) })
+    == "b can move all through the loop, and never does"
 }
 
 // Machine a idles forever, while b and c could each move.

@@ -2,7 +2,7 @@ import interleave {
   Condition, Counterexample, Fairness, Footprint, Model, Property, Report, Transition, check,
   replay,
 }
-import ./counters { endless, jumps, named_jumps }
+import ./counters { endless, idles_or_goes, jumps, named_jumps }
 import ./semaphore { Semaphore, p0_gets_in, semaphore_of }
 
 const budget = 1000
@@ -122,6 +122,18 @@ test "a search that missed a fault outside doesn't say that the property holds" 
   (within, states) = each(("at0", 2), ("false", 1))
   report = check(model, property, budget, each(false, true), within)
   expect report.verdict is :cut_short and report.states == states
+}
+
+test "a search with no room for a state is out of budget, and not cut short" {
+  property = each(
+    Property.no_deadlock,
+    :invariant("false"),
+    :temporal("false", :unfair),
+    :temporal("false", :strong),
+  )
+
+  report = check(idles_or_goes(), property, 0, within: "false")
+  expect report.verdict is :out_of_budget and report.states == 0
 }
 
 test "an open question says why, and gives the formula as it was written" {
