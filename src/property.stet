@@ -17,22 +17,6 @@ pub type Goal = safety(Safety) | temporal(Formula, Demands)
 // A property that one bad state breaks.
 pub type Safety = in_every_state(Formula) | in_stuck_states(Formula)
 
-pub fn Safety.is_broken<State: Owned>(
-  self,
-  model: Model<State>,
-  state: State,
-  is_stuck: Bool,
-) -> Bool {
-  claim if self is :in_every_state(_) or is_stuck == model.is_stuck(state) {
-    result == @is_bad(model, state)
-  }
-
-  match self {
-    :in_every_state(required) => not models.is_true_in(model, state, required)
-    :in_stuck_states(required) => is_stuck and not models.is_true_in(model, state, required)
-  }
-}
-
 // The propositions whose changes the reduction has to keep in order. A stuck state is reached in
 // every order or in none, so what's asked of it doesn't count.
 pub fn Goal.observed(self) -> List<Size> {

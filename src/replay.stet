@@ -74,7 +74,8 @@ pub fn find_flaw<State: Key + Copy + Owned>(
   end = state_after(run.start, steps, run.path.size)
   is_broken = match (goal, run.ending) {
     (:safety(:in_every_state(required)), :bad_state) => is_ever_false(model, run, required)
-    (:safety(safety), :bad_state) => safety.is_broken(model, end, model.has_no_move(end))
+    (:safety(:in_stuck_states(required)), :bad_state) =>
+      model.has_no_move(end) and not models.is_true_in(model, end, required)
     (:temporal(required, _), :stuck) if model.has_no_move(end) => {
       not is_true_of(model, run, required)
     }

@@ -8,12 +8,28 @@ import ./model as models { Model, Transition }
 import ./property { Safety }
 import ./reduction { Reducer, is_ample }
 import ./store { Budget, Store, begins_with, has_all }
-import ./verdict { Counterexample, Finding, Step, end_of }
+import ./verdict { Counterexample, Finding, Step, Verdict, end_of }
 
 part proofs/safety
 
 // How a state was first reached. An initial state has none.
 data Arrival { from: u32, transition: u32 }
+
+// How much of the model a search has been able to follow. It's `cut_short` once it has stopped at a
+// state outside `within`, and `out_of_budget` once a state hasn't fitted, which outweighs that.
+type Coverage = whole | cut_short | out_of_budget
+
+// A search that's under way. States are numbered as they're met, so `seen` is also the queue.
+type Sweep<State: Key + Copy + Owned> {
+  model: read Model<State>,
+  safety: read Safety,
+  within: read Formula,
+  reducer: read Reducer?,
+  // Only stuck states are looked for, and `within` is the same in every state.
+  only_seeks_stops: Bool,
+  seen: Store<State, Arrival?>,
+  coverage: Coverage,
+}
 
 pub fn search<State: Key + Copy + Owned>(
   model: Model<State>,
@@ -22,16 +38,7 @@ pub fn search<State: Key + Copy + Owned>(
   reducer: Reducer?,
   budget: Budget,
 ) -> Finding<State> {
-  spec observed = if reducer is some(own) { own.observed[..] } else { [] }
-  spec is_reduced = reducer is not none
-  spec is_sound = if reducer is some(own) {
-    own.is_for(model)
-      and safety.is_watched_by(observed)
-      and within.mentions_only(observed)
-      and is_honest(model)
-  } else {
-    true
-  }
+  spec is_sound = can_trust(model, safety, within, reducer)
 
   claim result.states <= budget
   claim if result.verdict is :holds and is_sound { is_safe(model, safety) }
@@ -43,126 +50,122 @@ pub fn search<State: Key + Copy + Owned>(
   claim before Transition<State>.outcomes(_, state) { not safety.forbids(model, state) }
   claim before Transition<State>.false_guard(_, state) { not safety.forbids(model, state) }
 
-  var seen = Store<State, Arrival?>.new(budget)
-  var is_complete = seen.add_all(model.initial, none), is_cut = false
-  only_seeks_stops = safety is :in_stuck_states(_) and within.propositions().is_empty()
+  // Even when the budget has run out, the states that were stored are all examined.
+  var sweep = Sweep.new(model, safety, within, reducer, budget), id = 0
+  while id < sweep.seen.size() {
+    invariant sweep.has_examined(id)
 
-  // States are numbered as they're met, so the store is also the queue. When it's full, the states
-  // that it has are still examined.
-  var id = 0
-  while id < seen.size() {
-    invariant if is_complete and is_sound {
-      has_all(seen.states(), model.initial) and every at in 0..id {
-        is_covered(model, safety, extent(within, is_cut), observed, is_reduced, seen.states(), at)
-      }
+    is_bad = match safety {
+      :in_every_state(required) => sweep.examine_for_invariant(id, required)
+      :in_stuck_states(required) => sweep.examine_for_deadlock(id, required)
     }
 
-    invariant if is_safe_within(model, safety, within) {
-      every state in seen.states() { never_fails(model, safety, within, state) }
-    }
-
-    // An invariant comes first, since nothing else has to work in a state that breaks it.
-    if safety is :in_every_state(_) and safety.is_broken(model, seen.state(id), false) {
-      return violation(model, seen, id)
-    }
-
-    // A state isn't left if it's outside `within`, or once the budget has had no room for one. Then
-    // it's only asked for a move to tell whether it's a deadlock.
-    is_left = is_complete and models.is_true_in(model, seen.state(id), within)
-    outcomes = if is_left { model.outcomes(seen.state(id)) } else { [] }
-    if safety is :in_stuck_states(_) {
-      is_stuck = if is_left {
-        outcomes.all(states => states.is_empty())
-      } else {
-        model.has_no_move(seen.state(id))
-      }
-
-      if safety.is_broken(model, seen.state(id), is_stuck) { return violation(model, seen, id) }
-    }
-
-    if not is_left {
-      proof if is_complete and is_sound {
-        prove every at in 0..id {
-          is_covered(model, safety, within, observed, is_reduced, seen.states(), at)
-        } by {
-          covered_within(
-            model,
-            safety,
-            extent(within, is_cut),
-            within,
-            observed,
-            is_reduced,
-            seen.states(),
-            at,
-          )
-        }
-      }
-
-      is_cut = true
-      id += 1
-      continue
-    }
-
-    // Stuck states are all found whatever is put off. To find where an invariant or `within` is
-    // false, some successor has to be still in the queue, so that following those ends in a state
-    // that puts nothing off.
-    chosen = reducer?.choose(model, seen.state(id), outcomes, transitions => {
-      only_seeks_stops or leads_onward(seen, id, outcomes, transitions)
-    })
-
-    spec before = seen.states()
-    proof if is_safe_within(model, safety, within) {
-      successors_never_fail(model, safety, within, before[id])
-    }
-
-    if not add_successors(edit seen, id, outcomes, chosen) { is_complete = false }
-    prove if is_complete and is_sound {
-      every at in 0..=id {
-        is_covered(model, safety, extent(within, is_cut), observed, is_reduced, seen.states(), at)
-      }
-    } by {
-      prove every at in 0..id {
-        is_covered(model, safety, extent(within, is_cut), observed, is_reduced, seen.states(), at)
-      } by {
-        stays_covered(
-          model,
-          safety,
-          extent(within, is_cut),
-          observed,
-          is_reduced,
-          before,
-          seen.states(),
-          at,
-        )
-      }
-
-      if chosen is some(transitions) {
-        covered_by_some(
-          model,
-          safety,
-          extent(within, is_cut),
-          observed,
-          before,
-          seen.states(),
-          id,
-          transitions,
-        )
-      }
-    }
-
+    if is_bad { return violation(model, sweep.seen, id) }
     id += 1
   }
 
-  proof if is_complete and is_sound {
-    exhaustion_is_proof(model, safety, extent(within, is_cut), observed, is_reduced, seen.states())
-    if not is_cut { safe_everywhere(model, safety, extent(within, is_cut)) }
+  proof if sweep.is_on_course() {
+    exhaustion_is_proof(sweep.survey(), sweep.seen.states())
+    if sweep.coverage is :whole { safe_everywhere(model, safety, sweep.survey().within) }
   }
 
-  if not is_complete {
-    return Finding { verdict: :out_of_budget, states: seen.size() }
+  Finding { verdict: sweep.verdict(), states: sweep.seen.size() }
+}
+
+fn Sweep.new(
+  model: Model<State>,
+  safety: Safety,
+  within: Formula,
+  reducer: Reducer?,
+  budget: Budget,
+) -> Sweep<State> {
+  var seen = Store<State, Arrival?>.new(budget)
+  coverage: Coverage = if seen.add_all(model.initial, none) { :whole } else { :out_of_budget }
+  only_seeks_stops = safety is :in_stuck_states(_) and within.propositions().is_empty()
+  Sweep { model, safety, within, reducer, only_seeks_stops, seen, coverage }
+}
+
+// Returns whether the state breaks the invariant. That's tested first, since nothing else has to
+// work in a state that does.
+fn Sweep.examine_for_invariant(edit self, id: Int, required: Formula) -> Bool {
+  if not models.is_true_in(@model, @seen.state(id), required) { return true }
+
+  if @may_step_from(id) { @step_from(id, @model.outcomes(@seen.state(id))) } else { @stop() }
+  false
+}
+
+// Returns whether the state is a deadlock. One that the search stops at is still asked for a move,
+// to tell whether it's really stuck.
+fn Sweep.examine_for_deadlock(edit self, id: Int, required: Formula) -> Bool {
+  var is_stuck = false
+  if @may_step_from(id) {
+    outcomes = @model.outcomes(@seen.state(id))
+    is_stuck = outcomes.all(states => states.is_empty())
+    @step_from(id, outcomes)
+  } else {
+    is_stuck = @model.has_no_move(@seen.state(id))
+    @stop()
   }
 
-  Finding { verdict: if is_cut { :cut_short } else { :holds }, states: seen.size() }
+  is_stuck and not models.is_true_in(@model, @seen.state(id), required)
+}
+
+fn Sweep.may_step_from(self, id: Int) -> Bool {
+  @coverage is not :out_of_budget and models.is_true_in(@model, @seen.state(id), @within)
+}
+
+// Takes no step from a state.
+fn Sweep.stop(edit self) {
+  claim every id in 0..@seen.size() {
+    if (old self).is_ready_for(id)
+        and (@coverage is :out_of_budget or not @model.satisfies(@within, @seen.states()[id])) {
+      @has_examined(id + 1)
+    }
+  }
+
+  if @coverage is :whole { @coverage = :cut_short }
+}
+
+// Stores the state's successors, or as few of them as reduction allows.
+fn Sweep.step_from(edit self, id: Int, outcomes: [List<State>]) {
+  spec was_ready = (old self).is_ready_for(id)
+    and (old @model).satisfies(old @within, (old self).seen.states()[id])
+    and (old @model).has_outcomes((old self).seen.states()[id], outcomes)
+
+  claim if was_ready { @has_examined(id + 1) }
+  claim begins_with(@seen.states(), (old self).seen.states()) and @seen.budget == old @seen.budget
+
+  // Stuck states are all found whatever is put off. To find where an invariant or `within` is
+  // false, some successor has to be still in the queue, so that following those ends in a state
+  // that puts nothing off.
+  chosen = @reducer?.choose(@model, @seen.state(id), outcomes, transitions => {
+    @only_seeks_stops or leads_onward(@seen, id, outcomes, transitions)
+  })
+
+  spec (survey, before) = (@survey(), @seen.states())
+  proof if was_ready and is_safe_within(@model, @safety, @within) {
+    successors_never_fail(@model, @safety, @within, before[id])
+  }
+
+  if not add_successors(edit @seen, id, outcomes, chosen) { @coverage = :out_of_budget }
+  proof if was_ready and @is_on_course() {
+    prove survey.covers_first(@seen.states(), id) by {
+      stays_covered(survey, before, @seen.states(), id)
+    }
+
+    if chosen is some(transitions) {
+      covered_by_some(survey, before, @seen.states(), id, transitions)
+    }
+  }
+}
+
+// The verdict once every stored state has been examined, and none was bad.
+fn Sweep.verdict(self) -> Verdict<State> {
+  match @coverage {
+    :whole => :holds
+    :cut_short => :cut_short
+    :out_of_budget => :out_of_budget
+  }
 }
 
 // Whether one of these transitions leads to a state that isn't among the first `id + 1`.
@@ -253,11 +256,53 @@ fn violation<State: Key + Copy + Owned>(
   }
 }
 
-// The claims above are written in terms of this definition.
+// The claims above are written in terms of these definitions.
 
-// Until a search meets a state outside `within`, it's the same as one that has no bound.
-spec fn extent(within: Formula, is_cut: Bool) -> Formula {
-  if is_cut { within } else { :all([]) }
+// What reduction takes for granted.
+spec fn can_trust<State: Key + Owned>(
+  model: Model<State>,
+  safety: Safety,
+  within: Formula,
+  reducer: Reducer?,
+) -> Bool {
+  own = reducer else return true
+  own.is_for(model)
+    and safety.is_watched_by(own.observed)
+    and within.mentions_only(own.observed)
+    and is_honest(model)
+}
+
+// Until a search stops at a state outside `within`, it's the same as one within `true`.
+spec fn Sweep.survey(self) -> Survey<State> {
+  Survey {
+    model: @model,
+    safety: @safety,
+    within: if @coverage is :whole { :all([]) } else { @within },
+    observed: if @reducer is some(own) { own.observed[..] } else { [] },
+    is_reduced: @reducer is not none,
+  }
+}
+
+// The search could still show that the property is true.
+spec fn Sweep.is_on_course(self) -> Bool {
+  @coverage is not :out_of_budget and can_trust(@model, @safety, @within, @reducer)
+}
+
+// This state is the next to be examined, and isn't bad.
+spec fn Sweep.is_ready_for(self, id: Int) -> Bool {
+  0 <= id < @seen.size() and @has_examined(id) and not @safety.is_bad(@model, @seen.states()[id])
+}
+
+// The first `count` states are covered, unless the budget has run out. And every stored state was
+// reached within the formula, so it can't lead to a bad one if the property is true there.
+spec fn Sweep.has_examined(self, count: Int) -> Bool {
+  (if @only_seeks_stops { @safety is :in_stuck_states(_) })
+    and (if @is_on_course() {
+      has_all(@seen.states(), @model.initial) and @survey().covers_first(@seen.states(), count)
+    })
+    and if is_safe_within(@model, @safety, @within) {
+      every state in @seen.states() { never_fails(@model, @safety, @within, state) }
+    }
 }
 
 // The state isn't stored at `id` or before it.

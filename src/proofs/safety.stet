@@ -3,44 +3,41 @@ part of safety
 
 spec data Chosen { transitions: [Size] }
 
-// The state at this position is good, and its successors are stored: all of them, or those of an
-// ample set. It needs none if it's outside `within`.
-spec fn is_covered<State: Key + Owned>(
+// What a search is asked, and what its reduction watches.
+spec data Survey<State: Key + Owned> {
   model: Model<State>,
   safety: Safety,
   within: Formula,
   observed: [Size],
   is_reduced: Bool,
-  states: [State],
-  at: Int,
-) -> Bool {
-  opaque
-  0 <= at < states.size
-    and not safety.is_bad(model, states[at])
-    and (not model.satisfies(within, states[at])
-      or (every transition in model.transitions {
-        has_all(states, transition.successors(states[at]))
-      })
-      or (is_reduced
-        and any chosen: Chosen { is_covered_by(model, safety, observed, states, at, chosen) }))
 }
 
-spec fn is_covered_by<State: Key + Owned>(
-  model: Model<State>,
-  safety: Safety,
-  observed: [Size],
-  states: [State],
-  at: Int,
-  selection: Chosen,
-) -> Bool {
+spec fn Survey.covers_first(self, states: [State], count: Int) -> Bool {
+  every at in 0..count { @covers(states, at) }
+}
+
+// The state at this position is good, and its successors are stored: all of them, or those of an
+// ample set. It needs none if it's outside `within`.
+spec fn Survey.covers(self, states: [State], at: Int) -> Bool {
+  opaque
+  0 <= at < states.size
+    and not @safety.is_bad(@model, states[at])
+    and (not @model.satisfies(@within, states[at])
+      or (every transition in @model.transitions {
+        has_all(states, transition.successors(states[at]))
+      })
+      or (@is_reduced and any chosen: Chosen { @covers_by(states, at, chosen) }))
+}
+
+spec fn Survey.covers_by(self, states: [State], at: Int, selection: Chosen) -> Bool {
   require 0 <= at < states.size
 
   chosen = selection.transitions
-  is_ample(model, observed, states[at], chosen)
+  is_ample(@model, @observed, states[at], chosen)
     and (every index in chosen {
-      has_all(states, model.transitions[index].successors(states[at]))
+      has_all(states, @model.transitions[index].successors(states[at]))
     })
-    and (safety is :in_stuck_states(_) or has_later_successor(model, states, at, chosen))
+    and (@safety is :in_stuck_states(_) or has_later_successor(@model, states, at, chosen))
 }
 
 spec fn has_later_successor<State: Key + Owned>(
@@ -60,60 +57,41 @@ spec fn has_later_successor<State: Key + Owned>(
 }
 
 proof fn covered_by_some<State: Key + Owned>(
-  model: Model<State>,
-  safety: Safety,
-  within: Formula,
-  observed: [Size],
+  survey: Survey<State>,
   before: [State],
   states: [State],
   at: Int,
   chosen: List<Size>,
 ) {
-  require 0 <= at < before.size, begins_with(states, before), not safety.is_bad(model, before[at])
-  require is_ample(model, observed, before[at], chosen)
+  spec model = survey.model
+
+  require survey.is_reduced, 0 <= at < before.size, begins_with(states, before)
+  require not survey.safety.is_bad(model, before[at])
+  require is_ample(model, survey.observed, before[at], chosen)
   require every index in chosen {
     has_all(states, model.transitions[index].successors(before[at]))
   }
 
-  require safety is :in_stuck_states(_) or has_later_successor(model, before, at, chosen)
-  claim is_covered(model, safety, within, observed, true, states, at)
+  require survey.safety is :in_stuck_states(_) or has_later_successor(model, before, at, chosen)
 
-  prove is_covered_by(model, safety, observed, states, at, Chosen { transitions: chosen })
-}
+  claim survey.covers(states, at)
 
-// A state that's covered with no bound is covered within any.
-proof fn covered_within<State: Key + Owned>(
-  model: Model<State>,
-  safety: Safety,
-  wider: Formula,
-  within: Formula,
-  observed: [Size],
-  is_reduced: Bool,
-  states: [State],
-  at: Int,
-) {
-  require wider is :all([]) or identical(wider, within)
-  require is_covered(model, safety, wider, observed, is_reduced, states, at)
-  claim is_covered(model, safety, within, observed, is_reduced, states, at)
+  prove survey.covers_by(states, at, Chosen { transitions: chosen })
 }
 
 proof fn stays_covered<State: Key + Owned>(
-  model: Model<State>,
-  safety: Safety,
-  within: Formula,
-  observed: [Size],
-  is_reduced: Bool,
+  survey: Survey<State>,
   before: [State],
   states: [State],
-  at: Int,
+  count: Int,
 ) {
-  require begins_with(states, before),
-    is_covered(model, safety, within, observed, is_reduced, before, at)
-  claim is_covered(model, safety, within, observed, is_reduced, states, at)
+  require begins_with(states, before), survey.covers_first(before, count)
+  claim survey.covers_first(states, count)
 
-  prove every chosen: Chosen {
-    if is_covered_by(model, safety, observed, before, at, chosen) {
-      is_covered_by(model, safety, observed, states, at, chosen)
+  prove every at in 0..count { survey.covers(states, at) } by {
+    prove survey.covers(before, at)
+    prove every chosen: Chosen {
+      if survey.covers_by(before, at, chosen) { survey.covers_by(states, at, chosen) }
     }
   }
 }
@@ -158,31 +136,20 @@ proof fn successors_never_fail<State: Key + Owned>(
 }
 
 // What a complete search leaves behind.
-spec fn is_exhausted<State: Key + Owned>(
-  model: Model<State>,
-  safety: Safety,
-  within: Formula,
-  observed: [Size],
-  is_reduced: Bool,
-  states: [State],
-) -> Bool {
-  has_all(states, model.initial)
-    and (not is_reduced
-      or (is_honest(model) and safety.is_watched_by(observed) and within.mentions_only(observed)))
-    and every at in 0..states.size {
-      is_covered(model, safety, within, observed, is_reduced, states, at)
-    }
+spec fn Survey.is_exhausted(self, states: [State]) -> Bool {
+  has_all(states, @model.initial)
+    and (not @is_reduced
+      or (is_honest(@model)
+        and @safety.is_watched_by(@observed)
+        and @within.mentions_only(@observed)))
+    and @covers_first(states, states.size)
 }
 
-proof fn exhaustion_is_proof<State: Key + Owned>(
-  model: Model<State>,
-  safety: Safety,
-  within: Formula,
-  observed: [Size],
-  is_reduced: Bool,
-  states: [State],
-) {
-  require is_exhausted(model, safety, within, observed, is_reduced, states)
+proof fn exhaustion_is_proof<State: Key + Owned>(survey: Survey<State>, states: [State]) {
+  spec (model, safety, within) = (survey.model, survey.safety, survey.within)
+
+  require survey.is_exhausted(states)
+
   claim is_safe_within(model, safety, within)
 
   prove every state in model.initial {
@@ -190,16 +157,7 @@ proof fn exhaustion_is_proof<State: Key + Owned>(
   } by {
     if states.find(state) is some(at) {
       meaning.start_is_reachable(model, state)
-      stored_cannot_fail(
-        model,
-        safety,
-        within,
-        observed,
-        is_reduced,
-        states,
-        at,
-        max(steps.value, 0),
-      )
+      stored_cannot_fail(survey, states, at, max(steps.value, 0))
     }
   }
 }
@@ -248,18 +206,17 @@ proof fn reached_cannot_fail<State: Key + Owned>(
 
 // Each stored successor is either closer to a bad state, or as close and later in the store.
 proof fn stored_cannot_fail<State: Key + Owned>(
-  model: Model<State>,
-  safety: Safety,
-  within: Formula,
-  observed: [Size],
-  is_reduced: Bool,
+  survey: Survey<State>,
   states: [State],
   at: Int,
   steps: Int,
 ) {
-  require is_exhausted(model, safety, within, observed, is_reduced, states)
+  spec (model, safety, within) = (survey.model, survey.safety, survey.within)
+
+  require survey.is_exhausted(states)
   require 0 <= at < states.size, is_reachable(model, states[at]), steps >= 0
   decreases (steps, states.size - at)
+
   claim not can_fail(model, safety, within, states[at], steps)
 
   if steps > 0 {
@@ -267,7 +224,7 @@ proof fn stored_cannot_fail<State: Key + Owned>(
       if model.has_step(states[at], state) { not can_fail(model, safety, within, state, steps - 1) }
     } by {
       meaning.step_is_reachable(model, states[at], state)
-      stored_cannot_fail(model, safety, within, observed, is_reduced, states, to, steps - 1)
+      stored_cannot_fail(survey, states, to, steps - 1)
     }
 
     prove every to, state in states {
@@ -275,11 +232,11 @@ proof fn stored_cannot_fail<State: Key + Owned>(
         not can_fail(model, safety, within, state, steps)
       }
     } by {
-      stored_cannot_fail(model, safety, within, observed, is_reduced, states, to, steps)
+      stored_cannot_fail(survey, states, to, steps)
     }
 
     prove every chosen: Chosen {
-      if is_reduced and is_covered_by(model, safety, observed, states, at, chosen) {
+      if survey.is_reduced and survey.covers_by(states, at, chosen) {
         not can_fail(model, safety, within, states[at], steps)
       }
     } by {
@@ -287,7 +244,15 @@ proof fn stored_cannot_fail<State: Key + Owned>(
       prove not some_get_closer(model, safety, within, states[at], chosen.transitions, steps)
         and not all_stay_as_close(model, safety, within, states[at], chosen.transitions, steps)
       if can_fail(model, safety, within, states[at], steps) {
-        chosen_can_fail(model, safety, within, observed, states[at], chosen.transitions, steps)
+        chosen_can_fail(
+          model,
+          safety,
+          within,
+          survey.observed,
+          states[at],
+          chosen.transitions,
+          steps,
+        )
       }
     }
   }
