@@ -20,6 +20,7 @@ data Arrival { from: u32, transition: u32 }
 type Coverage = whole | cut_short | out_of_budget
 
 // A search that's under way. States are numbered as they're met, so `seen` is also the queue.
+// The methods that run for each state are inline, which saves a few percent on a small model.
 type Sweep<State: Key + Copy + Owned> {
   model: read Model<State>,
   safety: read Safety,
@@ -87,7 +88,7 @@ fn Sweep.new(
 
 // Returns whether the state breaks the invariant. That's tested first, since nothing else has to
 // work in a state that does.
-fn Sweep.examine_for_invariant(edit self, id: Int, required: Formula) -> Bool {
+inline fn Sweep.examine_for_invariant(edit self, id: Int, required: Formula) -> Bool {
   if not models.is_true_in(@model, @seen.state(id), required) { return true }
 
   if @may_step_from(id) { @step_from(id, @model.outcomes(@seen.state(id))) } else { @stop() }
@@ -96,7 +97,7 @@ fn Sweep.examine_for_invariant(edit self, id: Int, required: Formula) -> Bool {
 
 // Returns whether the state is a deadlock. One that the search stops at is still asked for a move,
 // to tell whether it's really stuck.
-fn Sweep.examine_for_deadlock(edit self, id: Int, required: Formula) -> Bool {
+inline fn Sweep.examine_for_deadlock(edit self, id: Int, required: Formula) -> Bool {
   var is_stuck = false
   if @may_step_from(id) {
     outcomes = @model.outcomes(@seen.state(id))
@@ -110,7 +111,7 @@ fn Sweep.examine_for_deadlock(edit self, id: Int, required: Formula) -> Bool {
   is_stuck and not models.is_true_in(@model, @seen.state(id), required)
 }
 
-fn Sweep.may_step_from(self, id: Int) -> Bool {
+inline fn Sweep.may_step_from(self, id: Int) -> Bool {
   @coverage is not :out_of_budget and models.is_true_in(@model, @seen.state(id), @within)
 }
 
@@ -127,7 +128,7 @@ fn Sweep.stop(edit self) {
 }
 
 // Stores the state's successors, or as few of them as reduction allows.
-fn Sweep.step_from(edit self, id: Int, outcomes: [List<State>]) {
+inline fn Sweep.step_from(edit self, id: Int, outcomes: [List<State>]) {
   spec was_ready = (old self).is_ready_for(id)
     and (old @model).satisfies(old @within, (old self).seen.states()[id])
     and (old @model).has_outcomes((old self).seen.states()[id], outcomes)
