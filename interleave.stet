@@ -6,13 +6,12 @@ pub module
 import ./src/channel
 import ./src/fairness
 import ./src/honesty
-import ./src/liveness
 import ./src/meaning
 import ./src/model as models
 import ./src/property as properties
-import ./src/reduction as reductions { Reducer }
 import ./src/replay as replays
 import ./src/safety
+import ./src/search
 import ./src/store
 import ./src/verdict
 
@@ -107,30 +106,9 @@ pub fn check<State: Key + Copy + Owned>(
   }
 
   goal = properties.resolve(model, property)
-  bound = properties.resolve_within(model, within)
-  var reduction = goal.reduction(reduce)
-
-  // The bound is watched too, or the order that's kept might leave it where a skipped one doesn't.
-  observed = goal.observed() + bound.propositions()
-  reducer = if reduction is :on { some(Reducer.new(model, observed)) } else { none }
-  var found = match goal {
-    :safety(required) => safety.search(model, required, bound, reducer, budget)
-    :temporal(required, fair_to) =>
-      liveness.search(model, required, fair_to.groups, bound, reducer, budget)
-  }
-
-  // Reduction can spend the whole budget on one machine, and put off a fault that's close by.
-  if reduction is :on
-      and found.verdict is :out_of_budget
-      and goal is :safety(required)
-      and required is :in_every_state(_) {
-    unreduced = safety.search(model, required, bound, none, budget)
-    if unreduced.verdict is :violated(_) {
-      found = unreduced
-      reduction = :off_for_budget
-    }
-  }
-
+  parsed_within = properties.resolve_within(model, within)
+  (found, reduction) =
+    search.with_second_try(model, goal, parsed_within, goal.reduction(reduce), budget)
   if found.verdict is :violated(run) and replays.find_flaw(model, goal, run) is some(flaw) {
     panic("the search found a false counterexample: {flaw}")
   }
