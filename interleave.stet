@@ -73,8 +73,9 @@ pub fn check<State: Key + Copy + Owned>(
   // Reduction is off if it isn't wanted, under fairness, and for a formula that uses `next`.
   claim if succeeds and result.reduction is :on {
     reduce
+      and (if property is :temporal(_, asked) { not asked.has_assumptions() })
       and if properties.resolve(model, property) is :temporal(required, fair_to) {
-        fair_to.groups.is_empty() and not fair_to.is_assumed and required.is_free_of_next()
+        fair_to.is_empty() and required.is_free_of_next()
       }
   }
 
@@ -107,8 +108,8 @@ pub fn check<State: Key + Copy + Owned>(
 
   goal = properties.resolve(model, property)
   parsed_within = properties.resolve_within(model, within)
-  (found, reduction) =
-    search.with_second_try(model, goal, parsed_within, goal.reduction(reduce), budget)
+  planned = properties.reduction(model, property, goal, reduce)
+  (found, reduction) = search.with_second_try(model, goal, parsed_within, planned, budget)
   if found.verdict is :violated(run) and replays.find_flaw(model, goal, run) is some(flaw) {
     panic("the search found a false counterexample: {flaw}")
   }
@@ -136,5 +137,5 @@ pub fn replay<State: Key + Copy + Owned>(
   }
 
   goal = properties.resolve(model, property)
-  if replays.find_flaw(model, goal, run) is some(flaw) { fail flaw }
+  if replays.find_flaw(model, goal, run) is some(flaw) { fail replays.in_terms_of(property, flaw) }
 }

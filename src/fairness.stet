@@ -21,12 +21,6 @@ pub type Who = machine(Text) | group(List<(Text, Text)>) | each_machine | each_t
 // assumption is about a `machine` or a `group`.
 pub data Group { assumption: Assumption, transitions: List<Size> }
 
-// Fairness whose names have been looked up in a model. `is_assumed` says that it came from one or
-// more assumptions, and not from `weak` or `weak_for`.
-pub data Demands { groups: List<Group>, is_assumed: Bool }
-
-pub fn Demands.is_empty(self) -> Bool { @groups.is_empty() and not @is_assumed }
-
 pub fn Assumption.is_strong(self) -> Bool { self is :strong(_) }
 
 pub fn Assumption.who(self) -> read Who {
@@ -50,22 +44,34 @@ pub fn Who.subject(self) -> Text {
   }
 }
 
-// Looks up the names that the fairness uses.
-pub fn resolve<State: Owned>(model: Model<State>, fairness: Fairness) -> Demands fails ModelError {
+// Looks up the names that the fairness uses, and gives the groups that runs have to be fair to.
+pub fn resolve<State: Owned>(model: Model<State>, fairness: Fairness) -> List<Group>
+    fails ModelError {
   spec is_ready = models.are_distinct(model.transitions)
 
-  claim if succeeds and is_ready { are_demands_of(model, fairness, result) }
-  claim if succeeds and not fairness.has_strong() { are_all_weak(result.groups) }
+  claim if succeeds and is_ready { comes_down_to(model, fairness, result) }
+  claim if succeeds and not fairness.has_strong() { are_all_weak(result) }
   claim if is_ready { succeeds == fairness.is_in(model) }
+  claim if succeeds and is_ready {
+    asks_nothing(model, fairness) == (result.is_empty() and not fairness.has_assumptions())
+  }
 
-  assumptions = fairness.assumptions()
-  groups = Directory.of(model).groups(model, assumptions)
+  groups = Directory.of(model).groups(model, fairness.assumptions())
   match fairness {
-    :unfair | :weak | :weak_for(_) => Demands { groups, is_assumed: false }
-    :strong | :assuming(_) => Demands {
-      groups: without_repeats(groups),
-      is_assumed: not assumptions.is_empty(),
-    }
+    :unfair | :weak | :weak_for(_) => groups
+    :strong | :assuming(_) => without_repeats(groups)
+  }
+}
+
+// Whether the fairness names no machine and makes no assumption. An assumption counts even in a
+// model that has no transitions for it to be about.
+pub fn asks_nothing<State: Owned>(model: Model<State>, fairness: Fairness) -> Bool {
+  match fairness {
+    :unfair => true
+    :weak => model.transitions.is_empty()
+    :weak_for(names) => names.is_empty()
+    :strong => false
+    :assuming(listed) => listed.is_empty()
   }
 }
 
@@ -209,6 +215,10 @@ pub spec fn Group.is_disabled<State: Owned>(self, model: Model<State>, state: St
   }
 }
 
+pub spec fn Fairness.has_assumptions(self) -> Bool {
+  self is :strong or (self is :assuming(listed) and not listed.is_empty())
+}
+
 pub spec fn Fairness.has_strong(self) -> Bool {
   self is :strong or (self is :assuming(listed) and any written in listed { written is :strong(_) })
 }
@@ -218,23 +228,20 @@ pub spec fn are_all_weak(groups: [Group]) -> Bool {
 }
 
 // There's a group for each assumption that was made, and for no other.
-pub spec fn are_demands_of<State: Owned>(
+pub spec fn comes_down_to<State: Owned>(
   model: Model<State>,
   fairness: Fairness,
-  demands: Demands,
+  groups: [Group],
 ) -> Bool {
-  groups = demands.groups
-  demands.is_assumed
-      == (fairness is :strong or (fairness is :assuming(listed) and not listed.is_empty()))
-    and match fairness {
-      :unfair => groups.is_empty()
-      :weak => are_groups_for(model, [:weak(:each_machine)], groups)
-      :weak_for(names) => groups.size == names.size and every at, group in groups {
-        group.assumption == :weak(:machine(names[at])) and group.is_for(model, group.assumption)
-      }
-      :strong => are_groups_for(model, [:strong(:each_machine)], groups)
-      :assuming(assumptions) => are_groups_for(model, assumptions, groups)
+  match fairness {
+    :unfair => groups.is_empty()
+    :weak => are_groups_for(model, [:weak(:each_machine)], groups)
+    :weak_for(names) => groups.size == names.size and every at, group in groups {
+      group.assumption == :weak(:machine(names[at])) and group.is_for(model, group.assumption)
     }
+    :strong => are_groups_for(model, [:strong(:each_machine)], groups)
+    :assuming(assumptions) => are_groups_for(model, assumptions, groups)
+  }
 }
 
 spec fn are_groups_for<State: Owned>(

@@ -9,7 +9,7 @@ import ./word { Track, Word }
 pub spec fn is_met<State: Key + Owned>(model: Model<State>, goal: Goal) -> Bool {
   match goal {
     :safety(safety) => is_safe(model, safety)
-    :temporal(required, fair_to) => is_true_of_runs(model, required, fair_to.groups)
+    :temporal(required, fair_to) => is_true_of_runs(model, required, fair_to)
   }
 }
 
@@ -29,7 +29,7 @@ pub spec fn is_met_within<State: Key + Owned>(
 ) -> Bool {
   match goal {
     :safety(safety) => is_safe_within(model, safety, within)
-    :temporal(required, fair_to) => is_true_of_runs_within(model, required, fair_to.groups, within)
+    :temporal(required, fair_to) => is_true_of_runs_within(model, required, fair_to, within)
   }
 }
 

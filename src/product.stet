@@ -28,9 +28,9 @@ pub type Product<State: Key + Copy + Owned> {
   model: read Model<State>,
   graph: StateGraph<State>,
   automaton: Automaton,
-  // For each group that runs have to be fair to, which transitions are its own.
-  fair_to: List<BitSet>,
-  groups: ProofOnly<List<Group>>,
+  // The groups that runs have to be fair to, and for each, which transitions are its own.
+  fair_to: ProofOnly<List<Group>>,
+  members: List<BitSet>,
   // The note says whether the node's arcs have been asked for.
   nodes: Store<Node, Bool>,
   // Whether some node was given no arcs because `within` is false of its state.
@@ -59,8 +59,8 @@ pub fn Product.new(
     model,
     graph: StateGraph.new(model, within, reducer, budget),
     automaton: Automaton.new(accepted, budget),
-    fair_to: fair_to.map(group => BitSet.of(group.transitions)),
-    groups: proof_only(fair_to),
+    fair_to: proof_only(fair_to),
+    members: fair_to.map(group => BitSet.of(group.transitions)),
     nodes: Store.new(budget),
   }
 }
@@ -187,7 +187,7 @@ fn Product.disabled_groups(self, state: u32) -> List<Bool> {
   claim @marks_disabled(result, state)
 
   moves = @graph.moves_from(state)
-  @fair_to.map(group => not moves.any(move => group.has(move.transition)))
+  @members.map(own => not moves.any(move => own.has(move.transition)))
 }
 
 fn Product.follow(self, from: Node, is_disabled: [Bool], edge: Edge, move: Move?) -> Node {
@@ -211,10 +211,10 @@ fn Product.meets(self, goal: Size, is_disabled: [Bool], edge: Edge, move: Move?)
 
   // A group has had its turn if it has no move to make, or if it makes this one.
   group = goal - first_group
-  is_disabled[group] or (move is some(taken) and @fair_to[group].has(taken.transition))
+  is_disabled[group] or (move is some(taken) and @members[group].has(taken.transition))
 }
 
-fn Product.goal_count(self) -> Size { @automaton.goal_count() + @fair_to.size }
+fn Product.goal_count(self) -> Size { @automaton.goal_count() + @members.size }
 
 // Counts off the next goals that one arc meets. A new round starts if the last was complete.
 fn advance(goals_met: Size, goal_count: Size, meets: fn(Size) -> Bool) -> Size {
@@ -259,7 +259,7 @@ fn Product.add(edit self, node: Node) -> Vertex fails OutOfBudget {
 pub spec fn Product.budget(self) -> Int { @nodes.budget }
 
 pub spec fn Product.question(self) -> Question<State> {
-  Question { model: @model, terms: @automaton.terms, untils: @automaton.untils, fair_to: @groups }
+  Question { model: @model, terms: @automaton.terms, untils: @automaton.untils, fair_to: @fair_to }
 }
 
 pub spec fn Product.bound(self) -> Formula { @graph.within }
@@ -282,7 +282,7 @@ pub spec fn Product.is_about(
   fair_to: [Group],
 ) -> Bool {
   identical(@question().model, model)
-    and identical(@groups[..], fair_to)
+    and identical(@fair_to[..], fair_to)
     and identical(@automaton.terms.source, accepted)
     and @first_owed() is [root]
     and has_term(@automaton.terms.meanings, root, accepted, true)
@@ -335,8 +335,8 @@ pub spec fn Product.is_complete(self, from: u32, targets: [Vertex]) -> Bool {
 
 pub spec fn Product.extends(self, earlier: Product<State>) -> Bool {
   identical(@model, earlier.model)
-    and identical(@groups, earlier.groups)
     and identical(@fair_to, earlier.fair_to)
+    and identical(@members, earlier.members)
     and (@is_cut or not earlier.is_cut)
     and @graph.grew_from(earlier.graph)
     and @automaton.grew_from(earlier.automaton)
@@ -350,7 +350,7 @@ pub spec fn Product.is_consistent(self) -> Bool {
   @graph.is_valid()
     and identical(@graph.model, @model)
     and @automaton.owed().size > 0
-    and @fair_to.size == @groups.size
-    and (every k, group in @groups { is_set_of(@fair_to[k], @model, group) })
+    and @members.size == @fair_to.size
+    and (every k, group in @fair_to { is_set_of(@members[k], @model, group) })
     and every node in @nodes.states() { @has_node(node) }
 }

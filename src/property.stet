@@ -1,5 +1,5 @@
 // The questions that a user can ask of a model.
-import ./fairness { Demands, Fairness, are_demands_of }
+import ./fairness { Fairness, Group }
 import ./formula { Formula, Subject }
 import ./model as models { Model, ModelError }
 import ./verdict { Reduction }
@@ -11,8 +11,9 @@ import ./verdict { Reduction }
 // - `temporal`: the formula is true of every fair run. Only this one may have temporal operators.
 pub type Property = no_deadlock | stops_only_when(Text) | invariant(Text) | temporal(Text, Fairness)
 
-// A property whose names have been looked up in a model.
-pub type Goal = safety(Safety) | temporal(Formula, Demands)
+// A property whose names have been looked up in a model. A temporal one has the groups that runs
+// have to be fair to.
+pub type Goal = safety(Safety) | temporal(Formula, List<Group>)
 
 // A property that one bad state breaks.
 pub type Safety = in_every_state(Formula) | in_stuck_states(Formula)
@@ -34,18 +35,22 @@ pub fn Goal.observed(self) -> List<Size> {
 // Reduction keeps the order in which propositions change, but not the number of steps between the
 // changes, which `next` can see. Nor does it keep which machines are enabled along the way, so the
 // run that it keeps in place of a fair one may be unfair.
-pub fn Goal.reduction(self, is_requested: Bool) -> Reduction {
+pub fn reduction<State: Owned>(
+  model: Model<State>,
+  property: Property,
+  goal: Goal,
+  is_requested: Bool,
+) -> Reduction {
   claim (result is :on)
-    == (is_requested and match self {
-      :safety(_) => true
-      :temporal(required, fair_to) => fair_to.is_empty() and required.is_free_of_next()
-    })
+    == (is_requested
+      and (if property is :temporal(_, asked) { fairness.asks_nothing(model, asked) })
+      and if goal is :temporal(required, _) { required.is_free_of_next() })
 
-  match self {
+  match (property, goal) {
     _ if not is_requested => :off_by_request
-    :temporal(_, fair_to) if not fair_to.is_empty() => :off_for_fairness
-    :temporal(required, _) if required.uses_next() => :off_for_next
-    :temporal(_, _) | :safety(_) => :on
+    (:temporal(_, asked), _) if not fairness.asks_nothing(model, asked) => :off_for_fairness
+    (_, :temporal(required, _)) if required.uses_next() => :off_for_next
+    else => :on
   }
 }
 
@@ -56,7 +61,10 @@ pub fn resolve<State: Owned>(model: Model<State>, property: Property) -> Goal fa
   }
 
   claim if succeeds and property is :temporal(_, asked) and result is :temporal(_, fair_to) {
-    asked.is_in(model) and (asked.has_strong() or fairness.are_all_weak(fair_to.groups))
+    asked.is_in(model)
+      and (asked.has_strong() or fairness.are_all_weak(fair_to))
+      and fairness.asks_nothing(model, asked)
+        == (fair_to.is_empty() and not asked.has_assumptions())
   }
 
   models.validate(model)
@@ -108,7 +116,7 @@ spec fn is_goal_of<State: Owned>(model: Model<State>, property: Property, goal: 
       | (:invariant(text), :safety(:in_every_state(required))) =>
         is_parsed(model, text, :state, required)
     (:temporal(text, asked), :temporal(required, fair_to)) =>
-      is_parsed(model, text, :run, required) and are_demands_of(model, asked, fair_to)
+      is_parsed(model, text, :run, required) and fairness.comes_down_to(model, asked, fair_to)
     else => false
   }
 }

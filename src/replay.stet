@@ -5,7 +5,7 @@ import ./formula { Formula }
 import ./lasso
 import ./meaning { Lasso, is_met, is_reachable }
 import ./model as models { Model }
-import ./property { Goal }
+import ./property { Goal, Property }
 import ./verdict { Counterexample, Step, end_of }
 
 part proofs/replay
@@ -52,7 +52,7 @@ pub fn find_flaw<State: Key + Copy + Owned>(
   }
 
   claim if result is none and run.ending is :repeats(cycle) and goal is :temporal(_, fair_to) {
-    every group in fair_to.groups { has_its_turn(model, group, cycle) }
+    every group in fair_to { has_its_turn(model, group, cycle) }
   }
 
   // It never clears a run of breaking an invariant when one of its states does, however it ends.
@@ -81,11 +81,8 @@ pub fn find_flaw<State: Key + Copy + Owned>(
     }
     (:temporal(required, fair_to), :repeats(cycle))
         if cycle.last() is some(last) and last.state == end => {
-      if fair_to.groups.first_where(group => is_neglected(model, group, cycle)) is some(group) {
-        return match group.assumption {
-          :weak(:machine(name)) if not fair_to.is_assumed => :unfair_to(name)
-          else => :neglects(group.assumption)
-        }
+      if fair_to.first_where(group => is_neglected(model, group, cycle)) is some(group) {
+        return :neglects(group.assumption)
       }
 
       not is_true_of(model, run, required)
@@ -94,6 +91,15 @@ pub fn find_flaw<State: Key + Copy + Owned>(
   }
 
   if is_broken { none } else { :property_not_broken }
+}
+
+// `weak` and `weak_for` speak of machines and not of assumptions, and so does their flaw.
+pub fn in_terms_of(property: Property, take flaw: Flaw) -> Flaw {
+  if property is :temporal(_, :weak | :weak_for(_)) and flaw is :neglects(:weak(:machine(name))) {
+    return :unfair_to(name)
+  }
+
+  flaw
 }
 
 // It looks from the end, since that's where a search's counterexample has its bad state.
@@ -198,7 +204,7 @@ pub spec fn is_counterexample<State: Key + Owned>(
       model.is_stuck(end) and not lasso_of(run).word(model).satisfies(required, 0)
     (:temporal(required, fair_to), :repeats(cycle)) => cycle.size > 0
       and cycle[cycle.size - 1].state == end
-      and (every group in fair_to.groups { has_its_turn(model, group, cycle) })
+      and (every group in fair_to { has_its_turn(model, group, cycle) })
       and not lasso_of(run).word(model).satisfies(required, 0)
     else => false
   }

@@ -40,6 +40,6 @@ fn once<State: Key + Copy + Owned>(
   match goal {
     :safety(required) => safety.search(model, required, within, reducer, budget)
     :temporal(required, fair_to) =>
-      liveness.search(model, required, fair_to.groups, within, reducer, budget)
+      liveness.search(model, required, fair_to, within, reducer, budget)
   }
 }

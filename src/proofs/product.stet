@@ -28,14 +28,14 @@ spec fn Product.place_of(self, node: Node) -> Place<State> {
 spec fn Product.is_vertex_of(self, vertex: Vertex, node: Node) -> Bool {
   vertex.id < @nodes.states().size
     and @nodes.states()[vertex.id] == node
-    and vertex.is_accepting == (node.goals_met == @automaton.untils.size + @fair_to.size)
+    and vertex.is_accepting == (node.goals_met == @automaton.untils.size + @members.size)
 }
 
 // Only the nodes have changed.
 spec fn Product.only_added(self, earlier: Product<State>) -> Bool {
   identical(@model, earlier.model)
-    and identical(@groups, earlier.groups)
     and identical(@fair_to, earlier.fair_to)
+    and identical(@members, earlier.members)
     and @is_cut == earlier.is_cut
     and identical(@graph, earlier.graph)
     and identical(@automaton, earlier.automaton)
@@ -57,7 +57,7 @@ spec fn Product.has_row(self, node: Node, row: Int) -> Bool {
 }
 
 spec fn Product.marks_disabled(self, is_disabled: [Bool], state: u32) -> Bool {
-  is_disabled.size == @fair_to.size and every k, group in @fair_to {
+  is_disabled.size == @members.size and every k, group in @members {
     is_disabled[k] == every move in @graph.moves_of(state) { not group.has(move.transition) }
   }
 }
@@ -65,7 +65,7 @@ spec fn Product.marks_disabled(self, is_disabled: [Bool], state: u32) -> Bool {
 spec fn Product.is_met(self, goal: Int, state: u32, edge: Edge, move: Move?) -> Bool {
   untils = @automaton.untils
   if 0 <= goal < untils.size { return not edge.postponed.has(untils[goal]) }
-  group = @fair_to.get(goal - untils.size) else return false
+  group = @members.get(goal - untils.size) else return false
   (move is some(taken) and group.has(taken.transition))
     or every offered in @graph.moves_of(state) { not group.has(offered.transition) }
 }
@@ -77,9 +77,9 @@ spec fn Product.leads_to(self, from: Node, edge: Edge, move: Move?, to: Node) ->
     to.state == (move?.target else from.state) and to.automaton_state == edge.target
   }
 
-  claim if result { to.goals_met <= @automaton.untils.size + @fair_to.size }
+  claim if result { to.goals_met <= @automaton.untils.size + @members.size }
 
-  goal_count = @automaton.untils.size + @fair_to.size
+  goal_count = @automaton.untils.size + @members.size
   to.state == (move?.target else from.state)
     and to.automaton_state == edge.target
     and to.goals_met <= goal_count

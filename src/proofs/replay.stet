@@ -17,9 +17,9 @@ pub proof fn counterexample_refutes<State: Key + Owned>(
 
   if goal is :temporal(_, fair_to) {
     if run.ending is :repeats(cycle) {
-      loop_is_fair_run(model, run, cycle, fair_to.groups)
+      loop_is_fair_run(model, run, cycle, fair_to)
     } else {
-      stop_is_fair_run(model, run, fair_to.groups)
+      stop_is_fair_run(model, run, fair_to)
     }
   }
 }
