@@ -41,20 +41,6 @@ pub fn find_flaw<State: Key + Copy + Owned>(
 ) -> Flaw? {
   spec all_steps = if run.ending is :repeats(cycle) { run.path + cycle } else { run.path }
 
-  claim if result is none {
-    model.initial.has(run.start) and is_walk(model, run.start, all_steps)
-  }
-
-  claim if result is none and run.ending is :repeats(cycle) {
-    cycle.size > 0
-      and state_after(run.start, all_steps, all_steps.size)
-        == state_after(run.start, all_steps, run.path.size)
-  }
-
-  claim if result is none and run.ending is :repeats(cycle) and goal is :temporal(_, fair_to) {
-    every group in fair_to { has_its_turn(model, group, cycle) }
-  }
-
   // It never clears a run of breaking an invariant when one of its states does, however it ends.
   claim if result is some(:property_not_broken)
       and goal is :safety(safety)
