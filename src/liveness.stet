@@ -14,7 +14,7 @@ import ./reduction { Reducer }
 import ./safety
 import ./store { Budget, OutOfBudget }
 import ./terms
-import ./verdict { Counterexample, Finding, Step, Verdict }
+import ./verdict { Counterexample, Finding, Step, Verdict, step_of }
 import ./word as words { Track, Word }
 
 part proofs/liveness, proofs/liveness_reduced
@@ -165,14 +165,7 @@ fn steps_of<State: Key + Copy + Owned>(
   runs: Product<State>,
   arcs: [Arc],
 ) -> List<Step<State>> {
-  arcs.filter_map(arc => {
-    transition = model.transitions[try arc.transition]
-    Step {
-      machine: transition.machine,
-      transition: transition.name,
-      state: runs.state_at(arc.target),
-    }
-  })
+  arcs.filter_map(arc => step_of(model.transitions[try arc.transition], runs.state_at(arc.target)))
 }
 
 // The claims above are written in terms of these definitions.

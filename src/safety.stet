@@ -8,7 +8,7 @@ import ./model as models { Model, Transition }
 import ./property { Safety }
 import ./reduction { Reducer, is_ample }
 import ./store { Budget, Store, begins_with, has_all }
-import ./verdict { Counterexample, Finding, Step, Verdict, end_of }
+import ./verdict { Counterexample, Finding, Step, Verdict, end_of, step_of }
 
 part proofs/safety
 
@@ -240,13 +240,7 @@ fn violation<State: Key + Copy + Owned>(
       id == end
     }
 
-    transition = model.transitions[arrival.transition]
-    path.push(Step {
-      machine: transition.machine,
-      transition: transition.name,
-      state: seen.state(id),
-    })
-
+    path.push(step_of(model.transitions[arrival.transition], seen.state(id)))
     id = arrival.from
   }
 

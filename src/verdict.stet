@@ -1,7 +1,12 @@
 // What a search reports.
+import ./model { Transition }
 
 // A machine took a transition, which led to `state`.
 pub data Step<State> { machine: Text, transition: Text, state: State }
+
+pub fn step_of<State: Owned>(transition: Transition<State>, take state: State) -> Step<State> {
+  Step { machine: transition.machine, transition: transition.name, state }
+}
 
 // What follows a counterexample's path.
 // - `bad_state`: nothing more is needed, as it ends in a deadlock or has a state that breaks an
