@@ -60,6 +60,20 @@ pub fn Reducer.choose<State: Owned>(
   best
 }
 
+// Visits the outcomes of the chosen transitions, or of them all if `choose` gave none. That's in
+// the model's order, and not the order that they were chosen in.
+pub fn each_chosen<State: Owned, E>(
+  outcomes: [List<State>],
+  chosen: List<Size>?,
+  visit: fn(Size, [State]) fails E,
+) fails E {
+  followed = chosen.map(transitions => BitSet.of(transitions))
+  for transition, states in outcomes {
+    if followed is some(transitions) and not transitions.has(transition) { continue }
+    visit(transition, states)
+  }
+}
+
 // Grows a stubborn set from one transition, and returns its enabled members. It gives up if they'd
 // be as many as `too_many`, or if one is visible or comes before the seed. A set that has an
 // earlier seed also has all of that seed's set, so it's unlikely to be better.

@@ -1,12 +1,11 @@
 // Searches breadth first for a bad state, so without reduction the path to one is as short as can
 // be.
-import bitset { BitSet }
 import ./formula { Formula }
 import ./honesty { is_honest }
 import ./meaning { Count, can_fail, is_reachable, is_reached_in, is_safe, is_safe_within }
 import ./model as models { Model, Transition }
 import ./property { Safety }
-import ./reduction { Reducer, is_ample }
+import ./reduction { Reducer, each_chosen, is_ample }
 import ./store { Budget, Store, begins_with, has_all }
 import ./verdict { Counterexample, Finding, Step, Verdict, end_of, step_of }
 
@@ -212,15 +211,13 @@ fn add_successors<State: Key + Copy + Owned>(
 
   claim begins_with(seen.states(), (old seen).states()) and seen.budget == old seen.budget
 
-  followed = chosen.map(transitions => BitSet.of(transitions))
-  var is_complete = true
-  for transition, states in outcomes {
-    if followed is some(transitions) and not transitions.has(transition) { continue }
+  var all_fit = true
+  each_chosen(outcomes, chosen, (transition, states) => {
     arrival = Arrival { from: u32(from), transition: u32(transition) }
-    if not seen.add_all(states, arrival) { is_complete = false }
-  }
+    if not seen.add_all(states, arrival) { all_fit = false }
+  })
 
-  is_complete
+  all_fit
 }
 
 // Gives the path by which the search reached this bad state.

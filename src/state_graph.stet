@@ -4,11 +4,10 @@
 // Keeping them also makes the reduced graph the same whatever state the automaton is in, and in the
 // inner search as in the outer. Reducing the product instead can lose runs (Siegel, "What's Wrong
 // with On-the-Fly Partial Order Reduction", 2019).
-import bitset { BitSet }
 import ./formula { Formula }
 import ./model as models { Model }
 import ./ledger { Ledger }
-import ./reduction { Reducer, is_ample }
+import ./reduction { Reducer, each_chosen, is_ample }
 import ./store { Budget, OutOfBudget, Store }
 
 part proofs/state_graph
@@ -178,9 +177,7 @@ fn push_moves<State: Key + Copy + Owned>(
       }
   }
 
-  followed = chosen.map(transitions => BitSet.of(transitions))
-  for transition, targets in outcomes {
-    if followed is some(transitions) and not transitions.has(transition) { continue }
+  each_chosen(outcomes, chosen, (transition, targets) => {
     for done, state in targets {
       invariant only_added(old states, states) and (old moves).is_prefix_of(moves)
       invariant every earlier in 0..transition {
@@ -194,7 +191,7 @@ fn push_moves<State: Key + Copy + Owned>(
       target = u32(states.add(state, none) else fail OutOfBudget {})
       moves.push(Move { transition: u32(transition), target })
     }
-  }
+  })
 }
 
 // Takes the state off the path.
