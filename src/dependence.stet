@@ -1,22 +1,21 @@
 // What the user's declarations say about how transitions affect each other.
 import bitset { BitSet }
-import ./batch { Batch }
 import ./declarations { may_change, may_conflict, may_enable }
 import ./model { Condition, Footprint, Model, Transition }
+import ./roster { Roster, RosterId, RosterSet, is_listed }
 
-// A roster lists the transitions that use a variable in one way, such as by writing it. Each batch
-// here is of rosters, by their positions, and stands for all of their transitions.
+// The other transitions that matter to one, given by the rosters that they're on.
 pub data Relations {
   // Those that can't be swapped with this one when both are enabled.
-  conflicts: Batch,
+  conflicts: RosterSet,
   // For each guard, those that could make it true.
-  guard_enablers: List<Batch>,
+  guard_enablers: List<RosterSet>,
   // Those that could enable this one when its guards are true but its `next` lists nothing.
-  enablers: Batch,
+  enablers: RosterSet,
 }
 
 // `visible` has the transitions that could change a proposition that the property mentions.
-pub data Dependence { rosters: List<Batch>, relations: List<Relations>, visible: BitSet }
+pub data Dependence { rosters: List<Roster>, relations: List<Relations>, visible: BitSet }
 
 // A generated model can have tens of thousands of transitions. So this never relates them in pairs,
 // but through rosters that they share, and its result is about as large as their declarations.
@@ -26,7 +25,7 @@ pub fn analyze<State: Owned>(model: Model<State>, observed: [Size]) -> Dependenc
   index = Index.new(model.transitions)
   relations = model.transitions.map(transition => index.relations(transition))
 
-  var changers = List<Size>()
+  var changers = List<RosterId>()
   for done, watched in observed {
     invariant every earlier in observed[..done] {
       earlier < model.propositions.size
@@ -38,20 +37,20 @@ pub fn analyze<State: Owned>(model: Model<State>, observed: [Size]) -> Dependenc
         )
     }
 
-    changers.append(index.changers(model.propositions.value_at(watched).reads).numbers)
+    changers.append(index.changers(model.propositions.value_at(watched).reads).ids)
   }
 
-  visible = members(index.rosters, Batch.new(changers).numbers)
+  visible = transitions_on(index.rosters, RosterSet.new(changers).ids)
   Dependence { rosters: index.rosters, relations, visible }
 }
 
-fn members(rosters: [Batch], ids: [Size]) -> BitSet {
+fn transitions_on(rosters: [Roster], ids: [RosterId]) -> BitSet {
   claim every at: Size {
-    if includes(rosters, ids, at) { result.has(at) }
+    if is_listed(rosters, ids, at) { result.has(at) }
   }
 
   var found = BitSet.new()
-  for id in ids { found.add_all(BitSet.of(rosters[id].numbers)) }
+  for id in ids { found.add_all(BitSet.of(rosters[id].transitions)) }
   found
 }
 
@@ -90,92 +89,91 @@ fn Usage.of<State: Owned>(transition: Transition<State>) -> Usage {
 
 type Use = reading | writing | sending | receiving
 
-// A roster is of those whose scope names a variable, is the whole state, or isn't empty.
+// A heading is for those whose scope names a variable, is the whole state, or isn't empty.
 type Reach = variable(Text) | everything | something
 
 type Heading = (Use, Reach)
 
-type Roster = List<Size>
+// The transitions under each heading, from which the rosters are made.
+type Enrollment = Map<Heading, List<Size>>
 
-// Puts a transition on each roster that its scope calls for.
-fn enroll(edit rosters: Map<Heading, Roster>, transition: Size, use: Use, scope: Scope) {
-  claim keeps(rosters, old rosters)
+// Puts a transition under each heading that its scope calls for.
+fn enroll(edit enrollment: Enrollment, transition: Size, use: Use, scope: Scope) {
+  claim keeps(enrollment, old enrollment)
   claim every variable: Text? {
-    if covers(scope, variable) { is_enrolled(rosters, transition, use, variable) }
+    if covers(scope, variable) { is_enrolled(enrollment, transition, use, variable) }
   }
 
   if scope is some([]) { return }
-  enter(edit rosters, (use, :something), transition)
+  enter(edit enrollment, (use, :something), transition)
   if scope is some(names) {
     for name in names {
-      invariant keeps(rosters, old rosters) and is_under(rosters, (use, :something), transition)
+      invariant keeps(enrollment, old enrollment)
+        and is_under(enrollment, (use, :something), transition)
 
-      enter(edit rosters, (use, :variable(name)), transition)
+      enter(edit enrollment, (use, :variable(name)), transition)
     }
   } else {
-    enter(edit rosters, (use, :everything), transition)
+    enter(edit enrollment, (use, :everything), transition)
   }
 }
 
-fn enter(edit rosters: Map<Heading, Roster>, heading: Heading, transition: Size) {
-  claim keeps(rosters, old rosters) and is_under(rosters, heading, transition)
+fn enter(edit enrollment: Enrollment, heading: Heading, transition: Size) {
+  claim keeps(enrollment, old enrollment) and is_under(enrollment, heading, transition)
 
-  rosters.get_or_insert(heading, []).push(transition)
+  enrollment.get_or_insert(heading, []).push(transition)
 }
 
 // Variables that are always used together share a roster, so that it's only gone through once.
-data Index {
-  rosters: List<Batch>,
-  ids: Map<Heading, Size>,
-  headed: ProofOnly<Map<Heading, Roster>>,
-}
+data Index { rosters: List<Roster>, ids: Map<Heading, RosterId>, enrollment: ProofOnly<Enrollment> }
 
 fn Index.new<State: Owned>(transitions: [Transition<State>]) -> Index {
-  claim result.is_valid() and describes(result.headed, transitions)
+  claim result.is_valid() and describes(result.enrollment, transitions)
 
-  var headed = Map<Heading, Roster>()
+  var enrollment: Enrollment = Map()
   for at, transition in transitions {
-    invariant describes(headed, transitions[..at])
+    invariant describes(enrollment, transitions[..at])
 
     usage = Usage.of(transition)
-    enroll(edit headed, at, :reading, usage.reads)
-    enroll(edit headed, at, :writing, usage.writes)
-    enroll(edit headed, at, :sending, usage.sends)
-    enroll(edit headed, at, :receiving, usage.receives)
+    enroll(edit enrollment, at, :reading, usage.reads)
+    enroll(edit enrollment, at, :writing, usage.writes)
+    enroll(edit enrollment, at, :sending, usage.sends)
+    enroll(edit enrollment, at, :receiving, usage.receives)
   }
 
-  Index.of(headed)
+  Index.of(enrollment)
 }
 
-fn Index.of(headed: Map<Heading, Roster>) -> Index {
-  claim result.is_valid() and identical(result.headed, headed)
+fn Index.of(enrollment: Enrollment) -> Index {
+  claim result.is_valid() and identical(result.enrollment, enrollment)
 
   // The short ones come first, so that a set that's given up for one hasn't been through a long
   // one.
-  distinct = Set.of(headed.values().sorted_by(roster => roster.size))
-  rosters = List.filled_by(distinct.size, id => Batch.new(distinct.key_at(id)))
-  var ids = Map<Heading, Size>()
-  for heading, roster in headed {
-    invariant every done, own in headed {
+  distinct = Set.of(enrollment.values().sorted_by(enrolled => enrolled.size))
+  rosters = List.filled_by(distinct.size, id => Roster.new(distinct.key_at(id)))
+  var ids = Map<Heading, RosterId>()
+  for heading, enrolled in enrollment {
+    invariant every done, own in enrollment {
       _rest.has(done)
         or (ids.get(done) is some(id) and id < distinct.size and distinct.key_at(id) == own)
     }
 
-    ids[heading] = distinct.position(roster) else panic("the set has every roster")
+    ids[heading] = distinct.position(enrolled) else panic("the set has every heading's transitions")
   }
 
-  prove every id, batch in rosters {
-    every at in distinct.key_at(id) { batch.numbers.has(at) }
+  prove every id, roster in rosters {
+    every at in distinct.key_at(id) { roster.transitions.has(at) }
   }
 
-  Index { rosters, ids, headed: proof_only(headed) }
+  Index { rosters, ids, enrollment: proof_only(enrollment) }
 }
 
 // Adds the rosters of those that use some variable in the scope in this way.
-fn Index.add_users(self, edit found: List<Size>, use: Use, scope: Scope) {
+fn Index.add_users(self, edit found: List<RosterId>, use: Use, scope: Scope) {
   claim every at: Size {
-    if includes(@rosters, old found, at) or (@is_valid() and uses_some(@headed, at, use, scope)) {
-      includes(@rosters, found, at)
+    if is_listed(@rosters, old found, at)
+        or (@is_valid() and uses_some(@enrollment, at, use, scope)) {
+      is_listed(@rosters, found, at)
     }
   }
 
@@ -184,12 +182,12 @@ fn Index.add_users(self, edit found: List<Size>, use: Use, scope: Scope) {
   @add_roster(edit found, (use, :everything))
   for done, name in names {
     invariant every at: Size {
-      if includes(@rosters, old found, at)
+      if is_listed(@rosters, old found, at)
           or (@is_valid()
-            and (is_under(@headed, (use, :everything), at) or any earlier in names[..done] {
-              is_under(@headed, (use, :variable(earlier)), at)
+            and (is_under(@enrollment, (use, :everything), at) or any earlier in names[..done] {
+              is_under(@enrollment, (use, :variable(earlier)), at)
             })) {
-        includes(@rosters, found, at)
+        is_listed(@rosters, found, at)
       }
     }
 
@@ -197,10 +195,10 @@ fn Index.add_users(self, edit found: List<Size>, use: Use, scope: Scope) {
   }
 }
 
-fn Index.add_roster(self, edit found: List<Size>, heading: Heading) {
+fn Index.add_roster(self, edit found: List<RosterId>, heading: Heading) {
   claim every at: Size {
-    if includes(@rosters, old found, at) or (@is_valid() and is_under(@headed, heading, at)) {
-      includes(@rosters, found, at)
+    if is_listed(@rosters, old found, at) or (@is_valid() and is_under(@enrollment, heading, at)) {
+      is_listed(@rosters, found, at)
     }
   }
 
@@ -208,26 +206,26 @@ fn Index.add_roster(self, edit found: List<Size>, heading: Heading) {
 }
 
 // The rosters of those that change some variable in the scope.
-fn Index.changers(self, scope: Scope) -> Batch {
+fn Index.changers(self, scope: Scope) -> RosterSet {
   claim every at: Size {
     if @is_valid()
-        and (uses_some(@headed, at, :writing, scope)
-          or uses_some(@headed, at, :sending, scope)
-          or uses_some(@headed, at, :receiving, scope)) {
-      includes(@rosters, result.numbers, at)
+        and (uses_some(@enrollment, at, :writing, scope)
+          or uses_some(@enrollment, at, :sending, scope)
+          or uses_some(@enrollment, at, :receiving, scope)) {
+      is_listed(@rosters, result.ids, at)
     }
   }
 
-  var found = List<Size>()
+  var found = List<RosterId>()
   @add_users(edit found, :writing, scope)
   @add_users(edit found, :sending, scope)
   @add_users(edit found, :receiving, scope)
-  Batch.new(found)
+  RosterSet.new(found)
 }
 
 fn Index.relations<State: Owned>(self, transition: Transition<State>) -> Relations {
   claim every transitions: [Transition<State>] {
-    if @is_valid() and describes(@headed, transitions) {
+    if @is_valid() and describes(@enrollment, transitions) {
       result.misses_nothing(@rosters, transitions, transition)
     }
   }
@@ -239,22 +237,17 @@ fn Index.relations<State: Owned>(self, transition: Transition<State>) -> Relatio
   // A send can enable a receive, and a receive a send, but neither disturbs the other once it's
   // enabled. Any other two uses of a variable conflict, unless both only read it.
   read_or_written = joined(usage.reads, usage.writes)
-  var conflicts = List<Size>()
+  var conflicts = List<RosterId>()
   @add_users(edit conflicts, :writing, touched)
   @add_users(edit conflicts, :reading, changed)
   @add_users(edit conflicts, :sending, joined(read_or_written, usage.sends))
   @add_users(edit conflicts, :receiving, joined(read_or_written, usage.receives))
 
   guard_enablers = transition.guards.map(guard => @changers(guard.reads))
-  Relations { conflicts: Batch.new(conflicts), guard_enablers, enablers: @changers(touched) }
+  Relations { conflicts: RosterSet.new(conflicts), guard_enablers, enablers: @changers(touched) }
 }
 
 // The claims above are written in terms of these definitions.
-
-// One of these rosters has the transition.
-pub spec fn includes(rosters: [Batch], ids: [Size], transition: Int) -> Bool {
-  any id in ids { id < rosters.size and rosters[id].numbers.has(transition) }
-}
 
 // Each relation has all the transitions that the declarations say it should.
 pub spec fn Dependence.misses_nothing<State: Owned>(
@@ -275,30 +268,30 @@ pub spec fn Dependence.misses_nothing<State: Owned>(
 
 pub spec fn Relations.misses_nothing<State: Owned>(
   self,
-  rosters: [Batch],
+  rosters: [Roster],
   transitions: [Transition<State>],
   own: Transition<State>,
 ) -> Bool {
   (every at, other in transitions {
-    if may_conflict(own, other) { includes(rosters, @conflicts.numbers, at) }
+    if may_conflict(own, other) { is_listed(rosters, @conflicts.ids, at) }
   })
     and (every at, other in transitions {
-      if may_enable(other, own) { includes(rosters, @enablers.numbers, at) }
+      if may_enable(other, own) { is_listed(rosters, @enablers.ids, at) }
     })
     and @guard_enablers.size == own.guards.size
     and every at, guard in own.guards {
-      has_changers(rosters, @guard_enablers[at].numbers, transitions, guard)
+      has_changers(rosters, @guard_enablers[at].ids, transitions, guard)
     }
 }
 
 spec fn has_changers<State: Owned>(
-  rosters: [Batch],
-  ids: [Size],
+  rosters: [Roster],
+  ids: [RosterId],
   transitions: [Transition<State>],
   condition: Condition<State>,
 ) -> Bool {
   every at, transition in transitions {
-    if may_change(transition, condition) { includes(rosters, ids, at) }
+    if may_change(transition, condition) { is_listed(rosters, ids, at) }
   }
 }
 
@@ -315,59 +308,53 @@ spec fn Usage.describes<State: Owned>(self, transition: Transition<State>) -> Bo
   }
 }
 
-spec fn is_under(rosters: Map<Heading, Roster>, heading: Heading, transition: Int) -> Bool {
-  rosters.get(heading) is some(roster) and roster.has(transition)
+spec fn is_under(enrollment: Enrollment, heading: Heading, transition: Int) -> Bool {
+  enrollment.get(heading) is some(enrolled) and enrolled.has(transition)
 }
 
-spec fn keeps(rosters: Map<Heading, Roster>, earlier: Map<Heading, Roster>) -> Bool {
+spec fn keeps(enrollment: Enrollment, earlier: Enrollment) -> Bool {
   every heading: Heading {
     every at: Size {
-      if is_under(earlier, heading, at) { is_under(rosters, heading, at) }
+      if is_under(earlier, heading, at) { is_under(enrollment, heading, at) }
     }
   }
 }
 
-spec fn is_enrolled(
-  rosters: Map<Heading, Roster>,
-  transition: Int,
-  use: Use,
-  variable: Text?,
-) -> Bool {
-  is_under(rosters, (use, :something), transition)
-    and (is_under(rosters, (use, :everything), transition)
-      or (variable is some(name) and is_under(rosters, (use, :variable(name)), transition)))
+spec fn is_enrolled(enrollment: Enrollment, transition: Int, use: Use, variable: Text?) -> Bool {
+  is_under(enrollment, (use, :something), transition)
+    and (is_under(enrollment, (use, :everything), transition)
+      or (variable is some(name) and is_under(enrollment, (use, :variable(name)), transition)))
 }
 
-spec fn uses_some(rosters: Map<Heading, Roster>, transition: Int, use: Use, scope: Scope) -> Bool {
+spec fn uses_some(enrollment: Enrollment, transition: Int, use: Use, scope: Scope) -> Bool {
   any variable: Text? {
-    covers(scope, variable) and is_enrolled(rosters, transition, use, variable)
+    covers(scope, variable) and is_enrolled(enrollment, transition, use, variable)
   }
 }
 
-spec fn describes<State: Owned>(
-  rosters: Map<Heading, Roster>,
-  transitions: [Transition<State>],
-) -> Bool {
+spec fn describes<State: Owned>(enrollment: Enrollment, transitions: [Transition<State>]) -> Bool {
   every at, transition in transitions {
     every variable: Text? {
-      (if declarations.reads(transition, variable) { is_enrolled(rosters, at, :reading, variable) })
+      (if declarations.reads(transition, variable) {
+        is_enrolled(enrollment, at, :reading, variable)
+      })
         and (if declarations.writes(transition, variable) {
-          is_enrolled(rosters, at, :writing, variable)
+          is_enrolled(enrollment, at, :writing, variable)
         })
         and (if declarations.sends(transition, variable) {
-          is_enrolled(rosters, at, :sending, variable)
+          is_enrolled(enrollment, at, :sending, variable)
         })
         and (if declarations.receives(transition, variable) {
-          is_enrolled(rosters, at, :receiving, variable)
+          is_enrolled(enrollment, at, :receiving, variable)
         })
     }
   }
 }
 
 spec fn Index.is_valid(self) -> Bool {
-  every heading, roster in @headed {
+  every heading, enrolled in @enrollment {
     @ids.get(heading) is some(id)
       and id < @rosters.size
-      and every at in roster { @rosters[id].numbers.has(at) }
+      and every at in enrolled { @rosters[id].transitions.has(at) }
   }
 }

@@ -37,7 +37,7 @@ table commute_on_one_variable(a: Access, b: Access) -> Bool {
   _                 | _                 => false
 }
 
-fn Dependence.expand(self, relation: Batch) -> BitSet { members(@rosters, relation.numbers) }
+fn Dependence.expand(self, relation: RosterSet) -> BitSet { transitions_on(@rosters, relation.ids) }
 
 // The transitions that conflict with the first.
 fn conflicts(model: Model<Int>) -> BitSet {

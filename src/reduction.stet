@@ -4,12 +4,12 @@
 // and all that could enable its disabled ones. Nothing outside can then affect what's inside, so a
 // search need only take the enabled members now, and can leave the other transitions for later.
 import bitset { BitSet }
-import ./batch { Batch }
 import ./declarations { may_change, may_conflict, may_enable }
-import ./dependence as dependences { Dependence, includes }
+import ./dependence as dependences { Dependence }
 import ./honesty { commutes, is_honest }
 import ./meaning { is_reachable }
 import ./model { Model, Transition }
+import ./roster { Roster, RosterId, RosterSet, is_listed }
 
 part proofs/reduction
 
@@ -109,8 +109,8 @@ fn Reducer.close<State: Owned>(
     invariant if is_informed { growth.has_needs(model, state, rosters) }
     invariant @has_chosen(outcomes, seed, growth.members, chosen)
 
-    roster = @dependence.rosters[growth.needs[done].roster]
-    others: [Size] = if roster.is_surely_in(growth.members) { [] } else { roster.numbers }
+    roster = @dependence.rosters[growth.needs[done].roster_id]
+    others: [Size] = if roster.is_surely_in(growth.members) { [] } else { roster.transitions }
     spec before = growth
     for met, other in others {
       invariant growth.is_valid() and growth.has_met(rosters, done) and growth.grew_from(before)
@@ -146,12 +146,10 @@ fn Reducer.needs<State: Owned>(
   state: State,
   outcomes: [List<State>],
   index: Size,
-) -> read Batch {
+) -> read RosterSet {
   claim if @is_for(model) and model.has_outcomes(state, outcomes) {
     every other in 0..model.transitions.size {
-      if is_needed(model, state, index, other) {
-        includes(@dependence.rosters, result.numbers, other)
-      }
+      if is_needed(model, state, index, other) { is_listed(@dependence.rosters, result.ids, other) }
     }
   }
 
@@ -164,12 +162,13 @@ fn Reducer.needs<State: Owned>(
   }
 }
 
-// A set needs this roster. `cause` is the earlier need that brought that about, or none for the
-// seed.
-data Need { roster: Size, cause: Size? }
+// A set needs this roster. `cause` is the position of the earlier need that brought that about, or
+// none for the seed.
+data Need { roster_id: RosterId, cause: Size? }
 
-// The set that's being grown. `needed` has the rosters in `needs`. One that's `shunned` has made an
-// earlier seed give up, as it would any later one in the same state.
+// The set that's being grown. Its `members` are transitions, and `needed` has the ids of the
+// rosters in `needs`. An id is `shunned` if its roster has made an earlier seed give up, as it
+// would any later one in the same state.
 data Growth {
   members: BitSet = BitSet.new(),
   needs: List<Need> = [],
@@ -184,21 +183,21 @@ fn Growth.clear(edit self) {
 }
 
 // Returns false if one of the rosters is shunned.
-fn Growth.add_needs(edit self, rosters: Batch, cause: Size?) -> Bool {
+fn Growth.add_needs(edit self, wanted: RosterSet, cause: Size?) -> Bool {
   claim identical(@members, old @members) and @grew_from(old self)
   claim if result and (old self).is_valid() {
-    @is_valid() and every roster in rosters.numbers { @needed.has(roster) }
+    @is_valid() and every id in wanted.ids { @needed.has(id) }
   }
 
-  if rosters.is_surely_in(@needed) { return true }
-  for roster in rosters.numbers {
-    if not @needed.add(roster) { continue }
-    if @shunned.has(roster) {
+  if wanted.is_surely_in(@needed) { return true }
+  for roster_id in wanted.ids {
+    if not @needed.add(roster_id) { continue }
+    if @shunned.has(roster_id) {
       @shun(cause)
       return false
     }
 
-    @needs.push(Need { roster, cause })
+    @needs.push(Need { roster_id, cause })
   }
 
   true
@@ -208,7 +207,7 @@ fn Growth.add_needs(edit self, rosters: Batch, cause: Size?) -> Bool {
 fn Growth.shun(edit self, need: Size?) {
   var at = need
   while at is some(index) {
-    @shunned.add(@needs[index].roster)
+    @shunned.add(@needs[index].roster_id)
     at = @needs[index].cause
   }
 }
@@ -236,9 +235,9 @@ spec fn Reducer.has_chosen<State>(
 }
 
 spec fn Growth.is_valid(self) -> Bool {
-  every roster: Size {
-    if @needed.has(roster) {
-      any need in @needs { need.roster == roster }
+  every id: RosterId {
+    if @needed.has(id) {
+      any need in @needs { need.roster_id == id }
     }
   }
 }
@@ -251,10 +250,10 @@ spec fn Growth.grew_from(self, earlier: Growth) -> Bool {
 }
 
 // The rosters of the first `done` needs are all among the members.
-spec fn Growth.has_met(self, rosters: [Batch], done: Int) -> Bool {
+spec fn Growth.has_met(self, rosters: [Roster], done: Int) -> Bool {
   0 <= done <= @needs.size and every at in 0..done {
-    @needs[at].roster < rosters.size
-      and every other in rosters[@needs[at].roster].numbers { @members.has(other) }
+    @needs[at].roster_id < rosters.size
+      and every other in rosters[@needs[at].roster_id].transitions { @members.has(other) }
   }
 }
 
@@ -263,12 +262,12 @@ spec fn Growth.has_needs<State: Owned>(
   self,
   model: Model<State>,
   state: State,
-  rosters: [Batch],
+  rosters: [Roster],
 ) -> Bool {
   every member in 0..model.transitions.size {
     every other in 0..model.transitions.size {
       if @members.has(member) and is_needed(model, state, member, other) {
-        any id, roster in rosters { @needed.has(id) and roster.numbers.has(other) }
+        any id, roster in rosters { @needed.has(id) and roster.transitions.has(other) }
       }
     }
   }
