@@ -15,7 +15,7 @@ pub fn truths<State: Owned>(
   spec word = Lasso { states, loop_start }.word(model)
 
   require loop_start < states.size
-  claim is_row(result, word, formula)
+  claim are_truths(result, word, formula)
 
   size = states.size
   match formula {
@@ -29,7 +29,7 @@ pub fn truths<State: Owned>(
         none
       })
 
-      prove are_rows(rows, word, parts)
+      prove are_part_truths(rows, word, parts)
       if formula is :all(_) {
         List.filled_by(size, at => not has_part(model, states, loop_start, parts, rows, at, false))
       } else {
@@ -62,7 +62,7 @@ fn has_part<State: Owned>(
   spec word = Lasso { states, loop_start }.word(model)
 
   require loop_start < states.size, at < states.size
-  claim if are_rows(rows, word, parts) {
+  claim if are_part_truths(rows, word, parts) {
     result == any part in parts { word.satisfies(part, at) == wanted }
   }
 
@@ -104,13 +104,13 @@ fn until(left: [Bool], right: [Bool], loop_start: Size) -> List<Bool> {
 
 // The claims above are written in terms of these definitions.
 
-pub spec fn is_row(row: [Bool], word: Word, formula: Formula) -> Bool {
+pub spec fn are_truths(row: [Bool], word: Word, formula: Formula) -> Bool {
   row.size == word.track.size and every at, truth in row { truth == word.satisfies(formula, at) }
 }
 
-spec fn are_rows(rows: [List<Bool>?], word: Word, parts: [Formula]) -> Bool {
+spec fn are_part_truths(rows: [List<Bool>?], word: Word, parts: [Formula]) -> Bool {
   rows.size == parts.size and every k, part in parts {
-    if rows[k] is some(row) { is_row(row, word, part) } else { part.is_plain() }
+    if rows[k] is some(row) { are_truths(row, word, part) } else { part.is_plain() }
   }
 }
 

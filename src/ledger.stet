@@ -5,7 +5,7 @@ import ./reduction { is_ample }
 // `chosen` lists the transitions that were followed, or is none if they all were.
 pub spec data Entry<State> { state: State, chosen: List<Size>? }
 
-pub spec fn includes(chosen: List<Size>?, transition: Int) -> Bool {
+pub spec fn is_chosen(chosen: List<Size>?, transition: Int) -> Bool {
   if chosen is some(transitions) { transitions.has(transition) } else { true }
 }
 

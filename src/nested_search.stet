@@ -15,16 +15,16 @@ pub trait Explorable {
     claim if succeeds and (old self).is_valid() {
       @is_valid()
         and forgets_nothing(old self, self)
-        and @gave(Answer { from: from.id, targets: result })
+        and @gave(Successors { from: from.id, targets: result })
         and every vertex in result { @knows(vertex) }
     }
 
   spec is_valid(self) -> Bool { true }
   spec grew_from(self, _earlier: Self) -> Bool { true }
 
-  // Whether the graph has this vertex, and whether this answer leaves out no successor.
+  // Whether the graph has this vertex, and whether these are all of a vertex's successors.
   spec knows(self, _vertex: Vertex) -> Bool { true }
-  spec gave(self, _answer: Answer) -> Bool { true }
+  spec gave(self, _successors: Successors) -> Bool { true }
 }
 
 // `on_path` is on the outer search's current path, and `finished` has been left by it. An inner
@@ -215,7 +215,7 @@ fn clear_or_close(
 
 // The claims above are written in terms of these definitions.
 
-pub spec data Answer { from: u32, targets: [Vertex] }
+pub spec data Successors { from: u32, targets: [Vertex] }
 
 pub spec fn forgets_nothing<G: Explorable>(before: G, after: G) -> Bool {
   (every earlier: G {
@@ -224,8 +224,8 @@ pub spec fn forgets_nothing<G: Explorable>(before: G, after: G) -> Bool {
     and (every vertex: Vertex {
       if before.knows(vertex) { after.knows(vertex) }
     })
-    and every answer: Answer {
-      if before.gave(answer) { after.gave(answer) }
+    and every successors: Successors {
+      if before.gave(successors) { after.gave(successors) }
     }
 }
 
@@ -243,7 +243,7 @@ pub spec fn Ranking.rules_out_cycles<G: Explorable>(self, graph: G, roots: [Vert
 pub spec fn Ranking.descends_from<G: Explorable>(self, graph: G, id: u32) -> Bool {
   rank = @ranks[id] else return true
   rank >= 0
-    and graph.gave(Answer { from: id, targets: @targets[id] })
+    and graph.gave(Successors { from: id, targets: @targets[id] })
     and every target in @targets[id] {
       @ranks[target.id] is some(lower)
         and (lower < rank or (lower == rank and graph.knows(Vertex { id, is_accepting: false })))

@@ -6,7 +6,7 @@ import ./fairness { Group }
 import ./formula { Formula }
 import ./ledger { Ledger }
 import ./model { Model }
-import ./nested_search { Answer, Explorable, Vertex }
+import ./nested_search { Explorable, Successors, Vertex }
 import ./question { Place, Question, Turn }
 import ./reading
 import ./reduction { Reducer }
@@ -48,7 +48,7 @@ pub fn Product.new(
   budget: Budget,
 ) -> Product<State> {
   claim result.budget() == budget and result.is_about(model, accepted, fair_to)
-  claim identical(result.bound(), within)
+  claim identical(result.within(), within)
   claim if reducer is none or (reducer is some(own) and own.is_for(model)) {
     result.is_consistent()
   }
@@ -112,7 +112,7 @@ pub Product<State: Key + Copy + Owned> is Explorable {
   spec fn is_valid(self) -> Bool { @is_consistent() }
   spec fn grew_from(self, earlier: Product<State>) -> Bool { @extends(earlier) }
   spec fn knows(self, vertex: Vertex) -> Bool { @has(vertex) }
-  spec fn gave(self, answer: Answer) -> Bool { @is_complete(answer.from, answer.targets) }
+  spec fn gave(self, given: Successors) -> Bool { @is_complete(given.from, given.targets) }
 }
 
 // The automaton reads the state that an arc leaves.
@@ -262,11 +262,11 @@ pub spec fn Product.question(self) -> Question<State> {
   Question { model: @model, terms: @automaton.terms, untils: @automaton.untils, fair_to: @fair_to }
 }
 
-pub spec fn Product.bound(self) -> Formula { @graph.within }
+pub spec fn Product.within(self) -> Formula { @graph.within }
 
 // A node with this state may have been left without arcs.
 pub spec fn Product.stops_at(self, state: State) -> Bool {
-  @is_cut and not @model.satisfies(@bound(), state)
+  @is_cut and not @model.satisfies(@within(), state)
 }
 
 pub spec fn Product.ledger(self) -> Ledger<State> { @graph.ledger }

@@ -47,7 +47,7 @@ pub spec fn Question.offers<State: Key + Owned>(
   opaque
   index = turn.transition else return @model.is_stuck(from) and turn.to == from
   0 <= index < @model.transitions.size
-    and ledger.includes(chosen, index)
+    and ledger.is_chosen(chosen, index)
     and @model.transitions[index].successors(from).has(turn.to)
 }
 

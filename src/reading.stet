@@ -15,7 +15,7 @@ pub fn Answer.allows(self, value: Bool) -> Bool { self is :unasked or (self is :
 data Probe { slot: Size, after: [Size?; 2] }
 
 // Where the answers so far have led: the next probe to ask, and their fork if they have one.
-data Place { probe: Size?, fork: Size? }
+data Cursor { probe: Size?, fork: Size? }
 
 // Forks only save work, so no more than this many are kept.
 const most_forks = 1 << 18
@@ -23,7 +23,7 @@ const most_forks = 1 << 18
 // A formula may name each proposition many times, as one that rules out every pair does. So a fork
 // remembers where each answer led, and a state that answers like an earlier one goes straight
 // there, past the probes that would ask again.
-pub type Reader { probes: List<Probe> = [], first: Size? = none, forks: List<[Place?; 2]> }
+pub type Reader { probes: List<Probe> = [], first: Size? = none, forks: List<[Cursor?; 2]> }
 
 // `propositions` has those that the formula mentions, in the order of a letter's slots.
 pub fn Reader.new(formula: Formula, propositions: Set<Size>) -> Reader {
@@ -47,17 +47,17 @@ pub fn Reader.letter<State: Owned>(
   }
 
   var letter = List.filled(propositions.size, Answer.unasked)
-  var place = Place { probe: @first, fork: 0 }
-  while place.probe is some(index) {
+  var cursor = Cursor { probe: @first, fork: 0 }
+  while cursor.probe is some(index) {
     slot = @probes[index].slot
 
     // With a branch for each answer, the processor guesses which and runs ahead.
     if model.evaluate(propositions.key_at(slot), state) {
       letter[slot] = :yes
-      place = @go_on(place, true, letter)
+      cursor = @go_on(cursor, true, letter)
     } else {
       letter[slot] = :no
-      place = @go_on(place, false, letter)
+      cursor = @go_on(cursor, false, letter)
     }
   }
 
@@ -65,10 +65,10 @@ pub fn Reader.letter<State: Owned>(
 }
 
 // The letter already has this answer.
-inline fn Reader.go_on(edit self, from: Place, answer: Bool, letter: [Answer]) -> Place {
+inline fn Reader.go_on(edit self, from: Cursor, answer: Bool, letter: [Answer]) -> Cursor {
   if from.fork is some(fork) and @forks[fork][Int(answer)] is some(known) { return known }
 
-  var to = Place { probe: @first_unasked(from.probe, letter), fork: none }
+  var to = Cursor { probe: @first_unasked(from.probe, letter), fork: none }
   if from.fork is some(fork) and @forks.size < most_forks {
     to.fork = @forks.size
     @forks.push([none, none])

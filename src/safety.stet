@@ -149,7 +149,7 @@ inline fn Sweep.step_from(edit self, id: Int, outcomes: [List<State>]) {
 
   if not add_successors(edit @seen, id, outcomes, chosen) { @coverage = :out_of_budget }
   proof if was_ready and @is_on_course() {
-    prove survey.covers_first(@seen.states(), id) by {
+    prove survey.are_covered(@seen.states(), id) by {
       stays_covered(survey, before, @seen.states(), id)
     }
 
@@ -290,7 +290,7 @@ spec fn Sweep.is_ready_for(self, id: Int) -> Bool {
 spec fn Sweep.has_examined(self, count: Int) -> Bool {
   (if @only_seeks_stops { @safety is :in_stuck_states(_) })
     and (if @is_on_course() {
-      has_all(@seen.states(), @model.initial) and @survey().covers_first(@seen.states(), count)
+      has_all(@seen.states(), @model.initial) and @survey().are_covered(@seen.states(), count)
     })
     and if is_safe_within(@model, @safety, @within) {
       every state in @seen.states() { never_fails(@model, @safety, @within, state) }

@@ -120,10 +120,10 @@ fn queue_targets(edit tasks: List<Task>, moves: [Move]) {
   for move in moves { tasks.push(:enter(move.target)) }
 }
 
-type Extent = full | reduced
+type Expansion = full | reduced
 
 // Leaves the state on the path.
-fn StateGraph.add_moves(edit self, id: u32) -> Extent fails OutOfBudget {
+fn StateGraph.add_moves(edit self, id: u32) -> Expansion fails OutOfBudget {
   spec was_ready = (old self).is_consistent() and (old self).status(id) is :unexpanded
 
   claim @grew_from(old self)
@@ -171,7 +171,7 @@ fn push_moves<State: Key + Copy + Owned>(
   claim if succeeds {
     are_among_outcomes(moves[(old moves).size..], states.states(), outcomes, chosen)
       and every transition, targets in outcomes {
-        if ledger.includes(chosen, transition) {
+        if ledger.is_chosen(chosen, transition) {
           has_moves(moves[(old moves).size..], states.states(), transition, targets)
         }
       }
@@ -181,7 +181,7 @@ fn push_moves<State: Key + Copy + Owned>(
     for done, state in targets {
       invariant only_added(old states, states) and (old moves).is_prefix_of(moves)
       invariant every earlier in 0..transition {
-        if ledger.includes(chosen, earlier) {
+        if ledger.is_chosen(chosen, earlier) {
           has_moves(moves[(old moves).size..], states.states(), earlier, outcomes[earlier])
         }
       }
@@ -294,7 +294,7 @@ pub spec fn lists_moves<State: Key + Owned>(
       and model.transitions[move.transition].successors(from).has(states[move.target])
   })
     and every index, transition in model.transitions {
-      if ledger.includes(chosen, index) {
+      if ledger.is_chosen(chosen, index) {
         has_moves(moves, states, index, transition.successors(from))
       }
     }

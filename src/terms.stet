@@ -58,7 +58,7 @@ pub fn Terms.allows(self, letter: [Answer], proposition: Size, value: Bool) -> B
 
 // Adds the term which says that the formula's value is `wanted`.
 fn Terms.add(edit self, formula: Formula, wanted: Bool) -> Size {
-  spec was_ready = (old self).is_valid() and is_within(formula, old @source)
+  spec was_ready = (old self).is_valid() and is_drawn_from(formula, old @source)
 
   claim if was_ready { @is_valid() and has_term(@meanings, result, formula, wanted) }
   claim @grew_from(old self)
@@ -79,7 +79,7 @@ fn Terms.add(edit self, formula: Formula, wanted: Bool) -> Size {
   }
 
   proof if was_ready {
-    spelling_is_within(@meanings, term, formula, wanted, @source)
+    spelling_is_drawn_from(@meanings, term, formula, wanted, @source)
   }
 
   id = @number(term)
@@ -91,7 +91,7 @@ fn Terms.add(edit self, formula: Formula, wanted: Bool) -> Size {
 }
 
 fn Terms.add_each(edit self, parts: [Formula], wanted: Bool) -> List<Size> {
-  claim if (old self).is_valid() and every part in parts { is_within(part, @source) } {
+  claim if (old self).is_valid() and every part in parts { is_drawn_from(part, @source) } {
     @is_valid() and have_terms(@meanings, result, parts, wanted)
   }
 
@@ -106,7 +106,7 @@ fn Terms.add_each(edit self, parts: [Formula], wanted: Bool) -> List<Size> {
 fn Terms.number(edit self, term: Term) -> Size {
   claim if (old self).is_valid()
       and has_parts(old @meanings, term)
-      and is_within(spelling(old @meanings, term), @source) {
+      and is_drawn_from(spelling(old @meanings, term), @source) {
     @is_valid() and result < @meanings.size and spells(@meanings, term, @meanings[result])
   }
 
@@ -123,7 +123,7 @@ fn Terms.number(edit self, term: Term) -> Size {
 pub spec fn Terms.is_valid(self) -> Bool {
   @meanings.size == @set.size
     and (every id, meaning in @meanings { spells(@meanings, @set.key_at(id), meaning) })
-    and every meaning in @meanings { is_within(meaning, @source) }
+    and every meaning in @meanings { is_drawn_from(meaning, @source) }
 }
 
 spec fn Terms.grew_from(self, earlier: Terms) -> Bool {
@@ -151,7 +151,7 @@ pub spec fn says(meaning: Formula, formula: Formula, wanted: Bool) -> Bool {
 }
 
 // The part has no proposition, and no `next`, that the whole doesn't.
-pub spec fn is_within(part: Formula, whole: Formula) -> Bool {
+pub spec fn is_drawn_from(part: Formula, whole: Formula) -> Bool {
   (part.is_free_of_next() or not whole.is_free_of_next()) and every index: Size {
     if part.mentions(index) { whole.mentions(index) }
   }

@@ -54,13 +54,13 @@ pub data Report<State> {
 
 Report<State: Shown> is Shown {
   fn text(self) -> Text {
-    var extent = "{@states.with_noun("state", "states")}, {@reduction.description}"
-    if @within is some(formula) { extent += ", within {formula}" }
+    var details = "{@states.with_noun("state", "states")}, {@reduction.description}"
+    if @within is some(formula) { details += ", within {formula}" }
     match @verdict {
-      :holds => "holds ({extent})"
-      :violated(run) => "violated ({extent})\n{run}"
-      :out_of_budget => "unknown, as the budget ran out ({extent})"
-      :cut_short => "unknown, as the search was cut short ({extent})"
+      :holds => "holds ({details})"
+      :violated(run) => "violated ({details})\n{run}"
+      :out_of_budget => "unknown, as the budget ran out ({details})"
+      :cut_short => "unknown, as the search was cut short ({details})"
     }
   }
 }

@@ -89,8 +89,8 @@ fn time(name: Str, model: Model<Int>, property: Property, reduce: Bool, states: 
   start = Clock.monotonic()
   report = interleave.check(model, property, 50_000_000, reduce)
   taken = Clock.monotonic() - start
-  extent = "{states.with_commas()} states, {if reduce { "with" } else { "without" }} reduction"
-  if "{report}" != "holds ({extent})" { fail WrongReport { name, found: "{report}" } }
+  details = "{states.with_commas()} states, {if reduce { "with" } else { "without" }} reduction"
+  if "{report}" != "holds ({details})" { fail WrongReport { name, found: "{report}" } }
   taken
 }
 

@@ -19,7 +19,7 @@ spec fn unrolls(terms: Terms, id: Size, term: Term, letter: [Answer], stride: St
 
 proof fn term_unrolls(terms: Terms, id: Size, term: Term, letter: [Answer], stride: Stride) {
   require id < terms.meanings.size, term_tables.spells(terms.meanings, term, terms.meanings[id])
-  require term_tables.is_within(terms.meanings[id], terms.source)
+  require term_tables.is_drawn_from(terms.meanings[id], terms.source)
   require stride.reads(terms, letter), stride.is_true(terms, id)
   claim unrolls(terms, id, term, letter, stride)
 

@@ -289,17 +289,17 @@ proof fn exhaustion_is_proof<State: Key + Copy + Owned>(
     runs.is_about(model, :negation(required), fair_to),
     any ranking: Ranking { is_exhausted(runs, ranking) }
   require if runs.observed() is some(observed) {
-    may_reduce(model, required, fair_to, runs.bound(), observed)
+    may_reduce(model, required, fair_to, runs.within(), observed)
   }
 
   claim runs.is_cut or is_true_of_runs(model, required, fair_to)
-  claim is_true_of_runs_within(model, required, fair_to, runs.bound())
+  claim is_true_of_runs_within(model, required, fair_to, runs.within())
 
   prove every ranking: Ranking {
     every run: Lasso<State> {
       if is_exhausted(runs, ranking)
           and run.is_fair_run_of(model, fair_to)
-          and (not runs.is_cut or run.stays_within(model, runs.bound())) {
+          and (not runs.is_cut or run.stays_within(model, runs.within())) {
         run.word(model).satisfies(required, 0)
       }
     }

@@ -5,7 +5,13 @@ part of liveness
 spec fn Chase.may_reduce(self) -> Bool {
   @is_sound()
     and @runs.observed() is some(observed)
-    and may_reduce(@model(), @question().terms.source, @question().fair_to, @runs.bound(), observed)
+    and may_reduce(
+      @model(),
+      @question().terms.source,
+      @question().fair_to,
+      @runs.within(),
+      observed,
+    )
 }
 
 // From this state, the model can take `steps` steps that show what the run does from this position
@@ -252,7 +258,7 @@ proof fn chosen_shows_the_same<State: Key + Copy + Owned>(
     }
   } by {
     reduction.chosen_is_unseen(chase.model(), observed, state, chosen, index, turn.to)
-    safety.same_propositions_same_truth(chase.model(), chase.runs.bound(), state, turn.to)
+    safety.same_propositions_same_truth(chase.model(), chase.runs.within(), state, turn.to)
   }
 }
 

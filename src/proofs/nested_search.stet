@@ -41,7 +41,7 @@ spec fn Trail.is_true_of<G: Explorable>(self, graph: G, colors: Colors) -> Bool 
   every id: u32 {
     if colors.at(id) is not :unvisited {
       graph.knows(Vertex { id, is_accepting: @visit(id).is_accepting })
-        and graph.gave(Answer { from: id, targets: @visit(id).targets })
+        and graph.gave(Successors { from: id, targets: @visit(id).targets })
     }
   }
 }

@@ -263,9 +263,9 @@ proof fn extension_forgets_nothing<State: Key + Copy + Owned>(
 
   places_are_kept(before, after)
 
-  prove every answer: Answer {
-    if before.is_complete(answer.from, answer.targets) {
-      after.is_complete(answer.from, answer.targets)
+  prove every successors: Successors {
+    if before.is_complete(successors.from, successors.targets) {
+      after.is_complete(successors.from, successors.targets)
     }
   }
 }

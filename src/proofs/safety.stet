@@ -12,13 +12,14 @@ spec data Survey<State: Key + Owned> {
   is_reduced: Bool,
 }
 
-spec fn Survey.covers_first(self, states: [State], count: Int) -> Bool {
-  every at in 0..count { @covers(states, at) }
+// The first `count` states are each covered.
+spec fn Survey.are_covered(self, states: [State], count: Int) -> Bool {
+  every at in 0..count { @is_covered(states, at) }
 }
 
 // The state at this position is good, and its successors are stored: all of them, or those of an
 // ample set. It needs none if it's outside `within`.
-spec fn Survey.covers(self, states: [State], at: Int) -> Bool {
+spec fn Survey.is_covered(self, states: [State], at: Int) -> Bool {
   opaque
   0 <= at < states.size
     and not @safety.is_bad(@model, states[at])
@@ -26,10 +27,10 @@ spec fn Survey.covers(self, states: [State], at: Int) -> Bool {
       or (every transition in @model.transitions {
         has_all(states, transition.successors(states[at]))
       })
-      or (@is_reduced and any chosen: Chosen { @covers_by(states, at, chosen) }))
+      or (@is_reduced and any chosen: Chosen { @is_covered_by(states, at, chosen) }))
 }
 
-spec fn Survey.covers_by(self, states: [State], at: Int, selection: Chosen) -> Bool {
+spec fn Survey.is_covered_by(self, states: [State], at: Int, selection: Chosen) -> Bool {
   require 0 <= at < states.size
 
   chosen = selection.transitions
@@ -74,9 +75,9 @@ proof fn covered_by_some<State: Key + Owned>(
 
   require survey.safety is :in_stuck_states(_) or has_later_successor(model, before, at, chosen)
 
-  claim survey.covers(states, at)
+  claim survey.is_covered(states, at)
 
-  prove survey.covers_by(states, at, Chosen { transitions: chosen })
+  prove survey.is_covered_by(states, at, Chosen { transitions: chosen })
 }
 
 proof fn stays_covered<State: Key + Owned>(
@@ -85,13 +86,13 @@ proof fn stays_covered<State: Key + Owned>(
   states: [State],
   count: Int,
 ) {
-  require begins_with(states, before), survey.covers_first(before, count)
-  claim survey.covers_first(states, count)
+  require begins_with(states, before), survey.are_covered(before, count)
+  claim survey.are_covered(states, count)
 
-  prove every at in 0..count { survey.covers(states, at) } by {
-    prove survey.covers(before, at)
+  prove every at in 0..count { survey.is_covered(states, at) } by {
+    prove survey.is_covered(before, at)
     prove every chosen: Chosen {
-      if survey.covers_by(before, at, chosen) { survey.covers_by(states, at, chosen) }
+      if survey.is_covered_by(before, at, chosen) { survey.is_covered_by(states, at, chosen) }
     }
   }
 }
@@ -142,7 +143,7 @@ spec fn Survey.is_exhausted(self, states: [State]) -> Bool {
       or (is_honest(@model)
         and @safety.is_watched_by(@observed)
         and @within.mentions_only(@observed)))
-    and @covers_first(states, states.size)
+    and @are_covered(states, states.size)
 }
 
 proof fn exhaustion_is_proof<State: Key + Owned>(survey: Survey<State>, states: [State]) {
@@ -236,7 +237,7 @@ proof fn stored_cannot_fail<State: Key + Owned>(
     }
 
     prove every chosen: Chosen {
-      if survey.is_reduced and survey.covers_by(states, at, chosen) {
+      if survey.is_reduced and survey.is_covered_by(states, at, chosen) {
         not can_fail(model, safety, within, states[at], steps)
       }
     } by {

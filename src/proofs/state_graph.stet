@@ -111,7 +111,7 @@ spec fn are_among_outcomes<State: Key>(
   every move in moves {
     move.transition < outcomes.size
       and move.target < states.size
-      and ledger.includes(chosen, move.transition)
+      and ledger.is_chosen(chosen, move.transition)
       and outcomes[move.transition].has(states[move.target])
   }
 }
@@ -126,7 +126,7 @@ proof fn outcomes_are_moves<State: Key + Owned>(
 ) {
   require model.has_outcomes(from, outcomes), are_among_outcomes(moves, states, outcomes, chosen)
   require every transition, targets in outcomes {
-    if ledger.includes(chosen, transition) { has_moves(moves, states, transition, targets) }
+    if ledger.is_chosen(chosen, transition) { has_moves(moves, states, transition, targets) }
   }
 
   claim lists_moves(model, states, from, chosen, moves)

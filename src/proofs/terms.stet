@@ -44,16 +44,16 @@ spec fn translates(meanings: [Formula], term: Term, formula: Formula, wanted: Bo
   }
 }
 
-proof fn spelling_is_within(
+proof fn spelling_is_drawn_from(
   meanings: [Formula],
   term: Term,
   formula: Formula,
   wanted: Bool,
   source: Formula,
 ) {
-  require translates(meanings, term, formula, wanted), is_within(formula, source)
-  require every meaning in meanings { is_within(meaning, source) }
-  claim has_parts(meanings, term) and is_within(spelling(meanings, term), source)
+  require translates(meanings, term, formula, wanted), is_drawn_from(formula, source)
+  require every meaning in meanings { is_drawn_from(meaning, source) }
+  claim has_parts(meanings, term) and is_drawn_from(spelling(meanings, term), source)
 }
 
 pub proof fn says_here(meaning: Formula, formula: Formula, wanted: Bool, word: Word) {
