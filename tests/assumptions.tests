@@ -1,33 +1,20 @@
-import interleave { Assumption, Counterexample, Fairness, Model, Step, Verdict, Who, check, replay }
-import ./counters { jumps, named_jumps }
+import interleave { Assumption, Counterexample, Fairness, Model, Property, Who, check, replay }
+import ./counters { clock, idling_run, jumps, named_jumps, verdict_of }
 import ./semaphore { p0_gets_in, semaphore_of }
 
 const budget = 1_000_000
 
-fn verdict(model: Model<Int>, formula: Str, take assumptions: List<Assumption>) -> Verdict<Int> {
-  check(model, :temporal(formula, :assuming(assumptions)), budget).verdict
-}
-
-fn clock() -> Model<Int> {
-  named_jumps([
-    ("clock", "tick", [(0, 1)]),
-    ("clock", "tock", [(1, 0)]),
-    ("a", "left", [(0, 2)]),
-    ("b", "right", [(1, 2)]),
-  ])
-}
-
 test "a group across machines can stay enabled when none of its transitions does" {
-  expect verdict(clock(), "eventually at2", [:weak(:each_transition)]) is :violated(_)
-  expect verdict(clock(), "eventually at2", [:weak(:group([("a", "left"), ("b", "right")]))])
-    is :holds
+  expect verdict_of(clock(), "eventually at2", :assuming([:weak(:each_transition)])) is :violated(_)
+  exits = Who.group([("a", "left"), ("b", "right")])
+  expect verdict_of(clock(), "eventually at2", :assuming([:weak(exits)])) is :holds
 }
 
 test "an assumption can choose among one machine's transitions" {
   model = jumps([("a", 0, 0), ("a", 0, 3)])
   who = each(Who.each_transition, :group([("a", "0 to 3")]))
-  expect verdict(model, "eventually at3", [:weak(who)]) is :holds
-  expect verdict(model, "eventually at3", [:weak(:machine("a"))]) is :violated(_)
+  expect verdict_of(model, "eventually at3", :assuming([:weak(who)])) is :holds
+  expect verdict_of(model, "eventually at3", :assuming([:weak(:machine("a"))])) is :violated(_)
 }
 
 test "weak assumptions don't make a search explore everything" {
@@ -71,7 +58,7 @@ test "assuming nothing is the same as no fairness" {
 }
 
 test "any assumption turns reduction off, even if it comes to no groups" {
-  property = interleave.Property.temporal("at0", :assuming([:weak(:each_machine)]))
+  property = Property.temporal("at0", :assuming([:weak(:each_machine)]))
   expect check(jumps([]), property, budget).reduction is :off_for_fairness
   expect check(jumps([]), property, budget, reduce: false).reduction is :off_by_request
   expect check(jumps([]), :temporal("at0", :weak), budget).reduction is :on
@@ -105,15 +92,13 @@ test refusal {
 }
 
 test "a mistake in the model or the formula comes before one in an assumption" {
-  assumptions: List<Assumption> = [:weak(:group([]))]
-  expect verdict(clock(), "at10", assumptions) fails :bad_formula(_)
-  expect verdict(Model { ..clock(), initial: [] }, "at0", assumptions) fails :no_initial_state
+  fairness = Fairness.assuming([:weak(:group([]))])
+  expect verdict_of(clock(), "at10", fairness) fails :bad_formula(_)
+  expect verdict_of(Model { ..clock(), initial: [] }, "at0", fairness) fails :no_initial_state
 }
 
 test "replay names the first assumption that's neglected, as it was written" {
   model = jumps([("a", 0, 0), ("c", 0, 0), ("b", 0, 3), ("c", 0, 3)])
-  idling = Step { machine: "a", transition: "0 to 0", state: 0 }
-  run = Counterexample { start: 0, path: [], ending: :repeats([idling]) }
   written = Who.group([("c", "0 to 3"), ("b", "0 to 3"), ("c", "0 to 3")])
   (first, reported) = each(
     (Who.each_machine, Who.machine("c")),
@@ -123,6 +108,6 @@ test "replay names the first assumption that's neglected, as it was written" {
     (written, written),
   )
 
-  fairness = Fairness.assuming([:weak(first), :weak(:machine("b"))])
-  expect replay(model, :temporal("eventually at3", fairness), run) fails :neglects(:weak(reported))
+  property = Property.temporal("eventually at3", :assuming([:weak(first), :weak(:machine("b"))]))
+  expect replay(model, property, idling_run()) fails :neglects(:weak(reported))
 }

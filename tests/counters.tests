@@ -1,7 +1,8 @@
-// Models whose state is one number. Each has the propositions at0 to at9.
-import interleave { Condition, Model, Transition }
+// Models whose state is one number, and ways to ask about them. Each has the propositions at0 to
+// at9.
+import interleave { Condition, Counterexample, Fairness, Model, Step, Transition, Verdict, check }
 
-fn jump(at: Int, from: Int, to: Int) -> List<Int> {
+pub fn jump(at: Int, from: Int, to: Int) -> List<Int> {
   if at == from { [to] } else { [] }
 }
 
@@ -11,7 +12,7 @@ fn count_below(at: Int, limit: Int) -> List<Int> {
   if at < limit { [at + 1] } else { [] }
 }
 
-fn is_at(at: Int, wanted: Int) -> Bool { at == wanted }
+pub fn is_at(at: Int, wanted: Int) -> Bool { at == wanted }
 
 fn counter(take transitions: List<Transition<Int>>) -> Model<Int> {
   var model = Model { initial: [0], transitions }
@@ -55,4 +56,30 @@ pub fn idles_or_goes() -> Model<Int> {
   var model = named_jumps([("a", "idles", [(0, 0)]), ("b", "goes", [(0, 1)])])
   model.propositions["done"] = model.propositions["at1"]
   model
+}
+
+// A clock ticks to 1 and tocks back. Machine a can leave for 2 from one state, and b from the
+// other.
+pub fn clock() -> Model<Int> {
+  named_jumps([
+    ("clock", "tick", [(0, 1)]),
+    ("clock", "tock", [(1, 0)]),
+    ("a", "left", [(0, 2)]),
+    ("b", "right", [(1, 2)]),
+  ])
+}
+
+// In a model of `jumps`, the run in which machine a stays at 0 forever.
+pub fn idling_run() -> Counterexample<Int> {
+  idling = Step { machine: "a", transition: "0 to 0", state: 0 }
+  Counterexample { start: 0, path: [], ending: :repeats([idling]) }
+}
+
+// Checks a temporal formula, on a budget of 1,000.
+pub fn verdict_of(
+  model: Model<Int>,
+  formula: Str,
+  take fairness: Fairness = :unfair,
+) -> Verdict<Int> {
+  check(model, :temporal(formula, fairness), 1000).verdict
 }

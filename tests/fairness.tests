@@ -1,44 +1,44 @@
-import interleave { Counterexample, Fairness, Model, Step, Verdict, check, replay }
-import ./counters { jumps }
+import interleave { Fairness, Model, replay }
+import ./counters { idling_run, jumps, verdict_of }
 
-fn reaches_3(model: Model<Int>, take fairness: Fairness) -> Verdict<Int> {
-  check(model, :temporal("eventually at3", fairness), 1000).verdict
-}
+const reaches_3 = "eventually at3"
 
 test "a machine that can always move gets its turn, if fairness to it is asked for" {
   model = jumps([("idler", 0, 0), ("worker", 0, 3)])
-  expect reaches_3(model, each(Fairness.weak, :weak_for(["worker"]))) is :holds
-  expect reaches_3(model, each(Fairness.unfair, :weak_for([]), :weak_for(["idler"])))
+  expect verdict_of(model, reaches_3, each(Fairness.weak, :weak_for(["worker"]))) is :holds
+  expect verdict_of(model, reaches_3, each(Fairness.unfair, :weak_for([]), :weak_for(["idler"])))
     is :violated(_)
 }
 
 test "fairness is to a machine, even if no one transition of its stays enabled" {
-  expect reaches_3(jumps([("a", 0, 1), ("a", 1, 0), ("b", 0, 3), ("b", 1, 3)]), :weak) is :holds
+  expect verdict_of(jumps([("a", 0, 1), ("a", 1, 0), ("b", 0, 3), ("b", 1, 3)]), reaches_3, :weak)
+    is :holds
 }
 
 test "fairness doesn't choose among one machine's transitions" {
-  expect reaches_3(jumps([("a", 0, 0), ("a", 0, 3)]), :weak) is :violated(_)
+  expect verdict_of(jumps([("a", 0, 0), ("a", 0, 3)]), reaches_3, :weak) is :violated(_)
 }
 
 test "weak fairness owes nothing to a machine that's disabled again and again" {
-  expect reaches_3(jumps([("a", 0, 1), ("a", 1, 0), ("b", 1, 3)]), :weak) is :violated(_)
+  expect verdict_of(jumps([("a", 0, 1), ("a", 1, 0), ("b", 1, 3)]), reaches_3, :weak)
+    is :violated(_)
 }
 
 test "a fair loop has a step of every machine that can always move" {
-  verdict = reaches_3(jumps([("a", 0, 0), ("b", 0, 0), ("c", 0, 0)]), :weak)
+  verdict = verdict_of(jumps([("a", 0, 0), ("b", 0, 0), ("c", 0, 0)]), reaches_3, :weak)
   expect verdict is :violated(run)
     and run.ending is :repeats(steps)
     and steps.map(step => step.machine).sorted() == ["a", "b", "c"]
 }
 
 test "being stuck is fair" {
-  expect reaches_3(jumps([("a", 0, 1), ("b", 2, 3)]), :weak) is :violated(run)
+  expect verdict_of(jumps([("a", 0, 1), ("b", 2, 3)]), reaches_3, :weak) is :violated(run)
     and run.ending is :stuck
 }
 
 test "fairness to a machine that doesn't exist is refused" {
   fairness = each(Fairness.weak_for(["A"]), :weak_for(["a", "A"]))
-  expect reaches_3(jumps([("a", 0, 3)]), fairness) fails :unknown_machine("A")
+  expect verdict_of(jumps([("a", 0, 3)]), reaches_3, fairness) fails :unknown_machine("A")
 }
 
 // Machine a can idle forever, and the others each have one step to take. State 7 is after them all.
@@ -56,7 +56,7 @@ fn three_errands() -> Model<Int> {
 
 test "fairness is to every machine that's named, and to no other" {
   names: List<Text> = [each("a", "b", "c", "d"), each("b", "c", "d"), each("a", "b", "c", "d")]
-  verdict = check(three_errands(), :temporal("eventually at7", :weak_for(names)), 1000).verdict
+  verdict = verdict_of(three_errands(), "eventually at7", :weak_for(names))
   expect if ["b", "c", "d"].all(name => names.has(name)) {
     verdict is :holds
   } else {
@@ -66,23 +66,19 @@ test "fairness is to every machine that's named, and to no other" {
 
 test "replay refuses a loop that starves any machine that's named" {
   model = jumps([("a", 0, 0), ("b", 0, 3)])
-  idling = Step { machine: "a", transition: "0 to 0", state: 0 }
-  run = Counterexample { start: 0, path: [], ending: :repeats([idling]) }
   fairness = each(Fairness.weak_for(["a", "b"]), :weak_for(["b", "a"]), :weak_for(["a", "a", "b"]))
-  expect replay(model, :temporal("eventually at3", fairness), run) fails :unfair_to("b")
+  expect replay(model, :temporal(reaches_3, fairness), idling_run()) fails :unfair_to("b")
 }
 
 test "fairness reaches the last of 300 machines" {
   names = List.filled_by(299, index => "idler{index}")
   model = jumps(names.map(name => (name[..], 0, 0)) + [("worker", 0, 3)])
-  expect reaches_3(model, each(Fairness.weak, :weak_for(names + ["worker"]))) is :holds
-  expect reaches_3(model, :weak_for(names)) is :violated(_)
+  expect verdict_of(model, reaches_3, each(Fairness.weak, :weak_for(names + ["worker"]))) is :holds
+  expect verdict_of(model, reaches_3, :weak_for(names)) is :violated(_)
 }
 
 test "replay reports the first starved machine in the order that they were named" {
   model = jumps([("a", 0, 0), ("b", 0, 3), ("c", 0, 3)])
-  idling = Step { machine: "a", transition: "0 to 0", state: 0 }
-  run = Counterexample { start: 0, path: [], ending: :repeats([idling]) }
-  expect replay(model, :temporal("false", :weak_for(["c", "b"])), run) fails :unfair_to("c")
-  expect replay(model, :temporal("false", :weak), run) fails :unfair_to("b")
+  (fairness, first) = each((Fairness.weak_for(["c", "b"]), "c"), (Fairness.weak, "b"))
+  expect replay(model, :temporal("false", fairness), idling_run()) fails :unfair_to(first)
 }

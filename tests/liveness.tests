@@ -1,9 +1,5 @@
-import interleave { Model, Verdict, check }
-import ./counters { endless, jumps }
-
-fn verdict_of(model: Model<Int>, text: Str) -> Verdict<Int> {
-  check(model, :temporal(text, :unfair), 1000).verdict
-}
+import interleave { Model, check }
+import ./counters { endless, jumps, verdict_of }
 
 // From 0 to 1, and then round 1, 2, 3 forever.
 fn ring() -> Model<Int> { jumps([("a", 0, 1), ("a", 1, 2), ("a", 2, 3), ("a", 3, 1)]) }

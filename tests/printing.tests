@@ -1,7 +1,7 @@
 import interleave {
   Assumption, Channel, Counterexample, Fairness, Model, Property, Step, check, replay,
 }
-import ./counters { endless, idles_or_goes, jumps }
+import ./counters { endless, idles_or_goes, idling_run, jumps }
 
 fn printed(model: Model<Int>, property: Property) -> Text { "{check(model, property, 1000)}" }
 
@@ -103,9 +103,7 @@ test "a flaw says what's wrong with the run" {
 // Machine a idles forever, while b and c could each move.
 fn neglect(assumption: Assumption) -> Text {
   model = jumps([("a", 0, 0), ("b", 0, 1), ("c", 0, 2)])
-  idling = Step { machine: "a", transition: "0 to 0", state: 0 }
-  run = Counterexample { start: 0, path: [], ending: :repeats([idling]) }
-  replay(model, :temporal("false", :assuming([assumption])), run) catch e { return "{e}" }
+  replay(model, :temporal("false", :assuming([assumption])), idling_run()) catch e { return "{e}" }
   "accepted"
 }
 

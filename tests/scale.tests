@@ -1,6 +1,7 @@
 // Models that are large in one way, and have little to explore. These tests set no time limit, so
 // they fail on the limit of steps, which is the same on every computer.
 import interleave { Assumption, Condition, Fairness, Footprint, Model, Property, Transition, check }
+import ./counters { is_at, jump, up_to }
 
 fn pick(at: Int, count: Size) -> List<Int> {
   if at == 0 { List.filled_by(count, index => index + 1) } else { [] }
@@ -9,8 +10,6 @@ fn pick(at: Int, count: Size) -> List<Int> {
 fn finish(at: Int) -> List<Int> {
   if at == 0 { [] } else { [0] }
 }
-
-fn is_at(at: Int, wanted: Int) -> Bool { at == wanted }
 
 test "fairness doesn't make a choice among 65,536 inputs slow" {
   var model = Model<Int> { initial: [0] }
@@ -82,10 +81,6 @@ test "no search takes time in the square of a state's moves, or of the initial s
   expect_answers(fanned(each(Fan.all), 100_000), reduce: each(false, true))
 }
 
-fn hop(at: Int, from: Int, to: Int) -> List<Int> {
-  if at == from { [to] } else { [] }
-}
-
 // Each transition takes a token from one place of a ring to the next.
 test "reduction doesn't take minutes to prepare for 20,000 transitions and variables" {
   places = 20_000
@@ -95,7 +90,7 @@ test "reduction doesn't take minutes to prepare for 20,000 transitions and varia
     model.transitions.push(Transition {
       machine: "token",
       name: "leaves {from}",
-      next: hop(_, from, to),
+      next: jump(_, from, to),
       touches: Footprint { writes: ["place{from}", "place{to}"] },
     })
   }
@@ -171,16 +166,11 @@ test "an assumption for each of 20,000 transitions is quick to look up and to ch
   expect check(model, :temporal("eventually done", fairness), 100).verdict is :violated(_)
 }
 
-fn count_up_to(at: Int, last: Int) -> List<Int> {
-  if at < last { [at + 1] } else { [] }
-}
-
 fn is_in_turn(at: Int, me: Int, count: Int) -> Bool { at % count == me }
 
 // In each state, just one of the propositions `in{me}` is true.
 fn turns(count: Size, states: Size) -> Model<Int> {
-  var model = Model<Int> { initial: [0] }
-  model.transitions.push(Transition { machine: "m", name: "t", next: count_up_to(_, states - 1) })
+  var model = up_to(states - 1)
   for me in 0..count {
     model.propositions["in{me}"] = Condition { holds: is_in_turn(_, me, count) }
   }

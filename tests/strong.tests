@@ -1,12 +1,8 @@
-import interleave { Assumption, Counterexample, Fairness, Model, Step, Verdict, Who, check, replay }
-import ./counters { endless, jumps, named_jumps }
+import interleave { Assumption, Counterexample, Fairness, Step, Verdict, Who, check, replay }
+import ./counters { clock, endless, jumps, named_jumps, verdict_of }
 import ./semaphore { Semaphore, p0_gets_in, semaphore_of }
 
 const budget = 1_000_000
-
-fn verdict(model: Model<Int>, formula: Str, take fairness: Fairness) -> Verdict<Int> {
-  check(model, :temporal(formula, fairness), budget).verdict
-}
 
 fn only(machine: Str, transition: Str) -> Who { :group([(machine, transition)]) }
 
@@ -37,30 +33,24 @@ test "a lossy link delivers if that's strongly assumed of delivery alone" {
     ("link", "loses", [(1, 0)]),
   ])
 
-  expect verdict(link, "eventually at2", :assuming([:strong(only("link", "delivers"))])) is :holds
+  expect verdict_of(link, "eventually at2", :assuming([:strong(only("link", "delivers"))]))
+    is :holds
   too_little = each(
     Fairness.assuming([:weak(only("link", "delivers"))]),
     :assuming([:strong(:group([("link", "delivers"), ("link", "loses")]))]),
     :strong,
   )
 
-  expect verdict(link, "eventually at2", too_little) is :violated(_)
+  expect verdict_of(link, "eventually at2", too_little) is :violated(_)
 }
 
 test "nothing is assumed of which outcome a transition chooses" {
   link = named_jumps([("sender", "sends", [(0, 1)]), ("link", "carries", [(1, 2), (1, 0)])])
-  expect verdict(link, "eventually at2", :assuming([:strong(:each_transition)])) is :violated(_)
+  expect verdict_of(link, "eventually at2", :assuming([:strong(:each_transition)])) is :violated(_)
 }
 
 test "a run that stops keeps every assumption" {
-  clock = named_jumps([
-    ("clock", "tick", [(0, 1)]),
-    ("clock", "tock", [(1, 0)]),
-    ("a", "left", [(0, 2)]),
-    ("b", "right", [(1, 2)]),
-  ])
-
-  expect verdict(clock, "always not at2", :strong) is :violated(run) and run.ending is :stuck
+  expect verdict_of(clock(), "always not at2", :strong) is :violated(run) and run.ending is :stuck
   report = check(jumps([]), :temporal("false", :strong), budget)
   expect report.verdict == :violated(Counterexample { start: 0, path: [], ending: :stuck })
   expect report.reduction is :off_for_fairness
@@ -76,13 +66,13 @@ test "a loop can be fair by staying away from where a group is enabled" {
   ])
 
   (out, on) = (Assumption.strong(only("m", "out")), Assumption.strong(only("m", "on")))
-  expect loop_of(verdict(model, "eventually at3", :assuming([out]))) == ["m up", "m down"]
-  expect verdict(model, "eventually at3", :assuming([out, on])) is :holds
+  expect loop_of(verdict_of(model, "eventually at3", :assuming([out]))) == ["m up", "m down"]
+  expect verdict_of(model, "eventually at3", :assuming([out, on])) is :holds
 }
 
 test "a group doesn't move in another transition's step to the same state" {
   model = named_jumps([("a", "flips", [(0, 1), (1, 0)]), ("b", "flips", [(0, 1), (1, 0)])])
-  steps = loop_of(verdict(model, "false", :strong))
+  steps = loop_of(verdict_of(model, "false", :strong))
   expect steps.has("a flips") and steps.has("b flips")
 
   flips = [1, 0].map(state => Step { machine: "a", transition: "flips", state })
@@ -93,19 +83,19 @@ test "a group doesn't move in another transition's step to the same state" {
 
 test "a loop visits a state twice if it has to" {
   model = jumps([("a", 0, 1), ("a", 1, 0), ("b", 0, 2), ("b", 2, 0)])
-  expect loop_of(verdict(model, "false", :strong)).sorted()
+  expect loop_of(verdict_of(model, "false", :strong)).sorted()
     == ["a 0 to 1", "a 1 to 0", "b 0 to 2", "b 2 to 0"]
 }
 
 test "a loop serves a group that's only enabled on its way back" {
   model = jumps([("a", 0, 1), ("a", 1, 2), ("a", 2, 0), ("b", 2, 3), ("a", 3, 0)])
-  expect loop_of(verdict(model, "false", :strong)).has("b 2 to 3")
+  expect loop_of(verdict_of(model, "false", :strong)).has("b 2 to 3")
 }
 
 test "a strong assumption isn't taken for a repeat of a weak one" {
   model = jumps([("a", 0, 1), ("a", 1, 0), ("b", 1, 3)])
   both = Fairness.assuming([:weak(:machine("b")), :strong(:machine("b"))])
-  expect verdict(model, "eventually at3", both) is :holds
+  expect verdict_of(model, "eventually at3", both) is :holds
 }
 
 test "a search under strong fairness stops where the formula is settled, or at its budget" {
@@ -169,7 +159,7 @@ test "neither time nor budget doubles with each of 200 assumptions that depend o
   climbs = List.filled_by(200, rung => Assumption.strong(only("climber", "{rung} to {rung + 1}")))
   all = climbs + [Assumption.strong(only("climber", "200 to -1"))]
   expect check(model, :temporal("eventually out", :assuming(all)), 202).verdict is :holds
-  expect loop_of(verdict(model, "eventually out", :assuming(all[2..])))
+  expect loop_of(verdict_of(model, "eventually out", :assuming(all[2..])))
     == ["climber 0 to 1", "slipper 1 to 0"]
 }
 

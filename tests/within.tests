@@ -1,8 +1,8 @@
 import interleave {
-  Condition, Counterexample, Fairness, Footprint, Model, Property, Report, Transition, check,
-  replay,
+  Condition, Counterexample, Fairness, Model, Property, Report, Transition, check, replay,
 }
 import ./counters { endless, idles_or_goes, jumps, named_jumps }
+import ./independent { climbers }
 import ./semaphore { Semaphore, p0_gets_in, semaphore_of }
 
 const budget = 1000
@@ -160,44 +160,18 @@ test "a formula that's settled where the search stops still holds" {
   expect check(endless(), property, budget, within: "not at2").verdict is :cut_short
 }
 
-type Pair = [Int; 2]
-
-fn raise(now: Pair, me: Int, limit: Int) -> List<Pair> {
-  if now[me] == limit { return [] }
-  var after = copy now
-  after[me] += 1
-  [after]
-}
-
-fn is_raised(now: Pair, me: Int) -> Bool { now[me] > 0 }
-
-// Machines a and b each count up to the limit. Each has a proposition that says that it's begun.
-fn independent(limit: Int) -> Model<Pair> {
-  var model = Model<Pair> { initial: [[0, 0]], variables: ["a", "b"] }
-  for me, name in ["a", "b"] {
-    model.propositions[name] = Condition { holds: is_raised(_, me), reads: [name] }
-    model.transitions.push(Transition {
-      machine: name,
-      name: "raises",
-      next: raise(_, me, limit),
-      touches: Footprint { writes: [name] },
-    })
-  }
-
-  model
-}
-
 test "reduction keeps the one order that stays within the formula" {
   property = each(Property.no_deadlock, :temporal("eventually false", :unfair))
-  report = check(independent(1), property, budget, within: each("a implies b", "b implies a"))
+  within = each("begun0 implies begun1", "begun1 implies begun0")
+  report = check(climbers(2, 1), property, budget, within: within)
   expect report.verdict is :violated(_) and report.reduction is :on
 }
 
 test "a dishonest declaration doesn't take the search any further outside" {
-  var model = independent(1_000_000)
-  model.propositions["a"] = Condition { holds: is_raised(_, 0), reads: [] }
+  var model = climbers(2, 1_000_000)
+  model.propositions["begun0"].reads = []
   property = each(Property.no_deadlock, :temporal("eventually false", :unfair))
-  expect check(model, property, 3, within: "not a and not b").verdict is :cut_short
+  expect check(model, property, 3, within: "not begun0 and not begun1").verdict is :cut_short
 }
 
 fn leaves_only_0(at: Int) -> List<Int> {
