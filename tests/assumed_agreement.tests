@@ -1,71 +1,9 @@
 // Compares checking and replay with the reference checker, under random assumptions.
-import interleave { Assumption, Condition, Model, Property, Transition, Who, check, replay }
+import interleave { Assumption, Model, Property, Transition, check, replay }
 import random { Rng }
+import ./counters { jump_any }
 import ./reference
-import ./worlds { Style }
-
-fn hop(at: Int, edges: List<(Int, Int)>) -> List<Int> {
-  edges.filter(edge => edge.0 == at).map(edge => edge.1)
-}
-
-fn is_among(at: Int, bits: Int) -> Bool { (bits >> at) & 1 == 1 }
-
-// A tangle of up to six states. Its cycles overlap far more than those of a world do, and its
-// transitions often share a step or a name.
-pub fn random_tangle(edit rng: Rng) -> Model<Int> {
-  size = 2 + rng.below(5)
-  var edges = List.filled(3 + rng.below(4), List<(Int, Int)>())
-  for from in 0..size {
-    // Most states lead on to the next, so that few runs stop.
-    if rng.chance(0.95) { edges[rng.below(edges.size)].push((from, (from + 1) % size)) }
-    for _ in 0..rng.below(3) { edges[rng.below(edges.size)].push((from, rng.below(size))) }
-  }
-
-  var model = Model<Int> { initial: if rng.chance(0.2) { [1, 0] } else { [0] } }
-  for number, own in edges {
-    model.transitions.push(Transition {
-      machine: "m{number % 3}",
-      name: "t{number / 3}",
-      next: hop(_, own),
-    })
-  }
-
-  rng.shuffle(edit model.transitions)
-  for name in ["p", "q"] {
-    states = if rng.chance(0.7) { 1 << (size - 1 - rng.below(2)) } else { rng.below(1 << size) }
-    model.propositions[name] = Condition { holds: is_among(_, states) }
-  }
-
-  model
-}
-
-// The reference's time doubles with each strong group, so `each_transition` is only strong in a
-// model of at most six transitions.
-pub fn random_assumptions<State: Owned>(edit rng: Rng, model: Model<State>) -> List<Assumption> {
-  pairs = model.transitions.map(transition => (copy transition.machine, copy transition.name))
-  List.filled_by(1 + rng.below(4), _ => {
-    who: Who = match rng.below(8) {
-      0 => :each_machine
-      1 => :each_transition
-      2 | 3 => :machine("m{rng.below(3)}")
-      else => :group(List.filled_by(1 + rng.below(3), _ => copy pairs[rng.below(pairs.size)]))
-    }
-
-    may_be_strong = who is not :each_transition or pairs.size <= 6
-    if may_be_strong and rng.chance(0.6) { Assumption.strong(who) } else { :weak(who) }
-  })
-}
-
-pub fn random_liveness(edit rng: Rng) -> reference.Ltl {
-  (p, q) = (reference.Ltl.name("p"), reference.Ltl.name("q"))
-  match rng.below(6) {
-    0 => :eventually(p)
-    1 => :always(:eventually(p))
-    2 => :always(:implies(p, :eventually(q)))
-    3 => :either(:eventually(:always(p)), :eventually(:always(q)))
-    else => worlds.random_formula(edit rng, 1 + rng.below(3))
-  }
-}
+import ./worlds { Style, random_assumptions, random_liveness, random_tangle }
 
 // What a batch of comparisons covered.
 data Tally {
@@ -157,7 +95,12 @@ test "assumptions about transitions that are never enabled change no report" {
 
     var crowded = copy assumptions
     for index in 0..140 {
-      model.transitions.push(Transition { machine: "idle{index}", name: "never", next: hop(_, []) })
+      model.transitions.push(Transition {
+        machine: "idle{index}",
+        name: "never",
+        next: jump_any(_, []),
+      })
+
       crowded.insert(0, :strong(:machine("idle{index}")))
     }
 

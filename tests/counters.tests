@@ -30,7 +30,7 @@ pub fn jumps(edges: [(Str, Int, Int)]) -> Model<Int> {
   }))
 }
 
-fn jump_any(at: Int, edges: List<(Int, Int)>) -> List<Int> {
+pub fn jump_any(at: Int, edges: List<(Int, Int)>) -> List<Int> {
   edges.flat_map(((from, to)) => jump(at, from, to))
 }
 

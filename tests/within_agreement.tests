@@ -1,9 +1,8 @@
 // Compares checks that have a `within` with the reference checker, on random systems.
 import interleave { Assumption, Counterexample, Model, Property, Verdict, check }
 import random { Rng }
-import ./assumed_agreement { random_assumptions, random_liveness, random_tangle }
 import ./reference { Space }
-import ./worlds { Style }
+import ./worlds { Style, random_assumptions, random_liveness, random_tangle }
 
 // What a batch of comparisons covered.
 data Tally { held: Int = 0, violated: Int = 0, hid_a_fault: Int = 0, reduced: Int = 0 }
