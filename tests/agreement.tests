@@ -1,65 +1,12 @@
 // Compares the package with the reference checker, on random systems, with reduction on and off.
 import interleave { Assumption, Condition, Fairness, Footprint, Model, Property, check }
 import random { Rng }
+import ./comparison { Tally, Truth }
 import ./reference
 import ./worlds { Style, World }
 
-// What a batch of comparisons covered.
-data Tally { held: Int = 0, violated: Int = 0, needed_fairness: Int = 0, reduced: Int = 0 }
-
-fn Tally.compare(edit self, model: Model<World>, property: Property, should_hold: Bool) {
-  sizes = [false, true].map(reduce => {
-    report = check(model, property, 1_000_000, reduce)
-    expect if should_hold { report.verdict is :holds } else { report.verdict is :violated(_) }
-
-    // A tight budget may leave the question open, but can't change the answer.
-    budget = report.states / 2
-    tight = check(model, property, budget, reduce)
-    expect tight.states <= budget
-    expect tight.verdict is :out_of_budget or (tight.verdict is :violated(_) and not should_hold)
-    report.states
-  })
-
-  if should_hold { @held += 1 } else { @violated += 1 }
-  if should_hold and sizes[1] < sizes[0] { @reduced += 1 }
-}
-
-fn Tally.compare_safety(edit self, model: Model<World>) {
-  space = reference.explore(model)
-  p = space.states.map(world => model.propositions["p"].holds(world))
-  q = space.states.map(world => model.propositions["q"].holds(world))
-  ids = List.filled_by(space.states.size, id => id)
-  stuck = ids.filter(id => space.moves[id].is_empty())
-
-  distances = space.distances()
-  questions: List<(Property, List<Int>)> = [
-    (:no_deadlock, stuck),
-    (:stops_only_when("p"), stuck.filter(id => not p[id])),
-    (:invariant("not p"), ids.filter(id => p[id])),
-    (:invariant("p implies q"), ids.filter(id => p[id] and not q[id])),
-  ]
-
-  for (property, bad) in questions {
-    @compare(model, property, bad.is_empty())
-
-    // Replay would accept a path that went on past its bad state.
-    if check(model, property, 1_000_000).verdict is :violated(run) {
-      end = run.path.last()?.state else run.start
-      expect bad.any(id => space.states[id] == end)
-    }
-
-    // Without reduction, a search needs no more room than the states take, and its path is a
-    // shortest one.
-    report = check(model, property, space.states.size, reduce: false)
-    if bad.map(id => distances[id]).min() is some(nearest) {
-      expect report.verdict is :violated(run) and run.path.size == nearest
-    } else {
-      expect report.verdict is :holds and report.states == space.states.size
-    }
-  }
-}
-
-fn Tally.compare_temporal(edit self, model: Model<World>, edit rng: Rng) {
+// Asks about a random formula under each kind of weak fairness. Returns whether that mattered.
+fn compare_fairness(edit tally: Tally, model: Model<World>, edit rng: Rng) -> Bool {
   space = reference.explore(model)
   formula = worlds.random_formula(edit rng, 1 + rng.below(4))
   one = "m{rng.below(3)}"
@@ -73,20 +20,10 @@ fn Tally.compare_temporal(edit self, model: Model<World>, edit rng: Rng) {
 
   answers = levels.map(((fairness, machines)) => {
     duties = reference.duties(model, machines.map(name => Assumption.weak(:machine(name))))
-    should_hold = reference.is_true_of_runs(model, space, formula, duties)
-    property = Property.temporal(formula.written(), fairness)
-    @compare(model, property, should_hold)
-
-    // Replay shares the parser and the list of machines with the search, and the reference doesn't.
-    if check(model, property, 1_000_000).verdict is :violated(run) {
-      expect not reference.is_true_of_runs(model, reference.space_of(run), formula, [])
-      expect not duties.any(duty => reference.neglects(space, run, duty))
-    }
-
-    should_hold
+    tally.compare_temporal(model, space, formula, fairness, duties).full.verdict is :holds
   })
 
-  if answers[0] != answers[3] { @needed_fairness += 1 }
+  answers[0] != answers[3]
 }
 
 // Relaying systems are reduced less often, so it takes more of them to cover as much.
@@ -96,7 +33,8 @@ test "safety verdicts agree with the reference" {
   (style, count) = each((Style.simple, 3000), (Style.relaying, 6000), (Style.selecting, 6000))
   for seed in 0..count {
     var rng = random.new(seed)
-    tally.compare_safety(worlds.random_model(edit rng, style))
+    model = worlds.random_model(edit rng, style)
+    tally.compare_safety(model, reference.explore(model))
   }
 
   expect tally.held > 2000 and tally.violated > 2000 and tally.reduced > 2000
@@ -104,18 +42,19 @@ test "safety verdicts agree with the reference" {
 
 test "temporal verdicts agree with the reference" {
   set_time_limit(120s)
-  var tally = Tally {}
+  var tally = Tally {}, needed_fairness = 0
   style = each(Style.all)
   for seed in 0..4000 {
     var rng = random.new(seed)
-    tally.compare_temporal(worlds.random_model(edit rng, style), edit rng)
+    model = worlds.random_model(edit rng, style)
+    needed_fairness += Int(compare_fairness(edit tally, model, edit rng))
   }
 
   expect tally.held > 2000 and tally.violated > 2000
 
   // Relaying systems soon wait on a full or an empty channel, so fewer of them loop at all.
   (least_needing_fairness, least_reduced) = if style is :simple { (100, 200) } else { (40, 100) }
-  expect tally.needed_fairness > least_needing_fairness and tally.reduced > least_reduced
+  expect needed_fairness > least_needing_fairness and tally.reduced > least_reduced
 }
 
 // Many random formulas are settled by the first state. These need the whole graph.
@@ -138,11 +77,8 @@ test "common temporal properties keep their verdicts under reduction" {
     model = worlds.random_model(edit rng, style)
     for text in texts {
       property = Property.temporal(text, :unfair)
-      tally.compare(
-        model,
-        property,
-        check(model, property, 1_000_000, reduce: false).verdict is :holds,
-      )
+      has_fault = check(model, property, 1_000_000, reduce: false).verdict is not :holds
+      _ = tally.compare(model, property, Truth { has_fault, should_find: has_fault })
     }
   }
 
@@ -157,8 +93,8 @@ test "they agree on systems with over a hundred transitions, variables and propo
     var rng = random.new(seed)
     var model = worlds.random_model(edit rng, style)
     worlds.crowd(edit rng, edit model)
-    tally.compare_safety(model)
-    tally.compare_temporal(model, edit rng)
+    tally.compare_safety(model, reference.explore(model))
+    _ = compare_fairness(edit tally, model, edit rng)
   }
 
   expect tally.held > 100 and tally.violated > 100 and tally.reduced > 25
@@ -248,6 +184,6 @@ test "receiving from several channels gives the same report as writing them all"
 test "they agree from any seed" (seed: Int, style: Style) {
   var tally = Tally {}, rng = random.new(seed)
   model = worlds.random_model(edit rng, style)
-  tally.compare_safety(model)
-  tally.compare_temporal(model, edit rng)
+  tally.compare_safety(model, reference.explore(model))
+  _ = compare_fairness(edit tally, model, edit rng)
 }

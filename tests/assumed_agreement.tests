@@ -1,12 +1,13 @@
 // Compares checking and replay with the reference checker, under random assumptions.
 import interleave { Assumption, Model, Property, Transition, check, replay }
 import random { Rng }
+import ./comparison { Tally }
 import ./counters { jump_any }
 import ./reference
 import ./worlds { Style, random_assumptions, random_liveness, random_tangle }
 
-// What a batch of comparisons covered.
-data Tally {
+// How often the assumptions mattered in a batch of comparisons, and what replay made of them.
+data Effects {
   violated: Int = 0,
   needed_weak: Int = 0,
   needed_strong: Int = 0,
@@ -14,7 +15,11 @@ data Tally {
   refused: Int = 0,
 }
 
-fn Tally.compare<State: Key + Copy + Owned>(edit self, model: Model<State>, edit rng: Rng) {
+fn Effects.try_assumptions<State: Key + Copy + Owned>(
+  edit self,
+  model: Model<State>,
+  edit rng: Rng,
+) {
   space = reference.explore(model)
   formula = random_liveness(edit rng)
   assumptions = random_assumptions(edit rng, model)
@@ -23,22 +28,18 @@ fn Tally.compare<State: Key + Copy + Owned>(edit self, model: Model<State>, edit
   })
 
   levels: List<List<Assumption>> = [[], weakened, assumptions]
+  var tally = Tally {}
   answers = levels.map(level => {
     duties = reference.duties(model, level)
-    should_hold = reference.is_true_of_runs(model, space, formula, duties)
-    property = Property.temporal(formula.written(), :assuming(level))
-    report = check(model, property, 1_000_000)
-    expect if should_hold { report.verdict is :holds } else { report.verdict is :violated(_) }
+    report = tally.compare_temporal(model, space, formula, :assuming(level), duties).reduced
 
-    // A tight budget may leave the question open, but can't change the answer.
+    // A temporal search stops at once if it runs out, so any budget that's enough gives one report.
+    property = Property.temporal(formula.written(), :assuming(level))
     budget = rng.below(2 * report.states + 1)
     tight = check(model, property, budget)
     expect tight.states <= budget and (tight.verdict is :out_of_budget or tight == report)
 
     if report.verdict is :violated(run) {
-      expect not reference.is_true_of_runs(model, reference.space_of(run), formula, [])
-      expect not duties.any(duty => reference.neglects(space, run, duty))
-
       // The run may or may not keep the full assumptions.
       stronger = Property.temporal(formula.written(), :assuming(assumptions))
       all_duties = reference.duties(model, assumptions)
@@ -51,7 +52,7 @@ fn Tally.compare<State: Key + Copy + Owned>(edit self, model: Model<State>, edit
       }
     }
 
-    should_hold
+    report.verdict is :holds
   })
 
   @violated += Int(not answers[2])
@@ -61,26 +62,26 @@ fn Tally.compare<State: Key + Copy + Owned>(edit self, model: Model<State>, edit
 
 test "verdicts and flaws agree with the reference on tangles" {
   set_time_limit(120s)
-  var tally = Tally {}
+  var effects = Effects {}
   for seed in 0..10_000 {
     var rng = random.new(seed)
-    tally.compare(random_tangle(edit rng), edit rng)
+    effects.try_assumptions(random_tangle(edit rng), edit rng)
   }
 
-  expect tally.violated > 4000 and tally.needed_weak > 500 and tally.needed_strong > 200
-  expect tally.accepted > 10_000 and tally.refused > 3000
+  expect effects.violated > 4000 and effects.needed_weak > 500 and effects.needed_strong > 200
+  expect effects.accepted > 10_000 and effects.refused > 3000
 }
 
 test "they agree on systems of machines" {
   set_time_limit(120s)
-  var tally = Tally {}
+  var effects = Effects {}
   style = each(Style.all)
   for seed in 0..1000 {
     var rng = random.new(seed)
-    tally.compare(worlds.random_model(edit rng, style), edit rng)
+    effects.try_assumptions(worlds.random_model(edit rng, style), edit rng)
   }
 
-  expect tally.violated > 300 and tally.needed_weak > 5 and tally.refused > 30
+  expect effects.violated > 300 and effects.needed_weak > 5 and effects.refused > 30
 }
 
 // These groups never move, and put the others in later words of a bit set.
@@ -109,6 +110,6 @@ test "assumptions about transitions that are never enabled change no report" {
 }
 
 test "they agree from any seed" (seed: Int) {
-  var tally = Tally {}, rng = random.new(seed)
-  tally.compare(random_tangle(edit rng), edit rng)
+  var effects = Effects {}, rng = random.new(seed)
+  effects.try_assumptions(random_tangle(edit rng), edit rng)
 }

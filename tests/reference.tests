@@ -59,17 +59,18 @@ pub fn explore<State: Key + Copy + Owned>(model: Model<State>) -> Space<State> {
   Space { states: states.into_list(), initial_count, moves }
 }
 
-// The fewest steps that lead to each state.
-pub fn Space.distances(self) -> List<Int> {
-  var distances = List.filled(@initial_count, 0)
-  for from, moves in @moves {
-    for (_, target) in moves {
-      // States are numbered in the order that they were met, breadth first.
-      if target == distances.size { distances.push(distances[from] + 1) }
-    }
+// The fewest steps to each state that can be reached with no step from one that's outside.
+pub fn Space.distances(self, outside: [Int]) -> Map<Int, Int> {
+  var found = Map<Int, Int>(), done = 0
+  for id in 0..@initial_count { found[id] = 0 }
+  while done < found.size {
+    (id, distance) = (found.key_at(done), found.value_at(done))
+    done += 1
+    if outside.has(id) { continue }
+    for (_, target) in @moves[id] { _ = found.get_or_insert(target, distance + 1) }
   }
 
-  distances
+  found
 }
 
 // The space whose only run is this one, with a state for each of its positions.
