@@ -16,18 +16,32 @@ None.
 10. If I use a proposition b only in `a implies b`, where a has no temporal operator, b is never called in a state where a is false.
 
 ## Other rules that a user would notice
-- In `:assuming`, repeating an assumption, or a pair in a group, doesn't change the budget that a check needs.
-- `:strong`, or any assumption in `:assuming`, turns reduction off even in a model that has no transitions. `:weak` and `:weak_for` only do if there's a machine to be fair to.
-- If reduction is off for several reasons, the report gives the first of these: `reduce: false`, fairness, and `next`.
-- Of several mistakes in one group, the first pair's is reported.
-- The budget limits neither time nor memory, so a verdict is the same on every computer.
-- Without reduction, a safety counterexample is as short as any that the search may follow. A temporal one is shortened, but may not be the shortest.
-- When a safety search's store is full, it still examines the states that it has, and may find a violation. Once a state hasn't fitted, an invariant's search calls no more transitions, and a deadlock search only calls them until one can move. A temporal search stops at once.
-- A check whose assumptions are all weak stops at the first violation that it finds, as `:weak` does.
-- A temporal search doesn't go past a point where the formula is settled as true, so it can succeed on a model with endless states.
-- A search that finds no counterexample is `cut_short` if it reached a state where `within` is false, even one where no machine could move. That doesn't count where a temporal formula is already settled as true. If the budget ran out too, it's `out_of_budget`.
-- A temporal counterexample has `within` true in all of its states, including one that it stops in.
-- Reduction can change which counterexample is found, and which searches finish within a budget.
+### Questions
 - A proposition's name has only ASCII letters, digits, `_` and `.`, and isn't one of the formulas' keywords.
-- A formula may be nested about 500 levels deep, and a deeper one is refused. A chain of `and` or `or` may be any length.
+- `check` and `replay` refuse a mistake in the model first, and then one in the formula. Next comes the first `:unknown_machine`, `:unknown_transition` or `:empty_group` in the fairness, which within a group is the first pair's. A mistake in `within`, including empty text, comes last, as a `:bad_formula`.
 - A channel of capacity 0 is always full, and isn't a rendezvous.
+
+### Fairness
+- Groups may overlap, and `:assuming([])` is the same as `:unfair`.
+- In `:assuming`, repeating an assumption, or a pair in a group, changes nothing, not even the budget that a check needs.
+- A check whose assumptions are all weak stops at the first violation that it finds, as `:weak` does.
+
+### Searches
+- When a safety search's store is full, it still examines the states that it has, and may find a violation. Once a state hasn't fitted, an invariant's search calls no more transitions, and a deadlock search only calls them until one can move. A temporal search stops at once.
+- A temporal search doesn't go past a point where the formula is settled as true, so it can succeed on a model with endless states.
+- A state where `within` is false is still stored, and counts toward the budget. It can break an invariant, and it's a deadlock if no machine could really move there, but never just because the search stopped.
+- Fairness is judged on the whole model, so a transition that leads outside `within` still counts as enabled.
+- A search that finds no counterexample is `cut_short` if it reached a state where `within` is false, even one where no machine could move. That doesn't count where a temporal formula is already settled as true. If the budget ran out too, it's `out_of_budget`.
+
+### Reduction
+- Reduction can change which counterexample is found, and which searches finish within a budget.
+- `:strong`, or any assumption in `:assuming`, turns reduction off even in a model that has no transitions. `:weak` and `:weak_for` only do if there's a machine to be fair to.
+- If reduction is off for several reasons, the report gives the first of these: `reduce: false`, fairness, and `next`. One that's `:off_for_budget` just prints "without reduction".
+- A name that's given twice in `receives` counts once, so it doesn't make a `select`. A relay and a broadcast aren't taken to write their channels either, and keep their reduction.
+
+### Counterexamples and replay
+- Without reduction, a safety counterexample is as short as any that the search may follow. A temporal one is shortened, but may not be the shortest, and its loop may visit a state twice to keep every assumption.
+- A temporal counterexample has `within` true in all of its states, including one that it stops in.
+- In replay, any of a run's states may be the one that breaks an invariant, including its start. Every step still has to be possible, and the ending has to be `:bad_state`.
+- Replay refuses an unfair loop with `:neglects(assumption)`, which is the first neglected one in my list. There `:each_machine` becomes the `:machine`, and `:each_transition` a `:group` of one. Under `:weak` and `:weak_for`, the flaw is `:unfair_to(machine)`.
+- Replay stops the plain parts of a formula early, just as a check does.
