@@ -52,9 +52,6 @@ pub fn resolve<State: Owned>(model: Model<State>, fairness: Fairness) -> List<Gr
   claim if succeeds and is_ready { comes_down_to(model, fairness, result) }
   claim if succeeds and not fairness.has_strong() { are_all_weak(result) }
   claim if is_ready { succeeds == fairness.is_in(model) }
-  claim if succeeds and is_ready {
-    asks_nothing(model, fairness) == (result.is_empty() and not fairness.has_assumptions())
-  }
 
   groups = Directory.of(model).groups(model, fairness.assumptions())
   match fairness {
@@ -351,4 +348,21 @@ spec fn lists_pairs<State: Owned>(
     and every pair, index in by_pair {
       index < transitions.size and is_named(transitions[index], pair)
     }
+}
+
+// Fairness asks nothing exactly if it makes no assumption and comes down to no groups.
+pub proof fn nothing_asked_means_no_groups<State: Owned>(
+  model: Model<State>,
+  fairness: Fairness,
+  groups: [Group],
+) {
+  require comes_down_to(model, fairness, groups)
+  claim asks_nothing(model, fairness) == (groups.is_empty() and not fairness.has_assumptions())
+
+  // The first machine would have a group, and the first group would have to come from somewhere.
+  if model.transitions.first() is some(first) {
+    prove Assumption.weak(:each_machine).makes(model, :weak(:machine(first.machine)))
+  }
+
+  if groups.first() is some(group) { prove groups.has(group) }
 }

@@ -72,7 +72,12 @@ pub fn resolve<State: Owned>(model: Model<State>, property: Property) -> Goal fa
     :no_deadlock => :safety(:in_stuck_states(:any([])))
     :stops_only_when(text) => :safety(:in_stuck_states(parse(model, text, :state)))
     :invariant(text) => :safety(:in_every_state(parse(model, text, :state)))
-    :temporal(text, asked) => :temporal(parse(model, text, :run), fairness.resolve(model, asked))
+    :temporal(text, asked) => {
+      required = parse(model, text, :run)
+      fair_to = fairness.resolve(model, asked)
+      proof fairness.nothing_asked_means_no_groups(model, asked, fair_to)
+      :temporal(required, fair_to)
+    }
   }
 }
 
