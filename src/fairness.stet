@@ -359,10 +359,8 @@ pub proof fn nothing_asked_means_no_groups<State: Owned>(
   require comes_down_to(model, fairness, groups)
   claim asks_nothing(model, fairness) == (groups.is_empty() and not fairness.has_assumptions())
 
-  // The first machine would have a group, and the first group would have to come from somewhere.
+  // Under `:weak`, the first machine would have a group.
   if model.transitions.first() is some(first) {
     prove Assumption.weak(:each_machine).makes(model, :weak(:machine(first.machine)))
   }
-
-  if groups.first() is some(group) { prove groups.has(group) }
 }

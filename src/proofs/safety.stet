@@ -90,7 +90,6 @@ proof fn stays_covered<State: Key + Owned>(
   claim survey.are_covered(states, count)
 
   prove every at in 0..count { survey.is_covered(states, at) } by {
-    prove survey.is_covered(before, at)
     prove every chosen: Chosen {
       if survey.is_covered_by(before, at, chosen) { survey.is_covered_by(states, at, chosen) }
     }
